@@ -1,0 +1,3 @@
+# Sales Pipeline Changes
+
+An HTTP service on Postgres that explains how a quarter's expected sales changed between two dates. SPEC.md has the brief.

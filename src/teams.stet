@@ -1,0 +1,25 @@
+// Directors set up the sales teams.
+import error
+import json { Json }
+import sql { Row }
+import server/db { Tx }
+import server/http { Created }
+import server/row_ids { Id }
+import server/verbs { Verbs }
+import ./access { Director, Teams }
+
+pub fn add_routes(edit router: http.Router<Text>) { router.change("POST /teams", add_team) }
+
+pub type Name = Text
+  where not it.is_blank() and it.char_count() <= 200, "must have 1 to 200 characters"
+
+data NewTeam is Json { name: Name }
+pub data Team is Json, Row { id: Id<Teams>, name: Text }
+
+fn add_team(director: Director, edit tx: Tx, new: NewTeam) -> Created<Team> {
+  added = tx.execute_one<Team>("""
+    insert into {access.editable_teams(director)} (name) values ({new.name})
+    on conflict (name) do nothing returning *
+    """)
+  Created(added else fail error.conflict("Another team has that name.", code: "name_taken"))
+}
