@@ -1,29 +1,77 @@
 // Who is calling, and which rows they may reach. A statement takes each table from one of these
 // functions, so a handler can't forget the rule.
 
+import json { Json }
 import keys
-import sql
+import sql { Row }
 import server/auth
-import server/http { Staff }
+import server/db { Tx }
+import server/http { SignedIn, Staff }
+import server/row
 import server/row_ids
 import server/tables
+import server/verbs
 
 // ## Callers
 
 // In order of rank, since the library knows a role by its number.
 pub type Role = salesperson | manager | director
+pub Role is Json
+pub Role is Row
+
+// Only a director has no team.
+pub data Account is Row { id: Int, role: Role, team_id: Int? }
 
 pub type Director = Staff<Text>
 
+// Anyone who has an account.
+pub check Employee { pub readonly account: Account }
+
+pub Employee is verbs.Caller<Text> {
+  checks = ["employee"]
+  fn admit(take by: SignedIn<Text>, _given: (), edit tx: Tx) -> Employee {
+    id = by.id.to_int() else panic("sign_in names a caller by their account's id")
+    Employee { account: row.required(tx.find<Account>(Accounts.rows(), id)) }
+  }
+}
+
+// A migration adds this account, which is a director's.
 const admin_id: Str = "1"
 
-// The admin is a director whose token is a setting.
+// The admin's token is a setting. Every other is stored, as its hash.
 pub fn sign_in(request: http.SignInRequest, admin_token: keys.Key) -> auth.SignIn<Text> {
   proof = auth.verify_key("ADMIN_TOKEN", request.bearer(), admin_token) catch e {
     return auth.key_unavailable(e)
   }
 
-  auth.by_proof_lookup(proof, _ => :found(copy admin_id, Int(Role.director)))
+  if proof is not none {
+    return auth.by_proof_lookup(proof, _ => :found(copy admin_id, Int(Role.director)))
+  }
+
+  auth.by_hash(request.bearer(), hash => {
+    owner = Accounts.whole().find_by_token<Account>("token_hash", hash) else return :unknown
+    :found("{owner.id}", Int(owner.role))
+  })
+}
+
+// ## Accounts
+
+pub type Accounts {}
+
+Accounts is tables.Shared {
+  name = "account"
+  fixed = ["role", "team_id"]
+}
+
+pub fn editable_accounts(_: Director) -> sql.Writable<Accounts, sql.Everyone> { Accounts.rows() }
+
+// The people whose deals the caller works on.
+pub fn visible_accounts(caller: Employee) -> sql.Rows<Accounts> {
+  Accounts.rows().read_only().where(match caller.account.role {
+    :salesperson => "id = {caller.account.id}"
+    :manager => "team_id = {caller.account.team_id}"
+    :director => "true"
+  })
 }
 
 // ## Teams
@@ -37,3 +85,10 @@ pub Teams is row_ids.Table {
 }
 
 pub fn editable_teams(_: Director) -> sql.Writable<Teams, sql.Everyone> { Teams.rows() }
+
+pub fn visible_teams(caller: Employee) -> sql.Rows<Teams> {
+  Teams.rows().read_only().where(match caller.account.role {
+    :salesperson | :manager => "id = {caller.account.team_id}"
+    :director => "true"
+  })
+}

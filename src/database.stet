@@ -15,5 +15,19 @@ pub Migrations is db.Schema {
       "create_team",
       "create table team (id bigserial primary key, name text not null unique)",
     ),
+    db.step(
+      "create_account",
+      """
+        create table account (
+          id bigserial primary key,
+          name text not null,
+          role text not null check (role in ('salesperson', 'manager', 'director')),
+          team_id bigint references team,
+          token_hash bytea unique,
+          constraint only_directors_have_no_team check ((role = 'director') = (team_id is null)),
+          unique (team_id, id));
+        insert into account (name, role) values ('admin', 'director')
+        """,
+    ),
   ]
 }

@@ -1,9 +1,11 @@
 // What the scenes share. A scene runs the real server beside an empty database, on a simulated
 // network and a clock that starts on 2027-03-01.
+import json
 import keys { FakeKeys }
 import server/db { Schema }
 import server/scenarios { TestClient, as_user }
 import server/test_db
+import ./access { Role }
 import ./database
 import ./main
 
@@ -16,8 +18,24 @@ pub fn test_keys() -> FakeKeys {
 
 pub fn with_server(scene: fn()) { test_db.run(main.main, database.Migrations.steps, scene) }
 
-pub fn with_token(name: Str, token: Str) -> TestClient {
+fn with_token(name: Str, token: Str) -> TestClient {
   as_user(name).with_header("authorization", "Bearer {token}")
 }
 
 pub fn admin() -> TestClient { with_token("admin", admin_token) }
+
+pub data Person { id: Int, client: TestClient }
+
+pub fn add_person(name: Str, role: Role, team_id: Int) -> Person {
+  body = json.object().put("name", name).put("role", role.name).put("team_id", team_id).finish()
+  id = admin().post("/accounts", body).int_at("id")
+  Person { id, client: with_token(name, admin().post("/accounts/{id}/token", "").text_at("token")) }
+}
+
+pub data SalesTeam { id: Int, manager: Person, seller: Person }
+
+pub fn add_team(name: Str) -> SalesTeam {
+  id = admin().post("/teams", json.object().put("name", name).finish()).int_at("id")
+  manager = add_person("{name}-manager", :manager, id)
+  SalesTeam { id, manager, seller: add_person("{name}-seller", :salesperson, id) }
+}

@@ -2,13 +2,17 @@
 import error
 import json { Json }
 import sql { Row }
-import server/db { Tx }
+import server/db { Page, Tx }
 import server/http { Created }
+import server/owned
 import server/row_ids { Id }
 import server/verbs { Verbs }
-import ./access { Director, Teams }
+import ./access { Director, Employee, Teams }
 
-pub fn add_routes(edit router: http.Router<Text>) { router.change("POST /teams", add_team) }
+pub fn add_routes(edit router: http.Router<Text>) {
+  router.change("POST /teams", add_team)
+  router.query("GET /teams", list_teams)
+}
 
 pub type Name = Text
   where not it.is_blank() and it.char_count() <= 200, "must have 1 to 200 characters"
@@ -22,4 +26,8 @@ fn add_team(director: Director, edit tx: Tx, new: NewTeam) -> Created<Team> {
     on conflict (name) do nothing returning *
     """)
   Created(added else fail error.conflict("Another team has that name.", code: "name_taken"))
+}
+
+fn list_teams(caller: Employee, edit tx: Tx, paging: owned.Wanted<100>) -> Page<Team> {
+  tx.page<Team>(access.visible_teams(caller), "id", paging.page())
 }

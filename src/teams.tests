@@ -3,7 +3,7 @@ import server/scenarios { anonymous }
 import ./scenes { admin, with_server }
 
 with scenarios
-with Keys, keys.KeyChecks = scenes.test_keys()
+with keys.Keys, keys.KeyChecks = scenes.test_keys()
 
 test "a director adds teams, each with a name of its own" {
   with_server(() => {
