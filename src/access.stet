@@ -8,7 +8,7 @@ import server/auth
 import server/db { Tx }
 import server/http { SignedIn, Staff }
 import server/row
-import server/row_ids
+import server/row_ids { Id }
 import server/tables
 import server/verbs
 
@@ -91,4 +91,46 @@ pub fn visible_teams(caller: Employee) -> sql.Rows<Teams> {
     :salesperson | :manager => "id = {caller.account.team_id}"
     :director => "true"
   })
+}
+
+// ## Deals
+
+pub type Deals {}
+
+Deals is tables.Shared {
+  name = "deal"
+  fixed = ["team_id", "owner_id"]
+}
+
+pub Deals is row_ids.Table {
+  Key = Int
+  fn column() -> row_ids.Column { Deals.whole().ids_in("id") }
+}
+
+pub type Versions {}
+
+Versions is tables.OfParent {
+  name = "deal_version"
+  Parent = Deals
+  parent_column = "deal_id"
+}
+
+pub type DealRows = sql.Writable<Deals, sql.Everyone>
+
+// Whoever may see a deal may change it.
+pub fn deals_of(caller: Employee) -> DealRows {
+  Deals.rows().restrict_to(match caller.account.role {
+    :salesperson => "owner_id = {caller.account.id}"
+    :manager => "team_id = {caller.account.team_id}"
+    :director => "true"
+  })
+}
+
+pub fn versions_of(deals: DealRows) -> sql.Rows<Versions> {
+  Versions.under(deals.as_parents()).readable()
+}
+
+// Fails the transaction with 404 if the deal isn't one of the caller's.
+pub fn versions_to_add_to(caller: Employee, deal: Id<Deals>) -> sql.Writable<Versions> {
+  Versions.under(deals_of(caller).as_parents()).writable().under_parent(deal)
 }

@@ -29,5 +29,30 @@ pub Migrations is db.Schema {
         insert into account (name, role) values ('admin', 'director')
         """,
     ),
+    db.step(
+      "create_deal",
+      """
+        create table deal (
+          id bigserial primary key,
+          team_id bigint not null,
+          owner_id bigint not null,
+          foreign key (team_id, owner_id) references account (team_id, id));
+        create index deal_by_team on deal (team_id, id);
+        create index deal_by_owner on deal (owner_id, id);
+        create table deal_version (
+          deal_id bigint not null references deal,
+          version bigint not null check (version >= 1),
+          effective_on date not null,
+          recorded_at timestamptz not null default now(),
+          changed_by bigint not null references account,
+          name text not null,
+          stage text not null check (
+            stage in ('prospecting', 'qualified', 'proposal', 'negotiation', 'won', 'lost')),
+          amount numeric(13, 2) not null check (amount between 0 and 10000000000),
+          close_on date not null,
+          constraint won_by_then check (stage <> 'won' or close_on <= effective_on),
+          primary key (deal_id, version))
+        """,
+    ),
   ]
 }

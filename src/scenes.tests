@@ -8,6 +8,7 @@ import server/test_db
 import ./access { Role }
 import ./database
 import ./main
+import ./terms { Money, Stage }
 
 const admin_token: Str = "the admin's token for tests"
 
@@ -38,4 +39,13 @@ pub fn add_team(name: Str) -> SalesTeam {
   id = admin().post("/teams", json.object().put("name", name).finish()).int_at("id")
   manager = add_person("{name}-manager", :manager, id)
   SalesTeam { id, manager, seller: add_person("{name}-seller", :salesperson, id) }
+}
+
+pub fn new_deal(owner: Person, stage: Stage, amount: Money, close_on: Str) -> Int {
+  body = json.object()
+    .put("name", "{owner.client.name}'s deal")
+    .put("stage", stage)
+    .put("amount", amount)
+    .put("close_on", close_on)
+  owner.client.post("/deals", body.finish()).int_at("id")
 }

@@ -1,0 +1,36 @@
+// Reads deals as they stood on a day. A deal is nothing but its versions, which are only ever added
+// to, so there's no second copy that could disagree with them.
+import sql { Row }
+import time { Date }
+import server/db { Tx }
+import server/row
+import server/row_ids { Id }
+import ./access { DealRows, Deals }
+import ./terms { Terms }
+
+// The database's clock is the one that every copy of the server shares.
+pub fn today(edit tx: Tx) -> Date { time.date(row.required(tx.one<Moment>("select now()"))) }
+
+pub data Deal is Row {
+  id: Id<Deals>,
+  team_id: Int,
+  owner_id: Int,
+  version: Int,
+  effective_on: Date,
+  name: Text,
+  terms: Terms,
+}
+
+// The deals that existed at the end of `day`, each at the last version that it had by then.
+pub fn as_of(deals: DealRows, day: Date) -> sql.Rows<Deal> {
+  """
+    select deal.id, deal.team_id, deal.owner_id, latest.*
+    from {deals} cross join lateral (
+      select version, effective_on, name, stage, amount, close_on from {access.versions_of(deals)}
+      where deal_id = deal.id and effective_on <= {day} order by version desc limit 1) latest
+    """
+}
+
+const last_day = Date { year: 9999, month: 12, day: 31 }
+
+pub fn current(deals: DealRows) -> sql.Rows<Deal> { as_of(deals, last_day) }

@@ -1,0 +1,29 @@
+// What's known about a deal at one time: its stage, its amount and its closing date.
+import json { Json }
+import sql { Row }
+import time { Date }
+
+pub type Money = Decimal(2)
+
+// At this size, the total of nine million deals still fits in a Money.
+pub type Amount = Money where 0 <= it <= 10_000_000_000
+
+// The database has no year 0.
+pub type Day = Date where it.year >= 1, "must be in the year 1 or later"
+
+pub table Stage | is_open: Bool {
+  prospecting   | true
+  qualified     | true
+  proposal      | true
+  negotiation   | true
+  won           | false
+  lost          | false
+}
+
+pub Stage is Json
+pub Stage is Row
+
+// `close_on` is the day that a deal is expected to close, or for a won deal, the day that it did.
+pub data Terms { stage: Stage, amount: Amount, close_on: Date }
+pub Terms is Json
+pub Terms is Row
