@@ -1,6 +1,7 @@
 // Who is calling, and which rows they may reach. A statement takes each table from one of these
 // functions, so a handler can't forget the rule.
 
+import error
 import json { Json }
 import keys
 import sql { Row }
@@ -133,4 +134,11 @@ pub fn versions_of(deals: DealRows) -> sql.Rows<Versions> {
 // Fails the transaction with 404 if the deal isn't one of the caller's.
 pub fn versions_to_add_to(caller: Employee, deal: Id<Deals>) -> sql.Writable<Versions> {
   Versions.under(deals_of(caller).as_parents()).writable().under_parent(deal)
+}
+
+// A change that's dated in the past alters reports that people have already seen.
+pub fn check_may_backdate(caller: Employee) {
+  if caller.account.role is not :director {
+    fail error.forbidden("Only a director can date a change in the past.")
+  }
 }

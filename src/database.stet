@@ -1,5 +1,6 @@
 // The tables.
 import server/db
+import server/db_rules
 import server/idempotency_sql
 
 pub type Migrations {}
@@ -52,6 +53,18 @@ pub Migrations is db.Schema {
           close_on date not null,
           constraint won_by_then check (stage <> 'won' or close_on <= effective_on),
           primary key (deal_id, version))
+        """,
+    ),
+    db_rules.on_update("version_is_never_changed", "deal_version", "false"),
+    db_rules.on_delete("version_is_never_deleted", "deal_version", "false"),
+    db_rules.on_insert(
+      "versions_are_in_order",
+      "deal_version",
+      """
+        new.version = 1 or exists (
+          select 1 from deal_version earlier
+          where earlier.deal_id = new.deal_id and earlier.version = new.version - 1
+            and earlier.effective_on <= new.effective_on)
         """,
     ),
   ]

@@ -1,4 +1,4 @@
-// The routes that add and show deals.
+// The routes that add, update and show deals. An update saves a new version, and alters no old one.
 import error
 import json { Json }
 import sql { Row }
@@ -12,12 +12,14 @@ import server/verbs { Verbs }
 import ./access { Account, Deals, Employee }
 import ./history { Deal }
 import ./teams { Name }
-import ./terms { Amount, Day, Stage, Terms }
+import ./terms { Amount, Day, Stage, Terms, Update }
 
 pub fn add_routes(edit router: http.Router<Text>) {
   router.change("POST /deals", add_deal)
   router.query("GET /deals", list_deals)
   router.query("GET /deals/:id", show_deal)
+  router.change("PATCH /deals/:id", update_deal)
+  router.query("GET /deals/:id/history", list_versions)
 }
 
 data DealView is Json, Row {
@@ -39,8 +41,36 @@ fn list_deals(caller: Employee, edit tx: Tx, paging: owned.Wanted<100>) -> Page<
   tx.page<DealView>(history.current(access.deals_of(caller)), "id", paging.page())
 }
 
-// The owner is the caller, unless it says otherwise.
-data NewDeal is Json { name: Name, stage: Stage, amount: Amount, close_on: Day, owner_id: Int? }
+data Version is Json, Row {
+  version: Int,
+  effective_on: Date,
+  recorded_at: Moment,
+  changed_by: Int,
+  name: Text,
+  stage: Stage,
+  amount: Amount,
+  close_on: Date,
+}
+
+fn list_versions(
+  caller: Employee,
+  edit tx: Tx,
+  id: Id<Deals>,
+  paging: owned.Wanted<100>,
+) -> Page<Version> {
+  _ = show_deal(caller, edit tx, id)
+  versions = access.versions_of(access.deals_of(caller)).where("deal_id = {id}")
+  tx.page<Version>(versions, "version", paging.page())
+}
+
+data NewDeal is Json {
+  name: Name,
+  stage: Stage,
+  amount: Amount,
+  close_on: Day,
+  owner_id: Int?,  // the caller, if it's left out
+  effective_on: Day?,
+}
 
 fn add_deal(caller: Employee, edit tx: Tx, new: NewDeal) -> Created<DealView> {
   found = tx.find<Account>(access.visible_accounts(caller), new.owner_id else caller.account.id)
@@ -52,10 +82,38 @@ fn add_deal(caller: Employee, edit tx: Tx, new: NewDeal) -> Created<DealView> {
     """))
 
   terms = Terms { stage: new.stage, amount: new.amount, close_on: new.close_on }
-  effective_on = history.today(edit tx)
+  effective_on = day_of_change(caller, edit tx, new.effective_on)
   deal = Deal { id, team_id, owner_id: owner.id, version: 1, effective_on, name: new.name, terms }
   save_version(caller, edit tx, deal)
   Created(show_deal(caller, edit tx, id))
+}
+
+data DealPatch { name: Name?, stage: Stage?, amount: Amount?, close_on: Day?, effective_on: Day? }
+DealPatch is Json { null_is_none = false }
+
+fn update_deal(caller: Employee, edit tx: Tx, id: Id<Deals>, patch: DealPatch) -> DealView {
+  deal = error.found(tx.find<Deal>(history.current(access.deals_of(caller)), id))
+  effective_on = day_of_change(caller, edit tx, patch.effective_on)
+  if effective_on < deal.effective_on {
+    fail error.conflict("The deal has a later change.", code: "out_of_order")
+  }
+
+  name = patch.name else deal.name
+  update = Update { stage: patch.stage, amount: patch.amount, close_on: patch.close_on }
+  terms = deal.terms.updated(update, effective_on)
+  if name != deal.name or terms != deal.terms {
+    version = deal.version + 1
+    save_version(caller, edit tx, Deal { ..deal, version, effective_on, name, terms })
+  }
+
+  show_deal(caller, edit tx, id)
+}
+
+fn day_of_change(caller: Employee, edit tx: Tx, wanted: Date?) -> Date {
+  today = history.today(edit tx)
+  day = history.day_up_to(today, "effective_on", wanted)
+  if day < today { access.check_may_backdate(caller) }
+  day
 }
 
 fn save_version(caller: Employee, edit tx: Tx, deal: Deal) {

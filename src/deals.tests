@@ -1,6 +1,8 @@
+import json
 import keys
+import tasks
 import server/scenarios
-import ./scenes { new_deal, add_person, add_team, admin, with_server }
+import ./scenes { new_deal, skip_days, add_person, add_team, admin, with_server }
 
 with scenarios
 with keys.Keys, keys.KeyChecks = scenes.test_keys()
@@ -76,5 +78,96 @@ test "a retry doesn't add a deal twice, even if a reply is lost" {
     _ = simulate(only: [:lost_reply], () => seller.post("/deals", body))
     expect seller.post("/deals", body).status() == 201
     expect seller.get("/deals").int_at("items.size") == 1
+  })
+}
+
+test "every change is kept, with its day and who made it" {
+  with_server(() => {
+    (east, west) = (add_team("east"), add_team("west"))
+    path = "/deals/{new_deal(east.seller, :proposal, 100, "2027-03-20")}"
+    expect east.seller.client.patch(path, `{"amount":80}`).int_at("version") == 2
+    skip_days(2)
+    moved = east.manager.client.patch(path, `{"name":"Acme","close_on":"2027-04-02"}`)
+    expect moved.text_at("name") == "Acme" and moved.json_at("amount") == "80.00"
+
+    // None of these is a change.
+    expect east.seller.client.patch(path, `{"amount":80}`).int_at("version") == 3
+    expect east.seller.client.patch(path, `{"amount":null}`).status() == 400
+    expect west.manager.client.patch(path, `{"amount":1}`).status() == 404
+
+    kept = east.seller.client.get("{path}/history")
+    expect kept.int_at("items.size") == 3
+    expect kept.json_at("items.0.amount") == "100.00" and kept.json_at("items.1.amount") == "80.00"
+    expect kept.text_at("items.1.effective_on") == "2027-03-01"
+    expect kept.text_at("items.1.close_on") == "2027-03-20"
+    expect kept.text_at("items.2.effective_on") == "2027-03-03"
+    expect kept.int_at("items.2.changed_by") == east.manager.id
+    expect west.manager.client.get("{path}/history").status() == 404
+  })
+}
+
+test "a deal closes on the day that it's won, unless it's given an earlier one" {
+  with_server(() => {
+    seller = add_team("east").seller
+    path = "/deals/{new_deal(seller, :proposal, 100, "2027-05-20")}"
+    expect seller.client.patch(path, `{"stage":"won","close_on":"2027-03-02"}`).status() == 400
+    expect seller.client.patch(path, `{"stage":"won"}`).text_at("close_on") == "2027-03-01"
+    skip_days(1)
+    corrected = seller.client.patch(path, `{"stage":"won","amount":90}`)
+    expect corrected.text_at("close_on") == "2027-03-01"
+    expect seller.client.patch(path, `{"close_on":"2027-02-27"}`).status() == 200
+  })
+}
+
+test "only a director dates a change in the past, and never before the deal's last one" {
+  with_server(() => {
+    east = add_team("east")
+    body = `{"name":"Acme","stage":"proposal","amount":1,"close_on":"2027-03-20",`
+      + `"owner_id":3,"effective_on":"2027-02-10"}`
+    expect east.manager.client.post("/deals", body).status() == 403
+    id = admin().post("/deals", body).int_at("id")
+
+    for (client, day, status) in [
+      (east.seller.client, "2027-02-28", 403),
+      (admin(), "2027-02-09", 409),
+      (admin(), "2027-03-02", 400),
+      (admin(), "2027-02-10", 200),
+      (east.seller.client, "2027-03-01", 200),
+    ] {
+      patch = json.object().put("amount", 2).put("effective_on", day).finish()
+      expect client.patch("/deals/{id}", patch).status() == status
+    }
+  })
+}
+
+test "when three people change a deal at once, every change is kept" {
+  with_server(() => {
+    east = add_team("east")
+    path = "/deals/{new_deal(east.seller, :proposal, 100, "2027-03-20")}"
+    clients = [east.seller.client, east.manager.client, admin()]
+    bodies = [`{"amount":80}`, `{"stage":"negotiation"}`, `{"close_on":"2027-04-02"}`]
+    statuses =
+      simulate(only: [], () => tasks.map_index(3, i => clients[i].patch(path, bodies[i]).status()))
+    expect statuses == [200, 200, 200]
+
+    deal = admin().get(path)
+    expect deal.int_at("version") == 4 and deal.json_at("amount") == "80.00"
+    expect deal.text_at("stage") == "negotiation" and deal.text_at("close_on") == "2027-04-02"
+  })
+}
+
+test "the database refuses to rewrite a deal's history" {
+  with_server(() => {
+    _ = new_deal(add_team("east").seller, :proposal, 100, "2027-03-20")
+    expect scenes.is_refused("update deal_version set amount = 1")
+    expect scenes.is_refused("delete from deal_version")
+    expect scenes.is_refused("""
+      insert into deal_version select deal_id, 2, effective_on - 1, recorded_at, changed_by, name,
+        stage, amount, close_on from deal_version
+      """)
+    expect not scenes.is_refused("""
+      insert into deal_version select deal_id, 2, effective_on, recorded_at, changed_by, name,
+        stage, amount, close_on from deal_version
+      """)
   })
 }

@@ -1,5 +1,6 @@
 // Reads deals as they stood on a day. A deal is nothing but its versions, which are only ever added
 // to, so there's no second copy that could disagree with them.
+import error
 import sql { Row }
 import time { Date }
 import server/db { Tx }
@@ -10,6 +11,16 @@ import ./terms { Terms }
 
 // The database's clock is the one that every copy of the server shares.
 pub fn today(edit tx: Tx) -> Date { time.date(row.required(tx.one<Moment>("select now()"))) }
+
+// Reads a request's `field`, which is today if it's left out, and can't be later.
+pub fn day_up_to(today: Date, field: Str, wanted: Date?) -> Date {
+  day = wanted else today
+  if day > today {
+    fail error.with_field(error.bad_request("That day hasn't come yet."), field)
+  }
+
+  day
+}
 
 pub data Deal is Row {
   id: Id<Deals>,

@@ -2,6 +2,7 @@
 // network and a clock that starts on 2027-03-01.
 import json
 import keys { FakeKeys }
+import sql
 import server/db { Schema }
 import server/scenarios { TestClient, as_user }
 import server/test_db
@@ -48,4 +49,20 @@ pub fn new_deal(owner: Person, stage: Stage, amount: Money, close_on: Str) -> In
     .put("amount", amount)
     .put("close_on", close_on)
   owner.client.post("/deals", body.finish()).int_at("id")
+}
+
+// Time passes quickest while the server is off.
+pub fn skip_days(days: Int) {
+  scenarios.kill()
+  scenarios.wait(scenarios.day * days)
+  scenarios.start([])
+}
+
+// Sends a statement straight to the scene's database.
+pub fn is_refused(statement: sql.Statement) -> Bool {
+  with db.Pool = db.new_pool(), db.Db = test_db.of_scene() {
+    _ = db.execute(statement) catch _ { return true }
+  }
+
+  false
 }

@@ -27,3 +27,15 @@ pub Stage is Row
 pub data Terms { stage: Stage, amount: Amount, close_on: Date }
 pub Terms is Json
 pub Terms is Row
+
+// A field that's none stays as it is.
+pub data Update { stage: Stage?, amount: Amount?, close_on: Date? }
+
+// A deal that's won closes that day, unless the update says when. Otherwise the sale would count
+// toward the quarter that it had been expected in, and not the one that it was made in.
+pub fn Terms.updated(self, update: Update, day: Date) -> Terms {
+  stage = update.stage else @stage
+  is_newly_won = stage is :won and @stage is not :won
+  close_on = update.close_on else if is_newly_won { day } else { @close_on }
+  Terms { stage, amount: update.amount else @amount, close_on }
+}
