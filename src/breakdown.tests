@@ -1,0 +1,65 @@
+import time { Date }
+import ./terms { Amount, Stage }
+
+const q1 = Quarter { year: 2027, number: 1 }
+const q2 = Quarter { year: 2027, number: 2 }
+const december = Date { year: 2026, month: 12, day: 31 }
+const january = Date { year: 2027, month: 1, day: 1 }
+const march = Date { year: 2027, month: 3, day: 31 }
+const april = Date { year: 2027, month: 4, day: 1 }
+
+fn deal(stage: Stage, amount: Amount, close_on: Date) -> Terms { Terms { stage, amount, close_on } }
+
+const usual = deal(:proposal, 100, march)
+
+test "a deal that changed in one way" {
+  expect of_deal(q1, none, usual) == Breakdown { added: 100 }
+  expect of_deal(q1, usual, deal(:won, 100, march)) == Breakdown { won: -100 }
+  expect of_deal(q1, usual, deal(:lost, 100, march)) == Breakdown { lost: -100 }
+  expect of_deal(q1, usual, deal(:proposal, 100.01, march)) == Breakdown { resized: 0.01 }
+  expect of_deal(q1, usual, deal(:proposal, 100, april)) == Breakdown { postponed: -100 }
+  expect of_deal(q1, deal(:proposal, 100, april), usual) == Breakdown { pulled_forward: 100 }
+}
+
+test "a deal can be postponed into a quarter, or pulled forward out of it" {
+  expect of_deal(q1, deal(:proposal, 100, december), usual) == Breakdown { postponed: 100 }
+  expect of_deal(q1, usual, deal(:proposal, 100, december)) == Breakdown { pulled_forward: -100 }
+}
+
+test "what doesn't touch the quarter's pipeline isn't listed" {
+  expect of_deal(q1, usual, deal(:negotiation, 100, january)) == Breakdown {}
+  expect of_deal(q1, none, deal(:proposal, 100, april)) == Breakdown {}
+  expect of_deal(q1, deal(:proposal, 100, december), deal(:proposal, 70, april)) == Breakdown {}
+  expect of_deal(q1, usual, deal(:proposal, 100, march)) == Breakdown {}
+}
+
+test "a deal that's postponed and resized leaves at its old amount" {
+  after = deal(:proposal, 70, april)
+  expect of_deal(q1, usual, after) == Breakdown { postponed: -100 }
+  expect of_deal(q2, usual, after) == Breakdown { postponed: 100, resized: -30 }
+}
+
+test "a deal that's pulled forward, resized and won" {
+  (before, after) = (deal(:proposal, 100, april), deal(:won, 120, march))
+  expect of_deal(q1, before, after) == Breakdown { pulled_forward: 100, resized: 20, won: -120 }
+  expect of_deal(q2, before, after) == Breakdown { pulled_forward: -100 }
+}
+
+test "a deal that's added and finished between the two days is listed both ways" {
+  expect of_deal(q1, none, deal(:won, 100, march)) == Breakdown { added: 100, won: -100 }
+  expect of_deal(q1, none, deal(:lost, 100, march)) == Breakdown { added: 100, lost: -100 }
+}
+
+test "a deal that's zeroed and redated as it's lost is still a loss" {
+  expect of_deal(q1, usual, deal(:lost, 0, april)) == Breakdown { lost: -100 }
+  expect of_deal(q2, usual, deal(:lost, 50, april)) == Breakdown {}
+}
+
+test "a finished deal that's corrected" {
+  (won, lost) = (deal(:won, 100, march), deal(:lost, 100, march))
+  expect of_deal(q1, lost, usual) == Breakdown { added: 100 }
+  expect of_deal(q1, lost, deal(:lost, 5, january)) == Breakdown {}
+  expect of_deal(q1, won, usual) == Breakdown { won: 100 }
+  expect of_deal(q1, won, lost) == Breakdown { won: 100, lost: -100 }
+  expect of_deal(q1, won, deal(:won, 90, march)) == Breakdown { won: 10, resized: -10 }
+}
