@@ -9,7 +9,7 @@ import server/auth
 import server/db { Tx }
 import server/http { SignedIn, Staff }
 import server/row
-import server/row_ids { Id }
+import server/row_ids
 import server/tables
 import server/verbs
 
@@ -31,9 +31,24 @@ pub check Employee { pub readonly account: Account }
 pub Employee is verbs.Caller<Text> {
   checks = ["employee"]
   fn admit(take by: SignedIn<Text>, _given: (), edit tx: Tx) -> Employee {
-    id = by.id.to_int() else panic("sign_in names a caller by their account's id")
-    Employee { account: row.required(tx.find<Account>(Accounts.rows(), id)) }
+    employee_of(by, edit tx)
   }
+}
+
+// A manager or a director, who may read reports.
+pub check Leader { pub readonly employee: Employee }
+
+pub Leader is verbs.Caller<Text> {
+  checks = ["employee", "manager"]
+  role = Int(Role.manager)
+  fn admit(take by: SignedIn<Text>, _given: (), edit tx: Tx) -> Leader {
+    Leader { employee: employee_of(by, edit tx) }
+  }
+}
+
+fn employee_of(by: SignedIn<Text>, edit tx: Tx) -> Employee {
+  id = by.id.to_int() else panic("sign_in names a caller by their account's id")
+  Employee { account: row.required(tx.find<Account>(Accounts.rows(), id)) }
 }
 
 // A migration adds this account, which is a director's.
@@ -132,8 +147,8 @@ pub fn versions_of(deals: DealRows) -> sql.Rows<Versions> {
 }
 
 // Fails the transaction with 404 if the deal isn't one of the caller's.
-pub fn versions_to_add_to(caller: Employee, deal: Id<Deals>) -> sql.Writable<Versions> {
-  Versions.under(deals_of(caller).as_parents()).writable().under_parent(deal)
+pub fn versions_to_add_to(caller: Employee, deal_id: Int) -> sql.Writable<Versions> {
+  Versions.under(deals_of(caller).as_parents()).writable().under_parent(deal_id)
 }
 
 // A change that's dated in the past alters reports that people have already seen.

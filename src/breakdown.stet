@@ -22,6 +22,28 @@ pub data Breakdown {
 
 pub Breakdown is Json
 
+pub fn Breakdown.of(self, reason: Reason) -> Money {
+  match reason {
+    :added => @added
+    :won => @won
+    :lost => @lost
+    :resized => @resized
+    :postponed => @postponed
+    :pulled_forward => @pulled_forward
+  }
+}
+
+pub fn Breakdown.plus(self, other: Breakdown) -> Breakdown {
+  Breakdown {
+    added: @added + other.added,
+    won: @won + other.won,
+    lost: @lost + other.lost,
+    resized: @resized + other.resized,
+    postponed: @postponed + other.postponed,
+    pulled_forward: @pulled_forward + other.pulled_forward,
+  }
+}
+
 // What a deal puts in the quarter's pipeline. `deal` is none if it didn't exist yet.
 pub spec fn in_pipeline(quarter: Quarter, deal: Terms?) -> Money {
   if deal is some(terms) and terms.stage is not (:won | :lost) and quarter.has(terms.close_on) {

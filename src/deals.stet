@@ -33,7 +33,7 @@ data DealView is Json, Row {
   close_on: Date,
 }
 
-fn show_deal(caller: Employee, edit tx: Tx, id: Id<Deals>) -> DealView {
+fn show_deal(caller: Employee, edit tx: Tx, id: Int) -> DealView {
   error.found(tx.find<DealView>(history.current(access.deals_of(caller)), id))
 }
 
@@ -55,7 +55,7 @@ data Version is Json, Row {
 fn list_versions(
   caller: Employee,
   edit tx: Tx,
-  id: Id<Deals>,
+  id: Int,
   paging: owned.Wanted<100>,
 ) -> Page<Version> {
   _ = show_deal(caller, edit tx, id)
@@ -76,7 +76,7 @@ fn add_deal(caller: Employee, edit tx: Tx, new: NewDeal) -> Created<DealView> {
   found = tx.find<Account>(access.visible_accounts(caller), new.owner_id else caller.account.id)
   owner = error.check_field("owner_id", found, "isn't someone whose deals you work on")
   team_id = error.check_field("owner_id", owner.team_id, "must be someone who's in a team")
-  id = row.required(tx.execute_one<Id<Deals>>("""
+  id = row.required(tx.execute_one<Int>("""
     insert into {access.deals_of(caller)} (team_id, owner_id)
     values ({team_id}, {owner.id}) returning id
     """))
@@ -91,7 +91,7 @@ fn add_deal(caller: Employee, edit tx: Tx, new: NewDeal) -> Created<DealView> {
 data DealPatch { name: Name?, stage: Stage?, amount: Amount?, close_on: Day?, effective_on: Day? }
 DealPatch is Json { null_is_none = false }
 
-fn update_deal(caller: Employee, edit tx: Tx, id: Id<Deals>, patch: DealPatch) -> DealView {
+fn update_deal(caller: Employee, edit tx: Tx, id: Int, patch: DealPatch) -> DealView {
   deal = error.found(tx.find<Deal>(history.current(access.deals_of(caller)), id))
   effective_on = day_of_change(caller, edit tx, patch.effective_on)
   if effective_on < deal.effective_on {

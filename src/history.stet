@@ -5,8 +5,9 @@ import sql { Row }
 import time { Date }
 import server/db { Tx }
 import server/row
-import server/row_ids { Id }
-import ./access { DealRows, Deals }
+import ./access { DealRows }
+import ./bridge { Movement }
+import ./quarter { Quarter }
 import ./terms { Terms }
 
 // The database's clock is the one that every copy of the server shares.
@@ -23,7 +24,7 @@ pub fn day_up_to(today: Date, field: Str, wanted: Date?) -> Date {
 }
 
 pub data Deal is Row {
-  id: Id<Deals>,
+  id: Int,
   team_id: Int,
   owner_id: Int,
   version: Int,
@@ -45,3 +46,25 @@ pub fn as_of(deals: DealRows, day: Date) -> sql.Rows<Deal> {
 const last_day = Date { year: 9999, month: 12, day: 31 }
 
 pub fn current(deals: DealRows) -> sql.Rows<Deal> { as_of(deals, last_day) }
+
+// Each deal that has ever been due to close in the quarter, as it stood on the two days.
+pub fn movements(
+  edit tx: Tx,
+  deals: DealRows,
+  quarter: Quarter,
+  from: Date,
+  to: Date,
+) -> List<Movement> {
+  ever_due = deals.where("""
+    id in (
+      select version.deal_id from {access.versions_of(deals)} version
+      where version.close_on between {quarter.first_day()} and {quarter.last_day()})
+    """)
+  starting = Map.of(
+    tx.all<Deal>("select * from {as_of(ever_due, from)} deal"),
+    deal => (deal.id, deal.terms),
+  )
+  tx.all<Deal>("select * from {as_of(ever_due, to)} deal").map(deal => {
+    Movement { deal_id: deal.id, name: deal.name, before: starting.get(deal.id), after: deal.terms }
+  })
+}

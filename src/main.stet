@@ -12,12 +12,14 @@ import ./access { Role }
 import ./accounts
 import ./database
 import ./deals
+import ./reports
 import ./teams
 
 fn add_routes(edit router: http.Router<Text>) {
   teams.add_routes(edit router)
   accounts.add_routes(edit router)
   deals.add_routes(edit router)
+  reports.add_routes(edit router)
   router.health("/healthz", () => true)
 }
 

@@ -1,0 +1,88 @@
+import keys
+import server/scenarios { Reply }
+import ./scenes { add_team, admin, new_deal, skip_days, with_server }
+
+with scenarios
+with keys.Keys, keys.KeyChecks = scenes.test_keys()
+
+fn listed_changes(report: Reply) -> List<Text> {
+  List.filled_by(report.int_at("changes.size"), i => {
+    at = "changes.{i}"
+    "{report.int_at("{at}.deal_id")} {report.text_at("{at}.reason")} {report.json_at("{at}.amount")}"
+  })
+}
+
+test "a week's fall is explained deal by deal" {
+  with_server(() => {
+    seller = add_team("east").seller
+    for amount in [100, 200, 300, 400, 500] {
+      _ = new_deal(seller, :proposal, terms.Money.units(amount * 100), "2027-03-20")
+    }
+
+    _ = new_deal(seller, :qualified, 600, "2027-04-01")
+    skip_days(7)
+    _ = new_deal(seller, :prospecting, 70.07, "2027-03-31")
+    for (id, patch) in [
+      (1, `{"stage":"won"}`),
+      (2, `{"stage":"lost"}`),
+      (3, `{"close_on":"2027-04-01"}`),
+      (4, `{"amount":1}`),
+      (4, `{"amount":350.25}`),
+      (6, `{"amount":550,"close_on":"2027-03-31"}`),
+    ] {
+      expect seller.client.patch("/deals/{id}", patch).status() == 200
+    }
+
+    report = admin().get("/quarters/2027-Q1/changes?from=2027-03-01")
+    expect report.json_at("starting_pipeline") == "1500.00"
+    expect report.json_at("ending_pipeline") == "1470.32"
+    expect report.json_at("ending_sales") == "100.00"
+    expect report.json_at("totals")
+      == `{"added":70.07,"won":-100.00,"lost":-200.00,`
+        + `"resized":-99.75,"postponed":-300.00,"pulled_forward":600.00}`
+    expect listed_changes(report) == [
+      "3 postponed -300.00",
+      "2 lost -200.00",
+      "1 won -100.00",
+      "6 resized -50.00",
+      "4 resized -49.75",
+      "7 added 70.07",
+      "6 pulled_forward 600.00",
+    ]
+    expect report.text_at("changes.0.before.close_on") == "2027-03-20"
+    expect report.text_at("changes.0.after.close_on") == "2027-04-01"
+
+    earlier = admin().get("/quarters/2027-Q1/changes?from=2027-03-01&to=2027-03-07")
+    expect listed_changes(earlier).is_empty() and earlier.json_at("ending_pipeline") == "1500.00"
+  })
+}
+
+test "a manager's report is of their team, and a director's of any or all" {
+  with_server(() => {
+    (east, west) = (add_team("east"), add_team("west"))
+    _ = new_deal(east.seller, :proposal, 100, "2027-03-20")
+    _ = new_deal(west.seller, :proposal, 20, "2027-03-20")
+    path = "/quarters/2027-Q1/changes?from=2027-02-28"
+    expect admin().get(path).json_at("ending_pipeline") == "120.00"
+    expect admin().get("{path}&team_id={west.id}").json_at("ending_pipeline") == "20.00"
+    expect east.manager.client.get(path).json_at("ending_pipeline") == "100.00"
+    expect east.manager.client.get("{path}&team_id={west.id}").status() == 404
+    expect east.seller.client.get(path).status() == 403
+  })
+}
+
+test "a report needs a quarter, and two days that are in order and have come" {
+  with_server(() => {
+    expect admin().get("/quarters/2027-Q5/changes?from=2027-03-01").status() == 404
+    for days in [
+      "", "from=2027-03-02", "from=2027-03-01&to=2027-03-02", "from=2027-02-02&to=2027-02-01",
+      "from=0000-01-01",
+    ] {
+      expect admin().get("/quarters/2027-Q1/changes?{days}").status() == 400
+    }
+
+    for quarter in ["0001-Q1", "9999-Q4"] {
+      expect admin().get("/quarters/{quarter}/changes?from=0001-01-01").int_at("changes.size") == 0
+    }
+  })
+}
