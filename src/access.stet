@@ -157,3 +157,7 @@ pub fn check_may_backdate(caller: Employee) {
     fail error.forbidden("Only a director can date a change in the past.")
   }
 }
+
+// Every team's deals, since any team may fall back on the company's win rates. package.stet lets
+// only the module that counts them call this.
+pub fn deals_for_win_rates(_: Leader) -> DealRows { Deals.rows() }

@@ -5,10 +5,11 @@ import sql { Row }
 import time { Date }
 import server/db { Tx }
 import server/row
-import ./access { DealRows }
+import ./access { DealRows, Leader }
 import ./bridge { Movement }
 import ./quarter { Quarter }
 import ./terms { Terms }
+import ./win_rates { Cohort }
 
 // The database's clock is the one that every copy of the server shares.
 pub fn today(edit tx: Tx) -> Date { time.date(row.required(tx.one<Moment>("select now()"))) }
@@ -67,4 +68,16 @@ pub fn movements(
   tx.all<Deal>("select * from {as_of(ever_due, to)} deal").map(deal => {
     Movement { deal_id: deal.id, name: deal.name, before: starting.get(deal.id), after: deal.terms }
   })
+}
+
+// Counts the whole company's deals, each once for every stage that it had been at by `day`.
+pub fn cohorts(edit tx: Tx, leader: Leader, day: Date) -> List<Cohort> {
+  deals = access.deals_for_win_rates(leader)
+  tx.all<Cohort>("""
+    select deal.team_id, visit.stage as reached, deal.stage as now_at, count(*) as deals
+    from {as_of(deals, day)} deal join (
+      select distinct deal_id, stage from {access.versions_of(deals)} where effective_on <= {day}
+    ) visit on visit.deal_id = deal.id
+    group by deal.team_id, visit.stage, deal.stage
+    """)
 }

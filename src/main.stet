@@ -33,6 +33,7 @@ pub fn main() {
     fail config.invalid("ADMIN_TOKEN", "it's under 16 bytes, so it could be guessed")
   }
 
+  min_finished_deals = settings.int("MIN_FINISHED_DEALS", min: 1) else 10
   http_config = http.Config { max_body: 65_536, staff_role: Int(Role.director) }
 
   // Check the settings first, since a migration can't be undone.
@@ -46,7 +47,7 @@ pub fn main() {
   // Up to four cores serve requests. They share what's created above, and the database's
   // connections.
   cores.each(config.core_count(port), _ => {
-    with Db = opened {
+    with Db = opened, settings.Given = settings.give(reports.Policy { min_finished_deals }) {
       http.serve(
         host,
         port,

@@ -2,6 +2,7 @@
 import error
 import format
 import json { Json }
+import settings
 import time { Date }
 import server/db { Tx }
 import server/http
@@ -11,19 +12,26 @@ import ./bridge { Bridge }
 import ./history
 import ./quarter { Quarter }
 import ./teams { Team }
-import ./terms { Day }
+import ./terms { Day, Stage, open_stages }
+import ./win_rates { Minimum, RateView, WinRate }
+
+pub data Policy { min_finished_deals: Minimum }
 
 pub fn add_routes(edit router: http.Router<Text>) {
   router.query("GET /quarters/:quarter/changes", show_changes)
+  router.query("GET /win-rates", show_win_rates)
 }
 
+data Scope { teams: List<Team>, deals: DealRows }
+
 // With no `team_id`, a report covers all that the caller may see. Another's team gets 404.
-fn deals_in_report(leader: Leader, edit tx: Tx, team_id: Int?) -> DealRows {
-  deals = access.deals_of(leader.employee)
-  id = team_id else return deals
-  _ = error.found(tx.find<Team>(access.visible_teams(leader.employee), id))
-  deals.where("team_id = {id}")
+fn scope_of(leader: Leader, edit tx: Tx, team_id: Int?) -> Scope {
+  (teams, deals) = (access.visible_teams(leader.employee), access.deals_of(leader.employee))
+  id = team_id else return Scope { teams: tx.all<Team>("select * from {teams} order by id"), deals }
+  Scope { teams: [error.found(tx.find<Team>(teams, id))], deals: deals.where("team_id = {id}") }
 }
+
+// ## Changes
 
 data ChangesQuery is http.Query { from: Day, to: Day?, team_id: Int? }
 data ChangesReport is Json { quarter: Quarter, from: Date, to: Date, bridge: format.Flat<Bridge> }
@@ -36,12 +44,48 @@ fn show_changes(
 ) -> ChangesReport {
   to = history.day_up_to(history.today(edit tx), "to", query.to)
   error.check(query.from <= to, "`from` can't be after `to`.")
-  deals = deals_in_report(leader, edit tx, query.team_id)
-  movements = history.movements(edit tx, deals, quarter, query.from, to)
+  scope = scope_of(leader, edit tx, query.team_id)
+  movements = history.movements(edit tx, scope.deals, quarter, query.from, to)
   ChangesReport {
     quarter,
     from: query.from,
     to,
     bridge: format.Flat(bridge.explain(quarter, movements)),
   }
+}
+
+// ## Win rates
+
+data DayQuery is http.Query { as_of: Day?, team_id: Int? }
+
+data StageRate { stage: Stage, win_rate: RateView? }
+StageRate is Json { writes_null = true }
+
+data TeamRates is Json { team: Team, stages: List<StageRate> }
+
+data RatesReport is Json {
+  as_of: Date,
+  min_finished_deals: Int,
+  company: List<StageRate>,
+  teams: List<TeamRates>,
+}
+
+fn show_win_rates(leader: Leader, edit tx: Tx, query: DayQuery) -> RatesReport {
+  as_of = history.day_up_to(history.today(edit tx), "as_of", query.as_of)
+  scope = scope_of(leader, edit tx, query.team_id)
+  cohorts = history.cohorts(edit tx, leader, as_of)
+  minimum = settings.Given<Policy>.get().min_finished_deals
+  company = by_stage(stage => win_rates.for_company(cohorts, stage))
+  teams = scope.teams.map(team => {
+    TeamRates {
+      team,
+      stages: by_stage(stage => win_rates.for_team(cohorts, team.id, stage, minimum)),
+    }
+  })
+
+  RatesReport { as_of, min_finished_deals: minimum, company, teams }
+}
+
+fn by_stage(rate_at: fn(Stage) -> WinRate?) -> List<StageRate> {
+  open_stages.map(stage => StageRate { stage, win_rate: rate_at(stage).map(rate => rate.view()) })
 }

@@ -86,3 +86,47 @@ test "a report needs a quarter, and two days that are in order and have come" {
     }
   })
 }
+
+// Adds a deal at the first of the stages, and moves it through the others.
+fn work_deal(owner: scenes.Person, stages: [Stage]) {
+  id = new_deal(owner, stages[0], 100, "2027-03-01")
+  for stage in stages[1..] {
+    patch = json.object().put("stage", stage).finish()
+    expect owner.client.patch("/deals/{id}", patch).status() == 200
+  }
+}
+
+test "win rates count each finished deal once at every stage that it was at" {
+  with_server(() => {
+    (east, west) = (add_team("east"), add_team("west"))
+    work_deal(east.seller, [:qualified, :proposal, :qualified, :proposal, :won])
+    work_deal(east.seller, [:qualified, :lost])
+    work_deal(east.seller, [:proposal, :won, :negotiation])
+    work_deal(west.seller, [:proposal, :lost])
+    work_deal(west.seller, [:proposal, :lost])
+    work_deal(west.seller, [:won])
+
+    report = east.manager.client.get("/win-rates")
+    expect report.int_at("teams.size") == 1
+    expect report.json_at("teams.0.stages")
+      == `[{"stage":"prospecting","win_rate":null},`
+        + `{"stage":"qualified","win_rate":{"basis":"team","won":1,"finished":2,"rate":0.5000}},`
+        + `{"stage":"proposal","win_rate":{"basis":"company","won":1,"finished":3,"rate":0.3333}},`
+        + `{"stage":"negotiation","win_rate":null}]`
+    expect report.json_at("company.2") == report.json_at("teams.0.stages.2")
+    expect admin().get("/win-rates").json_at("teams.1.stages.2.win_rate")
+      == `{"basis":"team","won":0,"finished":2,"rate":0.0000}`
+  })
+}
+
+test "a past day's win rates leave out what finished later" {
+  with_server(() => {
+    seller = add_team("east").seller
+    work_deal(seller, [:proposal])
+    skip_days(1)
+    _ = seller.client.patch("/deals/1", `{"stage":"won","close_on":"2027-03-01"}`)
+    expect admin().get("/win-rates").int_at("company.2.win_rate.won") == 1
+    expect admin().get("/win-rates?as_of=2027-03-01").json_at("company.2.win_rate") == "null"
+    expect admin().get("/win-rates?as_of=2027-03-03").status() == 400
+  })
+}

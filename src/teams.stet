@@ -18,10 +18,11 @@ pub type Name = Text
   where not it.is_blank() and it.char_count() <= 200, "must have 1 to 200 characters"
 
 data NewTeam is Json { name: Name }
-pub data Team is Json, Row { id: Id<Teams>, name: Text }
+data AddedTeam is Json, Row { id: Id<Teams>, name: Text }
+pub data Team is Json, Row { id: Int, name: Text }
 
-fn add_team(director: Director, edit tx: Tx, new: NewTeam) -> Created<Team> {
-  added = tx.execute_one<Team>("""
+fn add_team(director: Director, edit tx: Tx, new: NewTeam) -> Created<AddedTeam> {
+  added = tx.execute_one<AddedTeam>("""
     insert into {access.editable_teams(director)} (name) values ({new.name})
     on conflict (name) do nothing returning *
     """)

@@ -23,6 +23,8 @@ pub table Stage | is_open: Bool {
 pub Stage is Json
 pub Stage is Row
 
+pub const open_stages: List<Stage> = Stage.all.filter(stage => stage.is_open)
+
 // `close_on` is the day that a deal is expected to close, or for a won deal, the day that it did.
 pub data Terms { stage: Stage, amount: Amount, close_on: Date }
 pub Terms is Json

@@ -1,0 +1,90 @@
+// Learns how often the deals that reached a stage went on to be won.
+import json { Json }
+import sql { Row }
+import ./terms { Stage }
+
+// Counts a team's deals that have ever been at the stage `reached`, and are now at `now_at`.
+pub data Cohort { team_id: Int, reached: Stage, now_at: Stage, deals: Size }
+pub Cohort is Row
+
+// How many finished deals a team needs at a stage, for its own rate to be used.
+pub type Minimum = Int where it >= 1
+
+pub type Basis = team | company
+pub Basis is Json
+
+// It's kept as a fraction, so that an amount is rounded only once.
+pub data WinRate { basis: Basis, won: Int, finished: Int }
+  where 0 <= won <= finished and finished >= 1
+
+// The deals that reached `stage` and are now at `outcome`, in one team or in all of them.
+spec fn count(cohorts: [Cohort], team_id: Int?, stage: Stage, outcome: Stage) -> Int {
+  cohorts.sum(cohort => {
+    is_ours = team_id is none or team_id == cohort.team_id
+    if is_ours and cohort.reached == stage and cohort.now_at == outcome { cohort.deals } else { 0 }
+  })
+}
+
+spec fn count_finished(cohorts: [Cohort], team_id: Int?, stage: Stage) -> Int {
+  count(cohorts, team_id, stage, :won) + count(cohorts, team_id, stage, :lost)
+}
+
+// Returns the team's own rate if it has enough finished deals, and otherwise the company's. It's
+// none if nobody has finished a deal that reached this stage.
+pub fn for_team(cohorts: [Cohort], team_id: Int, stage: Stage, minimum: Minimum) -> WinRate? {
+  claim (result is none) == (count_finished(cohorts, none, stage) == 0)
+  claim if result is some(rate) {
+    (rate.basis is :team) == (count_finished(cohorts, team_id, stage) >= minimum)
+  }
+
+  claim if result is some(rate) {
+    whose = if rate.basis is :team { some(team_id) } else { none }
+    rate.won == count(cohorts, whose, stage, :won)
+      and rate.finished == count_finished(cohorts, whose, stage)
+  }
+
+  (won, finished) = tally(cohorts, team_id, stage)
+  if finished >= minimum { return WinRate { basis: :team, won, finished } }
+  for_company(cohorts, stage)
+}
+
+pub fn for_company(cohorts: [Cohort], stage: Stage) -> WinRate? {
+  claim (result is none) == (count_finished(cohorts, none, stage) == 0)
+  claim if result is some(rate) {
+    rate.basis is :company
+      and rate.won == count(cohorts, none, stage, :won)
+      and rate.finished == count_finished(cohorts, none, stage)
+  }
+
+  (won, finished) = tally(cohorts, none, stage)
+  if finished == 0 { none } else { WinRate { basis: :company, won, finished } }
+}
+
+// Returns how many deals were won, and how many have finished.
+fn tally(cohorts: [Cohort], team_id: Int?, stage: Stage) -> (Int, Int) {
+  claim result.0 == count(cohorts, team_id, stage, :won)
+  claim result.1 == count_finished(cohorts, team_id, stage)
+
+  var won = 0, finished = 0
+  for at, cohort in cohorts {
+    invariant won == count(cohorts[..at], team_id, stage, :won)
+    invariant finished == count_finished(cohorts[..at], team_id, stage)
+
+    if cohort.reached != stage or cohort.now_at.is_open { continue }
+    if team_id is some(id) and id != cohort.team_id { continue }
+    finished += cohort.deals
+    if cohort.now_at is :won { won += cohort.deals }
+  }
+
+  (won, finished)
+}
+
+pub type Share = Decimal(4)
+
+pub data RateView { basis: Basis, won: Int, finished: Int, rate: Share }
+pub RateView is Json
+
+pub fn WinRate.view(self) -> RateView {
+  rate = Share.from_ratio(@won, @finished, :half_even) else panic("a rate is from 0 to 1")
+  RateView { basis: @basis, won: @won, finished: @finished, rate }
+}
