@@ -7,6 +7,7 @@ import server/db { Tx }
 import server/row
 import ./access { DealRows, Leader }
 import ./bridge { Movement }
+import ./forecast { Holding }
 import ./quarter { Quarter }
 import ./terms { Terms }
 import ./win_rates { Cohort }
@@ -48,6 +49,15 @@ const last_day = Date { year: 9999, month: 12, day: 31 }
 
 pub fn current(deals: DealRows) -> sql.Rows<Deal> { as_of(deals, last_day) }
 
+// No other deal can matter to the quarter, so its reports needn't look at years of them.
+fn ever_due_in(deals: DealRows, quarter: Quarter) -> DealRows {
+  deals.where("""
+    id in (
+      select version.deal_id from {access.versions_of(deals)} version
+      where version.close_on between {quarter.first_day()} and {quarter.last_day()})
+    """)
+}
+
 // Each deal that has ever been due to close in the quarter, as it stood on the two days.
 pub fn movements(
   edit tx: Tx,
@@ -56,11 +66,7 @@ pub fn movements(
   from: Date,
   to: Date,
 ) -> List<Movement> {
-  ever_due = deals.where("""
-    id in (
-      select version.deal_id from {access.versions_of(deals)} version
-      where version.close_on between {quarter.first_day()} and {quarter.last_day()})
-    """)
+  ever_due = ever_due_in(deals, quarter)
   starting = Map.of(
     tx.all<Deal>("select * from {as_of(ever_due, from)} deal"),
     deal => (deal.id, deal.terms),
@@ -79,5 +85,14 @@ pub fn cohorts(edit tx: Tx, leader: Leader, day: Date) -> List<Cohort> {
       select distinct deal_id, stage from {access.versions_of(deals)} where effective_on <= {day}
     ) visit on visit.deal_id = deal.id
     group by deal.team_id, visit.stage, deal.stage
+    """)
+}
+
+// Totals the deals that, on `day`, had a closing date in the quarter.
+pub fn holdings(edit tx: Tx, deals: DealRows, quarter: Quarter, day: Date) -> List<Holding> {
+  tx.all<Holding>("""
+    select team_id, stage, sum(amount) as amount from {as_of(ever_due_in(deals, quarter), day)} deal
+    where close_on between {quarter.first_day()} and {quarter.last_day()}
+    group by team_id, stage
     """)
 }

@@ -9,6 +9,7 @@ import server/http
 import server/verbs { Verbs }
 import ./access { DealRows, Leader }
 import ./bridge { Bridge }
+import ./forecast { Figures, StageForecast }
 import ./history
 import ./quarter { Quarter }
 import ./teams { Team }
@@ -20,6 +21,7 @@ pub data Policy { min_finished_deals: Minimum }
 pub fn add_routes(edit router: http.Router<Text>) {
   router.query("GET /quarters/:quarter/changes", show_changes)
   router.query("GET /win-rates", show_win_rates)
+  router.query("GET /quarters/:quarter/forecast", show_forecast)
 }
 
 data Scope { teams: List<Team>, deals: DealRows }
@@ -88,4 +90,30 @@ fn show_win_rates(leader: Leader, edit tx: Tx, query: DayQuery) -> RatesReport {
 
 fn by_stage(rate_at: fn(Stage) -> WinRate?) -> List<StageRate> {
   open_stages.map(stage => StageRate { stage, win_rate: rate_at(stage).map(rate => rate.view()) })
+}
+
+// ## The forecast
+
+data TeamForecast { team: Team, figures: Figures, stages: List<StageForecast> }
+TeamForecast is Json { writes_null = true }
+
+data ForecastReport is Json {
+  quarter: Quarter,
+  as_of: Date,
+  total: Figures,
+  teams: List<TeamForecast>,
+}
+
+fn show_forecast(leader: Leader, edit tx: Tx, quarter: Quarter, query: DayQuery) -> ForecastReport {
+  as_of = history.day_up_to(history.today(edit tx), "as_of", query.as_of)
+  scope = scope_of(leader, edit tx, query.team_id)
+  holdings = history.holdings(edit tx, scope.deals, quarter, as_of)
+  cohorts = history.cohorts(edit tx, leader, as_of)
+  minimum = settings.Given<Policy>.get().min_finished_deals
+  teams = scope.teams.map(team => {
+    ours = forecast.for_team(holdings, cohorts, team.id, minimum)
+    TeamForecast { team, figures: ours.figures, stages: ours.stages }
+  })
+
+  ForecastReport { quarter, as_of, total: forecast.sum(teams.map(team => team.figures)), teams }
 }

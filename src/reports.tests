@@ -130,3 +130,28 @@ test "a past day's win rates leave out what finished later" {
     expect admin().get("/win-rates?as_of=2027-03-03").status() == 400
   })
 }
+
+test "each team's open deals are weighted by its own rate or the company's" {
+  with_server(() => {
+    (east, west) = (add_team("east"), add_team("west"))
+    work_deal(east.seller, [:proposal, :won])
+    work_deal(east.seller, [:proposal, :lost])
+    work_deal(west.seller, [:proposal, :lost])
+    _ = new_deal(east.seller, :proposal, 1000, "2027-03-31")
+    _ = new_deal(east.seller, :proposal, 5000, "2027-04-01")
+    _ = new_deal(east.seller, :qualified, 40, "2027-01-01")
+    _ = new_deal(west.seller, :proposal, 1000, "2027-03-31")
+
+    report = admin().get("/quarters/2027-Q1/forecast")
+    east_figures = `{"won":100.00,"pipeline":1040.00,"unrated":40.00,"forecast":600.00}`
+    expect report.json_at("teams.0.figures") == east_figures
+    expect report.json_at("teams.1.stages.2")
+      == `{"stage":"proposal","pipeline":1000.00,`
+        + `"win_rate":{"basis":"company","won":1,"finished":3,"rate":0.3333},"weighted":333.33}`
+    expect report.json_at("total")
+      == `{"won":100.00,"pipeline":2040.00,"unrated":40.00,"forecast":933.33}`
+    expect east.manager.client.get("/quarters/2027-Q1/forecast").json_at("total") == east_figures
+    expect admin().get("/quarters/2027-Q1/forecast?as_of=2027-02-28").json_at("total.pipeline")
+      == "0.00"
+  })
+}
