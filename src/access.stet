@@ -161,3 +161,20 @@ pub fn check_may_backdate(caller: Employee) {
 // Every team's deals, since any team may fall back on the company's win rates. package.stet lets
 // only the module that counts them call this.
 pub fn deals_for_win_rates(_: Leader) -> DealRows { Deals.rows() }
+
+// ## Managers' forecasts
+
+pub type Forecasts {}
+Forecasts is tables.Shared { name = "manager_forecast" }
+
+pub fn own_forecasts(leader: Leader) -> sql.Writable<Forecasts, sql.Everyone> {
+  account = leader.employee.account
+  if account.role is not :manager { fail error.forbidden("Only a manager submits a forecast.") }
+  Forecasts.rows().restrict_to("manager_id = {account.id}")
+}
+
+pub fn visible_forecasts(leader: Leader) -> sql.Rows<Forecasts> {
+  Forecasts.rows()
+    .read_only()
+    .where("team_id in (select team.id from {visible_teams(leader.employee)})")
+}

@@ -68,5 +68,19 @@ pub Migrations is db.Schema {
         """,
     ),
     db.step("index_closing_dates", "create index version_by_close on deal_version (close_on)"),
+    db.step(
+      "create_manager_forecast",
+      """
+        create table manager_forecast (
+          id bigserial primary key,
+          team_id bigint not null,
+          manager_id bigint not null,
+          quarter text not null,
+          submitted_on date not null,
+          amount numeric(19, 2) not null check (amount >= 0),
+          foreign key (team_id, manager_id) references account (team_id, id));
+        create index forecast_by_quarter on manager_forecast (quarter, manager_id, id)
+        """,
+    ),
   ]
 }

@@ -2,10 +2,8 @@
 // often deals at their stage were won.
 import json { Json }
 import sql { Row }
-import ./terms { Money, Stage, open_stages }
+import ./terms { Money, Stage, Total, open_stages }
 import ./win_rates { Cohort, Minimum, RateView, WinRate }
-
-type Total = Money where it >= 0
 
 // The total of a team's deals that are at one stage, and close in the quarter.
 pub data Holding { team_id: Int, stage: Stage, amount: Total }

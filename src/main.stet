@@ -12,6 +12,7 @@ import ./access { Role }
 import ./accounts
 import ./database
 import ./deals
+import ./manager_forecasts
 import ./reports
 import ./teams
 
@@ -19,6 +20,7 @@ fn add_routes(edit router: http.Router<Text>) {
   teams.add_routes(edit router)
   accounts.add_routes(edit router)
   deals.add_routes(edit router)
+  manager_forecasts.add_routes(edit router)
   reports.add_routes(edit router)
   router.health("/healthz", () => true)
 }

@@ -11,9 +11,10 @@ import ./access { DealRows, Leader }
 import ./bridge { Bridge }
 import ./forecast { Figures, StageForecast }
 import ./history
+import ./manager_forecasts { Submission }
 import ./quarter { Quarter }
 import ./teams { Team }
-import ./terms { Day, Stage, open_stages }
+import ./terms { Day, Money, Stage, open_stages }
 import ./win_rates { Minimum, RateView, WinRate }
 
 pub data Policy { min_finished_deals: Minimum }
@@ -94,8 +95,20 @@ fn by_stage(rate_at: fn(Stage) -> WinRate?) -> List<StageRate> {
 
 // ## The forecast
 
-data TeamForecast { team: Team, figures: Figures, stages: List<StageForecast> }
-TeamForecast is Json { writes_null = true }
+// `gap` is how far the manager's forecast is above the service's.
+data ManagerView is Json { manager_id: Int, submitted_on: Date, amount: Money, gap: Money }
+
+fn beside(ours: Figures, theirs: Submission) -> ManagerView {
+  Submission { manager_id, submitted_on, amount, .. } = theirs
+  ManagerView { manager_id, submitted_on, amount, gap: amount - ours.forecast }
+}
+
+data TeamForecast is Json {
+  team: Team,
+  figures: Figures,
+  managers: List<ManagerView>,
+  stages: List<StageForecast>,
+}
 
 data ForecastReport is Json {
   quarter: Quarter,
@@ -107,12 +120,15 @@ data ForecastReport is Json {
 fn show_forecast(leader: Leader, edit tx: Tx, quarter: Quarter, query: DayQuery) -> ForecastReport {
   as_of = history.day_up_to(history.today(edit tx), "as_of", query.as_of)
   scope = scope_of(leader, edit tx, query.team_id)
+  submissions = manager_forecasts.latest(edit tx, leader, quarter, as_of)
   holdings = history.holdings(edit tx, scope.deals, quarter, as_of)
   cohorts = history.cohorts(edit tx, leader, as_of)
   minimum = settings.Given<Policy>.get().min_finished_deals
   teams = scope.teams.map(team => {
     ours = forecast.for_team(holdings, cohorts, team.id, minimum)
-    TeamForecast { team, figures: ours.figures, stages: ours.stages }
+    theirs = submissions.filter(submission => submission.team_id == team.id)
+    managers = theirs.map(submission => beside(ours.figures, submission))
+    TeamForecast { team, figures: ours.figures, managers, stages: ours.stages }
   })
 
   ForecastReport { quarter, as_of, total: forecast.sum(teams.map(team => team.figures)), teams }

@@ -4,6 +4,7 @@ import sql { Row }
 import time { Date }
 
 pub type Money = Decimal(2)
+pub type Total = Money where it >= 0
 
 // At this size, the total of nine million deals still fits in a Money.
 pub type Amount = Money where 0 <= it <= 10_000_000_000
