@@ -1,0 +1,193 @@
+// Tests of the whole server: its reports against a plain model, and who can reach what.
+import json { Json }
+import random
+import server/access_test { Customer }
+import server/scenarios { Reply }
+import ./scenes { SalesTeam, add_team, admin, new_deal, with_server }
+import ./terms
+
+with scenarios
+with Keys, keys.KeyChecks = scenes.test_keys()
+
+// ## The model
+// It keeps a list of what was entered, in cents and with dates as text, and calls none of the
+// server's code. Its days straddle the start of 2027-Q1, which is the quarter that it asks about.
+
+const days: List<Str> = ["2026-12-30", "2026-12-31", "2027-01-01", "2027-01-02"]
+const closing_dates: List<Str> = ["2026-12-31", "2027-01-01", "2027-03-31", "2027-04-01"]
+const stages: List<Str> = ["prospecting", "qualified", "proposal", "negotiation", "won", "lost"]
+const deal_count = 6
+
+type DayIndex = Int where 0 <= it < 4
+type DealIndex = Int where 0 <= it < deal_count
+type StageIndex = Int where 0 <= it < 6
+type Cents = Int where 0 <= it <= 1_000_000_000_000
+
+data Entry { deal: DealIndex, day: DayIndex, stage: StageIndex, cents: Cents, close: DayIndex }
+type Entries = List<Entry> where it.size <= 24
+
+fn Entry.team(self) -> Int { @deal % 2 }
+fn Entry.is_at(self, stage: Str) -> Bool { stages[@stage] == stage }
+fn Entry.is_open(self) -> Bool { not @is_at("won") and not @is_at("lost") }
+
+fn Entry.close_on(self) -> Str {
+  if @is_at("won") { days[@day] } else { closing_dates[@close] }
+}
+
+fn Entry.is_due(self) -> Bool { "2027-01-01" <= @close_on() <= "2027-03-31" }
+
+fn deals_on(log: [Entry], day: Int) -> List<Entry> {
+  var deals = Map<Int, Entry>()
+  for entry in log {
+    if entry.day <= day { deals[entry.deal] = entry }
+  }
+
+  deals.values()
+}
+
+fn cents_due(deals: [Entry], counts: fn(Entry) -> Bool) -> Int {
+  deals.filter(deal => deal.is_due() and counts(deal)).sum(deal => deal.cents)
+}
+
+// The finished deals that a team's win rate is learned from. The scenes' minimum is 2.
+fn sample(log: [Entry], day: Int, team: Int, stage: Str) -> List<Entry> {
+  company = deals_on(log, day).filter(deal => {
+    not deal.is_open()
+      and log.any(past => past.deal == deal.deal and past.day <= day and past.is_at(stage))
+  })
+
+  own = company.filter(deal => deal.team() == team)
+  if own.size >= 2 { own } else { company }
+}
+
+fn forecast_cents(log: [Entry], day: Int, team: Int) -> Int {
+  deals = deals_on(log, day).filter(deal => deal.team() == team)
+  var total = cents_due(deals, deal => deal.is_at("won"))
+  for stage in stages[..4] {
+    finished = sample(log, day, team, stage)
+    if finished.is_empty() { continue }
+    share = cents_due(deals, deal => deal.is_at(stage)) * finished.count(deal => deal.is_at("won"))
+    (whole, rest) = (share / finished.size, share % finished.size)
+    rounds_up = rest * 2 > finished.size or (rest * 2 == finished.size and whole % 2 == 1)
+    total += whole + if rounds_up { 1 } else { 0 }
+  }
+
+  total
+}
+
+// ## The server against the model
+
+fn enter(log: [Entry], teams: [SalesTeam]) {
+  var ids = Map<Int, Int>()
+  for entry in log {
+    body = json.object()
+      .put("stage", stages[entry.stage])
+      .put("amount", terms.Money.units(entry.cents))
+      .put("close_on", entry.close_on())
+      .put("effective_on", days[entry.day])
+    if ids.get(entry.deal) is some(id) {
+      expect admin().patch("/deals/{id}", body.finish()).status() == 200
+    } else {
+      new = body.put("name", "deal").put("owner_id", teams[entry.team()].seller.id)
+      ids[entry.deal] = admin().post("/deals", new.finish()).int_at("id")
+    }
+  }
+}
+
+fn cents_at(report: Reply, path: Str) -> Int {
+  report.json_at(path).replace(".", "").to_int() else panic("{path} isn't an amount")
+}
+
+fn check_changes(log: [Entry], from: Int, to: Int) {
+  report = admin().get("/quarters/2027-Q1/changes?from={days[from]}&to={days[to]}")
+  (before, after) = (deals_on(log, from), deals_on(log, to))
+  (starting, ending) = (cents_due(before, Entry.is_open), cents_due(after, Entry.is_open))
+  expect cents_at(report, "starting_pipeline") == starting
+  expect cents_at(report, "ending_pipeline") == ending
+  expect cents_at(report, "starting_sales") == cents_due(before, deal => deal.is_at("won"))
+  expect cents_at(report, "ending_sales") == cents_due(after, deal => deal.is_at("won"))
+
+  var listed = Map<(Int, Text), Int>()
+  for i in 0..report.int_at("changes.size") {
+    key = (report.int_at("changes.{i}.deal_id"), report.text_at("changes.{i}.reason"))
+    expect not listed.has(key)
+    listed[key] = cents_at(report, "changes.{i}.amount")
+  }
+
+  expect starting + listed.values().sum() == ending
+  for reason in ["added", "won", "lost", "resized", "postponed", "pulled_forward"] {
+    lines = listed.entry_list().filter(line => line.key.1 == reason)
+    expect cents_at(report, "totals.{reason}") == lines.sum(line => line.value)
+  }
+}
+
+fn check_forecast(log: [Entry], day: Int) {
+  report = admin().get("/quarters/2027-Q1/forecast?as_of={days[day]}")
+  expected = [forecast_cents(log, day, 0), forecast_cents(log, day, 1)]
+  for team, cents in expected {
+    expect cents_at(report, "teams.{team}.figures.forecast") == cents
+  }
+
+  expect cents_at(report, "total.forecast") == expected.sum()
+  expect cents_at(report, "total.pipeline") == cents_due(deals_on(log, day), Entry.is_open)
+}
+
+fn check_reports(entries: [Entry]) {
+  log = entries.sorted_by(entry => entry.day)
+  with_server(() => {
+    enter(log, [add_team("east"), add_team("west")])
+    for to in 0..days.size {
+      check_forecast(log, to)
+      for from in 0..to { check_changes(log, from, to) }
+    }
+  })
+}
+
+test "the reports agree with a plain list of what was entered" (entries: Entries) {
+  set_time_limit(5m)
+  check_reports(entries)
+}
+
+// Generated lists tend to be short, and a team's own win rate takes a longer history.
+test "the reports agree with the list after a busy four days" {
+  set_time_limit(5m)
+  var rng = random.new(each(0..12))
+  check_reports(List.filled_by(30, _ => Entry {
+    deal: rng.below(deal_count),
+    day: rng.below(4),
+    stage: rng.below(6),
+    cents: rng.below(100_000),
+    close: rng.below(4),
+  }))
+}
+
+// ## Access
+
+fn set_up_team(name: Str) -> Customer {
+  team = add_team(name)
+  (manager, seller) = (team.manager.client, team.seller.client)
+  id = new_deal(team.seller, :proposal, 100, "2027-03-20")
+  _ = new_deal(team.seller, :won, 200, "2027-03-01")
+  _ = admin().post("/accounts", json.object().put("name", "boss").put("role", "director").finish())
+  _ = seller.patch("/deals/{id}", `{"amount":80}`)
+  _ = manager.post("/quarters/2027-Q1/forecast", `{"amount":500}`)
+  _ = manager.get("/quarters/2027-Q1/changes?from=2027-02-28&team_id={team.id}")
+  _ = manager.get("/quarters/2027-Q1/forecast?team_id={team.id}")
+  _ = manager.get("/win-rates?team_id={team.id}")
+  for list in ["/accounts", "/deals", "/deals/{id}/history"] {
+    _ = manager.get("{list}?after={manager.get("{list}?limit=1").text_at("next")}")
+  }
+
+  Customer {
+    people: [manager, seller],
+    staff: [admin()],
+    staff_only: ["POST /teams", "POST /accounts", "/accounts/:id/token"],
+    refused: [(seller, "/quarters/*"), (seller, "/win-rates")],
+  }
+}
+
+// This finds each route by itself, including any that are added later.
+test "each route keeps teams apart" {
+  set_time_limit(5m)
+  access_test.run(with_server, set_up_team)
+}
