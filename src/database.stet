@@ -67,7 +67,6 @@ pub Migrations is db.Schema {
             and earlier.effective_on <= new.effective_on)
         """,
     ),
-    db.step("index_closing_dates", "create index version_by_close on deal_version (close_on)"),
     db.step(
       "create_manager_forecast",
       """

@@ -9,7 +9,7 @@ import ./access { DealRows, Leader }
 import ./bridge { Movement }
 import ./forecast { Holding }
 import ./quarter { Quarter }
-import ./terms { Terms }
+import ./terms { Amount, Stage, Terms }
 import ./win_rates { Cohort }
 
 // The database's clock is the one that every copy of the server shares.
@@ -49,16 +49,24 @@ const last_day = Date { year: 9999, month: 12, day: 31 }
 
 pub fn current(deals: DealRows) -> sql.Rows<Deal> { as_of(deals, last_day) }
 
-// No other deal can matter to the quarter, so its reports needn't look at years of them.
-fn ever_due_in(deals: DealRows, quarter: Quarter) -> DealRows {
-  deals.where("""
-    id in (
-      select version.deal_id from {access.versions_of(deals)} version
-      where version.close_on between {quarter.first_day()} and {quarter.last_day()})
-    """)
+// ## What the reports read
+// These look up each deal's versions by its key, in a lateral subquery. An ordinary join can get a
+// quadratic plan just after an import, when the database has no statistics yet.
+
+data MovementRow is Row {
+  id: Int,
+  name: Text,
+  after: Terms,
+  old_stage: Stage?,
+  old_amount: Amount?,
+  old_close_on: Date?,
 }
 
-// Each deal that has ever been due to close in the quarter, as it stood on the two days.
+fn MovementRow.before(self) -> Terms? {
+  Terms { stage: try @old_stage, amount: try @old_amount, close_on: try @old_close_on }
+}
+
+// The deals that had a closing date in the quarter on either of the two days.
 pub fn movements(
   edit tx: Tx,
   deals: DealRows,
@@ -66,13 +74,19 @@ pub fn movements(
   from: Date,
   to: Date,
 ) -> List<Movement> {
-  ever_due = ever_due_in(deals, quarter)
-  starting = Map.of(
-    tx.all<Deal>("select * from {as_of(ever_due, from)} deal"),
-    deal => (deal.id, deal.terms),
-  )
-  tx.all<Deal>("select * from {as_of(ever_due, to)} deal").map(deal => {
-    Movement { deal_id: deal.id, name: deal.name, before: starting.get(deal.id), after: deal.terms }
+  (first, last) = (quarter.first_day(), quarter.last_day())
+  rows = tx.all<MovementRow>("""
+    select later.id, later.name, later.stage, later.amount, later.close_on,
+      earlier.stage as old_stage, earlier.amount as old_amount, earlier.close_on as old_close_on
+    from {as_of(deals, to)} later left join lateral (
+      select * from {as_of(deals, from)} same where same.id = later.id limit 1) earlier on true
+    where later.close_on between {first} and {last} or earlier.close_on between {first} and {last}
+    """)
+  rows.map(deal => Movement {
+    deal_id: deal.id,
+    name: deal.name,
+    before: deal.before(),
+    after: deal.after,
   })
 }
 
@@ -81,9 +95,9 @@ pub fn cohorts(edit tx: Tx, leader: Leader, day: Date) -> List<Cohort> {
   deals = access.deals_for_win_rates(leader)
   tx.all<Cohort>("""
     select deal.team_id, visit.stage as reached, deal.stage as now_at, count(*) as deals
-    from {as_of(deals, day)} deal join (
-      select distinct deal_id, stage from {access.versions_of(deals)} where effective_on <= {day}
-    ) visit on visit.deal_id = deal.id
+    from {as_of(deals, day)} deal cross join lateral (
+      select distinct stage from {access.versions_of(deals)}
+      where deal_id = deal.id and effective_on <= {day}) visit
     group by deal.team_id, visit.stage, deal.stage
     """)
 }
@@ -91,7 +105,7 @@ pub fn cohorts(edit tx: Tx, leader: Leader, day: Date) -> List<Cohort> {
 // Totals the deals that, on `day`, had a closing date in the quarter.
 pub fn holdings(edit tx: Tx, deals: DealRows, quarter: Quarter, day: Date) -> List<Holding> {
   tx.all<Holding>("""
-    select team_id, stage, sum(amount) as amount from {as_of(ever_due_in(deals, quarter), day)} deal
+    select team_id, stage, sum(amount) as amount from {as_of(deals, day)} deal
     where close_on between {quarter.first_day()} and {quarter.last_day()}
     group by team_id, stage
     """)

@@ -20,9 +20,12 @@ import ./win_rates { Minimum, RateView, WinRate }
 pub data Policy { min_finished_deals: Minimum }
 
 pub fn add_routes(edit router: http.Router<Text>) {
-  router.query("GET /quarters/:quarter/changes", show_changes)
-  router.query("GET /win-rates", show_win_rates)
-  router.query("GET /quarters/:quarter/forecast", show_forecast)
+  // A report can cover every deal in the company, which is more than the usual limits allow for.
+  router.with(http.Options { cpu: 5s, memory: 1 << 30 }, reports => {
+    reports.query("GET /quarters/:quarter/changes", show_changes)
+    reports.query("GET /win-rates", show_win_rates)
+    reports.query("GET /quarters/:quarter/forecast", show_forecast)
+  })
 }
 
 data Scope { teams: List<Team>, deals: DealRows }

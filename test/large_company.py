@@ -1,0 +1,107 @@
+#!/usr/bin/env python3
+"""Runs the built server with many people saving at once, and then on a large company's deals."""
+import json
+import os
+import subprocess
+import time
+import urllib.request
+from concurrent.futures import ThreadPoolExecutor
+from decimal import Decimal
+
+TOKEN = "the-admin-token-for-this-script"
+TEAMS = int(os.environ.get("TEAMS", 200))
+DEALS = int(os.environ.get("DEALS", 50_000))
+LARGEST_AMOUNT = 10_000_000_000
+
+
+def call(method, path, body=None):
+    request = urllib.request.Request(
+        os.environ["URL"] + path,
+        data=None if body is None else json.dumps(body).encode(),
+        headers={"authorization": f"Bearer {TOKEN}", "content-type": "application/json"},
+        method=method,
+    )
+    with urllib.request.urlopen(request, timeout=60) as reply:
+        return json.load(reply, parse_float=Decimal)
+
+
+def timed_get(path):
+    began = time.monotonic()
+    reply = call("GET", path)
+    print(f"{time.monotonic() - began:.2f} s  {path}", flush=True)
+    return reply
+
+
+def wait_until_up():
+    for _ in range(300):
+        try:
+            return urllib.request.urlopen(os.environ["URL"] + "/healthz").close()
+        except OSError:
+            time.sleep(0.1)
+    raise SystemExit("the server didn't start")
+
+
+def check_simultaneous_changes():
+    team = call("POST", "/teams", {"name": "busy"})["id"]
+    owner = call("POST", "/accounts", {"name": "ann", "role": "salesperson", "team_id": team})["id"]
+    new = {"name": "shared", "stage": "proposal", "amount": 0, "close_on": "2030-01-01"}
+    deals = [call("POST", "/deals", {**new, "owner_id": owner})["id"] for _ in range(4)]
+    amounts = range(1, 201)
+    with ThreadPoolExecutor(16) as pool:
+        list(pool.map(lambda n: call("PATCH", f"/deals/{deals[n % 4]}", {"amount": n}), amounts))
+
+    kept = [v["amount"] for deal in deals for v in call("GET", f"/deals/{deal}/history")["items"][1:]]
+    assert sorted(kept) == list(amounts), kept
+
+
+# Every deal has the longest name and the largest amount, and changes in three ways: it's pulled
+# forward into 2026-Q1, it shrinks by a cent, and one in four is won. Another one in four is lost.
+# The tables aren't analyzed, so the reports have to be quick just after an import.
+def add_large_company():
+    subprocess.run(["psql", "-q", "-v", "ON_ERROR_STOP=1", os.environ["DATABASE_URL"]], check=True, text=True, input=f"""
+        insert into team (id, name) select 100 + n, 'team ' || n from generate_series(0, {TEAMS - 1}) n;
+        insert into account (id, name, role, team_id)
+          select id, 'seller', 'salesperson', id from team where id >= 100;
+        insert into deal (id, team_id, owner_id)
+          select 100 + n, 100 + n / 4 % {TEAMS}, 100 + n / 4 % {TEAMS} from generate_series(0, {DEALS - 1}) n;
+        insert into deal_version (deal_id, version, effective_on, changed_by, name, stage, amount, close_on)
+          select id, 1, date '2026-01-05', 1, repeat('n', 200), 'proposal', {LARGEST_AMOUNT}, date '2026-04-01'
+          from deal where id >= 100
+          union all
+          select id, 2, date '2026-01-12', 1, repeat('n', 200),
+            (array['won', 'lost', 'proposal', 'proposal'])[id % 4 + 1], {LARGEST_AMOUNT} - 0.01, date '2026-01-12'
+          from deal where id >= 100;
+        """)
+
+
+def check_large_reports():
+    amount = LARGEST_AMOUNT - Decimal("0.01")
+    quarter_of_deals = DEALS // 4
+
+    report = timed_get("/quarters/2026-Q1/changes?from=2026-01-05")
+    assert report["starting_pipeline"] == 0
+    assert report["ending_pipeline"] == 2 * quarter_of_deals * amount
+    assert len(report["changes"]) == 7 * quarter_of_deals
+    assert sum(change["amount"] for change in report["changes"]) == report["ending_pipeline"]
+
+    rates = timed_get("/win-rates")
+    assert rates["min_finished_deals"] == 10
+    rate = rates["company"][2]["win_rate"]
+    assert (rate["won"], rate["finished"]) == (quarter_of_deals, 2 * quarter_of_deals), rate
+
+    total = timed_get("/quarters/2026-Q1/forecast")["total"]
+    assert total["forecast"] == 2 * quarter_of_deals * amount, total
+
+    assert len(timed_get("/deals")["items"]) == 100
+    assert timed_get(f"/deals/{DEALS}")["version"] == 2
+
+
+server = subprocess.Popen([os.environ["PROGRAM"]], env={**os.environ, "ADMIN_TOKEN": TOKEN})
+try:
+    wait_until_up()
+    check_simultaneous_changes()
+    add_large_company()
+    check_large_reports()
+finally:
+    server.terminate()
+    server.wait()
