@@ -18,3 +18,19 @@ Each has been decided for now, as it says.
 5. A team with too few finished deals gets the company's win rate, and a team with enough gets its own.
 6. The service's forecast is never less than what's been won, or more than that plus the whole pipeline.
 7. A salesperson reaches only their own deals, and a manager only their own team's.
+
+## Other rules that a user would notice
+- A report compares only its two days, so a change that's undone between them isn't listed. Nor is a change of stage alone, a date that moves within the quarter, or anything worth 0.00.
+- If a deal changed in several ways, its date moves first, then its amount, and then it's won. So it crosses between quarters at its old amount, and is resized only in the quarter where it ends up.
+- A deal that's postponed from an earlier quarter raises this one's pipeline, and one that's pulled forward into an earlier quarter lowers it.
+- A lost deal is listed only as lost, at the amount and in the quarter that it had on the first day.
+- A deal that's added and finished between the two days is listed as added, and as won or lost.
+- A finished deal can be corrected or reopened. A revived loss is listed as added, and a win that's undone or reduced as a positive `won`.
+- A won deal's closing date becomes the day that it was won, unless the request gives an earlier one. It can't be later.
+- An open deal whose closing date has passed stays in that date's quarter until someone updates it.
+- A change can't be dated in the future, or before the deal's last change. An update that changes nothing adds no version.
+- A deal's amount is from 0 to 10,000,000,000, and a name has up to 200 characters.
+- Deals and accounts can't be deleted or moved to another owner, team or role. When someone leaves, their token is revoked, and their manager can still update their deals.
+- A deal counts once toward the win rate of each stage that it was ever saved at, and not of a stage that it skipped. "Too few" is judged for each stage, and the company's rate is used however few deals it rests on.
+- Each stage's weighted amount is rounded to the cent, half to even, for each team. The company's forecast is the sum of the teams'.
+- A manager sees the company's counts of won and finished deals, but no other team's deals or amounts.

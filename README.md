@@ -1,3 +1,69 @@
 # Sales Pipeline Changes
 
-An HTTP service on Postgres that explains how a quarter's expected sales changed between two dates. SPEC.md has the brief.
+An HTTP service on Postgres that explains how a quarter's expected sales changed between two dates. Salespeople update their deals, and every change is kept. Reports sort the difference between any two days into deals added, won, lost, resized, postponed or pulled forward. The service also learns win rates by stage, and sets its own forecast beside each manager's. NOTES.md has the choices that were made where SPEC.md is silent.
+
+## Running it
+Postgres 14 or later has to be installed.
+
+    stet build
+    export ADMIN_TOKEN=$(openssl rand -hex 16)
+    kit/bin/with-database tmp/main &    # on a development database, unless DATABASE_URL is set
+
+| Setting | Meaning |
+|-|-|
+| `ADMIN_TOKEN` | The token of the first director, of 16 bytes or more |
+| `DATABASE_URL` | The Postgres database. The server creates its tables |
+| `HOST`, `PORT` | Where it listens, which is 127.0.0.1:8080 by default |
+| `HOSTS` | The names that it answers to, when it's deployed |
+| `MIN_FINISHED_DEALS` | How many finished deals a team needs at a stage to get its own win rate. The default is 10 |
+
+Once it's listening, this enters two deals' history as the director, and asks why the pipeline fell:
+
+    api() { path=$1; shift; curl -s "127.0.0.1:8080$path" -H "Authorization: Bearer $ADMIN_TOKEN" "$@"; echo; }
+    api /teams --json '{"name":"East"}'
+    api /accounts --json '{"name":"Ann","role":"salesperson","team_id":1}'
+    api /deals --json '{"name":"Acme","owner_id":2,"stage":"proposal","amount":5000,"close_on":"2026-12-15","effective_on":"2026-11-02"}'
+    api /deals --json '{"name":"Bolt","owner_id":2,"stage":"proposal","amount":3000,"close_on":"2026-12-20","effective_on":"2026-11-02"}'
+    api /deals/1 -X PATCH --json '{"stage":"won","amount":4500,"effective_on":"2026-11-05"}'
+    api /deals/2 -X PATCH --json '{"close_on":"2027-01-20","effective_on":"2026-11-06"}'
+    api '/quarters/2026-Q4/changes?from=2026-11-02&to=2026-11-09'
+    api /quarters/2027-Q1/forecast
+
+The pipeline goes from 8000.00 to 0.00: Acme was resized (-500.00) and won (-4500.00), and Bolt was postponed (-3000.00).
+
+## Routes
+Send a token as `Authorization: Bearer …`. A salesperson reaches their own deals, a manager their team's, and a director all of them. Amounts are JSON numbers with up to two decimal places. A write that's repeated with the same `Idempotency-Key` header is done once, apart from issuing a token. A list has `items`, up to `limit` (100) of them, and a `next` to pass as `after`. Fields in brackets are optional.
+
+| Route | Who | Takes | Does |
+|-|-|-|-|
+| `POST /teams` | director | `name` | Adds a team |
+| `POST /accounts` | director | `name`, `role`, [`team_id`] | Adds a `salesperson` or a `manager` to a team, or a `director` |
+| `POST`, `DELETE /accounts/:id/token` | director | | Replaces or revokes the account's token |
+| `GET /teams`, `/accounts`, `/deals`, `/deals/:id` | all | | Shows those within reach |
+| `POST /deals` | all | `name`, `stage`, `amount`, `close_on`, [`owner_id`, `effective_on`] | Adds a deal |
+| `PATCH /deals/:id` | all | [`name`, `stage`, `amount`, `close_on`, `effective_on`] | Saves a new version |
+| `GET /deals/:id/history` | all | | Lists every version, with who saved it and when |
+| `GET /quarters/:quarter/changes` | manager, director | `?from`, [`to`, `team_id`] | Explains the change in the pipeline |
+| `GET /win-rates` | manager, director | [`?as_of`, `team_id`] | Gives the company's and each team's rates |
+| `POST /quarters/:quarter/forecast` | manager | `amount` | Submits the sales that they expect of their team, including what's already won |
+| `GET /quarters/:quarter/forecast` | manager, director | [`?as_of`, `team_id`] | Gives the service's forecast beside each manager's |
+| `GET /healthz` | anyone | | Says that the server is up |
+
+The stages are `prospecting`, `qualified`, `proposal`, `negotiation`, `won` and `lost`. A date in a report means the end of that day in UTC, and `to` and `as_of` are today if they're left out.
+
+**The changes report** has `starting_pipeline`, `ending_pipeline`, net `totals` for the six reasons, and the `changes` themselves, with the largest fall first. Each shows the deal `before` and `after`. `starting_sales` and `ending_sales` are what the quarter had won by each day.
+
+**A win rate** is the share that were won, of the finished deals that were ever at a stage. Its `basis` says whether it's the team's or the company's. **The forecast** is what's been won, plus each stage's open deals times its rate. A manager's `gap` is how far their figure is above it.
+
+## What's proved, and what's tested
+These are proved of the calculations, for any deals that they're given:
+- The starting pipeline plus the listed changes equals the ending pipeline to the cent, and so does the starting pipeline plus the six totals. The `won` total is exactly the rise in the quarter's sales, negated.
+- In the breakdown of a deal, an unchanged one has no changes. It's only added if it's new or revived, lost if it's newly lost, resized by the difference in its amount, and postponed or pulled forward if its date crossed the quarter's edge in that direction. What's postponed or pulled out of one quarter enters the other at the same amount.
+- Win rates count only won and lost deals. A team's own are used exactly when it has enough, and otherwise the company's.
+- A team's forecast is at least what it has won, and at most that plus its pipeline. Weighting an amount by a rate is right to within half a cent.
+
+The database checks on every write that no version of a deal is changed or deleted, and that versions are in order of date.
+
+The rest is only tested. That includes the SQL that finds each deal's state on a day and counts deals for the win rates, that each listed change has its reason's label, and that each stage is weighted by its own rate. The server's reports are compared with a plain model on generated histories. Other tests cover who can reach what, retries, and people saving at once.
+
+test/large_company.py runs the built server with 50,000 deals that all changed in one quarter, where a report takes about a second. With 400,000 it takes up to ten. A report's time grows with the number of deals, and it's stopped at 30 seconds.
