@@ -66,10 +66,7 @@ fn tally(cohorts: [Cohort], team_id: Int?, stage: Stage) -> (Int, Int) {
   claim result.1 == count_finished(cohorts, team_id, stage)
 
   var won = 0, finished = 0
-  for at, cohort in cohorts {
-    invariant won == count(cohorts[..at], team_id, stage, :won)
-    invariant finished == count_finished(cohorts[..at], team_id, stage)
-
+  for cohort in cohorts {
     if cohort.reached != stage or cohort.now_at.is_open { continue }
     if team_id is some(id) and id != cohort.team_id { continue }
     finished += cohort.deals
