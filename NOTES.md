@@ -34,3 +34,4 @@ Each has been decided for now, as it says.
 - A deal counts once toward the win rate of each stage that it was ever saved at, and not of a stage that it skipped. "Too few" is judged for each stage, and the company's rate is used however few deals it rests on.
 - Each stage's weighted amount is rounded to the cent, half to even, for each team. The company's forecast is the sum of the teams'.
 - A manager sees the company's counts of won and finished deals, but no other team's deals or amounts.
+- `ADMIN_TOKEN` signs in as account 1, and is only revoked by changing that setting.

@@ -60,10 +60,10 @@ These are proved of the calculations, for any deals that they're given:
 - The starting pipeline plus the listed changes equals the ending pipeline to the cent, and so does the starting pipeline plus the six totals. The `won` total is exactly the rise in the quarter's sales, negated.
 - In the breakdown of a deal, an unchanged one has no changes. It's only added if it's new or revived, lost if it's newly lost, resized by the difference in its amount, and postponed or pulled forward if its date crossed the quarter's edge in that direction. What's postponed or pulled out of one quarter enters the other at the same amount.
 - Win rates count only won and lost deals. A team's own are used exactly when it has enough, and otherwise the company's.
-- A team's forecast is at least what it has won, and at most that plus its pipeline. Weighting an amount by a rate is right to within half a cent.
+- A team's forecast is at least the `won` that's shown beside it, and at most that plus its `pipeline`. Weighting an amount by a rate is right to within half a cent.
 
 The database checks on every write that no version of a deal is changed or deleted, and that versions are in order of date.
 
-The rest is only tested. That includes the SQL that finds each deal's state on a day and counts deals for the win rates, that each listed change has its reason's label, and that each stage is weighted by its own rate. The server's reports are compared with a plain model on generated histories. Other tests cover who can reach what, retries, and people saving at once.
+The rest is only tested. That includes the SQL that finds each deal's state on a day and counts deals for the win rates, that each listed change has its reason's label, the forecast's `won` and `pipeline`, and that each stage is weighted by its own rate. The server's reports are compared with a plain model on generated histories. Other tests cover who can reach what, retries, and people saving at once.
 
 test/large_company.py runs the built server with 50,000 deals that all changed in one quarter, where a report takes about a second. With 400,000 it takes up to ten. A report's time grows with the number of deals, and it's stopped at 30 seconds.
