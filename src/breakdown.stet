@@ -65,11 +65,53 @@ pub spec fn net(parts: Breakdown) -> Money {
   parts.added + parts.won + parts.lost + parts.resized + parts.postponed + parts.pulled_forward
 }
 
+// What NOTES.md says to list for a deal under one reason. It's 0 if that didn't happen.
+pub spec fn effect(quarter: Quarter, before: Terms?, after: Terms, reason: Reason) -> Money {
+  (was_lost, is_lost) = (before?.stage == :lost, after.stage is :lost)
+  ends_inside = quarter.has(after.close_on)
+  match reason {
+    :added if ends_inside and (before is none or (was_lost and not is_lost)) => after.amount
+    :won => in_sales(quarter, before) - in_sales(quarter, after)
+    :lost if is_lost and not was_lost => {
+      first_seen = before else after
+      if quarter.has(first_seen.close_on) { -first_seen.amount } else { 0 }
+    }
+    else => {
+      // The other three only happen to a deal that's there on both days, and lost on neither.
+      was = before else return 0
+      if was_lost or is_lost { return 0 }
+      match reason {
+        :resized if ends_inside => after.amount - was.amount
+        :postponed if after.close_on > was.close_on => crossing(quarter, was, after)
+        :pulled_forward if after.close_on < was.close_on => crossing(quarter, was, after)
+        else => 0
+      }
+    }
+  }
+}
+
+// A deal enters or leaves a quarter at its old amount.
+spec fn crossing(quarter: Quarter, before: Terms, after: Terms) -> Money {
+  match (quarter.has(before.close_on), quarter.has(after.close_on)) {
+    (false, true) => before.amount
+    (true, false) => -before.amount
+    else => 0
+  }
+}
+
 pub fn of_deal(quarter: Quarter, before: Terms?, after: Terms) -> Breakdown {
   claim in_pipeline(quarter, before) + net(result) == in_pipeline(quarter, after)
 
   // What's listed as won is exactly what the quarter's sales rose by.
   claim in_sales(quarter, before) - result.won == in_sales(quarter, after)
+
+  // Each reason is given whenever it happened, at exactly its amount.
+  claim result.added == effect(quarter, before, after, :added)
+  claim result.won == effect(quarter, before, after, :won)
+  claim result.lost == effect(quarter, before, after, :lost)
+  claim result.resized == effect(quarter, before, after, :resized)
+  claim result.postponed == effect(quarter, before, after, :postponed)
+  claim result.pulled_forward == effect(quarter, before, after, :pulled_forward)
 
   // No reason is given unless it happened.
   claim if before == some(after) { result == Breakdown {} }
@@ -140,4 +182,29 @@ pub proof fn quarters_agree(left: Quarter, entered: Quarter, before: Terms, afte
   claim leaving.postponed + entering.postponed == 0
   claim leaving.pulled_forward + entering.pulled_forward == 0
   claim leaving.resized == 0 and leaving.added == 0 and entering.lost == 0
+}
+
+// Whatever else is done to a deal at the same time, bad news can't be passed off as something
+// milder. This doesn't use `effect`, so a mistake there can't carry over.
+pub proof fn bad_news_is_not_disguised(quarter: Quarter, before: Terms, after: Terms) {
+  require before.stage is not (:won | :lost) and quarter.has(before.close_on)
+
+  spec parts = of_deal(quarter, before, after)
+  claim if after.stage is :lost { parts == Breakdown { lost: -before.amount } }
+  claim if after.stage is not :lost and after.close_on > quarter.last_day() {
+    parts == Breakdown { postponed: -before.amount }
+  }
+}
+
+// A deal that's added and finished between the two days is in neither day's pipeline, so the sums
+// would still agree if it were left out.
+pub proof fn brief_deal_is_listed(quarter: Quarter, deal: Terms) {
+  require quarter.has(deal.close_on)
+
+  spec parts = of_deal(quarter, none, deal)
+  claim if deal.stage is :lost {
+    parts == Breakdown { added: deal.amount, lost: -deal.amount }
+  }
+
+  claim if deal.stage is :won { parts == Breakdown { added: deal.amount, won: -deal.amount } }
 }
