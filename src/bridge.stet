@@ -1,6 +1,6 @@
 // Explains how a quarter's pipeline got from its total on one day to its total on another.
 import json { Json }
-import ./breakdown { Breakdown, Reason, in_pipeline, in_sales, net }
+import ./breakdown { Breakdown, Reason, effect, in_pipeline, in_sales, net }
 import ./quarter { Quarter }
 import ./terms { Money, Terms }
 
@@ -28,6 +28,33 @@ pub data Bridge {
 
 pub Bridge is Json
 
+spec fn is_about(change: Change, deal: Movement) -> Bool {
+  change.deal_id == deal.deal_id
+    and change.name == deal.name
+    and change.before == deal.before
+    and change.after == deal.after
+}
+
+spec fn is_true(quarter: Quarter, change: Change) -> Bool {
+  change.amount != 0
+    and change.amount == effect(quarter, change.before, change.after, change.reason)
+}
+
+spec fn times_listed(changes: [Change], deal_id: Int, reason: Reason) -> Int {
+  changes.count(change => change.deal_id == deal_id and change.reason == reason)
+}
+
+// This is 0 or 1, unless two of the deals have the same id.
+spec fn times_happened(quarter: Quarter, deals: [Movement], deal_id: Int, reason: Reason) -> Int {
+  deals.count(
+    deal => deal.deal_id == deal_id and effect(quarter, deal.before, deal.after, reason) != 0
+  )
+}
+
+spec fn total_effect(quarter: Quarter, deals: [Movement], reason: Reason) -> Money {
+  deals.sum(deal => effect(quarter, deal.before, deal.after, reason))
+}
+
 pub fn explain(quarter: Quarter, deals: [Movement]) -> Bridge {
   claim result.starting_pipeline == deals.sum(deal => in_pipeline(quarter, deal.before))
   claim result.ending_pipeline == deals.sum(deal => in_pipeline(quarter, deal.after))
@@ -38,6 +65,24 @@ pub fn explain(quarter: Quarter, deals: [Movement]) -> Bridge {
   claim result.ending_sales == deals.sum(deal => in_sales(quarter, deal.after))
   claim result.starting_sales - result.totals.won == result.ending_sales
 
+  // Each line is true of one of the deals, and all that happened to a deal is listed, just once.
+  claim every change in result.changes { is_true(quarter, change) }
+  claim every change in result.changes {
+    any deal in deals { is_about(change, deal) }
+  }
+
+  claim every id: Int, reason: Reason {
+    times_listed(result.changes, id, reason) == times_happened(quarter, deals, id, reason)
+  }
+
+  claim every reason: Reason {
+    result.totals.of(reason) == total_effect(quarter, deals, reason)
+  }
+
+  claim every i in 1..result.changes.size {
+    result.changes[i - 1].amount <= result.changes[i].amount
+  }
+
   var changes = List<Change>(), totals = Breakdown {}
   for at, deal in deals {
     invariant deals[..at].sum(done => in_pipeline(quarter, done.before)) + net(totals)
@@ -45,6 +90,18 @@ pub fn explain(quarter: Quarter, deals: [Movement]) -> Bridge {
     invariant deals[..at].sum(done => in_sales(quarter, done.before)) - totals.won
       == deals[..at].sum(done => in_sales(quarter, done.after))
     invariant changes.sum(change => change.amount) == net(totals)
+    invariant every change in changes { is_true(quarter, change) }
+    invariant every change in changes {
+      any done in deals { is_about(change, done) }
+    }
+
+    invariant every id: Int, reason: Reason {
+      times_listed(changes, id, reason) == times_happened(quarter, deals[..at], id, reason)
+    }
+
+    invariant every reason: Reason {
+      totals.of(reason) == total_effect(quarter, deals[..at], reason)
+    }
 
     parts = breakdown.of_deal(quarter, deal.before, deal.after)
     totals = totals.plus(parts)
@@ -64,6 +121,13 @@ pub fn explain(quarter: Quarter, deals: [Movement]) -> Bridge {
 
 fn changes_of(deal: Movement, parts: Breakdown) -> List<Change> {
   claim result.sum(change => change.amount) == net(parts)
+  claim every change in result {
+    is_about(change, deal) and change.amount != 0 and change.amount == parts.of(change.reason)
+  }
+
+  claim every id: Int, reason: Reason {
+    times_listed(result, id, reason) == Int(id == deal.deal_id and parts.of(reason) != 0)
+  }
 
   Movement { deal_id, name, before, after } = deal
   var changes = List<Change>()
