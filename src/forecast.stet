@@ -19,7 +19,17 @@ pub data Figures {
 
 pub Figures is Json
 
+pub spec fn is_in_bounds(figures: Figures) -> Bool {
+  figures.won <= figures.forecast <= figures.won + figures.pipeline
+}
+
 pub fn sum(all: [Figures]) -> Figures {
+  claim result.won == all.sum(figures => figures.won)
+  claim result.pipeline == all.sum(figures => figures.pipeline)
+  claim result.unrated == all.sum(figures => figures.unrated)
+  claim result.forecast == all.sum(figures => figures.forecast)
+  claim if every figures in all { is_in_bounds(figures) } { is_in_bounds(result) }
+
   Figures {
     won: all.sum(figures => figures.won),
     pipeline: all.sum(figures => figures.pipeline),
@@ -33,6 +43,17 @@ pub StageForecast is Json { writes_null = true }
 
 pub data Forecast { figures: Figures, stages: List<StageForecast> }
 
+spec fn held_by(holdings: [Holding], team_id: Int, stage: Stage) -> Money {
+  holdings.filter(held => held.team_id == team_id and held.stage == stage).sum(held => held.amount)
+}
+
+// The line's amount is weighted by the rate that it shows, and rounded to the cent, half to even.
+spec fn is_weighted(line: StageForecast) -> Bool {
+  rate = line.win_rate else return line.weighted == 0
+  twice_off = 2 * (line.weighted.units * rate.finished - line.pipeline.units * rate.won).abs()
+  twice_off < rate.finished or (twice_off == rate.finished and line.weighted.units % 2 == 0)
+}
+
 pub fn for_team(
   holdings: [Holding],
   cohorts: [Cohort],
@@ -44,6 +65,19 @@ pub fn for_team(
     <= result.figures.won + result.figures.pipeline - result.figures.unrated
   claim result.figures.unrated >= 0
   claim result.figures.forecast == result.figures.won + result.stages.sum(line => line.weighted)
+
+  // The amounts are this team's, and each open stage has one line, with its own rate.
+  claim result.figures.won == held_by(holdings, team_id, :won)
+  claim result.stages.map(line => line.stage) == [:prospecting, :qualified, :proposal, :negotiation]
+  claim every line in result.stages {
+    line.pipeline == held_by(holdings, team_id, line.stage)
+      and win_rates.is_rate_for(line.win_rate, cohorts, team_id, line.stage, minimum)
+      and is_weighted(line)
+  }
+
+  claim result.figures.pipeline == result.stages.sum(line => line.pipeline)
+  claim result.figures.unrated
+    == result.stages.sum(line => if line.win_rate is none { line.pipeline } else { 0 })
 
   won = amount_at(holdings, team_id, :won)
   var figures = Figures { won, forecast: won }, stages = List<StageForecast>()

@@ -81,7 +81,28 @@ pub type Share = Decimal(4)
 pub data RateView { basis: Basis, won: Int, finished: Int, rate: Share }
 pub RateView is Json
 
+// Whether `shown` is what a report should show for this team and stage.
+pub spec fn is_rate_for(
+  shown: RateView?,
+  cohorts: [Cohort],
+  team_id: Int,
+  stage: Stage,
+  minimum: Int,
+) -> Bool {
+  has_enough = count_finished(cohorts, team_id, stage) >= minimum
+  whose = if has_enough { some(team_id) } else { none }
+  rate = shown else return count_finished(cohorts, none, stage) == 0
+  (rate.basis is :team) == has_enough
+    and rate.won == count(cohorts, whose, stage, :won)
+    and rate.finished == count_finished(cohorts, whose, stage)
+}
+
 pub fn WinRate.view(self) -> RateView {
+  claim result.basis == @basis and result.won == @won and result.finished == @finished
+
+  // It's the fraction, to the nearest of four places.
+  claim 2 * (result.rate.units * @finished - 10_000 * @won).abs() <= @finished
+
   rate = Share.from_ratio(@won, @finished, :half_even) else panic("a rate is from 0 to 1")
   RateView { basis: @basis, won: @won, finished: @finished, rate }
 }
