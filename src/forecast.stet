@@ -3,7 +3,7 @@
 import json { Json }
 import sql { Row }
 import ./terms { Money, Stage, Total, open_stages }
-import ./win_rates { Cohort, Minimum, RateView, WinRate }
+import ./win_rates { Cohort, Minimum, RateView, WinRate, is_nearest }
 
 // The total of a team's deals that are at one stage, and close in the quarter.
 pub data Holding { team_id: Int, stage: Stage, amount: Total }
@@ -50,8 +50,7 @@ spec fn held_by(holdings: [Holding], team_id: Int, stage: Stage) -> Money {
 // The line's amount is weighted by the rate that it shows, and rounded to the cent, half to even.
 spec fn is_weighted(line: StageForecast) -> Bool {
   rate = line.win_rate else return line.weighted == 0
-  twice_off = 2 * (line.weighted.units * rate.finished - line.pipeline.units * rate.won).abs()
-  twice_off < rate.finished or (twice_off == rate.finished and line.weighted.units % 2 == 0)
+  is_nearest(line.weighted.units, line.pipeline.units * rate.won, rate.finished)
 }
 
 pub fn for_team(
@@ -100,6 +99,8 @@ pub fn for_team(
 }
 
 fn amount_at(holdings: [Holding], team_id: Int, stage: Stage) -> Total {
+  claim result == held_by(holdings, team_id, stage)
+
   holdings.sum(held => if held.team_id == team_id and held.stage == stage {
     held.amount
   } else {
@@ -114,4 +115,66 @@ fn weigh(amount: Total, rate: WinRate) -> Money {
   claim 2 * (result.units * rate.finished - amount.units * rate.won).abs() <= rate.finished
 
   amount.mul_div(rate.won, rate.finished, :half_even) else panic("a share fits if the whole does")
+}
+
+// ## Keeping teams apart
+
+// Whatever the other teams hold, a team's forecast is the same.
+pub proof fn other_teams_amounts_are_ignored(
+  holdings: [Holding],
+  others: [Holding],
+  cohorts: [Cohort],
+  team_id: Int,
+  minimum: Minimum,
+) {
+  require holdings.filter(held => held.team_id == team_id)
+    == others.filter(held => held.team_id == team_id)
+
+  spec one = for_team(holdings, cohorts, team_id, minimum)
+  spec other = for_team(others, cohorts, team_id, minimum)
+  claim one == other
+
+  prove every stage: Stage {
+    held_by(holdings, team_id, stage) == held_by(others, team_id, stage)
+  } by {
+    only_own_are_held(holdings, team_id, stage)
+    only_own_are_held(others, team_id, stage)
+  }
+
+  prove every i in 0..4 { one.stages[i] == other.stages[i] } by {
+    one_line_fits(one.stages[i], other.stages[i], cohorts, team_id, minimum)
+  }
+
+  prove one.stages == other.stages
+}
+
+proof fn only_own_are_held(holdings: [Holding], team_id: Int, stage: Stage) {
+  claim held_by(holdings, team_id, stage)
+    == held_by(holdings.filter(held => held.team_id == team_id), team_id, stage)
+}
+
+// `for_team`'s claims leave no choice about any part of a line.
+proof fn one_line_fits(
+  a: StageForecast,
+  b: StageForecast,
+  cohorts: [Cohort],
+  team_id: Int,
+  minimum: Minimum,
+) {
+  require a.stage == b.stage, a.pipeline == b.pipeline, is_weighted(a), is_weighted(b)
+  require win_rates.is_rate_for(a.win_rate, cohorts, team_id, a.stage, minimum)
+  require win_rates.is_rate_for(b.win_rate, cohorts, team_id, b.stage, minimum)
+  claim a == b
+
+  if a.win_rate is some(rate) and b.win_rate is some(same) {
+    one_is_nearest(rate.rate.units, same.rate.units, 10_000 * rate.won, rate.finished)
+    one_is_nearest(a.weighted.units, b.weighted.units, a.pipeline.units * rate.won, rate.finished)
+  }
+}
+
+proof fn one_is_nearest(a: Int, b: Int, numerator: Int, denominator: Int) {
+  require denominator >= 1,
+    is_nearest(a, numerator, denominator),
+    is_nearest(b, numerator, denominator)
+  claim a == b
 }

@@ -9,13 +9,13 @@ import server/http
 import server/verbs { Verbs }
 import ./access { DealRows, Leader }
 import ./bridge { Bridge }
-import ./forecast { Figures, StageForecast }
+import ./forecast { Figures, Holding, StageForecast }
 import ./history
 import ./manager_forecasts { Submission }
 import ./quarter { Quarter }
 import ./teams { Team }
 import ./terms { Day, Money, Stage, open_stages }
-import ./win_rates { Minimum, RateView, WinRate }
+import ./win_rates { Cohort, Minimum, RateView, WinRate }
 
 pub data Policy { min_finished_deals: Minimum }
 
@@ -113,6 +113,32 @@ data TeamForecast is Json {
   stages: List<StageForecast>,
 }
 
+fn team_forecast(
+  team: Team,
+  holdings: [Holding],
+  submissions: [Submission],
+  cohorts: [Cohort],
+  minimum: Minimum,
+) -> TeamForecast {
+  claim result.team == team
+  claim result.figures == forecast.for_team(holdings, cohorts, team.id, minimum).figures
+  claim result.stages == forecast.for_team(holdings, cohorts, team.id, minimum).stages
+
+  // It shows each of this team's submissions and no other, with its gap from this team's forecast.
+  spec own = submissions.filter(submission => submission.team_id == team.id)
+  claim result.managers.size == own.size and every i, shown in result.managers {
+    shown.manager_id == own[i].manager_id
+      and shown.submitted_on == own[i].submitted_on
+      and shown.amount == own[i].amount
+      and result.figures.forecast + shown.gap == shown.amount
+  }
+
+  ours = forecast.for_team(holdings, cohorts, team.id, minimum)
+  theirs = submissions.filter(submission => submission.team_id == team.id)
+  managers = theirs.map(submission => beside(ours.figures, submission))
+  TeamForecast { team, figures: ours.figures, managers, stages: ours.stages }
+}
+
 data ForecastReport is Json {
   quarter: Quarter,
   as_of: Date,
@@ -127,12 +153,6 @@ fn show_forecast(leader: Leader, edit tx: Tx, quarter: Quarter, query: DayQuery)
   holdings = history.holdings(edit tx, scope.deals, quarter, as_of)
   cohorts = history.cohorts(edit tx, leader, as_of)
   minimum = settings.Given<Policy>.get().min_finished_deals
-  teams = scope.teams.map(team => {
-    ours = forecast.for_team(holdings, cohorts, team.id, minimum)
-    theirs = submissions.filter(submission => submission.team_id == team.id)
-    managers = theirs.map(submission => beside(ours.figures, submission))
-    TeamForecast { team, figures: ours.figures, managers, stages: ours.stages }
-  })
-
+  teams = scope.teams.map(team => team_forecast(team, holdings, submissions, cohorts, minimum))
   ForecastReport { quarter, as_of, total: forecast.sum(teams.map(team => team.figures)), teams }
 }

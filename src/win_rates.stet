@@ -81,6 +81,12 @@ pub type Share = Decimal(4)
 pub data RateView { basis: Basis, won: Int, finished: Int, rate: Share }
 pub RateView is Json
 
+// Whether `rounded` is the whole number nearest to the fraction, and the even one if two are.
+pub spec fn is_nearest(rounded: Int, numerator: Int, denominator: Int) -> Bool {
+  twice_off = 2 * (rounded * denominator - numerator).abs()
+  twice_off < denominator or (twice_off == denominator and rounded % 2 == 0)
+}
+
 // Whether `shown` is what a report should show for this team and stage.
 pub spec fn is_rate_for(
   shown: RateView?,
@@ -95,13 +101,13 @@ pub spec fn is_rate_for(
   (rate.basis is :team) == has_enough
     and rate.won == count(cohorts, whose, stage, :won)
     and rate.finished == count_finished(cohorts, whose, stage)
+    and rate.finished >= 1
+    and is_nearest(rate.rate.units, 10_000 * rate.won, rate.finished)
 }
 
 pub fn WinRate.view(self) -> RateView {
   claim result.basis == @basis and result.won == @won and result.finished == @finished
-
-  // It's the fraction, to the nearest of four places.
-  claim 2 * (result.rate.units * @finished - 10_000 * @won).abs() <= @finished
+  claim is_nearest(result.rate.units, 10_000 * @won, @finished)
 
   rate = Share.from_ratio(@won, @finished, :half_even) else panic("a rate is from 0 to 1")
   RateView { basis: @basis, won: @won, finished: @finished, rate }
