@@ -2,7 +2,7 @@
 import json { Json }
 import random
 import server/access_test { Customer }
-import server/scenarios { Reply }
+import server/scenarios { Reply, TestClient }
 import ./scenes { SalesTeam, add_team, admin, new_deal, with_server }
 import ./terms
 
@@ -11,30 +11,57 @@ with Keys, keys.KeyChecks = scenes.test_keys()
 
 // ## The model
 // It keeps a list of what was entered, in cents and with dates as text, and calls none of the
-// server's code. Its days straddle the start of 2027-Q1, which is the quarter that it asks about.
+// server's code. Its days straddle the start of 2027-Q1, and its closing dates both of its ends.
 
 const days: List<Str> = ["2026-12-30", "2026-12-31", "2027-01-01", "2027-01-02"]
 const closing_dates: List<Str> = ["2026-12-31", "2027-01-01", "2027-03-31", "2027-04-01"]
 const stages: List<Str> = ["prospecting", "qualified", "proposal", "negotiation", "won", "lost"]
+const reasons: List<Str> = ["added", "won", "lost", "resized", "postponed", "pulled_forward"]
 const deal_count = 6
+
+data Period { name: Str, first: Str, last: Str }
+
+const quarters: List<Period> = [
+  Period { name: "2026-Q4", first: "2026-10-01", last: "2026-12-31" },
+  Period { name: "2027-Q1", first: "2027-01-01", last: "2027-03-31" },
+  Period { name: "2027-Q2", first: "2027-04-01", last: "2027-06-30" },
+]
 
 type DayIndex = Int where 0 <= it < 4
 type DealIndex = Int where 0 <= it < deal_count
 type StageIndex = Int where 0 <= it < 6
 type Cents = Int where 0 <= it <= 1_000_000_000_000
 
-data Entry { deal: DealIndex, day: DayIndex, stage: StageIndex, cents: Cents, close: DayIndex }
+data Entry {
+  deal: DealIndex,
+  day: DayIndex,
+  stage: StageIndex,
+  cents: Cents,
+  close: DayIndex,
+  is_renamed: Bool,
+}
+
 type Entries = List<Entry> where it.size <= 24
 
 fn Entry.team(self) -> Int { @deal % 2 }
+
+fn Entry.name(self) -> Text {
+  if @is_renamed { "renamed {@deal}" } else { "deal {@deal}" }
+}
+
 fn Entry.is_at(self, stage: Str) -> Bool { stages[@stage] == stage }
+fn Entry.is_won(self) -> Bool { @is_at("won") }
 fn Entry.is_open(self) -> Bool { not @is_at("won") and not @is_at("lost") }
 
 fn Entry.close_on(self) -> Str {
-  if @is_at("won") { days[@day] } else { closing_dates[@close] }
+  if @is_at("won") and days[@day] < closing_dates[@close] {
+    days[@day]
+  } else {
+    closing_dates[@close]
+  }
 }
 
-fn Entry.is_due(self) -> Bool { "2027-01-01" <= @close_on() <= "2027-03-31" }
+fn Entry.is_due(self, quarter: Period) -> Bool { quarter.first <= @close_on() <= quarter.last }
 
 fn deals_on(log: [Entry], day: Int) -> List<Entry> {
   var deals = Map<Int, Entry>()
@@ -45,8 +72,39 @@ fn deals_on(log: [Entry], day: Int) -> List<Entry> {
   deals.values()
 }
 
-fn cents_due(deals: [Entry], counts: fn(Entry) -> Bool) -> Int {
-  deals.filter(deal => deal.is_due() and counts(deal)).sum(deal => deal.cents)
+fn cents_due(deals: [Entry], quarter: Period, counts: fn(Entry) -> Bool) -> Int {
+  deals.filter(deal => deal.is_due(quarter) and counts(deal)).sum(deal => deal.cents)
+}
+
+// Takes a deal from one day to the other in the steps that NOTES.md gives. Each has its reason, and
+// what the deal is worth to the quarter after it, whether that's open or won.
+fn steps(quarter: Period, before: Entry?, after: Entry) -> List<(Str, Int)> {
+  share = Int(after.is_due(quarter))
+  match (before, after.is_at("lost")) {
+    (none, true) => [("added", share * after.cents), ("lost", 0)]
+    (some(_), true) => [("lost", 0)]
+    (some(was), false) if not was.is_at("lost") => {
+      move = if after.close_on() < was.close_on() { "pulled_forward" } else { "postponed" }
+      [(move, share * was.cents), ("resized", share * after.cents)]
+    }
+    else => [("added", share * after.cents)]
+  }
+}
+
+data Line { reason: Text, cents: Int, before: Entry?, after: Entry }
+
+fn lines_of(quarter: Period, earlier: [Entry], after: Entry) -> List<Line> {
+  was = earlier.filter(deal => deal.deal == after.deal)
+  before = was.first()
+  var lines = List<Line>(), worth = cents_due(was, quarter, deal => not deal.is_at("lost"))
+  for (reason, next) in steps(quarter, before, after) {
+    lines.push(Line { reason, cents: next - worth, before, after })
+    worth = next
+  }
+
+  sold = cents_due([after], quarter, Entry.is_won) - cents_due(was, quarter, Entry.is_won)
+  lines.push(Line { reason: "won", cents: -sold, before, after })
+  lines.filter(line => line.cents != 0)
 }
 
 // The finished deals that a team's win rate is learned from. The scenes' minimum is 2.
@@ -62,11 +120,12 @@ fn sample(log: [Entry], day: Int, team: Int, stage: Str) -> List<Entry> {
 
 fn forecast_cents(log: [Entry], day: Int, team: Int) -> Int {
   deals = deals_on(log, day).filter(deal => deal.team() == team)
-  var total = cents_due(deals, deal => deal.is_at("won"))
+  var total = cents_due(deals, quarters[1], deal => deal.is_at("won"))
   for stage in stages[..4] {
     finished = sample(log, day, team, stage)
     if finished.is_empty() { continue }
-    share = cents_due(deals, deal => deal.is_at(stage)) * finished.count(deal => deal.is_at("won"))
+    share = cents_due(deals, quarters[1], deal => deal.is_at(stage))
+      * finished.count(deal => deal.is_at("won"))
     (whole, rest) = (share / finished.size, share % finished.size)
     rounds_up = rest * 2 > finished.size or (rest * 2 == finished.size and whole % 2 == 1)
     total += whole + if rounds_up { 1 } else { 0 }
@@ -77,10 +136,12 @@ fn forecast_cents(log: [Entry], day: Int, team: Int) -> Int {
 
 // ## The server against the model
 
-fn enter(log: [Entry], teams: [SalesTeam]) {
+// Returns the id that the server gave each deal.
+fn enter(log: [Entry], teams: [SalesTeam]) -> Map<Int, Int> {
   var ids = Map<Int, Int>()
   for entry in log {
     body = json.object()
+      .put("name", entry.name())
       .put("stage", stages[entry.stage])
       .put("amount", terms.Money.units(entry.cents))
       .put("close_on", entry.close_on())
@@ -88,24 +149,72 @@ fn enter(log: [Entry], teams: [SalesTeam]) {
     if ids.get(entry.deal) is some(id) {
       expect admin().patch("/deals/{id}", body.finish()).status() == 200
     } else {
-      new = body.put("name", "deal").put("owner_id", teams[entry.team()].seller.id)
+      new = body.put("owner_id", teams[entry.team()].seller.id)
       ids[entry.deal] = admin().post("/deals", new.finish()).int_at("id")
     }
   }
+
+  ids
 }
 
 fn cents_at(report: Reply, path: Str) -> Int {
   report.json_at(path).replace(".", "").to_int() else panic("{path} isn't an amount")
 }
 
-fn check_changes(log: [Entry], from: Int, to: Int) {
-  report = admin().get("/quarters/2027-Q1/changes?from={days[from]}&to={days[to]}")
-  (before, after) = (deals_on(log, from), deals_on(log, to))
-  (starting, ending) = (cents_due(before, Entry.is_open), cents_due(after, Entry.is_open))
+// Someone who asks for reports, what they add to each query, and the teams that they should get.
+data Reader { client: TestClient, query: Text, teams: List<Int> }
+
+fn terms_json(entry: Entry) -> Text {
+  json.object()
+    .put("stage", stages[entry.stage])
+    .put("amount", terms.Money.units(entry.cents))
+    .put("close_on", entry.close_on())
+    .finish()
+}
+
+fn check_line(report: Reply, at: Int, line: Line, id: Int) {
+  expect report.int_at("changes.{at}.deal_id") == id
+  expect report.text_at("changes.{at}.name") == line.after.name()
+  expect report.text_at("changes.{at}.reason") == line.reason
+  expect cents_at(report, "changes.{at}.amount") == line.cents
+  expect report.json_at("changes.{at}.after") == terms_json(line.after)
+  if line.before is some(before) {
+    expect report.json_at("changes.{at}.before") == terms_json(before)
+  } else {
+    expect not report.json_at("changes.{at}").contains(`"before"`)
+  }
+}
+
+fn check_changes(
+  reader: Reader,
+  log: [Entry],
+  ids: Map<Int, Int>,
+  quarter: Period,
+  from: Int,
+  to: Int,
+) {
+  path = "/quarters/{quarter.name}/changes?from={days[from]}&to={days[to]}"
+  report = reader.client.get(path + reader.query)
+  visible = log.filter(entry => reader.teams.has(entry.team()))
+  (before, after) = (deals_on(visible, from), deals_on(visible, to))
+  starting = cents_due(before, quarter, Entry.is_open)
+  ending = cents_due(after, quarter, Entry.is_open)
   expect cents_at(report, "starting_pipeline") == starting
   expect cents_at(report, "ending_pipeline") == ending
-  expect cents_at(report, "starting_sales") == cents_due(before, deal => deal.is_at("won"))
-  expect cents_at(report, "ending_sales") == cents_due(after, deal => deal.is_at("won"))
+  expect cents_at(report, "starting_sales") == cents_due(before, quarter, Entry.is_won)
+  expect cents_at(report, "ending_sales") == cents_due(after, quarter, Entry.is_won)
+
+  expected = after
+    .flat_map(deal => lines_of(quarter, before, deal))
+    .sorted_by(
+      line => (
+        line.cents,
+        ids[line.after.deal],
+        reasons.find(line.reason) else panic("it's one of the six"),
+      )
+    )
+  expect report.int_at("changes.size") == expected.size
+  for at, line in expected { check_line(report, at, line, ids[line.after.deal]) }
 
   var listed = Map<(Int, Text), Int>()
   for i in 0..report.int_at("changes.size") {
@@ -115,7 +224,7 @@ fn check_changes(log: [Entry], from: Int, to: Int) {
   }
 
   expect starting + listed.values().sum() == ending
-  for reason in ["added", "won", "lost", "resized", "postponed", "pulled_forward"] {
+  for reason in reasons {
     lines = listed.entry_list().filter(line => line.key.1 == reason)
     expect cents_at(report, "totals.{reason}") == lines.sum(line => line.value)
   }
@@ -129,16 +238,25 @@ fn check_forecast(log: [Entry], day: Int) {
   }
 
   expect cents_at(report, "total.forecast") == expected.sum()
-  expect cents_at(report, "total.pipeline") == cents_due(deals_on(log, day), Entry.is_open)
+  expect cents_at(report, "total.pipeline")
+    == cents_due(deals_on(log, day), quarters[1], Entry.is_open)
 }
 
 fn check_reports(entries: [Entry]) {
   log = entries.sorted_by(entry => entry.day)
   with_server(() => {
-    enter(log, [add_team("east"), add_team("west")])
+    (east, west) = (add_team("east"), add_team("west"))
+    ids = enter(log, [east, west])
+    director = Reader { client: admin(), query: "", teams: [0, 1] }
+    asked = quarters.map(quarter => (director, quarter)) + [
+      (Reader { client: admin(), query: "&team_id={east.id}", teams: [0] }, quarters[1]),
+      (Reader { client: west.manager.client, query: "", teams: [1] }, quarters[1]),
+    ]
     for to in 0..days.size {
       check_forecast(log, to)
-      for from in 0..to { check_changes(log, from, to) }
+      for (reader, quarter) in asked {
+        for from in 0..=to { check_changes(reader, log, ids, quarter, from, to) }
+      }
     }
   })
 }
@@ -158,6 +276,7 @@ test "the reports agree with the list after a busy four days" {
     stage: rng.below(6),
     cents: rng.below(100_000),
     close: rng.below(4),
+    is_renamed: rng.below(2) == 1,
   }))
 }
 
