@@ -17,6 +17,7 @@ const days: List<Str> = ["2026-12-30", "2026-12-31", "2027-01-01", "2027-01-02"]
 const closing_dates: List<Str> = ["2026-12-31", "2027-01-01", "2027-03-31", "2027-04-01"]
 const stages: List<Str> = ["prospecting", "qualified", "proposal", "negotiation", "won", "lost"]
 const reasons: List<Str> = ["added", "won", "lost", "resized", "postponed", "pulled_forward"]
+const team_names: List<Str> = ["east", "west"]
 const deal_count = 6
 
 data Period { name: Str, first: Str, last: Str }
@@ -107,31 +108,38 @@ fn lines_of(quarter: Period, earlier: [Entry], after: Entry) -> List<Line> {
   lines.filter(line => line.cents != 0)
 }
 
-// The finished deals that a team's win rate is learned from. The scenes' minimum is 2.
-fn sample(log: [Entry], day: Int, team: Int, stage: Str) -> List<Entry> {
+data Rate { basis: Text, won: Int, finished: Int }
+
+// A team's win rate, or with no team, the company's. The scenes' minimum is 2.
+fn rate_of(log: [Entry], day: Int, team: Int?, stage: Str) -> Rate? {
   company = deals_on(log, day).filter(deal => {
     not deal.is_open()
       and log.any(past => past.deal == deal.deal and past.day <= day and past.is_at(stage))
   })
 
-  own = company.filter(deal => deal.team() == team)
-  if own.size >= 2 { own } else { company }
+  own = company.filter(deal => team == deal.team())
+  (basis, sample) = if own.size >= 2 { ("team", own) } else { ("company", company) }
+  if sample.is_empty() { return none }
+  Rate { basis, won: sample.count(Entry.is_won), finished: sample.size }
 }
 
-fn forecast_cents(log: [Entry], day: Int, team: Int) -> Int {
-  deals = deals_on(log, day).filter(deal => deal.team() == team)
-  var total = cents_due(deals, quarters[1], deal => deal.is_at("won"))
-  for stage in stages[..4] {
-    finished = sample(log, day, team, stage)
-    if finished.is_empty() { continue }
-    share = cents_due(deals, quarters[1], deal => deal.is_at(stage))
-      * finished.count(deal => deal.is_at("won"))
-    (whole, rest) = (share / finished.size, share % finished.size)
-    rounds_up = rest * 2 > finished.size or (rest * 2 == finished.size and whole % 2 == 1)
-    total += whole + if rounds_up { 1 } else { 0 }
-  }
+fn Rate.share_of(self, units: Int) -> Int {
+  (whole, rest) = (units * @won / @finished, units * @won % @finished)
+  rounds_up = rest * 2 > @finished or (rest * 2 == @finished and whole % 2 == 1)
+  whole + if rounds_up { 1 } else { 0 }
+}
 
-  total
+data Outlook { stage: Text, pipeline: Int, rate: Rate? }
+
+fn Outlook.weighted(self) -> Int { @rate?.share_of(@pipeline) else 0 }
+
+fn outlooks_of(log: [Entry], quarter: Period, day: Int, team: Int) -> List<Outlook> {
+  deals = deals_on(log, day).filter(deal => deal.team() == team)
+  stages[..4].map(stage => Outlook {
+    stage,
+    pipeline: cents_due(deals, quarter, deal => deal.is_at(stage)),
+    rate: rate_of(log, day, team, stage),
+  })
 }
 
 // ## The server against the model
@@ -230,32 +238,95 @@ fn check_changes(
   }
 }
 
-fn check_forecast(log: [Entry], day: Int) {
-  report = admin().get("/quarters/2027-Q1/forecast?as_of={days[day]}")
-  expected = [forecast_cents(log, day, 0), forecast_cents(log, day, 1)]
-  for team, cents in expected {
-    expect cents_at(report, "teams.{team}.figures.forecast") == cents
+fn check_rate(report: Reply, path: Str, stage: Str, expected: Rate?) {
+  expect report.text_at("{path}.stage") == stage
+  if expected is some(rate) {
+    expect report.text_at("{path}.win_rate.basis") == rate.basis
+    expect report.int_at("{path}.win_rate.won") == rate.won
+    expect report.int_at("{path}.win_rate.finished") == rate.finished
+    expect report.json_at("{path}.win_rate.rate").replace(".", "").to_int() == rate.share_of(10_000)
+  } else {
+    expect report.json_at("{path}.win_rate") == "null"
+  }
+}
+
+fn check_win_rates(reader: Reader, log: [Entry], day: Int) {
+  report = reader.client.get("/win-rates?as_of={days[day]}{reader.query}")
+  expect report.int_at("teams.size") == reader.teams.size and report.int_at("company.size") == 4
+  for i, stage in stages[..4] {
+    check_rate(report, "company.{i}", stage, rate_of(log, day, none, stage))
+    for at, team in reader.teams {
+      expect report.text_at("teams.{at}.team.name") == team_names[team]
+      check_rate(report, "teams.{at}.stages.{i}", stage, rate_of(log, day, team, stage))
+    }
+  }
+}
+
+fn check_figures(report: Reply, path: Str, won: Int, outlooks: [Outlook]) {
+  unrated = outlooks.filter(outlook => outlook.rate is none)
+  expect cents_at(report, "{path}.won") == won
+  expect cents_at(report, "{path}.pipeline") == outlooks.sum(outlook => outlook.pipeline)
+  expect cents_at(report, "{path}.unrated") == unrated.sum(outlook => outlook.pipeline)
+  expect cents_at(report, "{path}.forecast") == won + outlooks.sum(Outlook.weighted)
+}
+
+fn check_forecast(reader: Reader, log: [Entry], quarter: Period, day: Int) {
+  report = reader.client.get("/quarters/{quarter.name}/forecast?as_of={days[day]}{reader.query}")
+  expect report.int_at("teams.size") == reader.teams.size
+
+  var all_won = 0, all_outlooks = List<Outlook>()
+  for at, team in reader.teams {
+    won = cents_due(deals_on(log, day), quarter, deal => deal.team() == team and deal.is_won())
+    outlooks = outlooks_of(log, quarter, day, team)
+    expect report.text_at("teams.{at}.team.name") == team_names[team]
+    check_figures(report, "teams.{at}.figures", won, outlooks)
+    for i, outlook in outlooks {
+      path = "teams.{at}.stages.{i}"
+      check_rate(report, path, outlook.stage, outlook.rate)
+      expect cents_at(report, "{path}.pipeline") == outlook.pipeline
+      expect cents_at(report, "{path}.weighted") == outlook.weighted()
+    }
+
+    all_won += won
+    all_outlooks += outlooks
   }
 
-  expect cents_at(report, "total.forecast") == expected.sum()
-  expect cents_at(report, "total.pipeline")
-    == cents_due(deals_on(log, day), quarters[1], Entry.is_open)
+  check_figures(report, "total", all_won, all_outlooks)
+}
+
+fn check_history(entries: [Entry], id: Int) {
+  var versions = copy entries
+  versions.dedup_by(entry => (entry.name(), terms_json(entry)))
+  kept = admin().get("/deals/{id}/history")
+  expect kept.int_at("items.size") == versions.size
+  for at, entry in versions {
+    expect kept.int_at("items.{at}.version") == at + 1
+    expect kept.text_at("items.{at}.effective_on") == days[entry.day]
+    expect kept.text_at("items.{at}.name") == entry.name()
+    expect kept.text_at("items.{at}.stage") == stages[entry.stage]
+    expect cents_at(kept, "items.{at}.amount") == entry.cents
+    expect kept.text_at("items.{at}.close_on") == entry.close_on()
+  }
 }
 
 fn check_reports(entries: [Entry]) {
   log = entries.sorted_by(entry => entry.day)
   with_server(() => {
-    (east, west) = (add_team("east"), add_team("west"))
-    ids = enter(log, [east, west])
-    director = Reader { client: admin(), query: "", teams: [0, 1] }
-    asked = quarters.map(quarter => (director, quarter)) + [
-      (Reader { client: admin(), query: "&team_id={east.id}", teams: [0] }, quarters[1]),
-      (Reader { client: west.manager.client, query: "", teams: [1] }, quarters[1]),
-    ]
-    for to in 0..days.size {
-      check_forecast(log, to)
-      for (reader, quarter) in asked {
-        for from in 0..=to { check_changes(reader, log, ids, quarter, from, to) }
+    teams = team_names.map(name => add_team(name))
+    ids = enter(log, teams)
+    for deal, id in ids { check_history(log.filter(entry => entry.deal == deal), id) }
+
+    for (reader, asked) in [
+      (Reader { client: admin(), query: "", teams: [0, 1] }, quarters[..]),
+      (Reader { client: admin(), query: "&team_id={teams[0].id}", teams: [0] }, quarters[1..2]),
+      (Reader { client: teams[1].manager.client, query: "", teams: [1] }, quarters[1..2]),
+    ] {
+      for to in 0..days.size {
+        check_win_rates(reader, log, to)
+        for quarter in asked {
+          check_forecast(reader, log, quarter, to)
+          for from in 0..=to { check_changes(reader, log, ids, quarter, from, to) }
+        }
       }
     }
   })
@@ -278,6 +349,22 @@ test "the reports agree with the list after a busy four days" {
     close: rng.below(4),
     is_renamed: rng.below(2) == 1,
   }))
+}
+
+// Generated entries seldom differ in just one way.
+test "a change of any one thing is kept, and a change of nothing isn't" {
+  first = Entry { deal: 0, day: 0, stage: 2, cents: 100, close: 1, is_renamed: false }
+  same = Entry { ..first, day: 1 }
+  check_reports([
+    first,
+    each(
+      same,
+      Entry { ..same, is_renamed: true },
+      Entry { ..same, stage: 3 },
+      Entry { ..same, cents: 101 },
+      Entry { ..same, close: 2 },
+    ),
+  ])
 }
 
 // ## Access
