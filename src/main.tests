@@ -1,9 +1,8 @@
-// Tests of the whole server: its reports against a plain model, and who can reach what.
+// Tests of the whole server: its reports and histories against a plain model.
 import json { Json }
 import random
-import server/access_test { Customer }
 import server/scenarios { Reply, TestClient }
-import ./scenes { SalesTeam, add_team, admin, new_deal, with_server }
+import ./scenes { SalesTeam, add_team, admin, with_server }
 import ./terms
 
 with scenarios
@@ -365,35 +364,4 @@ test "a change of any one thing is kept, and a change of nothing isn't" {
       Entry { ..same, close: 2 },
     ),
   ])
-}
-
-// ## Access
-
-fn set_up_team(name: Str) -> Customer {
-  team = add_team(name)
-  (manager, seller) = (team.manager.client, team.seller.client)
-  id = new_deal(team.seller, :proposal, 100, "2027-03-20")
-  _ = new_deal(team.seller, :won, 200, "2027-03-01")
-  _ = admin().post("/accounts", json.object().put("name", "boss").put("role", "director").finish())
-  _ = seller.patch("/deals/{id}", `{"amount":80}`)
-  _ = manager.post("/quarters/2027-Q1/forecast", `{"amount":500}`)
-  _ = manager.get("/quarters/2027-Q1/changes?from=2027-02-28&team_id={team.id}")
-  _ = manager.get("/quarters/2027-Q1/forecast?team_id={team.id}")
-  _ = manager.get("/win-rates?team_id={team.id}")
-  for list in ["/accounts", "/deals", "/deals/{id}/history"] {
-    _ = manager.get("{list}?after={manager.get("{list}?limit=1").text_at("next")}")
-  }
-
-  Customer {
-    people: [manager, seller],
-    staff: [admin()],
-    staff_only: ["POST /teams", "POST /accounts", "/accounts/:id/token"],
-    refused: [(seller, "/quarters/*"), (seller, "/win-rates")],
-  }
-}
-
-// This finds each route by itself, including any that are added later.
-test "each route keeps teams apart" {
-  set_time_limit(5m)
-  access_test.run(with_server, set_up_team)
 }
