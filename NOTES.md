@@ -9,6 +9,7 @@ Each has been decided for now, as it says.
 - **Whose calendar, and which currency?** Calendar quarters, days in UTC, and one currency with two decimal places.
 - **May a change be dated in the past?** Only by a director, so that history can be brought in from another system. That does alter reports about those days.
 - **Which stages are there?** A fixed list: prospecting, qualified, proposal and negotiation, and then won or lost.
+- **Is it a secret how many deals other people have?** No. Deals are numbered in order across the company, so the gaps in someone's own ids show how many others were added, though not by whom or for what. Hiding that would take random ids.
 
 ## Rules that must always hold
 1. The starting pipeline plus the listed changes equals the ending pipeline to the cent, even when one deal changed in several ways.

@@ -1,7 +1,9 @@
 // Who can reach what. These tests find each route by themselves, even one that's added later.
 import server/access_test { Customer }
-import server/scenarios
-import ./scenes { add_person, add_team, admin, new_deal, with_server }
+import server/scenarios { Reply }
+import server/two_worlds
+import ./scenes { Person, SalesTeam, add_person, add_team, admin, new_deal, with_server }
+import ./terms { Stage }
 
 with scenarios
 with keys.Keys, keys.KeyChecks = scenes.test_keys()
@@ -65,4 +67,97 @@ fn set_up_salesperson(name: Str) -> Customer {
 test "each route keeps two salespeople in one team apart" {
   set_time_limit(5m)
   access_test.run(with_one_team, set_up_salesperson)
+}
+
+// ## Hidden data
+// Each of these plays a scene twice, with different secrets, and compares what outsiders are sent.
+
+// With one finished deal, the team falls back on the company's win rate, which is where other
+// teams' deals come closest to its reports.
+fn add_small_team(name: Str) -> SalesTeam {
+  team = add_team(name)
+  finished = new_deal(team.seller, :proposal, 100, "2027-03-20")
+  expect team.seller.client.patch("/deals/{finished}", `{"stage":"lost"}`).status() == 200
+  _ = new_deal(team.seller, :proposal, 900, "2027-03-20")
+  expect team.manager.client.post("/quarters/2027-Q1/forecast", `{"amount":500}`).status() == 201
+  team
+}
+
+fn report_paths(teams: [SalesTeam]) -> List<Text> {
+  queries: List<Text> = [""] + teams.map(team => "team_id={team.id}")
+  queries.flat_map(query => [
+    "/quarters/2027-Q1/changes?from=2027-02-28&{query}",
+    "/quarters/2027-Q1/forecast?{query}",
+    "/win-rates?{query}",
+  ])
+}
+
+// Adds a proposal, and moves it to `stage`.
+fn work_deal(owner: Person, name: Str, amount: Int, stage: Stage) -> Reply {
+  new = json.object()
+    .put("name", name)
+    .put("stage", "proposal")
+    .put("amount", amount)
+    .put("close_on", "2027-03-20")
+  id = owner.client.post("/deals", new.finish()).int_at("id")
+  moved = owner.client.patch("/deals/{id}", json.object().put("stage", stage).finish())
+  expect moved.status() == 200
+  moved
+}
+
+// It always wins one deal and loses one, since every manager may see the company's counts.
+fn do_business(team: SalesTeam, name: Str, amount: Int, open_stage: Stage) -> Reply {
+  submission = json.object().put("amount", amount * 3).finish()
+  expect team.manager.client.post("/quarters/2027-Q1/forecast", submission).status() == 201
+  _ = work_deal(team.seller, "{name} tools", amount + 1, :won)
+  _ = work_deal(team.manager, "{name} parts", amount + 2, :lost)
+  work_deal(team.seller, name, amount, open_stage)
+}
+
+test "a team's replies are the same whatever another's amounts, deal names and forecasts are" {
+  set_time_limit(5m)
+  two_worlds.run(with_server, worlds => {
+    (east, west) = (add_small_team("east"), add_team("west"))
+    _ = worlds.secretly_either(
+      owner: west.manager.client,
+      outsiders: [east.manager.client, east.seller.client],
+      () => do_business(west, "Acme", 7000, :negotiation),
+      () => do_business(west, "Bolt", 0, :qualified),
+    )
+    worlds.also_get(report_paths([east, west]))
+  })
+}
+
+test "a salesperson's replies are the same whatever happens to a colleague's deal" {
+  set_time_limit(5m)
+  two_worlds.run(with_server, worlds => {
+    east = add_small_team("east")
+    colleague = add_person("colleague", :salesperson, east.id)
+    _ = worlds.secretly_either(
+      owner: colleague.client,
+      outsiders: [east.seller.client],
+      () => work_deal(colleague, "Acme", 7000, :won),
+      () => work_deal(colleague, "Bolt", 30, :proposal),
+    )
+    worlds.also_get(report_paths([east]))
+  })
+}
+
+// The exception is because deals are numbered in order, across the company.
+test "only a new deal's id shows that a deal exists out of one's reach" {
+  set_time_limit(5m)
+  two_worlds.run(
+    with_server,
+    worlds => {
+      (east, west) = (add_small_team("east"), add_small_team("west"))
+      colleague = add_person("colleague", :salesperson, east.id)
+      _ = worlds.secretly(
+        owner: colleague.client,
+        outsiders: [east.seller.client, west.manager.client],
+        () => work_deal(colleague, "Acme", 7000, :negotiation),
+      )
+      worlds.also_get(report_paths([east, west]))
+    },
+    except: ["POST /deals"],
+  )
 }
