@@ -156,11 +156,63 @@ test "when three people change a deal at once, every change is kept" {
   })
 }
 
+fn amounts_kept(path: Str) -> List<Text> {
+  kept = admin().get("{path}/history")
+  List.filled_by(kept.int_at("items.size"), i => kept.json_at("items.{i}.amount"))
+}
+
+test "when two people change the same field at once, each gets a version of their own" {
+  with_server(() => {
+    east = add_team("east")
+    path = "/deals/{new_deal(east.seller, :proposal, 100, "2027-03-20")}"
+    clients = [east.seller.client, east.manager.client]
+    replies = simulate(only: [], () => tasks.map_index(2, i => {
+      clients[i].patch(path, json.object().put("amount", i).finish())
+    }))
+
+    kept = amounts_kept(path)
+    expect kept.size == 3 and kept[0] == "100.00"
+    for i, reply in replies { expect kept[reply.int_at("version") - 1] == "{i}.00" }
+  })
+}
+
+test "whatever fails, a change that was confirmed is kept, and its retry doesn't undo a later one" {
+  set_time_limit(5m)
+  with_server(() => {
+    east = add_team("east")
+    path = "/deals/{new_deal(east.seller, :proposal, 100, "2027-03-20")}"
+    seller = east.seller.client.with_header("idempotency-key", "k")
+    first = simulate(() => seller.patch(path, `{"amount":80}`))
+    was_saved = amounts_kept(path) == ["100.00", "80.00"]
+    expect was_saved or first.end is not :status(200)
+
+    expect east.manager.client.patch(path, `{"amount":60}`).status() == 200
+    expect seller.patch(path, `{"amount":80}`).status() == 200
+    expect amounts_kept(path).join(" ")
+      == if was_saved { "100.00 80.00 60.00" } else { "100.00 60.00 80.00" }
+  })
+}
+
+test "repeating a colleague's request, with their key, doesn't get their reply" {
+  with_server(() => {
+    east = add_team("east")
+    path = "/deals/{new_deal(east.seller, :proposal, 100, "2027-03-20")}"
+    for (person, status) in [
+      (east.seller, 200),
+      (add_person("colleague", :salesperson, east.id), 404),
+    ] {
+      client = person.client.with_header("idempotency-key", "k")
+      expect client.patch(path, `{"amount":80}`).status() == status
+    }
+  })
+}
+
 test "the database refuses to rewrite a deal's history" {
   with_server(() => {
     _ = new_deal(add_team("east").seller, :proposal, 100, "2027-03-20")
     expect scenes.is_refused("update deal_version set amount = 1")
     expect scenes.is_refused("delete from deal_version")
+    expect scenes.is_refused("truncate deal_version")
     expect scenes.is_refused("""
       insert into deal_version select deal_id, 2, effective_on - 1, recorded_at, changed_by, name,
         stage, amount, close_on from deal_version

@@ -37,6 +37,17 @@ pub data Update { stage: Stage?, amount: Amount?, close_on: Date? }
 // A deal that's won closes that day, unless the update says when. Otherwise the sale would count
 // toward the quarter that it had been expected in, and not the one that it was made in.
 pub fn Terms.updated(self, update: Update, day: Date) -> Terms {
+  // What's sent is taken, and what isn't is left alone, so that it can't undo someone's change.
+  claim result.stage == (update.stage else @stage)
+  claim result.amount == (update.amount else @amount)
+  claim if update.close_on is some(sent) {
+    result.close_on == sent
+  } else if update.stage == :won and @stage != :won {
+    result.close_on == day
+  } else {
+    result.close_on == @close_on
+  }
+
   stage = update.stage else @stage
   is_newly_won = stage is :won and @stage is not :won
   close_on = update.close_on else if is_newly_won { day } else { @close_on }
