@@ -24,8 +24,9 @@ Each has been decided for now, as it says.
 - A report compares only its two days, so a change that's undone between them isn't listed. Nor is a change of stage alone, a date that moves within the quarter, or anything worth 0.00.
 - If a deal changed in several ways, its date moves first, then its amount, and then it's won. So it crosses between quarters at its old amount, and is resized only in the quarter where it ends up.
 - A deal that's postponed from an earlier quarter raises this one's pipeline, and one that's pulled forward into an earlier quarter lowers it.
-- A lost deal is listed only as lost, at the amount and in the quarter that it had on the first day.
-- A deal that's added and finished between the two days is listed as added, and as won or lost.
+- An open deal that's lost is listed only as lost, at the amount and in the quarter that it had on the first day.
+- A deal that's added and finished between the two days is listed as added, and as won or lost, at the amount and in the quarter that it has on the second day.
+- A change shows the name that its deal had on the second day. Changes of equal amount are in order of deal id.
 - A finished deal can be corrected or reopened. A revived loss is listed as added, and a win that's undone or reduced as a positive `won`.
 - A won deal's closing date becomes the day that it was won, unless the request gives an earlier one. It can't be later.
 - An open deal whose closing date has passed stays in that date's quarter until someone updates it.

@@ -56,14 +56,24 @@ The stages are `prospecting`, `qualified`, `proposal`, `negotiation`, `won` and 
 **A win rate** is the share that were won, of the finished deals that were ever at a stage. Its `basis` says whether it's the team's or the company's. **The forecast** is what's been won, plus each stage's open deals times its rate. A manager's `gap` is how far their figure is above it.
 
 ## What's proved, and what's tested
-These are proved of the calculations, for any deals that they're given:
+**Proved,** of the calculations, for any deals that they're given:
 - The starting pipeline plus the listed changes equals the ending pipeline to the cent, and so does the starting pipeline plus the six totals. The `won` total is exactly the rise in the quarter's sales, negated.
-- In the breakdown of a deal, an unchanged one has no changes. It's only added if it's new or revived, lost if it's newly lost, resized by the difference in its amount, and postponed or pulled forward if its date crossed the quarter's edge in that direction. What's postponed or pulled out of one quarter enters the other at the same amount.
-- Win rates count only won and lost deals. A team's own are used exactly when it has enough, and otherwise the company's.
-- A team's forecast is at least the `won` that's shown beside it, and at most that plus its `pipeline`. Weighting an amount by a rate is right to within half a cent.
+- A deal is listed under a reason exactly when that happened to it and doesn't come to 0.00, and then once, at the amount that NOTES.md gives, with its own id, name, `before` and `after`. Each total is that of its reason, and the largest fall comes first.
+- So an open deal that's lost, or postponed out of the quarter, leaves at its old amount whatever else changed, and one that's added and finished between the two days is listed both ways. What's postponed or pulled out of one quarter enters the other at the same amount.
+- Win rates count only won and lost deals. A team's own are used exactly when it has enough, and otherwise the company's. The `rate` that's shown is that fraction to four places.
+- A team's forecast is its own won deals, plus its own open deals at each stage times that stage's rate, rounded to the cent. Its `won`, `pipeline` and `unrated` are its own too, and other teams' amounts make no difference to any of it.
+- A team's forecast is at least its `won`, and at most that plus its `pipeline`. So is the total of several teams'.
+- The managers' forecasts that are shown with a team are just that team's, and each `gap` is from that team's forecast.
+- An update takes the stage, amount and closing date that it sends, and leaves the others alone, except that a deal which is newly won with no date closes that day.
 
-The database checks on every write that no version of a deal is changed or deleted, and that versions are in order of date.
+**Where the proofs stop.** They start from the rows that the SQL returns, and end at the values that are written as JSON. They don't cover the SQL, the JSON, or a handler's passing the right caller, days and quarter. A deal is only listed once if the SQL returns it once, and a quarter's first and last days are taken as given. A total that's too large to hold, which takes over nine million of the largest deals, fails the request.
 
-The rest is only tested. That includes the SQL that finds each deal's state on a day and counts deals for the win rates, that each listed change has its reason's label, the forecast's `won` and `pipeline`, and that each stage is weighted by its own rate. The server's reports are compared with a plain model on generated histories. Other tests cover who can reach what, retries, and people saving at once.
+**Checked on every write,** by the database: no version of a deal is changed or deleted, and versions are in order of date.
+
+**Only tested:**
+- Finding each deal's state on a day, and counting deals for the win rates. On generated histories, src/main.tests compares each line of the changes, each win rate, each of the service's forecast figures and each deal's history with a plain model. Finding each manager's latest forecast is tested by example.
+- Who can reach what. src/access.tests tries each route across two teams, and across two salespeople in one team.
+- That nothing leaks. One team's replies, including refusals, are compared byte for byte when another team's amounts, deal names, open stages and submitted forecasts differ, and so are a salesperson's when a colleague's deal differs. Two things do show: the company's counts of won and finished deals, to a manager, and how many deals have been added, in a new deal's id. How long a reply takes isn't compared.
+- That every change is kept when people save at once, when the server or its connection to the database fails, and when a request is retried.
 
 test/large_company.py runs the built server with 50,000 deals that all changed in one quarter, where a report takes about a second. With 400,000 it takes up to ten. A report's time grows with the number of deals, and it's stopped at 30 seconds.
