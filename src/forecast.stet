@@ -138,14 +138,12 @@ pub proof fn other_teams_amounts_are_ignored(
     held_by(holdings, team_id, stage) == held_by(others, team_id, stage)
   } by {
     only_own_are_held(holdings, team_id, stage)
-    only_own_are_held(others, team_id, stage)
+    only_own_are_held(others, team_id, stage)  // so both sides come down to the same list
   }
 
   prove every i in 0..4 { one.stages[i] == other.stages[i] } by {
     one_line_fits(one.stages[i], other.stages[i], cohorts, team_id, minimum)
   }
-
-  prove one.stages == other.stages
 }
 
 proof fn only_own_are_held(holdings: [Holding], team_id: Int, stage: Stage) {
@@ -167,6 +165,7 @@ proof fn one_line_fits(
   claim a == b
 
   if a.win_rate is some(rate) and b.win_rate is some(same) {
+    // The counts agree, which leaves the two numbers that are rounded.
     one_is_nearest(rate.rate.units, same.rate.units, 10_000 * rate.won, rate.finished)
     one_is_nearest(a.weighted.units, b.weighted.units, a.pipeline.units * rate.won, rate.finished)
   }
