@@ -1,5 +1,6 @@
 #!/usr/bin/env python3
-"""Runs the built server with many people saving at once, and then on a large company's deals."""
+"""Runs the built server with many people at work at once, and then on a large company's deals."""
+import contextlib
 import json
 import os
 import subprocess
@@ -14,14 +15,14 @@ DEALS = int(os.environ.get("DEALS", 50_000))
 LARGEST_AMOUNT = 10_000_000_000
 
 
-def call(method, path, body=None):
+def call(method, path, body=None, token=TOKEN, timeout=60):
     request = urllib.request.Request(
         os.environ["URL"] + path,
         data=None if body is None else json.dumps(body).encode(),
-        headers={"authorization": f"Bearer {TOKEN}", "content-type": "application/json"},
+        headers={"authorization": f"Bearer {token}", "content-type": "application/json"},
         method=method,
     )
-    with urllib.request.urlopen(request, timeout=60) as reply:
+    with urllib.request.urlopen(request, timeout=timeout) as reply:
         return json.load(reply, parse_float=Decimal)
 
 
@@ -52,6 +53,36 @@ def check_simultaneous_changes():
 
     kept = [v["amount"] for deal in deals for v in call("GET", f"/deals/{deal}/history")["items"][1:]]
     assert sorted(kept) == list(amounts), kept
+
+
+def add_person(role, team):
+    account = call("POST", "/accounts", {"name": role, "role": role, "team_id": team})["id"]
+    return call("POST", f"/accounts/{account}/token")["token"]
+
+
+# Whatever reads the table waits until the block ends, as if it were a very large company's.
+@contextlib.contextmanager
+def slow_to_read(table):
+    command = ["psql", "-qAt", "-v", "ON_ERROR_STOP=1", os.environ["DATABASE_URL"]]
+    with subprocess.Popen(command, stdin=subprocess.PIPE, stdout=subprocess.PIPE, text=True) as psql:
+        print(f"begin; lock table {table}; select 'locked';", file=psql.stdin, flush=True)
+        assert psql.stdout.readline() == "locked\n"
+        yield
+
+
+def check_one_busy_manager():
+    team = call("POST", "/teams", {"name": "impatient"})["id"]
+    busy, other, seller = (add_person(role, team) for role in ["manager", "manager", "salesperson"])
+    new = {"name": "urgent", "stage": "proposal", "amount": 1, "close_on": "2030-01-01"}
+    with ThreadPoolExecutor(20) as pool:
+        with slow_to_read("manager_forecast"):
+            reports = [pool.submit(call, "GET", "/quarters/2030-Q1/forecast", token=busy) for _ in range(20)]
+            time.sleep(1)
+            call("POST", "/deals", new, token=seller, timeout=10)
+            call("GET", "/win-rates", token=other, timeout=10)
+            assert not any(report.done() for report in reports)
+
+        assert all(report.result()["quarter"] == "2030-Q1" for report in reports)
 
 
 # Every deal has the longest name and the largest amount, and changes in three ways: it's pulled
@@ -100,6 +131,7 @@ server = subprocess.Popen([os.environ["PROGRAM"]], env={**os.environ, "ADMIN_TOK
 try:
     wait_until_up()
     check_simultaneous_changes()
+    check_one_busy_manager()
     add_large_company()
     check_large_reports()
 finally:
