@@ -8,13 +8,21 @@ import system
 import server/config
 import server/db { Db }
 import server/http
+import server/slots
 import ./access { Role }
 import ./accounts
 import ./database
 import ./deals
+import ./history
 import ./manager_forecasts
 import ./reports
 import ./teams
+
+// These read every deal that a report covers. Whichever route calls them has to wait for its turn,
+// so that reports can't take all of the database's connections.
+claim before history.movements inside slots.run_when_free { true }
+claim before history.cohorts inside slots.run_when_free { true }
+claim before history.holdings inside slots.run_when_free { true }
 
 fn add_routes(edit router: http.Router<Text>) {
   teams.add_routes(edit router)

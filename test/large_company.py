@@ -85,6 +85,24 @@ def check_one_busy_manager():
         assert all(report.result()["quarter"] == "2030-Q1" for report in reports)
 
 
+# Each report reads the teams, and saving or showing a deal doesn't.
+def check_many_busy_managers():
+    team = call("POST", "/teams", {"name": "monday"})["id"]
+    managers = [add_person("manager", team) for _ in range(50)] * 4
+    seller = add_person("salesperson", team)
+    new = {"name": "in no report", "stage": "proposal", "amount": 1, "close_on": "2031-01-01"}
+    for path in ["/quarters/2030-Q1/changes?from=2026-01-01", "/win-rates", "/quarters/2030-Q1/forecast"]:
+        with ThreadPoolExecutor(len(managers)) as pool:
+            with slow_to_read("team"):
+                reports = [pool.submit(call, "GET", path, token=manager) for manager in managers]
+                time.sleep(1)
+                deal = call("POST", "/deals", new, token=seller, timeout=10)["id"]
+                assert call("GET", f"/deals/{deal}", token=seller, timeout=10)["version"] == 1
+                assert not any(report.done() for report in reports)
+
+            assert all(report.result() == reports[0].result() for report in reports)
+
+
 # Every deal has the longest name and the largest amount, and changes in three ways: it's pulled
 # forward into 2026-Q1, it shrinks by a cent, and one in four is won. Another one in four is lost.
 # The tables aren't analyzed, so the reports have to be quick just after an import.
@@ -132,6 +150,7 @@ try:
     wait_until_up()
     check_simultaneous_changes()
     check_one_busy_manager()
+    check_many_busy_managers()
     add_large_company()
     check_large_reports()
 finally:
