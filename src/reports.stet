@@ -6,6 +6,7 @@ import settings
 import time { Date }
 import server/db { Tx }
 import server/http
+import server/slots
 import server/verbs { Verbs }
 import ./access { DealRows, Leader }
 import ./bridge { Bridge }
@@ -22,10 +23,45 @@ pub data Policy { min_finished_deals: Minimum }
 pub fn add_routes(edit router: http.Router<Text>) {
   // A report can cover every deal in the company, which is more than the usual limits allow for.
   router.with(http.Options { cpu: 5s, memory: 1 << 30 }, reports => {
-    reports.query("GET /quarters/:quarter/changes", show_changes)
-    reports.query("GET /win-rates", show_win_rates)
-    reports.query("GET /quarters/:quarter/forecast", show_forecast)
+    reports.read(
+      "GET /quarters/:quarter/changes",
+      (leader: Leader, quarter: Quarter, query: ChangesQuery) => {
+        in_turn(tx => show_changes(leader, edit tx, quarter, query))
+      },
+    )
+
+    reports.read("GET /win-rates", (leader: Leader, query: DayQuery) => {
+      in_turn(tx => show_win_rates(leader, edit tx, query))
+    })
+
+    reports.read(
+      "GET /quarters/:quarter/forecast",
+      (leader: Leader, quarter: Quarter, query: DayQuery) => {
+        in_turn(tx => show_forecast(leader, edit tx, quarter, query))
+      },
+    )
   })
+}
+
+const max_running = 4
+const max_running_per_account = 2
+const max_wait = 20s
+
+// A report holds one of the database's 16 connections for seconds, so only a few run at once, and
+// the others wait without one. That leaves enough for people who are saving deals.
+fn in_turn<R, E>(report: fn(edit Tx) -> R fails E) -> R {
+  slots.run_when_free(
+    "reports",
+    () => max_running,
+    max_wait,
+    max_per_tenant: max_running_per_account,
+    () => db.snapshot(tx => report(edit tx)),
+  ) else fail too_busy()
+}
+
+fn too_busy() -> error.Error {
+  busy = error.with_retry_after(error.unavailable(code: "busy"), 10s)
+  error.with_client_message(busy, "Too many reports are waiting.")
 }
 
 data Scope { teams: List<Team>, deals: DealRows }

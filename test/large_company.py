@@ -5,8 +5,9 @@ import json
 import os
 import subprocess
 import time
+import urllib.error
 import urllib.request
-from concurrent.futures import ThreadPoolExecutor
+from concurrent.futures import ThreadPoolExecutor, as_completed
 from decimal import Decimal
 
 TOKEN = "the-admin-token-for-this-script"
@@ -103,6 +104,17 @@ def check_many_busy_managers():
             assert all(report.result() == reports[0].result() for report in reports)
 
 
+def check_turn_never_comes():
+    with ThreadPoolExecutor(3) as pool:
+        with slow_to_read("team"):
+            reports = [pool.submit(call, "GET", "/win-rates") for _ in range(3)]
+            refusal = next(as_completed(reports)).exception()
+
+    assert isinstance(refusal, urllib.error.HTTPError), refusal
+    assert (refusal.code, refusal.headers["retry-after"]) == (503, "10"), refusal
+    assert sum(report.exception() is None for report in reports) == 2
+
+
 # Every deal has the longest name and the largest amount, and changes in three ways: it's pulled
 # forward into 2026-Q1, it shrinks by a cent, and one in four is won. Another one in four is lost.
 # The tables aren't analyzed, so the reports have to be quick just after an import.
@@ -151,6 +163,7 @@ try:
     check_simultaneous_changes()
     check_one_busy_manager()
     check_many_busy_managers()
+    check_turn_never_comes()
     add_large_company()
     check_large_reports()
 finally:
