@@ -20,6 +20,14 @@ test "only a director hands out tokens, and a replaced or revoked one stops work
   })
 }
 
+test "ADMIN_TOKEN isn't said to be revoked or replaced, since only the setting can do that" {
+  with_server(() => {
+    expect admin().delete("/accounts/1/token").status() == 409
+    expect admin().post("/accounts/1/token", "").status() == 409
+    expect admin().get("/teams").status() == 200
+  })
+}
+
 test "everyone but a director is in a team" {
   with_server(() => {
     _ = add_team("east")
