@@ -1,6 +1,6 @@
 import keys
-import server/scenarios
-import ./scenes { add_team, admin, with_server }
+import server/scenarios { TestClient }
+import ./scenes { add_team, admin, with_server, with_token }
 
 with scenarios
 with keys.Keys, keys.KeyChecks = scenes.test_keys()
@@ -25,6 +25,65 @@ test "ADMIN_TOKEN isn't said to be revoked or replaced, since only the setting c
     expect admin().delete("/accounts/1/token").status() == 409
     expect admin().post("/accounts/1/token", "").status() == 409
     expect admin().get("/teams").status() == 200
+  })
+}
+
+// The admin, a manager, a salesperson and another director.
+type AccountId = Int where 1 <= it <= 4
+type TokenStep = issue(AccountId) | revoke(AccountId) | change_setting
+type TokenSteps = List<TokenStep> where it.size <= 6
+
+// Does the step as `director`. If it's done, returns whose token it was about, and their new one.
+fn try_step(director: TestClient, step: TokenStep, at: Int) -> (Int, TestClient?)? {
+  match step {
+    :issue(id) => {
+      reply = director.post("/accounts/{id}/token", "")
+      if id == 1 and reply.status() == 409 { return none }
+      (id, with_token("holder {at}", reply.text_at("token")))
+    }
+    :revoke(id) => {
+      reply = director.delete("/accounts/{id}/token")
+      if id == 1 and reply.status() == 409 { return none }
+      expect reply.status() == 204
+      (id, none)
+    }
+    :change_setting => {
+      token = "the admin's token since step {at}"
+      keys.Keys.put("ADMIN_TOKEN", token.bytes)
+      scenarios.start([])
+      (1, with_token("holder {at}", token))
+    }
+  }
+}
+
+data Holder { account: Int, client: TestClient, is_current: Bool = true }
+
+test "once a token is replaced or revoked in any way, no earlier one works" (steps: TokenSteps) {
+  set_time_limit(5m)
+  with_server(() => {
+    east = add_team("east")
+    var holders: List<Holder> = [
+      Holder { account: 1, client: admin() },
+      Holder { account: east.manager.id, client: east.manager.client },
+      Holder { account: east.seller.id, client: east.seller.client },
+    ]
+    expect admin().post("/accounts", `{"name":"d","role":"director"}`).int_at("id") == 4
+    expect admin().post("/accounts", `{"name":"e","role":"director"}`).int_at("id") == 5
+    director = with_token("director", admin().post("/accounts/5/token", "").text_at("token"))
+
+    for at, step in steps {
+      if try_step(director, step, at) is some((account, new)) {
+        for edit holder in holders {
+          if holder.account == account { holder.is_current = false }
+        }
+
+        if new is some(client) { holders.push(Holder { account, client }) }
+      }
+
+      for holder in holders {
+        expect holder.client.get("/teams").status() == if holder.is_current { 200 } else { 401 }
+      }
+    }
   })
 }
 
