@@ -52,7 +52,7 @@ fn employee_of(by: SignedIn<Text>, edit tx: Tx) -> Employee {
 }
 
 // A migration adds this account, which is a director's.
-const admin_id: Str = "1"
+pub const admin_id = 1
 
 // The admin's token is a setting. Every other is stored, as its hash.
 pub fn sign_in(request: http.SignInRequest, admin_token: keys.Key) -> auth.SignIn<Text> {
@@ -61,7 +61,7 @@ pub fn sign_in(request: http.SignInRequest, admin_token: keys.Key) -> auth.SignI
   }
 
   if proof is not none {
-    return auth.by_proof_lookup(proof, _ => :found(copy admin_id, Int(Role.director)))
+    return auth.by_proof_lookup(proof, _ => :found("{admin_id}", Int(Role.director)))
   }
 
   auth.by_hash(request.bearer(), hash => {

@@ -46,6 +46,7 @@ fn list_accounts(caller: Employee, edit tx: Tx, paging: owned.Wanted<100>) -> Pa
 
 // The account's last token stops working.
 fn replace_token(director: Director, edit tx: Tx, id: Int) -> http.Response {
+  check_not_admin(id)
   token = auth.new_token()
   accounts = access.editable_accounts(director)
   tx.must_change("update {accounts} set token_hash = {token.hash} where id = {id}")
@@ -54,6 +55,14 @@ fn replace_token(director: Director, edit tx: Tx, id: Int) -> http.Response {
 
 // The account stays, since its deals and their history refer to it.
 fn revoke_token(director: Director, edit tx: Tx, id: Int) {
+  check_not_admin(id)
   accounts = access.editable_accounts(director)
   tx.must_change("update {accounts} set token_hash = null where id = {id}")
+}
+
+// No request can end ADMIN_TOKEN, and changing that setting wouldn't end a stored token.
+fn check_not_admin(id: Int) {
+  if id == access.admin_id {
+    fail error.conflict("Change ADMIN_TOKEN to replace this token.", code: "token_is_a_setting")
+  }
 }

@@ -1,5 +1,8 @@
 import keys
 import server/scenarios { TestClient }
+import server/test_db
+import ./database
+import ./main
 import ./scenes { add_team, admin, with_server, with_token }
 
 with scenarios
@@ -25,6 +28,17 @@ test "ADMIN_TOKEN isn't said to be revoked or replaced, since only the setting c
     expect admin().delete("/accounts/1/token").status() == 409
     expect admin().post("/accounts/1/token", "").status() == 409
     expect admin().get("/teams").status() == 200
+  })
+}
+
+test "an upgrade ends a stored token of the admin's, and nobody else's" {
+  tokens: Sql = """
+    update account set token_hash = sha256('issued-for-the-admin');
+    insert into account (name, role, token_hash) values ('d', 'director', sha256('issued-for-another'))
+    """
+  test_db.run(main.main, database.Migrations.steps[..9], inserts: [tokens], () => {
+    expect with_token("admin", "issued-for-the-admin").get("/teams").status() == 401
+    expect with_token("director", "issued-for-another").get("/teams").status() == 200
   })
 }
 

@@ -81,5 +81,13 @@ pub Migrations is db.Schema {
         create index forecast_by_quarter on manager_forecast (quarter, manager_id, id)
         """,
     ),
+    db.step(
+      "admin_has_no_stored_token",
+      """
+        update account set token_hash = null where id = 1;
+        alter table account
+          add constraint admin_has_no_stored_token check (id <> 1 or token_hash is null)
+        """,
+    ).ignorable(),
   ]
 }
