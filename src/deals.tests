@@ -119,6 +119,20 @@ test "a deal closes on the day that it's won, unless it's given an earlier one" 
   })
 }
 
+test "a sale can't be moved into a quarter that began after it was won" {
+  with_server(() => {
+    east = add_team("east")
+    body = `{"name":"Acme","stage":"proposal","amount":100,"close_on":"2027-01-15",`
+      + `"owner_id":3,"effective_on":"2026-12-01"}`
+    path = "/deals/{admin().post("/deals", body).int_at("id")}"
+    expect admin().patch(path, `{"stage":"won","effective_on":"2026-12-28"}`).status() == 200
+
+    expect east.seller.client.patch(path, `{"close_on":"2027-01-15"}`).status() == 400
+    expect admin().get("/quarters/2026-Q4/forecast").json_at("total.won") == "100.00"
+    expect admin().get("/quarters/2027-Q1/forecast").json_at("total.won") == "0.00"
+  })
+}
+
 test "only a director dates a change in the past, and never before the deal's last one" {
   with_server(() => {
     east = add_team("east")
