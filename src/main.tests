@@ -63,6 +63,17 @@ fn Entry.close_on(self) -> Str {
 
 fn Entry.is_due(self, quarter: Period) -> Bool { quarter.first <= @close_on() <= quarter.last }
 
+// Whether the entry would have a sale close after the day that it was won.
+fn Entry.is_too_late(self, log: [Entry]) -> Bool {
+  var won_on = @day
+  for past in reverse log.filter(entry => entry.deal == @deal) {
+    if not past.is_won() { break }
+    won_on = past.day
+  }
+
+  @is_won() and @close_on() > days[won_on]
+}
+
 fn deals_on(log: [Entry], day: Int) -> List<Entry> {
   var deals = Map<Int, Entry>()
   for entry in log {
@@ -143,10 +154,12 @@ fn outlooks_of(log: [Entry], quarter: Period, day: Int, team: Int) -> List<Outlo
 
 // ## The server against the model
 
-// Returns the id that the server gave each deal.
-fn enter(log: [Entry], teams: [SalesTeam]) -> Map<Int, Int> {
-  var ids = Map<Int, Int>()
-  for entry in log {
+// Returns the entries that are allowed, and the id that the server gave each deal.
+fn enter(entries: [Entry], teams: [SalesTeam]) -> (List<Entry>, Map<Int, Int>) {
+  var log = List<Entry>(), ids = Map<Int, Int>()
+  for entry in entries {
+    is_allowed = not entry.is_too_late(log)
+    if is_allowed { log.push(entry) }
     body = json.object()
       .put("name", entry.name())
       .put("stage", stages[entry.stage])
@@ -154,14 +167,15 @@ fn enter(log: [Entry], teams: [SalesTeam]) -> Map<Int, Int> {
       .put("close_on", entry.close_on())
       .put("effective_on", days[entry.day])
     if ids.get(entry.deal) is some(id) {
-      expect admin().patch("/deals/{id}", body.finish()).status() == 200
+      status = admin().patch("/deals/{id}", body.finish()).status()
+      expect status == if is_allowed { 200 } else { 400 }
     } else {
       new = body.put("owner_id", teams[entry.team()].seller.id)
       ids[entry.deal] = admin().post("/deals", new.finish()).int_at("id")
     }
   }
 
-  ids
+  (log, ids)
 }
 
 fn cents_at(report: Reply, path: Str) -> Int {
@@ -309,10 +323,9 @@ fn check_history(entries: [Entry], id: Int) {
 }
 
 fn check_reports(entries: [Entry]) {
-  log = entries.sorted_by(entry => entry.day)
   with_server(() => {
     teams = team_names.map(name => add_team(name))
-    ids = enter(log, teams)
+    (log, ids) = enter(entries.sorted_by(entry => entry.day), teams)
     for deal, id in ids { check_history(log.filter(entry => entry.deal == deal), id) }
 
     for (reader, asked) in [
@@ -363,5 +376,17 @@ test "a change of any one thing is kept, and a change of nothing isn't" {
       Entry { ..same, cents: 101 },
       Entry { ..same, close: 2 },
     ),
+  ])
+}
+
+// Nor do they often win one deal, and then correct it or win it again.
+test "a sale's closing date can be corrected up to the day that it was last won, and no further" {
+  set_time_limit(5m)
+  won = Entry { deal: 0, day: 1, stage: 4, cents: 100, close: 0, is_renamed: false }
+  check_reports([
+    Entry { ..won, day: 0, stage: each(2, 4) },
+    Entry { ..won, stage: each(2, 4, 5), cents: 90 },
+    Entry { ..won, day: 2 },
+    Entry { ..won, day: 3, close: each(1, 2) },
   ])
 }
