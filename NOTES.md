@@ -30,7 +30,7 @@ Each has been decided for now, as it says.
 - A deal that's added and finished between the two days is listed as added, and as won or lost, at the amount and in the quarter that it has on the second day.
 - A change shows the name that its deal had on the second day. Changes of equal amount are in order of deal id.
 - A finished deal can be corrected or reopened. A revived loss is listed as added, and a win that's undone or reduced as a positive `won`.
-- A won deal's closing date becomes the day that it was won, unless the request gives an earlier one. It can't be later.
+- A won deal's closing date becomes the day that it was won, unless the request gives an earlier one. It can't be later, even in a correction, unless the deal is reopened and won again.
 - An open deal whose closing date has passed stays in that date's quarter until someone updates it.
 - A change can't be dated in the future, or before the deal's last change. An update that changes nothing adds no version.
 - A deal's amount is from 0 to 10,000,000,000, and a name has up to 200 characters.

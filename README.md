@@ -71,7 +71,7 @@ The stages are `prospecting`, `qualified`, `proposal`, `negotiation`, `won` and 
 **Checked on every write,** by the database: no version of a deal is changed or deleted, and versions are in order of date.
 
 **Only tested:**
-- Finding each deal's state on a day, and counting deals for the win rates. On generated histories, src/main.tests compares each line of the changes, each win rate, each of the service's forecast figures and each deal's history with a plain model. Finding each manager's latest forecast is tested by example.
+- Finding each deal's state on a day, and counting deals for the win rates. On generated histories, src/main.tests compares each line of the changes, each win rate, each of the service's forecast figures and each deal's history with a plain model, which also says when a sale's closing date is refused as too late. Finding each manager's latest forecast is tested by example.
 - Who can reach what. src/access.tests tries each route across two teams, and across two salespeople in one team.
 - That a token stops working once it's replaced or revoked, on generated runs of those steps.
 - That nothing leaks. One team's replies, including refusals, are compared byte for byte when another team's amounts, deal names, open stages and submitted forecasts differ, and so are a salesperson's when a colleague's deal differs. Two things do show: the company's counts of won and finished deals, to a manager, and how many deals have been added, in a new deal's id. How long a reply takes isn't compared.

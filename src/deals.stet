@@ -101,6 +101,11 @@ fn update_deal(caller: Employee, edit tx: Tx, id: Int, patch: DealPatch) -> Deal
   name = patch.name else deal.name
   update = Update { stage: patch.stage, amount: patch.amount, close_on: patch.close_on }
   terms = deal.terms.updated(update, effective_on)
+  if terms.close_on > deal.terms.close_on
+      and history.won_on(edit tx, access.deals_of(caller), id) is some(won_on) {
+    check_closed_by(terms, won_on)
+  }
+
   if name != deal.name or terms != deal.terms {
     version = deal.version + 1
     save_version(caller, edit tx, Deal { ..deal, version, effective_on, name, terms })
@@ -116,11 +121,15 @@ fn day_of_change(caller: Employee, edit tx: Tx, wanted: Date?) -> Date {
   day
 }
 
-fn save_version(caller: Employee, edit tx: Tx, deal: Deal) {
-  if deal.terms.stage is :won and deal.terms.close_on > deal.effective_on {
-    fail error.with_field(error.bad_request("A won deal can't close in the future."), "close_on")
+// Otherwise a sale could count toward a quarter that began after it was made.
+fn check_closed_by(terms: Terms, won_on: Date) {
+  if terms.stage is :won and terms.close_on > won_on {
+    fail error.with_field(error.bad_request("A deal can't close after it's won."), "close_on")
   }
+}
 
+fn save_version(caller: Employee, edit tx: Tx, deal: Deal) {
+  check_closed_by(deal.terms, deal.effective_on)
   tx.execute("""
     insert into {access.versions_to_add_to(caller, deal.id)}
       (version, effective_on, changed_by, name, stage, amount, close_on)

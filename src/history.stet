@@ -49,6 +49,16 @@ const last_day = Date { year: 9999, month: 12, day: 31 }
 
 pub fn current(deals: DealRows) -> sql.Rows<Deal> { as_of(deals, last_day) }
 
+// The day that a deal last became won. It's none if the deal isn't won now.
+pub fn won_on(edit tx: Tx, deals: DealRows, id: Int) -> Date? {
+  versions = access.versions_of(deals).where("deal_id = {id}")
+  tx.one<Date>("""
+    select effective_on from {versions}
+    where version > (select coalesce(max(version), 0) from {versions} where stage <> 'won')
+    order by version limit 1
+    """)
+}
+
 // ## What the reports read
 // These look up each deal's versions by its key, in a lateral subquery. An ordinary join can get a
 // quadratic plan just after an import, when the database has no statistics yet.
