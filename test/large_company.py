@@ -13,6 +13,7 @@ from decimal import Decimal
 TOKEN = "the-admin-token-for-this-script"
 TEAMS = int(os.environ.get("TEAMS", 200))
 DEALS = int(os.environ.get("DEALS", 50_000))
+SMALL_TEAMS = 30_000
 LARGEST_AMOUNT = 10_000_000_000
 
 
@@ -115,11 +116,16 @@ def check_turn_never_comes():
     assert sum(report.exception() is None for report in reports) == 2
 
 
+def run_sql(statements):
+    command = ["psql", "-q", "-v", "ON_ERROR_STOP=1", os.environ["DATABASE_URL"]]
+    subprocess.run(command, check=True, text=True, input=statements)
+
+
 # Every deal has the longest name and the largest amount, and changes in three ways: it's pulled
 # forward into 2026-Q1, it shrinks by a cent, and one in four is won. Another one in four is lost.
 # The tables aren't analyzed, so the reports have to be quick just after an import.
 def add_large_company():
-    subprocess.run(["psql", "-q", "-v", "ON_ERROR_STOP=1", os.environ["DATABASE_URL"]], check=True, text=True, input=f"""
+    run_sql(f"""
         insert into team (id, name) select 100 + n, 'team ' || n from generate_series(0, {TEAMS - 1}) n;
         insert into account (id, name, role, team_id)
           select id, 'seller', 'salesperson', id from team where id >= 100;
@@ -157,6 +163,28 @@ def check_large_reports():
     assert timed_get(f"/deals/{DEALS}")["version"] == 2
 
 
+# In 2025, each has an open deal that's worth its id, and a finished one, which half of them won.
+def add_small_teams():
+    run_sql(f"""
+        insert into team (id, name) select n, 'team ' || n from generate_series(1000001, {1000000 + SMALL_TEAMS}) n;
+        insert into account (id, name, role, team_id) select id, 'boss', 'manager', id from team where id > 1000000;
+        insert into deal (id, team_id, owner_id)
+          select 2 * id + n, id, id from team, generate_series(0, 1) n where id > 1000000;
+        insert into deal_version (deal_id, version, effective_on, changed_by, name, stage, amount, close_on)
+          select id, 1, date '2025-01-05', 1, 'small', 'qualified', team_id, date '2025-01-05'
+          from deal where team_id > 1000000
+          union all
+          select id, 2, date '2025-01-12', 1, 'small', (array['won', 'lost'])[team_id % 2 + 1], 0, date '2025-01-05'
+          from deal where team_id > 1000000 and id % 2 = 0;
+        """)
+
+
+def check_reports_of_many_teams():
+    rates = timed_get("/win-rates")["teams"][-SMALL_TEAMS:]
+    expected = {"basis": "company", "won": SMALL_TEAMS // 2, "finished": SMALL_TEAMS, "rate": 0.5}
+    assert [team["stages"][1]["win_rate"] for team in rates] == [expected] * SMALL_TEAMS
+
+
 server = subprocess.Popen([os.environ["PROGRAM"]], env={**os.environ, "ADMIN_TOKEN": TOKEN})
 try:
     wait_until_up()
@@ -166,6 +194,8 @@ try:
     check_turn_never_comes()
     add_large_company()
     check_large_reports()
+    add_small_teams()
+    check_reports_of_many_teams()
 finally:
     server.terminate()
     server.wait()
