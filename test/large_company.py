@@ -164,6 +164,7 @@ def check_large_reports():
 
 
 # In 2025, each has an open deal that's worth its id, and a finished one, which half of them won.
+# Its manager expects all of the open one.
 def add_small_teams():
     run_sql(f"""
         insert into team (id, name) select n, 'team ' || n from generate_series(1000001, {1000000 + SMALL_TEAMS}) n;
@@ -176,6 +177,8 @@ def add_small_teams():
           union all
           select id, 2, date '2025-01-12', 1, 'small', (array['won', 'lost'])[team_id % 2 + 1], 0, date '2025-01-05'
           from deal where team_id > 1000000 and id % 2 = 0;
+        insert into manager_forecast (team_id, manager_id, quarter, submitted_on, amount)
+          select id, id, '2025-Q1', date '2025-01-05', id from team where id > 1000000;
         """)
 
 
@@ -183,6 +186,16 @@ def check_reports_of_many_teams():
     rates = timed_get("/win-rates")["teams"][-SMALL_TEAMS:]
     expected = {"basis": "company", "won": SMALL_TEAMS // 2, "finished": SMALL_TEAMS, "rate": 0.5}
     assert [team["stages"][1]["win_rate"] for team in rates] == [expected] * SMALL_TEAMS
+
+    forecasts = timed_get("/quarters/2025-Q1/forecast")["teams"][-SMALL_TEAMS:]
+    for id, team in enumerate(forecasts, 1000001):
+        half = Decimal(id) / 2
+        assert team["figures"] == {"won": 0, "pipeline": id, "unrated": 0, "forecast": half}, team
+        assert [(boss["manager_id"], boss["gap"]) for boss in team["managers"]] == [(id, half)], team
+
+    # A deal that's won at 0.00 is only listed as resized, so each finished deal has one line.
+    changes = timed_get("/quarters/2025-Q1/changes?from=2025-01-05")["changes"]
+    assert [change["amount"] for change in changes] == list(range(-1000000 - SMALL_TEAMS, -1000000))
 
 
 server = subprocess.Popen([os.environ["PROGRAM"]], env={**os.environ, "ADMIN_TOKEN": TOKEN})
