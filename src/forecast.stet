@@ -3,7 +3,7 @@
 import json { Json }
 import sql { Row }
 import ./terms { Money, Stage, Total, open_stages }
-import ./win_rates { Cohort, Minimum, RateView, WinRate, is_nearest }
+import ./win_rates { Minimum, RateView, Tally, WinRate, is_nearest }
 
 // The total of a team's deals that are at one stage, and close in the quarter.
 pub data Holding { team_id: Int, stage: Stage, amount: Total }
@@ -53,12 +53,7 @@ spec fn is_weighted(line: StageForecast) -> Bool {
   is_nearest(line.weighted.units, line.pipeline.units * rate.won, rate.finished)
 }
 
-pub fn for_team(
-  holdings: [Holding],
-  cohorts: [Cohort],
-  team_id: Int,
-  minimum: Minimum,
-) -> Forecast {
+pub fn for_team(holdings: [Holding], tally: Tally, team_id: Int, minimum: Minimum) -> Forecast {
   claim result.figures.won <= result.figures.forecast
   claim result.figures.forecast
     <= result.figures.won + result.figures.pipeline - result.figures.unrated
@@ -70,7 +65,7 @@ pub fn for_team(
   claim result.stages.map(line => line.stage) == [:prospecting, :qualified, :proposal, :negotiation]
   claim every line in result.stages {
     line.pipeline == held_by(holdings, team_id, line.stage)
-      and win_rates.is_rate_for(line.win_rate, cohorts, team_id, line.stage, minimum)
+      and win_rates.is_rate_for(line.win_rate, tally.cohorts, team_id, line.stage, minimum)
       and is_weighted(line)
   }
 
@@ -80,9 +75,12 @@ pub fn for_team(
 
   won = amount_at(holdings, team_id, :won)
   var figures = Figures { won, forecast: won }, stages = List<StageForecast>()
-  for stage in open_stages {
+  for at, stage in open_stages {
+    // Without this, proving which lines there are takes a long search.
+    invariant stages.size == at and every i in 0..at { stages[i].stage == open_stages[i] }
+
     pipeline = amount_at(holdings, team_id, stage)
-    rate = win_rates.for_team(cohorts, team_id, stage, minimum)
+    rate = win_rates.for_team(tally, team_id, stage, minimum)
     weighted: Money = if rate is some(known) { weigh(pipeline, known) } else { 0 }
     figures.pipeline += pipeline
     figures.forecast += weighted
@@ -123,15 +121,15 @@ fn weigh(amount: Total, rate: WinRate) -> Money {
 pub proof fn other_teams_amounts_are_ignored(
   holdings: [Holding],
   others: [Holding],
-  cohorts: [Cohort],
+  tally: Tally,
   team_id: Int,
   minimum: Minimum,
 ) {
   require holdings.filter(held => held.team_id == team_id)
     == others.filter(held => held.team_id == team_id)
 
-  spec one = for_team(holdings, cohorts, team_id, minimum)
-  spec other = for_team(others, cohorts, team_id, minimum)
+  spec one = for_team(holdings, tally, team_id, minimum)
+  spec other = for_team(others, tally, team_id, minimum)
   claim one == other
 
   prove every stage: Stage {
@@ -142,7 +140,7 @@ pub proof fn other_teams_amounts_are_ignored(
   }
 
   prove every i in 0..4 { one.stages[i] == other.stages[i] } by {
-    one_line_fits(one.stages[i], other.stages[i], cohorts, team_id, minimum)
+    one_line_fits(one.stages[i], other.stages[i], tally, team_id, minimum)
   }
 }
 
@@ -155,13 +153,13 @@ proof fn only_own_are_held(holdings: [Holding], team_id: Int, stage: Stage) {
 proof fn one_line_fits(
   a: StageForecast,
   b: StageForecast,
-  cohorts: [Cohort],
+  tally: Tally,
   team_id: Int,
   minimum: Minimum,
 ) {
   require a.stage == b.stage, a.pipeline == b.pipeline, is_weighted(a), is_weighted(b)
-  require win_rates.is_rate_for(a.win_rate, cohorts, team_id, a.stage, minimum)
-  require win_rates.is_rate_for(b.win_rate, cohorts, team_id, b.stage, minimum)
+  require win_rates.is_rate_for(a.win_rate, tally.cohorts, team_id, a.stage, minimum)
+  require win_rates.is_rate_for(b.win_rate, tally.cohorts, team_id, b.stage, minimum)
   claim a == b
 
   if a.win_rate is some(rate) and b.win_rate is some(same) {

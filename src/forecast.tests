@@ -1,3 +1,5 @@
+import ./win_rates { Cohort }
+
 fn rate(won: Int, finished: Int) -> WinRate { WinRate { basis: :team, won, finished } }
 
 test "an amount is weighted by the exact fraction, and half a cent goes to the even one" {
@@ -14,10 +16,10 @@ test "a forecast is what's won plus the weighted pipeline, and leaves out what h
     Holding { team_id: 1, stage: :qualified, amount: 30 },
     Holding { team_id: 2, stage: :proposal, amount: 9 },
   ]
-  cohorts = [
+  cohorts: List<Cohort> = [
     Cohort { team_id: 1, reached: :proposal, now_at: :won, deals: 1 },
     Cohort { team_id: 1, reached: :proposal, now_at: :lost, deals: 3 },
   ]
-  figures = for_team(holdings, cohorts, 1, 4).figures
+  figures = for_team(holdings, Tally(cohorts), 1, 4).figures
   expect figures == Figures { won: 1000, pipeline: 230, unrated: 30, forecast: 1050 }
 }

@@ -16,7 +16,7 @@ import ./manager_forecasts { Submission }
 import ./quarter { Quarter }
 import ./teams { Team }
 import ./terms { Day, Money, Stage, open_stages }
-import ./win_rates { Cohort, Minimum, RateView, WinRate }
+import ./win_rates { Minimum, RateView, Tally, WinRate }
 
 pub data Policy { min_finished_deals: Minimum }
 
@@ -115,13 +115,13 @@ data RatesReport is Json {
 fn show_win_rates(leader: Leader, edit tx: Tx, query: DayQuery) -> RatesReport {
   as_of = history.day_up_to(history.today(edit tx), "as_of", query.as_of)
   scope = scope_of(leader, edit tx, query.team_id)
-  cohorts = history.cohorts(edit tx, leader, as_of)
+  tally = Tally(history.cohorts(edit tx, leader, as_of))
   minimum = settings.Given<Policy>.get().min_finished_deals
-  company = by_stage(stage => win_rates.for_company(cohorts, stage))
+  company = by_stage(stage => win_rates.for_company(tally, stage))
   teams = scope.teams.map(team => {
     TeamRates {
       team,
-      stages: by_stage(stage => win_rates.for_team(cohorts, team.id, stage, minimum)),
+      stages: by_stage(stage => win_rates.for_team(tally, team.id, stage, minimum)),
     }
   })
 
@@ -153,12 +153,12 @@ fn team_forecast(
   team: Team,
   holdings: [Holding],
   submissions: [Submission],
-  cohorts: [Cohort],
+  tally: Tally,
   minimum: Minimum,
 ) -> TeamForecast {
   claim result.team == team
-  claim result.figures == forecast.for_team(holdings, cohorts, team.id, minimum).figures
-  claim result.stages == forecast.for_team(holdings, cohorts, team.id, minimum).stages
+  claim result.figures == forecast.for_team(holdings, tally, team.id, minimum).figures
+  claim result.stages == forecast.for_team(holdings, tally, team.id, minimum).stages
 
   // It shows each of this team's submissions and no other, with its gap from this team's forecast.
   spec own = submissions.filter(submission => submission.team_id == team.id)
@@ -169,10 +169,31 @@ fn team_forecast(
       and result.figures.forecast + shown.gap == shown.amount
   }
 
-  ours = forecast.for_team(holdings, cohorts, team.id, minimum)
+  ours = forecast.for_team(holdings, tally, team.id, minimum)
   theirs = submissions.filter(submission => submission.team_id == team.id)
   managers = theirs.map(submission => beside(ours.figures, submission))
   TeamForecast { team, figures: ours.figures, managers, stages: ours.stages }
+}
+
+// The rows are grouped first, so that each team doesn't search through all of them.
+fn team_forecasts(
+  teams: [Team],
+  holdings: [Holding],
+  submissions: [Submission],
+  tally: Tally,
+  minimum: Minimum,
+) -> List<TeamForecast> {
+  claim result.size == teams.size and every i, team in teams {
+    own_holdings = holdings.filter(held => held.team_id == team.id)
+    own_submissions = submissions.filter(submission => submission.team_id == team.id)
+    result[i] == team_forecast(team, own_holdings, own_submissions, tally, minimum)
+  }
+
+  held = holdings.group_by(holding => holding.team_id)
+  submitted = submissions.group_by(submission => submission.team_id)
+  teams.map(team => {
+    team_forecast(team, held.get(team.id) else [], submitted.get(team.id) else [], tally, minimum)
+  })
 }
 
 data ForecastReport is Json {
@@ -187,8 +208,8 @@ fn show_forecast(leader: Leader, edit tx: Tx, quarter: Quarter, query: DayQuery)
   scope = scope_of(leader, edit tx, query.team_id)
   submissions = manager_forecasts.latest(edit tx, leader, quarter, as_of)
   holdings = history.holdings(edit tx, scope.deals, quarter, as_of)
-  cohorts = history.cohorts(edit tx, leader, as_of)
+  tally = Tally(history.cohorts(edit tx, leader, as_of))
   minimum = settings.Given<Policy>.get().min_finished_deals
-  teams = scope.teams.map(team => team_forecast(team, holdings, submissions, cohorts, minimum))
+  teams = team_forecasts(scope.teams, holdings, submissions, tally, minimum)
   ForecastReport { quarter, as_of, total: forecast.sum(teams.map(team => team.figures)), teams }
 }

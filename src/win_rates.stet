@@ -29,51 +29,69 @@ spec fn count_finished(cohorts: [Cohort], team_id: Int?, stage: Stage) -> Int {
   count(cohorts, team_id, stage, :won) + count(cohorts, team_id, stage, :lost)
 }
 
+// The cohorts, added up once for each team and for the company, so that finding a rate doesn't
+// take longer the more teams there are.
+pub type Tally { pub readonly cohorts: List<Cohort>, counts: Map<(Int?, Stage, Stage), Size> }
+  claim every team_id: Int?, stage: Stage, outcome: Stage {
+    (@counts.get((team_id, stage, outcome)) else 0) == count(@cohorts, team_id, stage, outcome)
+  }
+
+pub fn Tally.new(take cohorts: List<Cohort>) -> Tally {
+  claim result.cohorts == old cohorts
+
+  var counts = Map<(Int?, Stage, Stage), Size>()
+  for at, cohort in cohorts {
+    invariant every team_id: Int?, stage: Stage, outcome: Stage {
+      (counts.get((team_id, stage, outcome)) else 0)
+        == count(cohorts[..at], team_id, stage, outcome)
+    }
+
+    counts.get_or_insert((cohort.team_id, cohort.reached, cohort.now_at), 0) += cohort.deals
+    counts.get_or_insert((none, cohort.reached, cohort.now_at), 0) += cohort.deals
+  }
+
+  Tally { cohorts, counts }
+}
+
+// Returns how many deals were won, and how many have finished.
+fn Tally.at(self, team_id: Int?, stage: Stage) -> (Int, Int) {
+  claim result.0 == count(@cohorts, team_id, stage, :won)
+  claim result.1 == count_finished(@cohorts, team_id, stage)
+
+  won = @counts.get((team_id, stage, :won)) else 0
+  lost = @counts.get((team_id, stage, :lost)) else 0
+  (won, won + lost)
+}
+
 // Returns the team's own rate if it has enough finished deals, and otherwise the company's. It's
 // none if nobody has finished a deal that reached this stage.
-pub fn for_team(cohorts: [Cohort], team_id: Int, stage: Stage, minimum: Minimum) -> WinRate? {
-  claim (result is none) == (count_finished(cohorts, none, stage) == 0)
+pub fn for_team(tally: Tally, team_id: Int, stage: Stage, minimum: Minimum) -> WinRate? {
+  claim (result is none) == (count_finished(tally.cohorts, none, stage) == 0)
   claim if result is some(rate) {
-    (rate.basis is :team) == (count_finished(cohorts, team_id, stage) >= minimum)
+    (rate.basis is :team) == (count_finished(tally.cohorts, team_id, stage) >= minimum)
   }
 
   claim if result is some(rate) {
     whose = if rate.basis is :team { some(team_id) } else { none }
-    rate.won == count(cohorts, whose, stage, :won)
-      and rate.finished == count_finished(cohorts, whose, stage)
+    rate.won == count(tally.cohorts, whose, stage, :won)
+      and rate.finished == count_finished(tally.cohorts, whose, stage)
   }
 
-  (won, finished) = tally(cohorts, team_id, stage)
+  (won, finished) = tally.at(team_id, stage)
   if finished >= minimum { return WinRate { basis: :team, won, finished } }
-  for_company(cohorts, stage)
+  for_company(tally, stage)
 }
 
-pub fn for_company(cohorts: [Cohort], stage: Stage) -> WinRate? {
-  claim (result is none) == (count_finished(cohorts, none, stage) == 0)
+pub fn for_company(tally: Tally, stage: Stage) -> WinRate? {
+  claim (result is none) == (count_finished(tally.cohorts, none, stage) == 0)
   claim if result is some(rate) {
     rate.basis is :company
-      and rate.won == count(cohorts, none, stage, :won)
-      and rate.finished == count_finished(cohorts, none, stage)
+      and rate.won == count(tally.cohorts, none, stage, :won)
+      and rate.finished == count_finished(tally.cohorts, none, stage)
   }
 
-  (won, finished) = tally(cohorts, none, stage)
+  (won, finished) = tally.at(none, stage)
   if finished == 0 { none } else { WinRate { basis: :company, won, finished } }
-}
-
-// Returns how many deals were won, and how many have finished.
-fn tally(cohorts: [Cohort], team_id: Int?, stage: Stage) -> (Int, Int) {
-  claim result.0 == count(cohorts, team_id, stage, :won)
-  claim result.1 == count_finished(cohorts, team_id, stage)
-
-  var won = 0, finished = 0
-  for cohort in cohorts {
-    if cohort.reached != stage or cohort.now_at.is_open { continue }
-    if team_id is some(id) and id != cohort.team_id { continue }
-    finished += cohort.deals
-    if cohort.now_at is :won { won += cohort.deals }
-  }
-
-  (won, finished)
 }
 
 pub type Share = Decimal(4)

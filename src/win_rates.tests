@@ -12,16 +12,17 @@ const cohorts: List<Cohort> = [
 ]
 
 test "a team with just enough finished deals has its own rate" {
-  expect for_team(cohorts, 1, :proposal, 10) == WinRate { basis: :team, won: 3, finished: 10 }
+  expect for_team(Tally(cohorts), 1, :proposal, 10)
+    == WinRate { basis: :team, won: 3, finished: 10 }
 }
 
 test "a team with too few has the company's, however many it has open" {
-  rate = for_team(cohorts, each(2, 3), :proposal, 10)
+  rate = for_team(Tally(cohorts), each(2, 3), :proposal, 10)
   expect rate == WinRate { basis: :company, won: 11, finished: 19 }
 }
 
 test "a stage with no finished deals has no rate" {
-  expect for_team(cohorts, 2, each(Stage.negotiation, Stage.qualified), 1) is none
+  expect for_team(Tally(cohorts), 2, each(Stage.negotiation, Stage.qualified), 1) is none
 }
 
 expect WinRate { basis: :team, won: 2, finished: 3 }.view().rate == 0.6667
