@@ -1,31 +1,17 @@
 #!/usr/bin/env python3
 """Runs the built server with many people at work at once, and then on a large company's deals."""
-import contextlib
-import json
 import os
-import subprocess
 import time
 import urllib.error
-import urllib.request
 from concurrent.futures import ThreadPoolExecutor, as_completed
 from decimal import Decimal
 
-TOKEN = "the-admin-token-for-this-script"
+from harness import call, run_sql, running_server, slow_to_read
+
 TEAMS = int(os.environ.get("TEAMS", 200))
 DEALS = int(os.environ.get("DEALS", 50_000))
 SMALL_TEAMS = 30_000
 LARGEST_AMOUNT = 10_000_000_000
-
-
-def call(method, path, body=None, token=TOKEN, timeout=60):
-    request = urllib.request.Request(
-        os.environ["URL"] + path,
-        data=None if body is None else json.dumps(body).encode(),
-        headers={"authorization": f"Bearer {token}", "content-type": "application/json"},
-        method=method,
-    )
-    with urllib.request.urlopen(request, timeout=timeout) as reply:
-        return json.load(reply, parse_float=Decimal)
 
 
 def timed_get(path):
@@ -33,15 +19,6 @@ def timed_get(path):
     reply = call("GET", path)
     print(f"{time.monotonic() - began:.2f} s  {path}", flush=True)
     return reply
-
-
-def wait_until_up():
-    for _ in range(300):
-        try:
-            return urllib.request.urlopen(os.environ["URL"] + "/healthz").close()
-        except OSError:
-            time.sleep(0.1)
-    raise SystemExit("the server didn't start")
 
 
 def check_simultaneous_changes():
@@ -60,16 +37,6 @@ def check_simultaneous_changes():
 def add_person(role, team):
     account = call("POST", "/accounts", {"name": role, "role": role, "team_id": team})["id"]
     return call("POST", f"/accounts/{account}/token")["token"]
-
-
-# Whatever reads the table waits until the block ends, as if it were a very large company's.
-@contextlib.contextmanager
-def slow_to_read(table):
-    command = ["psql", "-qAt", "-v", "ON_ERROR_STOP=1", os.environ["DATABASE_URL"]]
-    with subprocess.Popen(command, stdin=subprocess.PIPE, stdout=subprocess.PIPE, text=True) as psql:
-        print(f"begin; lock table {table}; select 'locked';", file=psql.stdin, flush=True)
-        assert psql.stdout.readline() == "locked\n"
-        yield
 
 
 def check_one_busy_manager():
@@ -114,11 +81,6 @@ def check_turn_never_comes():
     assert isinstance(refusal, urllib.error.HTTPError), refusal
     assert (refusal.code, refusal.headers["retry-after"]) == (503, "10"), refusal
     assert sum(report.exception() is None for report in reports) == 2
-
-
-def run_sql(statements):
-    command = ["psql", "-q", "-v", "ON_ERROR_STOP=1", os.environ["DATABASE_URL"]]
-    subprocess.run(command, check=True, text=True, input=statements)
 
 
 # Every deal has the longest name and the largest amount, and changes in three ways: it's pulled
@@ -198,9 +160,7 @@ def check_reports_of_many_teams():
     assert [change["amount"] for change in changes] == list(range(-1000000 - SMALL_TEAMS, -1000000))
 
 
-server = subprocess.Popen([os.environ["PROGRAM"]], env={**os.environ, "ADMIN_TOKEN": TOKEN})
-try:
-    wait_until_up()
+with running_server():
     check_simultaneous_changes()
     check_one_busy_manager()
     check_many_busy_managers()
@@ -209,6 +169,3 @@ try:
     check_large_reports()
     add_small_teams()
     check_reports_of_many_teams()
-finally:
-    server.terminate()
-    server.wait()
