@@ -46,7 +46,7 @@ pub Leader is verbs.Caller<Text> {
   }
 }
 
-fn employee_of(by: SignedIn<Text>, edit tx: Tx) -> Employee {
+pub fn employee_of(by: SignedIn<Text>, edit tx: Tx) -> Employee {
   id = by.id.to_int() else panic("sign_in names a caller by their account's id")
   Employee { account: row.required(tx.find<Account>(Accounts.rows(), id)) }
 }

@@ -24,6 +24,11 @@ claim before history.movements inside slots.run_when_free { true }
 claim before history.cohorts inside slots.run_when_free { true }
 claim before history.holdings inside slots.run_when_free { true }
 
+// A token can end during that wait, so the caller is checked in the snapshot that they're shown.
+claim before history.movements inside db.snapshot { access.employee_of returned _ }
+claim before history.cohorts inside db.snapshot { access.employee_of returned _ }
+claim before history.holdings inside db.snapshot { access.employee_of returned _ }
+
 fn add_routes(edit router: http.Router<Text>) {
   teams.add_routes(edit router)
   accounts.add_routes(edit router)
