@@ -200,10 +200,13 @@ test "whatever fails, a change that was confirmed is kept, and its retry doesn't
     was_saved = amounts_kept(path) == ["100.00", "80.00"]
     expect was_saved or first.end is not :status(200)
 
-    expect east.manager.client.patch(path, `{"amount":60}`).status() == 200
+    // A write whose caller was cut off may still be running, so the next version says which was
+    // first.
+    came_first = east.manager.client.patch(path, `{"amount":60}`).int_at("version") == 3
+    expect came_first or not was_saved
     expect seller.patch(path, `{"amount":80}`).status() == 200
     expect amounts_kept(path).join(" ")
-      == if was_saved { "100.00 80.00 60.00" } else { "100.00 60.00 80.00" }
+      == if came_first { "100.00 80.00 60.00" } else { "100.00 60.00 80.00" }
   })
 }
 
