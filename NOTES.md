@@ -20,7 +20,7 @@ Each has been decided for now, as it says.
 6. The service's forecast is never less than what's been won, or more than that plus the whole pipeline.
 7. A salesperson reaches only their own deals, and a manager only their own team's.
 8. However many reports are asked for, deals can still be saved and shown.
-9. A token that has been replaced or revoked no longer works.
+9. A token that has been replaced or revoked no longer works, even for a request that was already waiting.
 
 ## Other rules that a user would notice
 - A report compares only its two days, so a change that's undone between them isn't listed. Nor is a change of stage alone, a date that moves within the quarter, or anything worth 0.00.
@@ -37,6 +37,7 @@ Each has been decided for now, as it says.
 - Deals and accounts can't be deleted or moved to another owner, team or role. When someone leaves, their token is revoked, and their manager can still update their deals.
 - A deal counts once toward the win rate of each stage that it was ever saved at, and not of a stage that it skipped. "Too few" is judged for each stage, and the company's rate is used however few deals it rests on.
 - Each stage's weighted amount is rounded to the cent, half to even, for each team. The company's forecast is the sum of the teams'.
-- Each copy of the server runs four reports at once, and at most two for one account. Another waits up to 20 seconds, and then gets 503 with `Retry-After`. Its token is only checked before the wait.
+- Each copy of the server runs four reports at once, and at most two for one account. Another waits up to 20 seconds, and then gets 503 with `Retry-After`.
+- A request that the database had already begun to work on when its token ended may still finish.
 - A manager sees the company's counts of won and finished deals, but no other team's deals or amounts.
 - `ADMIN_TOKEN` signs in as account 1, and is only revoked by changing that setting. That account has no other token, and the token routes answer 409 for it.

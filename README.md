@@ -73,7 +73,7 @@ The stages are `prospecting`, `qualified`, `proposal`, `negotiation`, `won` and 
 **Only tested:**
 - Finding each deal's state on a day, and counting deals for the win rates. On generated histories, src/main.tests compares each line of the changes, each win rate, each of the service's forecast figures and each deal's history with a plain model, which also says when a sale's closing date is refused as too late. Finding each manager's latest forecast is tested by example.
 - Who can reach what. src/access.tests tries each route across two teams, and across two salespeople in one team.
-- That a token stops working once it's replaced or revoked, on generated runs of those steps.
+- That a token stops working once it's replaced or revoked, on generated runs of those steps, and that each route then refuses a request that was already waiting.
 - That nothing leaks. One team's replies, including refusals, are compared byte for byte when another team's amounts, deal names, open stages and submitted forecasts differ, and so are a salesperson's when a colleague's deal differs. Two things do show: the company's counts of won and finished deals, to a manager, and how many deals have been added, in a new deal's id. How long a reply takes isn't compared.
 - That every change is kept when people save at once, when the server or its connection to the database fails, and when a request is retried.
 - That deals can be saved and shown while 200 reports are stalled, and that one manager's reports don't hold up another's. It's proved that a report only reads the deals during its turn, but not that the turns leave enough connections free. Keep `SQL_POOL` at its default of 16, or above.

@@ -8,7 +8,6 @@ import sql { Row }
 import server/auth
 import server/db { Tx }
 import server/http { SignedIn, Staff }
-import server/row
 import server/row_ids
 import server/tables
 import server/verbs
@@ -23,51 +22,72 @@ pub Role is Row
 // Only a director has no team.
 pub data Account is Row { id: Int, role: Role, team_id: Int? }
 
-pub type Director = Staff<Text>
+// Who sent a request, and with which token. ADMIN_TOKEN has no stored hash.
+pub type Login { account_id: Int, token_hash: [u8; 32]? }
+
+// Idempotency keys and turns at reports belong to the account, whichever token it has.
+fn Login.name(self) -> Text { "{@account_id}" }
 
 // Anyone who has an account.
-pub check Employee { pub readonly account: Account }
+pub check Employee { pub readonly account: Account, pub readonly login: Login }
 
-pub Employee is verbs.Caller<Text> {
+pub Employee is verbs.Caller<Login> {
   checks = ["employee"]
-  fn admit(take by: SignedIn<Text>, _given: (), edit tx: Tx) -> Employee {
-    employee_of(by, edit tx)
+  fn admit(take by: SignedIn<Login>, _given: (), edit tx: Tx) -> Employee {
+    employee_of(by.id, edit tx)
   }
 }
 
 // A manager or a director, who may read reports.
 pub check Leader { pub readonly employee: Employee }
 
-pub Leader is verbs.Caller<Text> {
+pub Leader is verbs.Caller<Login> {
   checks = ["employee", "manager"]
   role = Int(Role.manager)
-  fn admit(take by: SignedIn<Text>, _given: (), edit tx: Tx) -> Leader {
-    Leader { employee: employee_of(by, edit tx) }
+  fn admit(take by: SignedIn<Login>, _given: (), edit tx: Tx) -> Leader {
+    Leader { employee: employee_of(by.id, edit tx) }
   }
 }
 
-pub fn employee_of(by: SignedIn<Text>, edit tx: Tx) -> Employee {
-  id = by.id.to_int() else panic("sign_in names a caller by their account's id")
-  Employee { account: row.required(tx.find<Account>(Accounts.rows(), id)) }
+pub check Director {}
+
+pub Director is verbs.Caller<Login> {
+  checks = ["employee"]
+  fn admit(take by: Staff<Login>, _given: (), edit tx: Tx) -> Director {
+    _ = employee_of(by.id, edit tx)
+    Director {}
+  }
+}
+
+// A token can end while its request waits for its body, its turn or a connection. So this looks it
+// up again, in the transaction that does the work.
+pub fn employee_of(login: Login, edit tx: Tx) -> Employee {
+  holders = Accounts.rows().where("token_hash is not distinct from {login.token_hash}")
+  account =
+    tx.find<Account>(holders, login.account_id) else fail error.new(401, code: "token_ended")
+  Employee { account, login }
 }
 
 // A migration adds this account, which is a director's.
 pub const admin_id = 1
 
 // The admin's token is a setting. Every other is stored, as its hash.
-pub fn sign_in(request: http.SignInRequest, admin_token: keys.Key) -> auth.SignIn<Text> {
+pub fn sign_in(request: http.SignInRequest, admin_token: keys.Key) -> auth.SignIn<Login> {
   proof = auth.verify_key("ADMIN_TOKEN", request.bearer(), admin_token) catch e {
     return auth.key_unavailable(e)
   }
 
   if proof is not none {
-    return auth.by_proof_lookup(proof, _ => :found("{admin_id}", Int(Role.director)))
+    admin = Login { account_id: admin_id, token_hash: none }
+    return auth.by_proof_lookup_with_id(proof, _ => :found(admin, Int(Role.director)), Login.name)
   }
 
-  auth.by_hash(request.bearer(), hash => {
-    owner = Accounts.whole().find_by_token<Account>("token_hash", hash) else return :unknown
-    :found("{owner.id}", Int(owner.role))
-  })
+  auth.by_hash_with_id(request.bearer(), hash => find_login(hash), Login.name)
+}
+
+fn find_login(hash: [u8; 32]) -> auth.LookupResult<Login> {
+  owner = Accounts.whole().find_by_token<Account>("token_hash", hash) else return :unknown
+  :found(Login { account_id: owner.id, token_hash: hash }, Int(owner.role))
 }
 
 // ## Accounts

@@ -8,10 +8,10 @@ import server/http { Created }
 import server/owned
 import server/row
 import server/verbs { Verbs }
-import ./access { Director, Employee, Role }
+import ./access { Director, Employee, Login, Role }
 import ./teams { Name, Team }
 
-pub fn add_routes(edit router: http.Router<Text>) {
+pub fn add_routes(edit router: http.Router<Login>) {
   router.change("POST /accounts", add_account)
   router.query("GET /accounts", list_accounts)
 

@@ -9,12 +9,12 @@ import server/owned
 import server/row
 import server/row_ids { Id }
 import server/verbs { Verbs }
-import ./access { Account, Deals, Employee }
+import ./access { Account, Deals, Employee, Login }
 import ./history { Deal }
 import ./teams { Name }
 import ./terms { Amount, Day, Stage, Terms, Update }
 
-pub fn add_routes(edit router: http.Router<Text>) {
+pub fn add_routes(edit router: http.Router<Login>) {
   router.change("POST /deals", add_deal)
   router.query("GET /deals", list_deals)
   router.query("GET /deals/:id", show_deal)

@@ -9,7 +9,7 @@ import server/config
 import server/db { Db }
 import server/http
 import server/slots
-import ./access { Role }
+import ./access { Login, Role }
 import ./accounts
 import ./database
 import ./deals
@@ -29,7 +29,7 @@ claim before history.movements inside db.snapshot { access.employee_of returned 
 claim before history.cohorts inside db.snapshot { access.employee_of returned _ }
 claim before history.holdings inside db.snapshot { access.employee_of returned _ }
 
-fn add_routes(edit router: http.Router<Text>) {
+fn add_routes(edit router: http.Router<Login>) {
   teams.add_routes(edit router)
   accounts.add_routes(edit router)
   deals.add_routes(edit router)

@@ -7,12 +7,12 @@ import server/db { Tx }
 import server/http { Created }
 import server/row
 import server/verbs { Verbs }
-import ./access { Leader }
+import ./access { Leader, Login }
 import ./history
 import ./quarter { Quarter }
 import ./terms { Total }
 
-pub fn add_routes(edit router: http.Router<Text>) {
+pub fn add_routes(edit router: http.Router<Login>) {
   router.change("POST /quarters/:quarter/forecast", submit)
 }
 

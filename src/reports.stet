@@ -8,7 +8,7 @@ import server/db { Tx }
 import server/http
 import server/slots
 import server/verbs { Verbs }
-import ./access { DealRows, Leader }
+import ./access { DealRows, Leader, Login }
 import ./bridge { Bridge }
 import ./forecast { Figures, Holding, StageForecast }
 import ./history
@@ -20,24 +20,24 @@ import ./win_rates { Minimum, RateView, Tally, WinRate }
 
 pub data Policy { min_finished_deals: Minimum }
 
-pub fn add_routes(edit router: http.Router<Text>) {
+pub fn add_routes(edit router: http.Router<Login>) {
   // A report can cover every deal in the company, which is more than the usual limits allow for.
   router.with(http.Options { cpu: 5s, memory: 1 << 30 }, reports => {
     reports.read(
       "GET /quarters/:quarter/changes",
       (leader: Leader, quarter: Quarter, query: ChangesQuery) => {
-        in_turn(tx => show_changes(leader, edit tx, quarter, query))
+        in_turn(leader, tx => show_changes(leader, edit tx, quarter, query))
       },
     )
 
     reports.read("GET /win-rates", (leader: Leader, query: DayQuery) => {
-      in_turn(tx => show_win_rates(leader, edit tx, query))
+      in_turn(leader, tx => show_win_rates(leader, edit tx, query))
     })
 
     reports.read(
       "GET /quarters/:quarter/forecast",
       (leader: Leader, quarter: Quarter, query: DayQuery) => {
-        in_turn(tx => show_forecast(leader, edit tx, quarter, query))
+        in_turn(leader, tx => show_forecast(leader, edit tx, quarter, query))
       },
     )
   })
@@ -49,13 +49,16 @@ const max_wait = 20s
 
 // A report holds one of the database's 16 connections for seconds, so only a few run at once, and
 // the others wait without one. That leaves enough for people who are saving deals.
-fn in_turn<R, E>(report: fn(edit Tx) -> R fails E) -> R {
+fn in_turn<R, E>(leader: Leader, report: fn(edit Tx) -> R fails E) -> R {
   slots.run_when_free(
     "reports",
     () => max_running,
     max_wait,
     max_per_tenant: max_running_per_account,
-    () => db.snapshot(tx => report(edit tx)),
+    () => db.snapshot(tx => {
+      _ = access.employee_of(leader.employee.login, edit tx)
+      report(edit tx)
+    }),
   ) else fail too_busy()
 }
 

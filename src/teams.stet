@@ -7,9 +7,9 @@ import server/http { Created }
 import server/owned
 import server/row_ids { Id }
 import server/verbs { Verbs }
-import ./access { Director, Employee, Teams }
+import ./access { Director, Employee, Login, Teams }
 
-pub fn add_routes(edit router: http.Router<Text>) {
+pub fn add_routes(edit router: http.Router<Login>) {
   router.change("POST /teams", add_team)
   router.query("GET /teams", list_teams)
 }
