@@ -9,3 +9,6 @@ limits src/main.stet
   only src/access may use server/tables
   only src/history may use src/access.deals_for_win_rates
   nobody may use db.unchecked
+
+  // These callers wouldn't notice a token that ended while its request waited.
+  nobody may use http.SignedIn.admit, http.Staff.admit
