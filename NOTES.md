@@ -10,6 +10,10 @@ Each has been decided for now, as it says.
 - **May a change be dated in the past?** Only by a director, so that history can be brought in from another system. That does alter reports about those days.
 - **Which stages are there?** A fixed list: prospecting, qualified, proposal and negotiation, and then won or lost.
 - **Is it a secret how many deals other people have?** No. Deals are numbered in order across the company, so the gaps in someone's own ids show how many others were added, though not by whom or for what. Hiding that would take random ids.
+- **May a salesperson put a sale in a quarter that has ended?** Yes. A won deal may be given any earlier closing date, which raises that quarter's sales from then on. The alternative is to leave that to directors.
+- **Should a deal that's entered as already won or lost count toward the win rates?** It doesn't, since it was never at an open stage. So importing only how old deals ended teaches the service nothing. The alternative is to count it at the first stage, or at all of them.
+- **Should an overdue deal move to the current quarter?** No. Until someone updates it, it stays in the pipeline and the forecast of its closing date's quarter, even once that has ended.
+- **Is there a limit on what one person may store?** No, since everyone who has a token is an employee. Nothing can be deleted, so a runaway client would slow everyone's reports for good. The alternative is a daily quota.
 
 ## Rules that must always hold
 1. The starting pipeline plus the listed changes equals the ending pipeline to the cent, even when one deal changed in several ways.
@@ -31,7 +35,6 @@ Each has been decided for now, as it says.
 - A change shows the name that its deal had on the second day. Changes of equal amount are in order of deal id.
 - A finished deal can be corrected or reopened. A revived loss is listed as added, and a win that's undone or reduced as a positive `won`.
 - A won deal's closing date becomes the day that it was won, unless the request gives an earlier one. It can't be later, even in a correction, unless the deal is reopened and won again.
-- An open deal whose closing date has passed stays in that date's quarter until someone updates it.
 - A change can't be dated in the future, or before the deal's last change. An update that changes nothing adds no version.
 - A deal's amount is from 0 to 10,000,000,000, and a name has up to 200 characters.
 - Deals and accounts can't be deleted or moved to another owner, team or role. When someone leaves, their token is revoked, and their manager can still update their deals.

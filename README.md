@@ -76,6 +76,6 @@ The stages are `prospecting`, `qualified`, `proposal`, `negotiation`, `won` and 
 - That a token stops working once it's replaced or revoked, on generated runs of those steps, and that each route then refuses a request that was already waiting.
 - That nothing leaks. One team's replies, including refusals, are compared byte for byte when another team's amounts, deal names, open stages and submitted forecasts differ, and so are a salesperson's when a colleague's deal differs. Two things do show: the company's counts of won and finished deals, to a manager, and how many deals have been added, in a new deal's id. How long a reply takes isn't compared.
 - That every change is kept when people save at once, when the server or its connection to the database fails, and when a request is retried.
-- That deals can be saved and shown while 200 reports are stalled, and that one manager's reports don't hold up another's. It's proved that a report only reads the deals during its turn, but not that the turns leave enough connections free. Keep `SQL_POOL` at its default of 16, or above.
+- That deals can be saved and shown while 200 reports are stalled, and that one manager's reports don't hold up another's. It's proved that the three reports' queries of the deals only run during a turn, but not that the turns leave enough connections free. Keep `SQL_POOL` at its default of 16, or above.
 
-test/large_company.py runs the built server with 50,000 deals that all changed in one quarter, where a report takes about a second. With 400,000 it takes up to ten. A report's time grows with the number of deals, and it's stopped at 30 seconds.
+test/large_company.py runs the built server with 50,000 deals that all changed in one quarter, where a report takes about a second. With 400,000 it takes up to ten. The changes aren't paged, so that reply is then 300 MB, and four at once take about 3 GB of memory. A report's time grows with the number of deals, and it's stopped at 30 seconds.
