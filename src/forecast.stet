@@ -135,8 +135,8 @@ pub proof fn other_teams_amounts_are_ignored(
   prove every stage: Stage {
     held_by(holdings, team_id, stage) == held_by(others, team_id, stage)
   } by {
-    only_own_are_held(holdings, team_id, stage)
-    only_own_are_held(others, team_id, stage)  // so both sides come down to the same list
+    only_own_are_held(holdings, team_id, stage)  // Each side only counts the team's own,
+    only_own_are_held(others, team_id, stage)    // so both sides come down to the same list.
   }
 
   prove every i in 0..4 { one.stages[i] == other.stages[i] } by {
