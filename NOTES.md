@@ -1,19 +1,7 @@
 # Notes
 
 ## Open questions about the spec
-Each has been decided for now, as it says.
-
-- **What is "the pipeline"?** The full amounts of the open deals that are expected to close in the quarter. So a win lowers it, as a loss does, and the report shows the quarter's won sales beside it.
-- **How few is "too few"?** Under 10 of the team's finished deals at that stage. `MIN_FINISHED_DEALS` changes that.
-- **What if the company has no finished deals at a stage either?** No rate is made up. Those open deals add nothing to the forecast, and their amount is shown as `unrated`.
-- **Whose calendar, and which currency?** Calendar quarters, days in UTC, and one currency with two decimal places.
-- **May a change be dated in the past?** Only by a director, so that history can be brought in from another system. That does alter reports about those days.
-- **Which stages are there?** A fixed list: prospecting, qualified, proposal and negotiation, and then won or lost.
-- **Is it a secret how many deals other people have?** No. Deals are numbered in order across the company, so the gaps in someone's own ids show how many others were added, though not by whom or for what. Hiding that would take random ids.
-- **May a salesperson put a sale in a quarter that has ended?** Yes. A won deal may be given any earlier closing date, which raises that quarter's sales from then on. The alternative is to leave that to directors.
-- **Should a deal that's entered as already won or lost count toward the win rates?** It doesn't, since it was never at an open stage. So importing only how old deals ended teaches the service nothing. The alternative is to count it at the first stage, or at all of them.
-- **Should an overdue deal move to the current quarter?** No. Until someone updates it, it stays in the pipeline and the forecast of its closing date's quarter, even once that has ended.
-- **Is there a limit on what one person may store?** No, since everyone who has a token is an employee. Nothing can be deleted, so a runaway client would slow everyone's reports for good. The alternative is a daily quota.
+None.
 
 ## Rules that must always hold
 1. The starting pipeline plus the listed changes equals the ending pipeline to the cent, even when one deal changed in several ways.
@@ -25,15 +13,46 @@ Each has been decided for now, as it says.
 7. A salesperson reaches only their own deals, and a manager only their own team's.
 8. However many reports are asked for, deals can still be saved and shown.
 9. A token that has been replaced or revoked no longer works, even for a request that was already waiting.
+10. The starting forecast plus the forecast changes report's `changes`, `others`, `rate_changes` and `rounding` equals the ending forecast to the cent, and so does each team's with its totals. Both forecasts are exactly what the forecast report gives for those days.
+11. `rounding` never hides a real change: before anything is rounded, the lines explain the whole difference.
+12. A manager sees no other team's deals or amounts, even when those moved the company's rate.
 
 ## Other rules that a user would notice
-- A report compares only its two days, so a change that's undone between them isn't listed. Nor is a change of stage alone, a date that moves within the quarter, or anything worth 0.00.
+
+### Settled by the owner
+- The pipeline is the full amounts of the open deals that are expected to close in the quarter. So a win lowers it, as a loss does, and the changes report shows the quarter's won sales beside it.
+- "Too few" is under 10 of the team's finished deals at that stage. `MIN_FINISHED_DEALS` changes that.
+- If the company has no finished deals at a stage either, no rate is made up. Those open deals add nothing to the forecast, and their amount is shown as `unrated`.
+- Quarters are calendar quarters, days are in UTC, and there's one currency, with two decimal places.
+- Only a director may date a change in the past, so that history can be brought in from another system. That does alter reports about those days.
+- The stages are a fixed list: prospecting, qualified, proposal and negotiation, and then won or lost.
+- It's no secret how many deals other people have. Deals are numbered in order across the company, so the gaps in someone's own ids show how many others were added, though not by whom or for what.
+- A salesperson may put a sale in a quarter that has ended. A won deal may be given any earlier closing date, which raises that quarter's sales from then on.
+- A deal that's entered as already won or lost counts toward no win rate, since it was never at an open stage. So importing only how old deals ended teaches the service nothing.
+- An overdue deal doesn't move to the current quarter. Until someone updates it, it stays in the pipeline and the forecast of its closing date's quarter, even once that has ended.
+- There's no limit on what one person may store, since everyone who has a token is an employee. Nothing can be deleted, so a runaway client would slow everyone's reports for good.
+
+### The changes report, which explains the pipeline
+- It compares only its two days, so a change that's undone between them isn't listed. Nor is a change of stage alone, a date that moves within the quarter, or anything worth 0.00.
 - If a deal changed in several ways, its date moves first, then its amount, and then it's won. So it crosses between quarters at its old amount, and is resized only in the quarter where it ends up.
 - A deal that's postponed from an earlier quarter raises this one's pipeline, and one that's pulled forward into an earlier quarter lowers it.
 - An open deal that's lost is listed only as lost, at the amount and in the quarter that it had on the first day.
 - A deal that's added and finished between the two days is listed as added, and as won or lost, at the amount and in the quarter that it has on the second day.
 - A change shows the name that its deal had on the second day. Changes of equal amount are in order of deal id.
-- A finished deal can be corrected or reopened. A revived loss is listed as added, and a win that's undone or reduced as a positive `won`.
+- A revived loss is listed as added, and a win that's undone or reduced as a positive `won`.
+
+### The forecast changes report
+- It compares only its two days, and a change shows the name that its deal had on the second.
+- A deal's worth to the quarter is its amount if it's won, and its amount times its team's rate for its stage if it's open. It's worth nothing if it's lost, unrated, or closing in another quarter. The rates are always the first day's, with the usual fallback to the company's.
+- A deal that didn't exist or was lost on the first day is listed once, at its worth on the second: as `won` if it's won, and otherwise as `added`.
+- Any other deal that's lost on the second day is listed only as `lost`, and takes away its first-day worth.
+- The rest take three steps, each listed at the change in worth that it makes: the date (`postponed` or `pulled_forward`), then the amount (`resized`), then the stage (`won`, `advanced` or `moved_back`). The stages' order decides the reason, whatever the sign, and a reopened win has moved back.
+- A rate change is a team's pipeline at one open stage on the second day, times its second-day rate less its first-day rate. A missing rate counts as zero.
+- Each line is worked out from the exact fractions and rounded once to the cent, half to even. One that comes to 0.00 is left out, even if it's a rate's. What's then left over for a team is its `rounding`.
+- The largest change comes first, ignoring sign. Ties go by deal id, and then by the order of the steps. Rate changes go by team id, and then by stage.
+
+### Everything else
+- A finished deal can be corrected or reopened.
 - A won deal's closing date becomes the day that it was won, unless the request gives an earlier one. It can't be later, even in a correction, unless the deal is reopened and won again.
 - A change can't be dated in the future, or before the deal's last change. An update that changes nothing adds no version.
 - A deal's amount is from 0 to 10,000,000,000, and a name has up to 200 characters.
@@ -42,5 +61,5 @@ Each has been decided for now, as it says.
 - Each stage's weighted amount is rounded to the cent, half to even, for each team. The company's forecast is the sum of the teams'.
 - Each copy of the server runs four reports at once, and at most two for one account. Another waits up to 20 seconds, and then gets 503 with `Retry-After`.
 - A request that the database had already begun to work on when its token ended may still finish.
-- A manager sees the company's counts of won and finished deals, but no other team's deals or amounts.
+- A manager sees the company's counts of won and finished deals.
 - `ADMIN_TOKEN` signs in as account 1, and is only revoked by changing that setting. That account has no other token, and the token routes answer 409 for it.
