@@ -94,6 +94,24 @@ pub fn for_company(tally: Tally, stage: Stage) -> WinRate? {
   if finished == 0 { none } else { WinRate { basis: :company, won, finished } }
 }
 
+// The rates that one team's forecast uses on one day.
+pub data Rates {
+  prospecting: WinRate? = none,
+  qualified: WinRate? = none,
+  proposal: WinRate? = none,
+  negotiation: WinRate? = none,
+}
+
+pub fn Rates.at(self, stage: Stage) -> WinRate? {
+  match stage {
+    :prospecting => @prospecting
+    :qualified => @qualified
+    :proposal => @proposal
+    :negotiation => @negotiation
+    :won | :lost => none
+  }
+}
+
 pub type Share = Decimal(4)
 
 pub data RateView { basis: Basis, won: Int, finished: Int, rate: Share }
