@@ -5,7 +5,14 @@ import ./quarter { Quarter }
 import ./terms { Money, Terms }
 
 // A deal on the two days. `before` is none if it didn't exist on the first.
-pub data Movement { deal_id: Int, name: Text, before: Terms?, after: Terms }
+pub data Movement {
+  deal_id: Int,
+  team_id: Int,
+  owner_id: Int,
+  name: Text,
+  before: Terms?,
+  after: Terms,
+}
 
 // A deal that changed in several ways has one of these for each.
 pub data Change {
@@ -129,7 +136,7 @@ fn changes_of(deal: Movement, parts: Breakdown) -> List<Change> {
     times_listed(result, id, reason) == Int(id == deal.deal_id and parts.of(reason) != 0)
   }
 
-  Movement { deal_id, name, before, after } = deal
+  Movement { deal_id, name, before, after, .. } = deal
   var changes = List<Change>()
   for reason in Reason.all {
     amount = parts.of(reason)

@@ -65,6 +65,8 @@ pub fn won_on(edit tx: Tx, deals: DealRows, id: Int) -> Date? {
 
 data MovementRow is Row {
   id: Int,
+  team_id: Int,
+  owner_id: Int,
   name: Text,
   after: Terms,
   old_stage: Stage?,
@@ -86,7 +88,8 @@ pub fn movements(
 ) -> List<Movement> {
   (first, last) = (quarter.first_day(), quarter.last_day())
   rows = tx.all<MovementRow>("""
-    select later.id, later.name, later.stage, later.amount, later.close_on,
+    select later.id, later.team_id, later.owner_id, later.name,
+      later.stage, later.amount, later.close_on,
       earlier.stage as old_stage, earlier.amount as old_amount, earlier.close_on as old_close_on
     from {as_of(deals, to)} later left join lateral (
       select * from {as_of(deals, from)} same where same.id = later.id limit 1) earlier on true
@@ -94,6 +97,8 @@ pub fn movements(
     """)
   rows.map(deal => Movement {
     deal_id: deal.id,
+    team_id: deal.team_id,
+    owner_id: deal.owner_id,
     name: deal.name,
     before: deal.before(),
     after: deal.after,

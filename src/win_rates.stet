@@ -112,6 +112,15 @@ pub fn Rates.at(self, stage: Stage) -> WinRate? {
   }
 }
 
+pub fn rates_of(tally: Tally, team_id: Int, minimum: Minimum) -> Rates {
+  Rates {
+    prospecting: for_team(tally, team_id, :prospecting, minimum),
+    qualified: for_team(tally, team_id, :qualified, minimum),
+    proposal: for_team(tally, team_id, :proposal, minimum),
+    negotiation: for_team(tally, team_id, :negotiation, minimum),
+  }
+}
+
 pub type Share = Decimal(4)
 
 pub data RateView { basis: Basis, won: Int, finished: Int, rate: Share }
