@@ -18,6 +18,7 @@ fn set_up_team(name: Str) -> Customer {
   _ = manager.post("/quarters/2027-Q1/forecast", `{"amount":500}`)
   _ = manager.get("/quarters/2027-Q1/changes?from=2027-02-28&team_id={team.id}")
   _ = manager.get("/quarters/2027-Q1/forecast?team_id={team.id}")
+  _ = manager.get("/quarters/2027-Q1/forecast/changes?from=2027-02-28&team_id={team.id}")
   _ = manager.get("/win-rates?team_id={team.id}")
   for list in ["/accounts", "/deals", "/deals/{id}/history"] {
     _ = manager.get("{list}?after={manager.get("{list}?limit=1").text_at("next")}")
@@ -88,6 +89,7 @@ fn report_paths(teams: [SalesTeam]) -> List<Text> {
   queries.flat_map(query => [
     "/quarters/2027-Q1/changes?from=2027-02-28&{query}",
     "/quarters/2027-Q1/forecast?{query}",
+    "/quarters/2027-Q1/forecast/changes?from=2027-02-28&{query}",
     "/win-rates?{query}",
   ])
 }

@@ -11,9 +11,11 @@ import server/verbs { Verbs }
 import ./access { DealRows, Leader, Login }
 import ./bridge { Bridge }
 import ./forecast { Figures, Holding, StageForecast }
+import ./forecast_bridge { ForecastBridge }
 import ./history
 import ./manager_forecasts { Submission }
 import ./quarter { Quarter }
+import ./team_bridge { Evidence }
 import ./teams { Team }
 import ./terms { Day, Money, Stage, open_stages }
 import ./win_rates { Minimum, RateView, Tally, WinRate }
@@ -38,6 +40,13 @@ pub fn add_routes(edit router: http.Router<Login>) {
       "GET /quarters/:quarter/forecast",
       (leader: Leader, quarter: Quarter, query: DayQuery) => {
         in_turn(leader, tx => show_forecast(leader, edit tx, quarter, query))
+      },
+    )
+
+    reports.read(
+      "GET /quarters/:quarter/forecast/changes",
+      (leader: Leader, quarter: Quarter, query: ForecastChangesQuery) => {
+        in_turn(leader, tx => show_forecast_changes(leader, edit tx, quarter, query))
       },
     )
   })
@@ -76,6 +85,13 @@ fn scope_of(leader: Leader, edit tx: Tx, team_id: Int?) -> Scope {
   Scope { teams: [error.found(tx.find<Team>(teams, id))], deals: deals.where("team_id = {id}") }
 }
 
+// The later of the two days that a report compares.
+fn second_day(edit tx: Tx, from: Date, wanted: Date?) -> Date {
+  to = history.day_up_to(history.today(edit tx), "to", wanted)
+  error.check(from <= to, "`from` can't be after `to`.")
+  to
+}
+
 // ## Changes
 
 data ChangesQuery is http.Query { from: Day, to: Day?, team_id: Int? }
@@ -87,8 +103,7 @@ fn show_changes(
   quarter: Quarter,
   query: ChangesQuery,
 ) -> ChangesReport {
-  to = history.day_up_to(history.today(edit tx), "to", query.to)
-  error.check(query.from <= to, "`from` can't be after `to`.")
+  to = second_day(edit tx, query.from, query.to)
   scope = scope_of(leader, edit tx, query.team_id)
   movements = history.movements(edit tx, scope.deals, quarter, query.from, to)
   ChangesReport {
@@ -215,4 +230,36 @@ fn show_forecast(leader: Leader, edit tx: Tx, quarter: Quarter, query: DayQuery)
   minimum = settings.Given<Policy>.get().min_finished_deals
   teams = team_forecasts(scope.teams, holdings, submissions, tally, minimum)
   ForecastReport { quarter, as_of, total: forecast.sum(teams.map(team => team.figures)), teams }
+}
+
+// ## Changes in the forecast
+
+type Limit = Int where 1 <= it <= 10_000
+
+data ForecastChangesQuery is http.Query { from: Day, to: Day?, team_id: Int?, limit: Limit = 100 }
+
+data ForecastChangesReport is Json {
+  quarter: Quarter,
+  from: Date,
+  to: Date,
+  bridge: format.Flat<ForecastBridge>,
+}
+
+fn show_forecast_changes(
+  leader: Leader,
+  edit tx: Tx,
+  quarter: Quarter,
+  query: ForecastChangesQuery,
+) -> ForecastChangesReport {
+  (from, to) = (query.from, second_day(edit tx, query.from, query.to))
+  scope = scope_of(leader, edit tx, query.team_id)
+  movements = history.movements(edit tx, scope.deals, quarter, from, to)
+  evidence = Evidence {
+    before: Tally(history.cohorts(edit tx, leader, from)),
+    after: Tally(history.cohorts(edit tx, leader, to)),
+    minimum: settings.Given<Policy>.get().min_finished_deals,
+  }
+
+  explained = forecast_bridge.explain(quarter, scope.teams, movements, evidence, query.limit)
+  ForecastChangesReport { quarter, from, to, bridge: format.Flat(explained) }
 }

@@ -19,8 +19,11 @@ pub fn test_keys() -> FakeKeys {
 }
 
 // With a minimum of 2, a scene needs few deals to reach both sides of the fallback.
-pub fn with_server(scene: fn()) {
-  test_db.run(main.main, database.Migrations.steps, settings: ["MIN_FINISHED_DEALS=2"], scene)
+pub fn with_server(scene: fn()) { with_minimum(2, scene) }
+
+pub fn with_minimum(finished_deals: Int, scene: fn()) {
+  setting = "MIN_FINISHED_DEALS={finished_deals}"
+  test_db.run(main.main, database.Migrations.steps, settings: [setting], scene)
 }
 
 pub fn with_token(name: Str, token: Str) -> TestClient {

@@ -50,8 +50,24 @@ pub data Totals {
   rounding: Money = 0,
 }
 
+pub Totals is Json
+
+pub fn Totals.plus(self, other: Totals) -> Totals {
+  Totals {
+    added: @added + other.added,
+    won: @won + other.won,
+    lost: @lost + other.lost,
+    resized: @resized + other.resized,
+    postponed: @postponed + other.postponed,
+    pulled_forward: @pulled_forward + other.pulled_forward,
+    advanced: @advanced + other.advanced,
+    moved_back: @moved_back + other.moved_back,
+    win_rates: @win_rates + other.win_rates,
+    rounding: @rounding + other.rounding,
+  }
+}
+
 pub data Summary { starting_forecast: Money, ending_forecast: Money, totals: Totals }
-pub Summary is Json
 
 pub data TeamBridge { summary: Summary, changes: List<Change>, rate_changes: List<RateChange> }
 
