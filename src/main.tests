@@ -133,11 +133,13 @@ fn rate_of(log: [Entry], day: Int, team: Int?, stage: Str) -> Rate? {
   Rate { basis, won: sample.count(Entry.is_won), finished: sample.size }
 }
 
-fn Rate.share_of(self, units: Int) -> Int {
-  (whole, rest) = (units * @won / @finished, units * @won % @finished)
-  rounds_up = rest * 2 > @finished or (rest * 2 == @finished and whole % 2 == 1)
-  whole + if rounds_up { 1 } else { 0 }
+fn rounded(numerator: Int, denominator: Int) -> Int {
+  (whole, rest) = (numerator.abs() / denominator, numerator.abs() % denominator)
+  rounds_up = rest * 2 > denominator or (rest * 2 == denominator and whole % 2 == 1)
+  numerator.sign() * (whole + if rounds_up { 1 } else { 0 })
 }
+
+fn Rate.share_of(self, units: Int) -> Int { rounded(units * @won, @finished) }
 
 data Outlook { stage: Text, pipeline: Int, rate: Rate? }
 
@@ -150,6 +152,95 @@ fn outlooks_of(log: [Entry], quarter: Period, day: Int, team: Int) -> List<Outlo
     pipeline: cents_due(deals, quarter, deal => deal.is_at(stage)),
     rate: rate_of(log, day, team, stage),
   })
+}
+
+// No rate rests on more than six deals, so in sixtieths of a cent, nothing needs rounding.
+const cent = 60
+
+const forecast_reasons: List<Str> = reasons + ["advanced", "moved_back"]
+
+fn sixtieths(rate: Rate?) -> Int { rate?.share_of(cent) else 0 }
+
+// In sixtieths of a cent, at the rates of `day`.
+fn worth_of(log: [Entry], quarter: Period, day: Int, deal: Entry) -> Int {
+  if deal.is_at("lost") or not deal.is_due(quarter) { return 0 }
+  if deal.is_won() { return deal.cents * cent }
+  deal.cents * sixtieths(rate_of(log, day, deal.team(), stages[deal.stage]))
+}
+
+// Like `steps`, for the forecast. Each has its reason, and the deal's worth after it.
+fn worth_steps(
+  log: [Entry],
+  quarter: Period,
+  from: Int,
+  before: Entry?,
+  after: Entry,
+) -> List<(Str, Int)> {
+  ending = worth_of(log, quarter, from, after)
+  if before?.is_at("lost") else true {
+    return [(if after.is_won() { "won" } else { "added" }, ending)]
+  }
+
+  if after.is_at("lost") { return [("lost", 0)] }
+  was = before else panic("a new deal was handled above")
+  rate = rate_of(log, from, was.team(), stages[was.stage])
+  per_cent = Int(after.is_due(quarter)) * if was.is_won() { cent } else { sixtieths(rate) }
+  move = if after.close_on() < was.close_on() { "pulled_forward" } else { "postponed" }
+  turn = if after.is_won() {
+    "won"
+  } else if after.stage < was.stage {
+    "moved_back"
+  } else {
+    "advanced"
+  }
+
+  [(move, per_cent * was.cents), ("resized", per_cent * after.cents), (turn, ending)]
+}
+
+// The lines are in the order of their steps. Each has what it came to before it was rounded.
+fn worth_lines(log: [Entry], quarter: Period, from: Int, after: Entry) -> List<(Line, Int)> {
+  earlier = deals_on(log, from).filter(deal => deal.deal == after.deal)
+  before = earlier.first()
+  var lines = List<(Line, Int)>(), worth = earlier.sum(was => worth_of(log, quarter, from, was))
+  for (reason, next) in worth_steps(log, quarter, from, before, after) {
+    lines.push((Line { reason, cents: rounded(next - worth, cent), before, after }, next - worth))
+    worth = next
+  }
+
+  lines
+}
+
+data RateLine { team: Int, before: Rate?, after: Outlook }
+
+fn RateLine.exact(self) -> Int {
+  @after.pipeline * (sixtieths(@after.rate) - sixtieths(@before))
+}
+
+fn RateLine.cents(self) -> Int { rounded(@exact(), cent) }
+
+// One team's lines, without those that come to 0.00.
+fn forecast_lines(
+  log: [Entry],
+  quarter: Period,
+  from: Int,
+  to: Int,
+  team: Int,
+) -> (List<Line>, List<RateLine>) {
+  own = log.filter(entry => entry.team() == team)
+  lines = deals_on(own, to).flat_map(deal => worth_lines(log, quarter, from, deal))
+  rate_lines = outlooks_of(log, quarter, to, team).map(after => {
+    RateLine { team, before: rate_of(log, from, team, after.stage), after }
+  })
+
+  // Before anything is rounded, the lines explain the whole difference.
+  starting = deals_on(own, from).sum(deal => worth_of(log, quarter, from, deal))
+  ending = deals_on(own, to).sum(deal => worth_of(log, quarter, to, deal))
+  expect starting + lines.sum(line => line.1) + rate_lines.sum(RateLine.exact) == ending
+
+  (
+    lines.map(line => line.0).filter(line => line.cents != 0),
+    rate_lines.filter(line => line.cents() != 0),
+  )
 }
 
 // ## The server against the model
@@ -253,13 +344,17 @@ fn check_changes(
 
 fn check_rate(report: Reply, path: Str, stage: Str, expected: Rate?) {
   expect report.text_at("{path}.stage") == stage
+  check_shown_rate(report, "{path}.win_rate", expected)
+}
+
+fn check_shown_rate(report: Reply, path: Str, expected: Rate?) {
   if expected is some(rate) {
-    expect report.text_at("{path}.win_rate.basis") == rate.basis
-    expect report.int_at("{path}.win_rate.won") == rate.won
-    expect report.int_at("{path}.win_rate.finished") == rate.finished
-    expect report.json_at("{path}.win_rate.rate").replace(".", "").to_int() == rate.share_of(10_000)
+    expect report.text_at("{path}.basis") == rate.basis
+    expect report.int_at("{path}.won") == rate.won
+    expect report.int_at("{path}.finished") == rate.finished
+    expect report.json_at("{path}.rate").replace(".", "").to_int() == rate.share_of(10_000)
   } else {
-    expect report.json_at("{path}.win_rate") == "null"
+    expect report.json_at(path) == "null"
   }
 }
 
@@ -283,7 +378,8 @@ fn check_figures(report: Reply, path: Str, won: Int, outlooks: [Outlook]) {
   expect cents_at(report, "{path}.forecast") == won + outlooks.sum(Outlook.weighted)
 }
 
-fn check_forecast(reader: Reader, log: [Entry], quarter: Period, day: Int) {
+// Returns the forecast that the server gave for each of the reader's teams.
+fn check_forecast(reader: Reader, log: [Entry], quarter: Period, day: Int) -> List<Int> {
   report = reader.client.get("/quarters/{quarter.name}/forecast?as_of={days[day]}{reader.query}")
   expect report.int_at("teams.size") == reader.teams.size
 
@@ -305,6 +401,83 @@ fn check_forecast(reader: Reader, log: [Entry], quarter: Period, day: Int) {
   }
 
   check_figures(report, "total", all_won, all_outlooks)
+  List.filled_by(reader.teams.size, at => cents_at(report, "teams.{at}.figures.forecast"))
+}
+
+fn check_summary(
+  report: Reply,
+  prefix: Str,
+  starting: Int,
+  ending: Int,
+  lines: [Line],
+  rate_lines: [RateLine],
+) {
+  expect cents_at(report, "{prefix}starting_forecast") == starting
+  expect cents_at(report, "{prefix}ending_forecast") == ending
+  for reason in forecast_reasons {
+    total = lines.filter(line => line.reason == reason).sum(line => line.cents)
+    expect cents_at(report, "{prefix}totals.{reason}") == total
+  }
+
+  (by_deals, by_rates) = (lines.sum(line => line.cents), rate_lines.sum(RateLine.cents))
+  expect cents_at(report, "{prefix}totals.win_rates") == by_rates
+  expect starting + by_deals + by_rates + cents_at(report, "{prefix}totals.rounding") == ending
+}
+
+fn check_rate_lines(report: Reply, teams: [SalesTeam], expected: [RateLine]) {
+  expect report.int_at("rate_changes.size") == expected.size
+  for at, line in expected {
+    path = "rate_changes.{at}"
+    expect report.int_at("{path}.team_id") == teams[line.team].id
+    expect report.text_at("{path}.stage") == line.after.stage
+    expect cents_at(report, "{path}.pipeline") == line.after.pipeline
+    expect cents_at(report, "{path}.amount") == line.cents()
+    check_shown_rate(report, "{path}.before", line.before)
+    check_shown_rate(report, "{path}.after", line.after.rate)
+  }
+}
+
+// `forecasts` has what the forecast report gave, for each day and each team.
+fn check_forecast_changes(
+  reader: Reader,
+  log: [Entry],
+  ids: Map<Int, Int>,
+  teams: [SalesTeam],
+  quarter: Period,
+  from: Int,
+  to: Int,
+  forecasts: [List<Int>],
+) {
+  limit = [3, 10_000][(from + to) % 2]
+  path = "/quarters/{quarter.name}/forecast/changes?from={days[from]}&to={days[to]}&limit={limit}"
+  report = reader.client.get(path + reader.query)
+  expect report.int_at("teams.size") == reader.teams.size
+
+  var all_lines = List<Line>(), all_rate_lines = List<RateLine>()
+  for at, team in reader.teams {
+    (lines, rate_lines) = forecast_lines(log, quarter, from, to, team)
+    expect report.text_at("teams.{at}.team.name") == team_names[team]
+    check_summary(report, "teams.{at}.", forecasts[from][at], forecasts[to][at], lines, rate_lines)
+    all_lines += lines
+    all_rate_lines += rate_lines
+  }
+
+  check_summary(report, "", forecasts[from].sum(), forecasts[to].sum(), all_lines, all_rate_lines)
+  check_rate_lines(report, teams, all_rate_lines)
+
+  // The sort is stable, which keeps a deal's steps in order.
+  all_lines.sort_by(line => (-line.cents.abs(), ids[line.after.deal]))
+  shown = all_lines.first_items(limit)
+  expect report.int_at("changes.size") == shown.size
+  for at, line in shown {
+    check_line(report, at, line, ids[line.after.deal])
+    expect report.int_at("changes.{at}.team_id") == teams[line.after.team()].id
+    expect report.int_at("changes.{at}.owner_id") == teams[line.after.team()].seller.id
+  }
+
+  others = all_lines[shown.size..]
+  expect report.int_at("others.count") == others.size
+  expect cents_at(report, "others.amount") == others.sum(line => line.cents)
 }
 
 fn check_history(entries: [Entry], id: Int) {
@@ -333,11 +506,14 @@ fn check_reports(entries: [Entry]) {
       (Reader { client: admin(), query: "&team_id={teams[0].id}", teams: [0] }, quarters[1..2]),
       (Reader { client: teams[1].manager.client, query: "", teams: [1] }, quarters[1..2]),
     ] {
-      for to in 0..days.size {
-        check_win_rates(reader, log, to)
-        for quarter in asked {
-          check_forecast(reader, log, quarter, to)
-          for from in 0..=to { check_changes(reader, log, ids, quarter, from, to) }
+      for day in 0..days.size { check_win_rates(reader, log, day) }
+      for quarter in asked {
+        forecasts = List.filled_by(days.size, day => check_forecast(reader, log, quarter, day))
+        for to in 0..days.size {
+          for from in 0..=to {
+            check_changes(reader, log, ids, quarter, from, to)
+            check_forecast_changes(reader, log, ids, teams, quarter, from, to, forecasts)
+          }
         }
       }
     }
