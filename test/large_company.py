@@ -61,6 +61,29 @@ def check_large_reports():
     assert timed_get(f"/deals/{DEALS}")["version"] == 2
 
 
+# Proposals have no rate on the 5th, so only the wins are listed, and the rest is the new rate.
+def check_large_forecast_changes():
+    sales = DEALS // 4 * (LARGEST_AMOUNT - Decimal("0.01"))
+    report = timed_get("/quarters/2026-Q1/forecast/changes?from=2026-01-05")
+    assert (report["starting_forecast"], report["ending_forecast"]) == (0, 2 * sales)
+    assert {name: total for name, total in report["totals"].items() if total} == {"won": sales, "win_rates": sales}
+    assert [change["deal_id"] for change in report["changes"]] == list(range(100, 500, 4))
+    assert report["others"]["count"] == DEALS // 4 - 100
+
+    # By the 12th the rate is a half, and then every open deal changes in three ways.
+    run_sql(f"""
+        insert into deal_version (deal_id, version, effective_on, changed_by, name, stage, amount, close_on)
+          select id, 3, date '2026-04-02', 1, repeat('n', 200), 'won', {LARGEST_AMOUNT // 2}, date '2026-04-02'
+          from deal where id >= 100 and id % 4 >= 2;
+        """)
+    report = timed_get("/quarters/2026-Q2/forecast/changes?from=2026-01-12&limit=10000")
+    assert report["ending_forecast"] == DEALS // 2 * LARGEST_AMOUNT // 2
+    assert (len(report["changes"]), report["others"]["count"]) == (10_000, 3 * DEALS // 2 - 10_000)
+    listed = sum(change["amount"] for change in report["changes"] + report["rate_changes"])
+    assert listed + report["others"]["amount"] + report["totals"]["rounding"] == report["ending_forecast"]
+    assert report["totals"]["rounding"] == 0, report["totals"]
+
+
 # In 2025, each has an open deal that's worth its id, and a finished one, which half of them won.
 # Its manager expects all of the open one.
 def add_small_teams():
@@ -95,9 +118,16 @@ def check_reports_of_many_teams():
     changes = timed_get("/quarters/2025-Q1/changes?from=2025-01-05")["changes"]
     assert [change["amount"] for change in changes] == list(range(-1000000 - SMALL_TEAMS, -1000000))
 
+    # The finished deals had no rate on the first day and ended at 0.00, which leaves the new rate.
+    report = timed_get("/quarters/2025-Q1/forecast/changes?from=2025-01-05")
+    halves = [(id, Decimal(id) / 2) for id in range(1000001, 1000001 + SMALL_TEAMS)]
+    assert [(line["team_id"], line["amount"]) for line in report["rate_changes"]] == halves
+    assert [(team["team"]["id"], team["ending_forecast"]) for team in report["teams"][-SMALL_TEAMS:]] == halves
+
 
 with running_server():
     add_large_company()
     check_large_reports()
+    check_large_forecast_changes()
     add_small_teams()
     check_reports_of_many_teams()

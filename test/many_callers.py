@@ -46,7 +46,12 @@ def check_many_busy_managers():
     managers = [add_person("manager", team) for _ in range(50)] * 4
     seller = add_person("salesperson", team)
     new = {"name": "in no report", "stage": "proposal", "amount": 1, "close_on": "2031-01-01"}
-    for path in ["/quarters/2030-Q1/changes?from=2026-01-01", "/win-rates", "/quarters/2030-Q1/forecast"]:
+    for path in [
+        "/quarters/2030-Q1/changes?from=2026-01-01",
+        "/win-rates",
+        "/quarters/2030-Q1/forecast",
+        "/quarters/2030-Q1/forecast/changes?from=2026-01-01",
+    ]:
         with ThreadPoolExecutor(len(managers)) as pool:
             with slow_to_read("team"):
                 reports = [pool.submit(call, "GET", path, token=manager) for manager in managers]

@@ -80,4 +80,7 @@ with running_server():
         ("GET", "/win-rates"),
         ("GET", "/quarters/2030-Q1/forecast"),
     ])
-    check_waiting_requests(manager, [("POST", "/quarters/2030-Q1/forecast", {"amount": 1})])
+    check_waiting_requests(manager, [
+        ("POST", "/quarters/2030-Q1/forecast", {"amount": 1}),
+        ("GET", "/quarters/2030-Q1/forecast/changes?from=2026-01-01"),
+    ])
