@@ -1,7 +1,7 @@
 // Learns how often the deals that reached a stage went on to be won.
 import json { Json }
 import sql { Row }
-import ./terms { Stage }
+import ./terms { Stage, open_stages }
 
 // Counts a team's deals that have ever been at the stage `reached`, and are now at `now_at`.
 pub data Cohort { team_id: Int, reached: Stage, now_at: Stage, deals: Size }
@@ -113,6 +113,8 @@ pub fn Rates.at(self, stage: Stage) -> WinRate? {
 }
 
 pub fn rates_of(tally: Tally, team_id: Int, minimum: Minimum) -> Rates {
+  claim every stage in open_stages { result.at(stage) == for_team(tally, team_id, stage, minimum) }
+
   Rates {
     prospecting: for_team(tally, team_id, :prospecting, minimum),
     qualified: for_team(tally, team_id, :qualified, minimum),

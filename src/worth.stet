@@ -5,7 +5,7 @@
 import json { Json }
 import ./quarter { Quarter }
 import ./terms { Money, Terms, Total }
-import ./win_rates { Rates, WinRate }
+import ./win_rates { Rates, WinRate, is_nearest }
 
 // `step` is the order in which one deal's changes are taken to have happened.
 pub table Reason | step: Int {
@@ -27,12 +27,16 @@ pub data Worth { amount: Total, share: Int, out_of: Int } where 0 <= share <= ou
 const nothing = Worth { amount: 0, share: 0, out_of: 1 }
 
 pub fn weighted(amount: Total, rate: WinRate?) -> Worth {
+  claim exactly(result) == share_of(amount.units, rate)
+
   known = rate else return nothing
   Worth { amount, share: known.won, out_of: known.finished }
 }
 
 // `deal` is none if it didn't exist yet.
 fn of_deal(quarter: Quarter, rates: Rates, deal: Terms?) -> Worth {
+  claim exactly(result) == worth_of(quarter, rates, deal)
+
   terms = deal else return nothing
   if not quarter.has(terms.close_on) { return nothing }
   if terms.stage is :won { return Worth { amount: terms.amount, share: 1, out_of: 1 } }
@@ -41,6 +45,8 @@ fn of_deal(quarter: Quarter, rates: Rates, deal: Terms?) -> Worth {
 
 // How far `to` is above `from`, to the cent.
 pub fn rise(from: Worth, to: Worth) -> Money {
+  claim result.units == rounded_rise(exactly(from), exactly(to))
+
   starting = i128(from.amount.units) * from.share * to.out_of
   ending = i128(to.amount.units) * to.share * from.out_of
   cents = (ending - starting).div_round(i128(from.out_of) * to.out_of, :half_even)
@@ -80,11 +86,158 @@ fn stage_reason(before: Terms, after: Terms) -> Reason {
 pub data Line { reason: Reason, amount: Money }
 
 pub fn lines(quarter: Quarter, rates: Rates, before: Terms?, after: Terms) -> List<Line> {
-  var listed = List<Line>()
-  for step in steps(before, after) {
-    amount = rise(of_deal(quarter, rates, step.from), of_deal(quarter, rates, step.to))
-    if amount != 0 { listed.push(Line { reason: step.reason, amount }) }
+  claim every line in result {
+    line.amount != 0 and line.amount.units == effect(quarter, rates, before, after, line.reason)
   }
 
-  listed
+  claim every reason: Reason {
+    result.count(line => line.reason == reason)
+      == Int(effect(quarter, rates, before, after, reason) != 0)
+  }
+
+  claim every reason: Reason {
+    cents_under(result, reason) == effect(quarter, rates, before, after, reason)
+  } by {
+    equal_lines_add_up(result, reason, effect(quarter, rates, before, after, reason))
+  }
+
+  all_lines(quarter, rates, before, after).filter(line => line.amount != 0)
+}
+
+fn all_lines(quarter: Quarter, rates: Rates, before: Terms?, after: Terms) -> List<Line> {
+  claim every line in result {
+    line.amount.units == effect(quarter, rates, before, after, line.reason)
+  }
+
+  claim every reason: Reason {
+    times = result.count(line => line.reason == reason)
+    times == 1 or (times == 0 and effect(quarter, rates, before, after, reason) == 0)
+  } by {
+    cases reason
+  }
+
+  steps(before, after).map(step => line_of(quarter, rates, step))
+}
+
+fn line_of(quarter: Quarter, rates: Rates, step: Step) -> Line {
+  claim result.reason == step.reason
+  claim result.amount.units
+    == rounded_rise(worth_of(quarter, rates, step.from), worth_of(quarter, rates, step.to))
+
+  (from, to) = (of_deal(quarter, rates, step.from), of_deal(quarter, rates, step.to))
+  Line { reason: step.reason, amount: rise(from, to) }
+}
+
+// ## What NOTES.md says to list
+
+// An exact number of cents.
+pub spec data Fraction { cents: Int, per: Int }
+
+pub spec fn exactly(worth: Worth) -> Fraction {
+  Fraction { cents: worth.amount.units * worth.share, per: worth.out_of }
+}
+
+pub spec fn share_of(cents: Int, rate: WinRate?) -> Fraction {
+  claim result.per >= 1
+
+  known = rate else return Fraction { cents: 0, per: 1 }
+  Fraction { cents: cents * known.won, per: known.finished }
+}
+
+pub spec fn worth_of(quarter: Quarter, rates: Rates, deal: Terms?) -> Fraction {
+  claim result.per >= 1
+
+  if deal is some(terms) and quarter.has(terms.close_on) and terms.stage is not :lost {
+    if terms.stage is :won { return Fraction { cents: terms.amount.units, per: 1 } }
+    return share_of(terms.amount.units, rates.at(terms.stage))
+  }
+
+  Fraction { cents: 0, per: 1 }
+}
+
+pub spec fn rounded(exact: Fraction) -> Int {
+  opaque
+
+  claim if exact.per >= 1 { is_nearest(result, exact.cents, exact.per) }
+
+  if exact.per < 1 { return 0 }
+  (below, rest) = (exact.cents.floor_div(exact.per), exact.cents.floor_mod(exact.per))
+  if 2 * rest < exact.per or (2 * rest == exact.per and below % 2 == 0) { below } else { below + 1 }
+}
+
+pub spec fn rounded_rise(from: Fraction, to: Fraction) -> Int {
+  opaque
+
+  claim if from == to { result == 0 }
+  claim if from.per >= 1 and to.per >= 1 and to.cents * from.per >= from.cents * to.per {
+    result >= 0
+  }
+
+  claim if from.per >= 1 and to.per >= 1 and to.cents * from.per <= from.cents * to.per {
+    result <= 0
+  }
+
+  rounded(Fraction { cents: to.cents * from.per - from.cents * to.per, per: from.per * to.per })
+}
+
+// The deal just before and just after what `reason` names. They're the same if that didn't happen.
+pub spec fn around(before: Terms?, after: Terms, reason: Reason) -> (Terms?, Terms?) {
+  was = before else Terms { ..after, stage: :lost }
+  is_new = was.stage is :lost
+  takes_steps = not is_new and after.stage is not :lost
+  redated = Terms { stage: was.stage, amount: was.amount, close_on: after.close_on }
+  resized = Terms { stage: was.stage, amount: after.amount, close_on: after.close_on }
+  match reason {
+    :added if is_new and after.stage.is_open => (none, after)
+    :won if is_new and after.stage is :won => (none, after)
+    :lost if not is_new and after.stage is :lost => (was, none)
+    :postponed if takes_steps and after.close_on > was.close_on => (was, redated)
+    :pulled_forward if takes_steps and after.close_on < was.close_on => (was, redated)
+    :resized if takes_steps => (redated, resized)
+    :won if takes_steps and after.stage is :won => (resized, after)
+    :advanced if takes_steps and after.stage.is_open and Int(after.stage) > Int(was.stage) =>
+      (resized, after)
+    :moved_back
+      if takes_steps
+        and after.stage.is_open
+        and (was.stage is :won or Int(after.stage) < Int(was.stage)) => (resized, after)
+    else => (none, none)
+  }
+}
+
+// The cents to list for a deal under one reason.
+pub spec fn effect(
+  quarter: Quarter,
+  rates: Rates,
+  before: Terms?,
+  after: Terms,
+  reason: Reason,
+) -> Int {
+  opaque
+  (from, to) = around(before, after, reason)
+  rounded_rise(worth_of(quarter, rates, from), worth_of(quarter, rates, to))
+}
+
+pub spec fn cents_under(listed: [Line], reason: Reason) -> Int {
+  listed.sum(line => if line.reason == reason { line.amount.units } else { 0 })
+}
+
+proof fn equal_lines_add_up(listed: [Line], reason: Reason, cents: Int) {
+  require every line in listed { line.reason != reason or line.amount.units == cents }
+  claim cents_under(listed, reason) == cents * listed.count(line => line.reason == reason)
+}
+
+// ## What must never be shown
+
+// A win never shows as a fall, or a loss as a rise, and nothing else hides a loss.
+pub proof fn news_has_the_right_sign(quarter: Quarter, rates: Rates, before: Terms?, after: Terms) {
+  spec listed = lines(quarter, rates, before, after)
+  claim every line in listed { line.reason is not (:won | :added) or line.amount > 0 }
+  claim every line in listed { line.reason is not :lost or line.amount < 0 }
+  claim every line in listed { (line.reason is :lost) == (after.stage is :lost) }
+  claim if before == some(after) { listed.is_empty() }
+
+  prove effect(quarter, rates, before, after, :won) >= 0
+  prove effect(quarter, rates, before, after, :added) >= 0
+  prove effect(quarter, rates, before, after, :lost) <= 0
 }
