@@ -43,12 +43,12 @@ pub StageForecast is Json { writes_null = true }
 
 pub data Forecast { figures: Figures, stages: List<StageForecast> }
 
-spec fn held_by(holdings: [Holding], team_id: Int, stage: Stage) -> Money {
+pub spec fn held_by(holdings: [Holding], team_id: Int, stage: Stage) -> Money {
   holdings.filter(held => held.team_id == team_id and held.stage == stage).sum(held => held.amount)
 }
 
 // The line's amount is weighted by the rate that it shows, and rounded to the cent, half to even.
-spec fn is_weighted(line: StageForecast) -> Bool {
+pub spec fn is_weighted(line: StageForecast) -> Bool {
   rate = line.win_rate else return line.weighted == 0
   is_nearest(line.weighted.units, line.pipeline.units * rate.won, rate.finished)
 }

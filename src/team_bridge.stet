@@ -2,11 +2,11 @@
 // another: first by its deals, at the first day's win rates, and then by the rates.
 import json { Json }
 import ./bridge { Movement }
-import ./forecast { Forecast, Holding, StageForecast }
+import ./forecast { Holding, StageForecast, held_by }
 import ./quarter { Quarter }
-import ./terms { Money, Stage, Terms, Total }
-import ./win_rates { Minimum, RateView, Rates, Tally }
-import ./worth { Reason }
+import ./terms { Money, Stage, Terms, Total, open_stages }
+import ./win_rates { Minimum, RateView, Rates, Tally, WinRate }
+import ./worth { Reason, effect, rounded, rounded_rise, share_of }
 
 // What the win rates are learned from, on the first day and on the second.
 pub data Evidence { before: Tally, after: Tally, minimum: Minimum }
@@ -78,30 +78,107 @@ pub fn explain(
   deals: [Movement],
   evidence: Evidence,
 ) -> TeamBridge {
+  spec first_rates = win_rates.rates_of(evidence.before, team_id, evidence.minimum)
+  spec second_rates = win_rates.rates_of(evidence.after, team_id, evidence.minimum)
+  claim result.summary.starting_forecast.units == forecast_of(quarter, first_rates, earlier(deals))
+  claim result.summary.ending_forecast.units == forecast_of(quarter, second_rates, later(deals))
+  claim is_summary_of(result.summary, result.changes, result.rate_changes)
+  claim are_changes_of(result.changes, quarter, first_rates, deals)
+  claim result.summary.totals.win_rates.units
+    == total_rate_effect(quarter, first_rates, second_rates, later(deals))
+  claim are_rate_changes_of(
+    result.rate_changes,
+    quarter,
+    team_id,
+    first_rates,
+    second_rates,
+    later(deals),
+  )
+
   Evidence { before, after, minimum } = evidence
-  held_before = deals.filter_map(deal => holding(quarter, team_id, deal.before))
-  held_after = deals.filter_map(deal => holding(quarter, team_id, deal.after))
-  starting = forecast.for_team(held_before, before, team_id, minimum)
-  ending = forecast.for_team(held_after, after, team_id, minimum)
+  (first, second) = (deals.map(deal => deal.before), deals.map(deal => some(deal.after)))
+  starting = forecast_from(quarter, team_id, first, before, minimum)
+  ending = forecast_from(quarter, team_id, second, after, minimum)
 
   old_rates = win_rates.rates_of(before, team_id, minimum)
   new_rates = win_rates.rates_of(after, team_id, minimum)
-  changes = deals.flat_map(deal => changes_of(quarter, old_rates, deal))
-  rate_changes = ending.stages
-    .map(line => rate_change(team_id, line, old_rates, new_rates))
-    .filter(change => change.amount != 0)
-
-  summary = summarize(starting.figures.forecast, ending.figures.forecast, changes, rate_changes)
-  TeamBridge { summary, changes, rate_changes }
+  changes = changes_of_all(quarter, old_rates, deals)
+  rate_changes = rate_changes_of(quarter, team_id, old_rates, new_rates, second)
+  TeamBridge { summary: summarize(starting, ending, changes, rate_changes), changes, rate_changes }
 }
 
-fn holding(quarter: Quarter, team_id: Int, deal: Terms?) -> Holding? {
-  terms = try deal
-  if not quarter.has(terms.close_on) { return none }
-  Holding { team_id, stage: terms.stage, amount: terms.amount }
+// It uses the forecast report's own calculation, so that the two can't round differently.
+fn forecast_from(
+  quarter: Quarter,
+  team_id: Int,
+  deals: [Terms?],
+  tally: Tally,
+  minimum: Minimum,
+) -> Money {
+  claim result.units == forecast_of(quarter, win_rates.rates_of(tally, team_id, minimum), deals)
+
+  holdings = holdings_of(quarter, team_id, deals)
+  proof agrees_with_forecast_report(quarter, deals, holdings, tally, team_id, minimum)
+  forecast.for_team(holdings, tally, team_id, minimum).figures.forecast
+}
+
+fn holdings_of(quarter: Quarter, team_id: Int, deals: [Terms?]) -> List<Holding> {
+  claim every stage: Stage {
+    held_by(result, team_id, stage).units == due(quarter, deals, stage)
+  } by {
+    cases stage
+  }
+
+  Stage.all.map(stage => Holding { team_id, stage, amount: amount_at(quarter, deals, stage) })
+}
+
+fn amount_at(quarter: Quarter, deals: [Terms?], stage: Stage) -> Total {
+  claim result.units == due(quarter, deals, stage)
+
+  deals.sum(
+    deal => if deal is some(terms) and terms.stage == stage and quarter.has(terms.close_on) {
+      terms.amount
+    } else {
+      0
+    }
+  )
+}
+
+fn changes_of_all(quarter: Quarter, rates: Rates, deals: [Movement]) -> List<Change> {
+  claim are_changes_of(result, quarter, rates, deals)
+
+  var changes = List<Change>()
+  for at, deal in deals {
+    invariant every change in changes { is_true(quarter, rates, change) }
+    invariant every change in changes {
+      any done in deals { is_about(change, done) }
+    }
+
+    invariant every id: Int, reason: Reason {
+      times_listed(changes, id, reason) == times_happened(quarter, rates, deals[..at], id, reason)
+    }
+
+    invariant every reason: Reason {
+      listed_under(changes, reason).units == total_effect(quarter, rates, deals[..at], reason)
+    }
+
+    changes.append(changes_of(quarter, rates, deal))
+  }
+
+  changes
 }
 
 fn changes_of(quarter: Quarter, rates: Rates, deal: Movement) -> List<Change> {
+  claim every change in result { is_about(change, deal) and is_true(quarter, rates, change) }
+  claim every id: Int, reason: Reason {
+    times_listed(result, id, reason)
+      == Int(id == deal.deal_id and effect(quarter, rates, deal.before, deal.after, reason) != 0)
+  }
+
+  claim every reason: Reason {
+    listed_under(result, reason).units == effect(quarter, rates, deal.before, deal.after, reason)
+  }
+
   Movement { deal_id, team_id, owner_id, name, before, after } = deal
   worth.lines(quarter, rates, before, after).map(line => {
     Change {
@@ -117,14 +194,38 @@ fn changes_of(quarter: Quarter, rates: Rates, deal: Movement) -> List<Change> {
   })
 }
 
+// `deals` are as they stand on the second day.
+fn rate_changes_of(
+  quarter: Quarter,
+  team_id: Int,
+  first: Rates,
+  second: Rates,
+  deals: [Terms?],
+) -> List<RateChange> {
+  claim are_rate_changes_of(result, quarter, team_id, first, second, deals)
+  claim result.sum(change => change.amount).units
+    == total_rate_effect(quarter, first, second, deals)
+
+  var changes = List<RateChange>()
+  for stage in open_stages {
+    change = rate_change(team_id, stage, amount_at(quarter, deals, stage), first, second)
+    if change.amount != 0 { changes.push(change) }
+  }
+
+  changes
+}
+
 fn rate_change(
   team_id: Int,
-  line: StageForecast,
-  old_rates: Rates,
-  new_rates: Rates,
+  stage: Stage,
+  pipeline: Total,
+  first: Rates,
+  second: Rates,
 ) -> RateChange {
-  StageForecast { stage, pipeline, .. } = line
-  (before, after) = (old_rates.at(stage), new_rates.at(stage))
+  claim result.team_id == team_id and result.stage == stage and result.pipeline == pipeline
+  claim is_true_of_rates(result, first, second)
+
+  (before, after) = (first.at(stage), second.at(stage))
   RateChange {
     team_id,
     stage,
@@ -141,6 +242,9 @@ fn summarize(
   changes: [Change],
   rate_changes: [RateChange],
 ) -> Summary {
+  claim result.starting_forecast == starting and result.ending_forecast == ending
+  claim is_summary_of(result, changes, rate_changes)
+
   by_deals = changes.sum(change => change.amount)
   by_rates = rate_changes.sum(change => change.amount)
   totals = Totals {
@@ -160,5 +264,207 @@ fn summarize(
 }
 
 fn total(changes: [Change], reason: Reason) -> Money {
+  claim result == listed_under(changes, reason)
+
   changes.sum(change => if change.reason == reason { change.amount } else { 0 })
+}
+
+// ## What the claims say
+
+pub spec fn earlier(deals: [Movement]) -> [Terms?] { deals.map(deal => deal.before) }
+pub spec fn later(deals: [Movement]) -> [Terms?] { deals.map(deal => some(deal.after)) }
+
+// The cents that are at a stage, and close in the quarter.
+pub spec fn due(quarter: Quarter, deals: [Terms?], stage: Stage) -> Int {
+  deals.sum(
+    deal => if deal is some(terms) and terms.stage == stage and quarter.has(terms.close_on) {
+      terms.amount.units
+    } else {
+      0
+    }
+  )
+}
+
+spec fn weighted_at(quarter: Quarter, rates: Rates, deals: [Terms?], stage: Stage) -> Int {
+  rounded(share_of(due(quarter, deals, stage), rates.at(stage)))
+}
+
+pub spec fn forecast_of(quarter: Quarter, rates: Rates, deals: [Terms?]) -> Int {
+  due(quarter, deals, :won)
+    + weighted_at(quarter, rates, deals, :prospecting)
+    + weighted_at(quarter, rates, deals, :qualified)
+    + weighted_at(quarter, rates, deals, :proposal)
+    + weighted_at(quarter, rates, deals, :negotiation)
+}
+
+// The forecast report gives that figure, however the database has grouped the same deals.
+pub proof fn agrees_with_forecast_report(
+  quarter: Quarter,
+  deals: [Terms?],
+  holdings: [Holding],
+  tally: Tally,
+  team_id: Int,
+  minimum: Minimum,
+) {
+  require every stage: Stage {
+    held_by(holdings, team_id, stage).units == due(quarter, deals, stage)
+  }
+
+  spec reported = forecast.for_team(holdings, tally, team_id, minimum)
+  spec rates = win_rates.rates_of(tally, team_id, minimum)
+  claim reported.figures.forecast.units == forecast_of(quarter, rates, deals)
+
+  prove reported.stages.size == 4
+  prove every i in 0..4 { reported.stages[i].stage == open_stages[i] }
+  prove every i in 0..4 {
+    reported.stages[i].weighted.units == weighted_at(quarter, rates, deals, open_stages[i])
+  } by {
+    line_is_rounded(reported.stages[i], rates.at(open_stages[i]))
+  }
+}
+
+proof fn line_is_rounded(line: StageForecast, rate: WinRate?) {
+  require forecast.is_weighted(line), is_view_of(line.win_rate, rate)
+  claim line.weighted.units == rounded(share_of(line.pipeline.units, rate))
+}
+
+spec fn is_about(change: Change, deal: Movement) -> Bool {
+  change.deal_id == deal.deal_id
+    and change.team_id == deal.team_id
+    and change.owner_id == deal.owner_id
+    and change.name == deal.name
+    and change.before == deal.before
+    and change.after == deal.after
+}
+
+spec fn is_true(quarter: Quarter, rates: Rates, change: Change) -> Bool {
+  change.amount != 0
+    and change.amount.units == effect(quarter, rates, change.before, change.after, change.reason)
+}
+
+spec fn times_listed(changes: [Change], deal_id: Int, reason: Reason) -> Int {
+  changes.count(change => change.deal_id == deal_id and change.reason == reason)
+}
+
+// This is 0 or 1, unless two of the deals have the same id.
+spec fn times_happened(
+  quarter: Quarter,
+  rates: Rates,
+  deals: [Movement],
+  deal_id: Int,
+  reason: Reason,
+) -> Int {
+  deals.count(
+    deal => deal.deal_id == deal_id and effect(quarter, rates, deal.before, deal.after, reason) != 0
+  )
+}
+
+spec fn listed_under(changes: [Change], reason: Reason) -> Money {
+  changes.filter(change => change.reason == reason).sum(change => change.amount)
+}
+
+pub spec fn total_effect(quarter: Quarter, rates: Rates, deals: [Movement], reason: Reason) -> Int {
+  deals.sum(deal => effect(quarter, rates, deal.before, deal.after, reason))
+}
+
+// Each line is true of one of the deals, and all that happened to a deal is listed, just once.
+spec fn are_changes_of(
+  changes: [Change],
+  quarter: Quarter,
+  rates: Rates,
+  deals: [Movement],
+) -> Bool {
+  (every change in changes { is_true(quarter, rates, change) })
+    and (every change in changes {
+      any deal in deals { is_about(change, deal) }
+    })
+    and (every id: Int, reason: Reason {
+      times_listed(changes, id, reason) == times_happened(quarter, rates, deals, id, reason)
+    })
+    and (every reason: Reason {
+      listed_under(changes, reason).units == total_effect(quarter, rates, deals, reason)
+    })
+}
+
+spec fn is_view_of(shown: RateView?, rate: WinRate?) -> Bool {
+  known = rate else return shown is none
+  shown is some(view)
+    and view.basis == known.basis
+    and view.won == known.won
+    and view.finished == known.finished
+}
+
+pub spec fn rate_effect(pipeline: Int, stage: Stage, first: Rates, second: Rates) -> Int {
+  opaque
+  rounded_rise(share_of(pipeline, first.at(stage)), share_of(pipeline, second.at(stage)))
+}
+
+pub spec fn total_rate_effect(
+  quarter: Quarter,
+  first: Rates,
+  second: Rates,
+  deals: [Terms?],
+) -> Int {
+  open_stages.sum(stage => rate_effect(due(quarter, deals, stage), stage, first, second))
+}
+
+spec fn is_true_of_rates(change: RateChange, first: Rates, second: Rates) -> Bool {
+  change.amount.units == rate_effect(change.pipeline.units, change.stage, first, second)
+    and is_view_of(change.before, first.at(change.stage))
+    and is_view_of(change.after, second.at(change.stage))
+}
+
+// There's a line for each open stage whose change in rate comes to a cent or more, in their order.
+spec fn are_rate_changes_of(
+  changes: [RateChange],
+  quarter: Quarter,
+  team_id: Int,
+  first: Rates,
+  second: Rates,
+  deals: [Terms?],
+) -> Bool {
+  (every stage in open_stages {
+    changes.count(change => change.stage == stage)
+      == Int(rate_effect(due(quarter, deals, stage), stage, first, second) != 0)
+  })
+    and (every i in 1..changes.size { Int(changes[i - 1].stage) < Int(changes[i].stage) })
+    and every change in changes {
+      change.team_id == team_id
+        and change.amount != 0
+        and change.pipeline.units == due(quarter, deals, change.stage)
+        and is_true_of_rates(change, first, second)
+    }
+}
+
+pub spec fn net(totals: Totals) -> Money {
+  totals.added
+    + totals.won
+    + totals.lost
+    + totals.resized
+    + totals.postponed
+    + totals.pulled_forward
+    + totals.advanced
+    + totals.moved_back
+    + totals.win_rates
+    + totals.rounding
+}
+
+// Each total is that of its lines, and both the lines and the totals reach the ending forecast.
+pub spec fn is_summary_of(summary: Summary, changes: [Change], rate_changes: [RateChange]) -> Bool {
+  totals = summary.totals
+  totals.added == listed_under(changes, :added)
+    and totals.won == listed_under(changes, :won)
+    and totals.lost == listed_under(changes, :lost)
+    and totals.resized == listed_under(changes, :resized)
+    and totals.postponed == listed_under(changes, :postponed)
+    and totals.pulled_forward == listed_under(changes, :pulled_forward)
+    and totals.advanced == listed_under(changes, :advanced)
+    and totals.moved_back == listed_under(changes, :moved_back)
+    and totals.win_rates == rate_changes.sum(change => change.amount)
+    and summary.starting_forecast + net(totals) == summary.ending_forecast
+    and summary.starting_forecast
+        + changes.sum(change => change.amount)
+        + totals.win_rates
+        + totals.rounding
+      == summary.ending_forecast
 }
