@@ -1,12 +1,14 @@
 // Explains how one team's forecast for a quarter got from its figure on one day to its figure on
 // another: first by its deals, at the first day's win rates, and then by the rates.
+part unrounded
+
 import json { Json }
 import ./bridge { Movement }
 import ./forecast { Holding, StageForecast, held_by }
 import ./quarter { Quarter }
 import ./terms { Money, Stage, Terms, Total, open_stages }
 import ./win_rates { Minimum, RateView, Rates, Tally, WinRate }
-import ./worth { Reason, effect, rounded, rounded_rise, share_of }
+import ./worth { Fraction, Reason, around, effect, rounded, rounded_rise, share_of, worth_of }
 
 // What the win rates are learned from, on the first day and on the second.
 pub data Evidence { before: Tally, after: Tally, minimum: Minimum }
@@ -290,6 +292,7 @@ spec fn weighted_at(quarter: Quarter, rates: Rates, deals: [Terms?], stage: Stag
 }
 
 pub spec fn forecast_of(quarter: Quarter, rates: Rates, deals: [Terms?]) -> Int {
+  opaque
   due(quarter, deals, :won)
     + weighted_at(quarter, rates, deals, :prospecting)
     + weighted_at(quarter, rates, deals, :qualified)
@@ -405,6 +408,7 @@ pub spec fn total_rate_effect(
   second: Rates,
   deals: [Terms?],
 ) -> Int {
+  opaque
   open_stages.sum(stage => rate_effect(due(quarter, deals, stage), stage, first, second))
 }
 
