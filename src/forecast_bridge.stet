@@ -2,7 +2,7 @@
 import json { Json }
 import ./bridge { Movement }
 import ./quarter { Quarter }
-import ./team_bridge { Change, Evidence, RateChange, Totals }
+import ./team_bridge { Change, Evidence, RateChange, Summary, Totals, net }
 import ./teams { Team }
 import ./terms { Money }
 
@@ -35,11 +35,54 @@ pub fn explain(
   evidence: Evidence,
   limit: Size,
 ) -> ForecastBridge {
+  claim result.starting_forecast
+      + result.changes.sum(change => change.amount)
+      + result.others.amount
+      + result.rate_changes.sum(change => change.amount)
+      + result.totals.rounding
+    == result.ending_forecast
+  claim result.starting_forecast + net(result.totals) == result.ending_forecast
+  claim result.starting_forecast == result.teams.sum(summary => summary.starting_forecast)
+  claim result.ending_forecast == result.teams.sum(summary => summary.ending_forecast)
+  claim result.totals.rounding == result.teams.sum(summary => summary.totals.rounding)
+
+  // Each team's figures come from its own deals alone, and no other team's lines are shown.
+  claim result.teams.size == teams.size and every i, team in teams {
+    own_deals = deals.filter(deal => deal.team_id == team.id)
+    is_shown_as(
+      team,
+      team_bridge.explain(quarter, team.id, own_deals, evidence).summary,
+      result.teams[i],
+    )
+  }
+
+  claim every change in result.changes { is_covered(teams, change.team_id) }
+  claim every change in result.rate_changes { is_covered(teams, change.team_id) }
+
   // The deals are grouped first, so that each team doesn't search through all of them.
   by_team = deals.group_by(deal => deal.team_id)
   var summaries = List<TeamSummary>(), totals = Totals {}
   var changes = List<Change>(), rate_changes = List<RateChange>()
-  for team in teams {
+  for at, team in teams {
+    invariant summaries.sum(summary => summary.starting_forecast) + net(totals)
+      == summaries.sum(summary => summary.ending_forecast)
+    invariant changes.sum(change => change.amount)
+        + rate_changes.sum(change => change.amount)
+        + totals.rounding
+      == net(totals)
+    invariant totals.rounding == summaries.sum(summary => summary.totals.rounding)
+    invariant summaries.size == at and every i in 0..at {
+      own_deals = deals.filter(deal => deal.team_id == teams[i].id)
+      is_shown_as(
+        teams[i],
+        team_bridge.explain(quarter, teams[i].id, own_deals, evidence).summary,
+        summaries[i],
+      )
+    }
+
+    invariant every change in changes { is_covered(teams, change.team_id) }
+    invariant every change in rate_changes { is_covered(teams, change.team_id) }
+
     own = team_bridge.explain(quarter, team.id, by_team.get(team.id) else [], evidence)
     summaries.push(TeamSummary {
       team,
@@ -66,7 +109,38 @@ pub fn explain(
 }
 
 fn keep_largest(edit changes: List<Change>, limit: Size) -> Others {
+  claim changes.size == min(limit, (old changes).size)
+    and changes.size + result.count == (old changes).size
+  claim changes.sum(change => change.amount) + result.amount
+    == (old changes).sum(change => change.amount)
+  claim every change in changes { (old changes).has(change) }
+  claim every i in 1..changes.size { may_precede(changes[i - 1], changes[i]) }
+
+  // No change is cut off in favor of a smaller one.
+  claim every change in old changes {
+    changes.has(change) or every shown in changes { may_precede(shown, change) }
+  }
+
   changes.sort_by(change => (-change.amount.units.abs(), change.deal_id, change.reason.step))
   cut = changes.split_off(min(limit, changes.size))
   Others { count: cut.size, amount: cut.sum(change => change.amount) }
+}
+
+spec fn may_precede(a: Change, b: Change) -> Bool {
+  if a.amount.units.abs() != b.amount.units.abs() {
+    return a.amount.units.abs() > b.amount.units.abs()
+  }
+
+  a.deal_id < b.deal_id or (a.deal_id == b.deal_id and a.reason.step <= b.reason.step)
+}
+
+spec fn is_covered(teams: [Team], team_id: Int) -> Bool {
+  any team in teams { team.id == team_id }
+}
+
+spec fn is_shown_as(team: Team, summary: Summary, shown: TeamSummary) -> Bool {
+  shown.team == team
+    and shown.starting_forecast == summary.starting_forecast
+    and shown.ending_forecast == summary.ending_forecast
+    and shown.totals == summary.totals
 }
