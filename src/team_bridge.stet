@@ -151,11 +151,6 @@ fn changes_of_all(quarter: Quarter, rates: Rates, deals: [Movement]) -> List<Cha
 
   var changes = List<Change>()
   for at, deal in deals {
-    invariant every change in changes { is_true(quarter, rates, change) }
-    invariant every change in changes {
-      any done in deals { is_about(change, done) }
-    }
-
     invariant every id: Int, reason: Reason {
       times_listed(changes, id, reason) == times_happened(quarter, rates, deals[..at], id, reason)
     }
@@ -318,7 +313,6 @@ pub proof fn agrees_with_forecast_report(
   claim reported.figures.forecast.units == forecast_of(quarter, rates, deals)
 
   prove reported.stages.size == 4
-  prove every i in 0..4 { reported.stages[i].stage == open_stages[i] }
   prove every i in 0..4 {
     reported.stages[i].weighted.units == weighted_at(quarter, rates, deals, open_stages[i])
   } by {

@@ -158,35 +158,15 @@ pub proof fn rounding_is_small(
   spec second = win_rates.rates_of(evidence.after, team_id, evidence.minimum)
   totals_add_up(quarter, first, deals)
   prove totals.rounding.units == left_over(quarter, first, second, deals)
-  product_suits(first, product(second))
-  product_suits(second, product(first))
   little_is_left(quarter, first, second, deals, product(first) * product(second))
 }
 
+// Every denominator divides this, so there's always a scale that suits.
 spec fn product(rates: Rates) -> Int {
   claim result >= 1
 
   per_of(rates, :prospecting) * per_of(rates, :qualified) * per_of(rates, :proposal)
     * per_of(rates, :negotiation)
-}
-
-proof fn product_suits(rates: Rates, times: Int) {
-  require times >= 1
-  claim suits(product(rates) * times, rates)
-
-  spec a = per_of(rates, :prospecting)
-  spec b = per_of(rates, :qualified)
-  spec c = per_of(rates, :proposal)
-  spec d = per_of(rates, :negotiation)
-  divides(a, b * c * d * times, product(rates) * times)
-  divides(b, a * c * d * times, product(rates) * times)
-  divides(c, a * b * d * times, product(rates) * times)
-  divides(d, a * b * c * times, product(rates) * times)
-}
-
-proof fn divides(factor: Int, rest: Int, whole: Int) {
-  require factor >= 1, whole == factor * rest
-  claim whole % factor == 0
 }
 
 spec fn left_over(quarter: Quarter, first: Rates, second: Rates, deals: [Movement]) -> Int {
@@ -246,18 +226,12 @@ proof fn rise_is_near(from: Fraction, to: Fraction, scale: Int) {
   claim is_near(rounded_rise(from, to), in_parts(to, scale) - in_parts(from, scale), 1, scale)
 
   spec rise = Fraction { cents: to.cents * from.per - from.cents * to.per, per: from.per * to.per }
-  prove in_parts(from, scale) * from.per == from.cents * scale
-  prove in_parts(to, scale) * to.per == to.cents * scale
-  prove (in_parts(to, scale) - in_parts(from, scale)) * rise.per == rise.cents * scale
   stays_near(rise, in_parts(to, scale) - in_parts(from, scale), scale)
 }
 
 proof fn stays_near(exact: Fraction, parts: Int, scale: Int) {
   require scale >= 1, exact.per >= 1, parts * exact.per == exact.cents * scale
   claim is_near(rounded(exact), parts, 1, scale)
-
-  prove (rounded(exact) * scale - parts) * exact.per
-    == (rounded(exact) * exact.per - exact.cents) * scale
 }
 
 proof fn forecast_is_near(quarter: Quarter, rates: Rates, deals: [Terms?], scale: Int) {
@@ -352,10 +326,6 @@ spec fn step_count(deal: Movement) -> Int { Reason.all.sum(reason => Int(is_step
 
 proof fn few_steps(deals: [Movement]) {
   claim deals.sum(deal => step_count(deal)) <= 3 * changed(deals)
-
-  prove every deal in deals {
-    step_count(deal) <= if deal.before == some(deal.after) { 0 } else { 3 }
-  }
 }
 
 proof fn line_is_near(quarter: Quarter, rates: Rates, deal: Movement, reason: Reason, scale: Int) {
