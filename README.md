@@ -1,6 +1,6 @@
 # Sales Pipeline Changes
 
-An HTTP service on Postgres that explains how a quarter's expected sales changed between two dates. Salespeople update their deals, and every change is kept. Reports sort the difference between any two days into deals added, won, lost, resized, postponed or pulled forward. The service also learns win rates by stage, and sets its own forecast beside each manager's. NOTES.md has the choices that were made where SPEC.md is silent.
+An HTTP service on Postgres that explains how a quarter's expected sales changed between two dates. Salespeople update their deals, and every change is kept. Reports sort the difference between any two days into deals added, won, lost, resized, postponed or pulled forward. The service also learns win rates by stage, sets its own forecast beside each manager's, and explains why that forecast changed. NOTES.md has the choices that were made where SPEC.md is silent.
 
 ## Running it
 Postgres 14 or later has to be installed.
@@ -47,6 +47,7 @@ Send a token as `Authorization: Bearer …`. A salesperson reaches their own dea
 | `GET /win-rates` | manager, director | [`?as_of`, `team_id`] | Gives the company's and each team's rates |
 | `POST /quarters/:quarter/forecast` | manager | `amount` | Submits the sales that they expect of their team, including what's already won |
 | `GET /quarters/:quarter/forecast` | manager, director | [`?as_of`, `team_id`] | Gives the service's forecast beside each manager's |
+| `GET /quarters/:quarter/forecast/changes` | manager, director | `?from`, [`to`, `team_id`, `limit`] | Explains the change in the service's forecast |
 | `GET /healthz` | anyone | | Says that the server is up |
 
 The stages are `prospecting`, `qualified`, `proposal`, `negotiation`, `won` and `lost`. A date in a report means the end of that day in UTC, and `to` and `as_of` are today if they're left out.
@@ -55,15 +56,25 @@ The stages are `prospecting`, `qualified`, `proposal`, `negotiation`, `won` and 
 
 **A win rate** is the share that were won, of the finished deals that were ever at a stage. Its `basis` says whether it's the team's or the company's. **The forecast** is what's been won, plus each stage's open deals times its rate. A manager's `gap` is how far their figure is above it.
 
+**The forecast changes report** has `starting_forecast`, `ending_forecast` and `totals`, for everyone that it covers and for each of its `teams`. An amount is positive if it raised the forecast, and NOTES.md says how each is worked out.
+- `changes` has what the deals did, at the first day's win rates: `added`, `won`, `lost`, `resized`, `postponed`, `pulled_forward`, `advanced` or `moved_back`. Each has the same fields as in the changes report, plus `team_id` and `owner_id`. The largest comes first, ignoring sign, and only `limit` are shown, which is 100 by default and from 1 to 10,000.
+- `others` has the `count` and `amount` of the changes that were cut off. The totals include them.
+- `rate_changes` has what the win rates did, for each team and stage: the second day's `pipeline`, the `amount`, and the rate `before` and `after`, or null. Their total is `win_rates`.
+- `rounding`, in the totals, is what's left over because each line is rounded to the cent.
+
 ## What's proved, and what's tested
 **Proved,** of the calculations, for any deals that they're given:
-- The starting pipeline plus the listed changes equals the ending pipeline to the cent, and so does the starting pipeline plus the six totals. The `won` total is exactly the rise in the quarter's sales, negated.
-- A deal is listed under a reason exactly when that happened to it and doesn't come to 0.00, and then once, at the amount that NOTES.md gives, with its own id, name, `before` and `after`. Each total is that of its reason, and the largest fall comes first.
+- In the changes report, the starting pipeline plus the listed changes equals the ending pipeline to the cent, and so does the starting pipeline plus the six totals. The `won` total is exactly the rise in the quarter's sales, negated.
+- A deal is listed there under a reason exactly when that happened to it and doesn't come to 0.00, and then once, at the amount that NOTES.md gives, with its own id, name, `before` and `after`. Each total is that of its reason, and the largest fall comes first.
 - So an open deal that's lost, or postponed out of the quarter, leaves at its old amount whatever else changed, and one that's added and finished between the two days is listed both ways. What's postponed or pulled out of one quarter enters the other at the same amount.
 - Win rates count only won and lost deals. A team's own are used exactly when it has enough, and otherwise the company's. The `rate` that's shown is that fraction to four places.
 - A team's forecast is its own won deals, plus its own open deals at each stage times that stage's rate, rounded to the cent. Its `won`, `pipeline` and `unrated` are its own too, and other teams' amounts make no difference to any of it.
 - A team's forecast is at least its `won`, and at most that plus its `pipeline`. So is the total of several teams'.
 - The managers' forecasts that are shown with a team are just that team's, and each `gap` is from that team's forecast.
+- In the forecast changes report, the starting forecast plus `changes`, `others`, `rate_changes` and `rounding` equals the ending forecast to the cent. So does the starting forecast plus the totals, for each team and for all of them. A team's two forecasts are what the forecast report works out from the same deals.
+- Those sums would hold with a line missing, since `rounding` takes what's left. So it's also proved that, before anything is rounded, the lines explain the whole difference, and that a team's `rounding` is at most 6 cents, plus 1.5 for each of its deals that changed.
+- Before `limit` is applied, a team's deal has a line for a reason exactly when NOTES.md gives it one, at that amount, with its own id, team, owner and name. So does each stage's change in rate. Each of a team's totals is that of its lines. A `won` line is never a fall, and a deal that ends up lost has no line but `lost`, which is never a rise.
+- The changes that are shown are the largest, in the order that NOTES.md gives, and `others` has the count and sum of the rest. Each team's figures come from its own deals and the counts behind the win rates, and no line is of a team that the report doesn't cover.
 - An update takes the stage, amount and closing date that it sends, and leaves the others alone, except that a deal which is newly won with no date closes that day.
 
 **Where the proofs stop.** They start from the rows that the SQL returns, and end at the values that are written as JSON. They don't cover the SQL, the JSON, or a handler's passing the right caller, days and quarter. A deal is only listed once if the SQL returns it once, and a quarter's first and last days are taken as given. A total that's too large to hold, which takes over nine million of the largest deals, fails the request.
@@ -71,11 +82,11 @@ The stages are `prospecting`, `qualified`, `proposal`, `negotiation`, `won` and 
 **Checked on every write,** by the database: no version of a deal is changed or deleted, and versions are in order of date.
 
 **Only tested:**
-- Finding each deal's state on a day, and counting deals for the win rates. On generated histories, src/main.tests compares each line of the changes, each win rate, each of the service's forecast figures and each deal's history with a plain model, which also says when a sale's closing date is refused as too late. Finding each manager's latest forecast is tested by example.
+- Finding each deal's state on a day, and counting deals for the win rates. On generated histories, src/main.tests compares each line and total of both changes reports, each win rate, each of the service's forecast figures and each deal's history with a plain model, which also says when a sale's closing date is refused as too late. It also checks that the forecast changes report starts and ends at what the forecast report gave, that its totals are the sums of the teams', and that its rate changes are in order of team. Finding each manager's latest forecast is tested by example.
 - Who can reach what. src/access.tests tries each route across two teams, and across two salespeople in one team.
 - That a token stops working once it's replaced or revoked, on generated runs of those steps, and that each route then refuses a request that was already waiting.
 - That nothing leaks. One team's replies, including refusals, are compared byte for byte when another team's amounts, deal names, open stages and submitted forecasts differ, and so are a salesperson's when a colleague's deal differs. Two things do show: the company's counts of won and finished deals, to a manager, and how many deals have been added, in a new deal's id. How long a reply takes isn't compared.
 - That every change is kept when people save at once, when the server or its connection to the database fails, and when a request is retried.
-- That deals can be saved and shown while 200 reports are stalled, and that one manager's reports don't hold up another's. It's proved that the three reports' queries of the deals only run during a turn, but not that the turns leave enough connections free. Keep `SQL_POOL` at its default of 16, or above.
+- That deals can be saved and shown while 200 reports are stalled, and that one manager's reports don't hold up another's. It's proved that the four reports' queries of the deals only run during a turn, but not that the turns leave enough connections free. Keep `SQL_POOL` at its default of 16, or above.
 
-test/large_company.py runs the built server with 50,000 deals that all changed in one quarter, where a report takes about a second. With 400,000 it takes up to ten. The changes aren't paged, so that reply is then 300 MB, and four at once take about 3 GB of memory. A report's time grows with the number of deals, and it's stopped at 30 seconds.
+test/large_company.py runs the built server with 50,000 deals that all changed in one quarter, where most reports take about a second. With 400,000 they take up to ten. The changes aren't paged, so that reply is then 300 MB, and four at once take about 3 GB of memory. The forecast changes report counts the win rates of two days, so it takes about 3 seconds with 50,000 deals and 25 with 400,000, whatever its `limit`. A report's time grows with the number of deals, and it's stopped at 30 seconds.
