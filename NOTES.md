@@ -1,7 +1,8 @@
 # Notes
 
 ## Open questions about the spec
-None.
+1. How should a team's changes reports show a deal that a director handed to or from another team? None of their reasons is true of it, and rules 1, 2 and 11 don't let it go unlisted, or pass for `added`, `lost` or `rounding`. For now it has two new reasons, `handed_in` and `handed_out`, which are described below.
+2. May the manager of the team that a deal left see who has it? For now they do, since a forecast line's `owner_id` is to be the owner on the second day. That id is all that they learn of the deal after it left.
 
 ## Rules that must always hold
 1. The starting pipeline plus the listed changes equals the ending pipeline to the cent, even when one deal changed in several ways.
@@ -10,12 +11,16 @@ None.
 4. Win rates use only deals that had finished by the day in question.
 5. A team with too few finished deals gets the company's win rate, and a team with enough gets its own.
 6. The service's forecast is never less than what's been won, or more than that plus the whole pipeline.
-7. A salesperson reaches only their own deals, and a manager only their own team's.
+7. A salesperson reaches only their own deals, and a manager only their own team's. A report goes by whose a deal was on the report's days.
 8. However many reports are asked for, deals can still be saved and shown.
 9. A token that has been replaced or revoked no longer works, even for a request that was already waiting.
 10. The starting forecast plus the forecast changes report's `changes`, `others`, `rate_changes` and `rounding` equals the ending forecast to the cent, and so does each team's with its totals. Both forecasts are exactly what the forecast report gives for those days.
 11. `rounding` never hides a real change: before anything is rounded, the lines explain the whole difference.
 12. A manager sees no other team's deals or amounts, even when those moved the company's rate.
+13. A deal has exactly one owner at a time, and its history shows who that was at each version.
+14. A request that's refused changes nothing.
+15. A deal that's won or lost stays with its owner.
+16. A handover doesn't alter the reports about the days before it.
 
 ## Other rules that a user would notice
 
@@ -51,12 +56,24 @@ None.
 - Each line is worked out from the exact fractions and rounded once to the cent, half to even. One that comes to 0.00 is left out, even if it's a rate's. What's then left over for a team is its `rounding`.
 - The largest change comes first, ignoring sign. Ties go by deal id, and then by the order of the steps. Rate changes go by team id, and then by stage.
 
+### Handing a deal over
+- The new owner may be anyone for whom the caller could add a deal, so only a director can hand one to another team. From that day it's the new owner's, and counts for their team.
+- A handover is saved as one version, with whatever else the request changes. Naming the present owner changes nothing.
+- Handing over a won or lost deal gets 409, even if the request would reopen it. It can be reopened first and then handed over, and an open deal can be handed over and finished at once.
+- A deal counts toward the win rates of the team that it finished in, even at the stages that it was at in another.
+- A handover among the teams that a changes report covers isn't listed. The forecast changes report explains each team by itself, so it lists both sides of one between teams, each at its own team's first-day rates.
+- A deal that was in one team on the first day, and is in another on the second, is taken to have been handed over before anything else happened to it. The old team lists it as `handed_out` and the new one as `handed_in`, as it stood on the first day, and all its other changes are the new team's. If it was lost on the first day, there's nothing to hand over, and the new team lists it as revived.
+- The old team's lines have no `after`, and show the first day's name, since the rest is now another team's business. If the deal was won on the first day, its changes report also lists that win as undone.
+- `totals` only has `handed_in` or `handed_out` when that isn't 0.00.
+- A forecast line's `owner_id` is the deal's owner on the second day. Its `team_id` is the team whose forecast it explains.
+- Someone who repeats a request with its `Idempotency-Key` gets the reply that they got before, even if the deal is no longer theirs.
+
 ### Everything else
 - A finished deal can be corrected or reopened.
 - A won deal's closing date becomes the day that it was won, unless the request gives an earlier one. It can't be later, even in a correction, unless the deal is reopened and won again.
 - A change can't be dated in the future, or before the deal's last change. An update that changes nothing adds no version.
 - A deal's amount is from 0 to 10,000,000,000, and a name has up to 200 characters.
-- Deals and accounts can't be deleted or moved to another owner, team or role. When someone leaves, their token is revoked, and their manager can still update their deals.
+- Deals and accounts can't be deleted, and an account can't be moved to another team or role. When someone leaves, their token is revoked, and their manager can still update their deals or hand them over.
 - A deal counts once toward the win rate of each stage that it was ever saved at, and not of a stage that it skipped. "Too few" is judged for each stage, and the company's rate is used however few deals it rests on.
 - Each stage's weighted amount is rounded to the cent, half to even, for each team. The company's forecast is the sum of the teams'.
 - Each copy of the server runs four reports at once, and at most two for one account. Another waits up to 20 seconds, and then gets 503 with `Retry-After`.
