@@ -89,5 +89,33 @@ pub Migrations is db.Schema {
           add constraint admin_has_no_stored_token check (id <> 1 or token_hash is null)
         """,
     ).ignorable(),
+
+    // The saved versions are changed this once, to give them their deal's owner. An older build
+    // would report every deal under the team that has it now.
+    db_rules.drop("version_is_never_changed"),
+    db.step(
+      "add_version_owner",
+      """
+        alter table deal_version add column team_id bigint, add column owner_id bigint;
+        update deal_version set team_id = deal.team_id, owner_id = deal.owner_id
+          from deal where deal.id = deal_version.deal_id;
+        alter table deal_version
+          alter column team_id set not null,
+          alter column owner_id set not null,
+          add foreign key (team_id, owner_id) references account (team_id, id);
+        create index version_by_team on deal_version (team_id, deal_id)
+        """,
+    ).block_rollback(),
+    db_rules.on_update("saved_version_is_never_changed", "deal_version", "false"),
+
+    // A deal's own row repeats its present owner, so that an index can find someone's deals.
+    db_rules.always(
+      "deal_has_its_last_versions_owner",
+      "deal",
+      """
+        owner_id = (
+          select owner_id from deal_version where deal_id = deal.id order by version desc limit 1)
+        """,
+    ),
   ]
 }

@@ -46,6 +46,7 @@ data Version is Json, Row {
   effective_on: Date,
   recorded_at: Moment,
   changed_by: Int,
+  owner_id: Int,
   name: Text,
   stage: Stage,
   amount: Amount,
@@ -132,8 +133,8 @@ fn save_version(caller: Employee, edit tx: Tx, deal: Deal) {
   check_closed_by(deal.terms, deal.effective_on)
   tx.execute("""
     insert into {access.versions_to_add_to(caller, deal.id)}
-      (version, effective_on, changed_by, name, stage, amount, close_on)
-    values ({deal.version}, {deal.effective_on}, {caller.account.id}, {deal.name},
-      {deal.terms.stage}, {deal.terms.amount}, {deal.terms.close_on})
+      (version, effective_on, changed_by, team_id, owner_id, name, stage, amount, close_on)
+    values ({deal.version}, {deal.effective_on}, {caller.account.id}, {deal.team_id},
+      {deal.owner_id}, {deal.name}, {deal.terms.stage}, {deal.terms.amount}, {deal.terms.close_on})
     """)
 }

@@ -102,6 +102,7 @@ test "every change is kept, with its day and who made it" {
     expect kept.text_at("items.1.close_on") == "2027-03-20"
     expect kept.text_at("items.2.effective_on") == "2027-03-03"
     expect kept.int_at("items.2.changed_by") == east.manager.id
+    expect kept.int_at("items.2.owner_id") == east.seller.id
     expect west.manager.client.get("{path}/history").status() == 404
   })
 }
@@ -232,11 +233,26 @@ test "the database refuses to rewrite a deal's history" {
     expect scenes.is_refused("truncate deal_version")
     expect scenes.is_refused("""
       insert into deal_version select deal_id, 2, effective_on - 1, recorded_at, changed_by, name,
-        stage, amount, close_on from deal_version
+        stage, amount, close_on, team_id, owner_id from deal_version
       """)
     expect not scenes.is_refused("""
       insert into deal_version select deal_id, 2, effective_on, recorded_at, changed_by, name,
-        stage, amount, close_on from deal_version
+        stage, amount, close_on, team_id, owner_id from deal_version
+      """)
+  })
+}
+
+test "the database refuses an owner that the deal's last version doesn't show" {
+  with_server(() => {
+    east = add_team("east")
+    _ = new_deal(east.seller, :proposal, 100, "2027-03-20")
+    expect scenes.is_refused("update deal set owner_id = {east.manager.id}")
+    expect scenes.is_refused(
+      "insert into deal (team_id, owner_id) select team_id, owner_id from deal"
+    )
+    expect scenes.is_refused("""
+      insert into deal_version select deal_id, 2, effective_on, recorded_at, changed_by, name,
+        stage, amount, close_on, team_id, {east.manager.id} from deal_version
       """)
   })
 }

@@ -1,5 +1,5 @@
 // Reads deals as they stood on a day. A deal is nothing but its versions, which are only ever added
-// to, so there's no second copy that could disagree with them.
+// to. Its own row just repeats its present owner, and the database checks that the two agree.
 import error
 import sql { Row }
 import time { Date }
@@ -38,9 +38,10 @@ pub data Deal is Row {
 // The deals that existed at the end of `day`, each at the last version that it had by then.
 pub fn as_of(deals: DealRows, day: Date) -> sql.Rows<Deal> {
   """
-    select deal.id, deal.team_id, deal.owner_id, latest.*
+    select deal.id, latest.*
     from {deals} cross join lateral (
-      select version, effective_on, name, stage, amount, close_on from {access.versions_of(deals)}
+      select team_id, owner_id, version, effective_on, name, stage, amount, close_on
+      from {access.versions_of(deals)}
       where deal_id = deal.id and effective_on <= {day} order by version desc limit 1) latest
     """
 }

@@ -42,7 +42,7 @@ def running_server():
 
 
 def run_sql(statements):
-    command = ["psql", "-q", "-v", "ON_ERROR_STOP=1", os.environ["DATABASE_URL"]]
+    command = ["psql", "-q", "-v", "ON_ERROR_STOP=1", "--single-transaction", "-f", "-", os.environ["DATABASE_URL"]]
     subprocess.run(command, check=True, text=True, input=statements)
 
 

@@ -29,11 +29,11 @@ def add_large_company():
           select id, 'seller', 'salesperson', id from team where id >= 100;
         insert into deal (id, team_id, owner_id)
           select 100 + n, 100 + n / 4 % {TEAMS}, 100 + n / 4 % {TEAMS} from generate_series(0, {DEALS - 1}) n;
-        insert into deal_version (deal_id, version, effective_on, changed_by, name, stage, amount, close_on)
-          select id, 1, date '2026-01-05', 1, repeat('n', 200), 'proposal', {LARGEST_AMOUNT}, date '2026-04-01'
+        insert into deal_version (deal_id, team_id, owner_id, version, effective_on, changed_by, name, stage, amount, close_on)
+          select id, team_id, owner_id, 1, date '2026-01-05', 1, repeat('n', 200), 'proposal', {LARGEST_AMOUNT}, date '2026-04-01'
           from deal where id >= 100
           union all
-          select id, 2, date '2026-01-12', 1, repeat('n', 200),
+          select id, team_id, owner_id, 2, date '2026-01-12', 1, repeat('n', 200),
             (array['won', 'lost', 'proposal', 'proposal'])[id % 4 + 1], {LARGEST_AMOUNT} - 0.01, date '2026-01-12'
           from deal where id >= 100;
         """)
@@ -72,8 +72,8 @@ def check_large_forecast_changes():
 
     # By the 12th the rate is a half, and then every open deal changes in three ways.
     run_sql(f"""
-        insert into deal_version (deal_id, version, effective_on, changed_by, name, stage, amount, close_on)
-          select id, 3, date '2026-04-02', 1, repeat('n', 200), 'won', {LARGEST_AMOUNT // 2}, date '2026-04-02'
+        insert into deal_version (deal_id, team_id, owner_id, version, effective_on, changed_by, name, stage, amount, close_on)
+          select id, team_id, owner_id, 3, date '2026-04-02', 1, repeat('n', 200), 'won', {LARGEST_AMOUNT // 2}, date '2026-04-02'
           from deal where id >= 100 and id % 4 >= 2;
         """)
     report = timed_get("/quarters/2026-Q2/forecast/changes?from=2026-01-12&limit=10000")
@@ -92,11 +92,11 @@ def add_small_teams():
         insert into account (id, name, role, team_id) select id, 'boss', 'manager', id from team where id > 1000000;
         insert into deal (id, team_id, owner_id)
           select 2 * id + n, id, id from team, generate_series(0, 1) n where id > 1000000;
-        insert into deal_version (deal_id, version, effective_on, changed_by, name, stage, amount, close_on)
-          select id, 1, date '2025-01-05', 1, 'small', 'qualified', team_id, date '2025-01-05'
+        insert into deal_version (deal_id, team_id, owner_id, version, effective_on, changed_by, name, stage, amount, close_on)
+          select id, team_id, owner_id, 1, date '2025-01-05', 1, 'small', 'qualified', team_id, date '2025-01-05'
           from deal where team_id > 1000000
           union all
-          select id, 2, date '2025-01-12', 1, 'small', (array['won', 'lost'])[team_id % 2 + 1], 0, date '2025-01-05'
+          select id, team_id, owner_id, 2, date '2025-01-12', 1, 'small', (array['won', 'lost'])[team_id % 2 + 1], 0, date '2025-01-05'
           from deal where team_id > 1000000 and id % 2 = 0;
         insert into manager_forecast (team_id, manager_id, quarter, submitted_on, amount)
           select id, id, '2025-Q1', date '2025-01-05', id from team where id > 1000000;
