@@ -1,14 +1,25 @@
-// Sorts what one deal did to a quarter's pipeline, between two days, into six reasons.
+// Sorts what one deal did to a quarter's pipeline, between two days, into its reasons.
 //
 // If a deal changed in several ways, its date is taken to have moved first, then its amount, and
 // then it's won. So it leaves one quarter and enters another at the same amount, its resizing
 // counts only in the quarter where it ends up, and it's won at the amount that was really sold.
+// If it changed teams, that comes before all of those, in the same way.
+import format
 import json { Json }
+import ./movement { Course }
 import ./quarter { Quarter }
 import ./terms { Money, Terms }
 
-pub type Reason = added | won | lost | resized | postponed | pulled_forward
+pub type Reason = added | won | lost | resized | postponed | pulled_forward | handed_in | handed_out
 pub Reason is Json
+
+// A report only has these totals if they aren't 0.00.
+pub data Handovers { handed_in: Money = 0, handed_out: Money = 0 }
+pub Handovers is Json { omits_defaults = true }
+
+pub fn Handovers.plus(self, other: Handovers) -> Handovers {
+  Handovers { handed_in: @handed_in + other.handed_in, handed_out: @handed_out + other.handed_out }
+}
 
 // An amount is positive if it raised the pipeline, and negative if it lowered it.
 pub data Breakdown {
@@ -18,6 +29,7 @@ pub data Breakdown {
   resized: Money = 0,
   postponed: Money = 0,
   pulled_forward: Money = 0,
+  handovers: format.Flat<Handovers> = format.Flat(Handovers {}),
 }
 
 pub Breakdown is Json
@@ -30,6 +42,8 @@ pub fn Breakdown.of(self, reason: Reason) -> Money {
     :resized => @resized
     :postponed => @postponed
     :pulled_forward => @pulled_forward
+    :handed_in => @handovers.value.handed_in
+    :handed_out => @handovers.value.handed_out
   }
 }
 
@@ -41,6 +55,7 @@ pub fn Breakdown.plus(self, other: Breakdown) -> Breakdown {
     resized: @resized + other.resized,
     postponed: @postponed + other.postponed,
     pulled_forward: @pulled_forward + other.pulled_forward,
+    handovers: format.Flat(@handovers.value.plus(other.handovers.value)),
   }
 }
 
@@ -62,11 +77,29 @@ pub spec fn in_sales(quarter: Quarter, deal: Terms?) -> Money {
 }
 
 pub spec fn net(parts: Breakdown) -> Money {
-  parts.added + parts.won + parts.lost + parts.resized + parts.postponed + parts.pulled_forward
+  parts.added
+    + parts.won
+    + parts.lost
+    + parts.resized
+    + parts.postponed
+    + parts.pulled_forward
+    + parts.handovers.value.handed_in
+    + parts.handovers.value.handed_out
 }
 
 // What NOTES.md says to list for a deal under one reason. It's 0 if that didn't happen.
-pub spec fn effect(quarter: Quarter, before: Terms?, after: Terms, reason: Reason) -> Money {
+pub spec fn effect(quarter: Quarter, course: Course, reason: Reason) -> Money {
+  match (course, reason) {
+    (_, :won) => in_sales(quarter, course.starting()) - in_sales(quarter, course.after())
+    (:joined(was, _), :handed_in) => in_pipeline(quarter, was) + in_sales(quarter, was)
+    (:left(was), :handed_out) => -in_pipeline(quarter, was) - in_sales(quarter, was)
+    (:left(_), _) => 0
+    (:joined(was, after), _) => effect_in_team(quarter, was, after, reason)
+    (:stayed(before, after), _) => effect_in_team(quarter, before, after, reason)
+  }
+}
+
+spec fn effect_in_team(quarter: Quarter, before: Terms?, after: Terms, reason: Reason) -> Money {
   (was_lost, is_lost) = (before?.stage == :lost, after.stage is :lost)
   ends_inside = quarter.has(after.close_on)
   match reason {
@@ -99,21 +132,48 @@ spec fn crossing(quarter: Quarter, before: Terms, after: Terms) -> Money {
   }
 }
 
-pub fn of_deal(quarter: Quarter, before: Terms?, after: Terms) -> Breakdown {
+pub fn of_course(quarter: Quarter, course: Course) -> Breakdown {
+  claim in_pipeline(quarter, course.starting()) + net(result)
+    == in_pipeline(quarter, course.after())
+  claim in_sales(quarter, course.starting()) - result.won == in_sales(quarter, course.after())
+  claim every reason: Reason { result.of(reason) == effect(quarter, course, reason) }
+
+  // A deal is only handed over while it's open. So if it was won on the first day, the old team's
+  // win was undone, and the new team didn't have it to lose.
+  match course {
+    :stayed(before, after) => of_deal(quarter, before, after)
+    :joined(before, after) => Breakdown {
+      ..of_deal(quarter, before, after),
+      won: -won_amount(quarter, after),
+      handovers: format.Flat(Handovers { handed_in: amount_handed(quarter, before) }),
+    }
+    :left(before) => Breakdown {
+      won: won_amount(quarter, before),
+      handovers: format.Flat(Handovers { handed_out: -amount_handed(quarter, before) }),
+    }
+  }
+}
+
+fn amount_handed(quarter: Quarter, deal: Terms) -> Money {
+  if deal.stage is :lost { 0 } else { amount_due(quarter, deal) }
+}
+
+fn of_deal(quarter: Quarter, before: Terms?, after: Terms) -> Breakdown {
   claim in_pipeline(quarter, before) + net(result) == in_pipeline(quarter, after)
 
   // What's listed as won is exactly what the quarter's sales rose by.
   claim in_sales(quarter, before) - result.won == in_sales(quarter, after)
 
   // Each reason is given whenever it happened, at exactly its amount.
-  claim result.added == effect(quarter, before, after, :added)
-  claim result.won == effect(quarter, before, after, :won)
-  claim result.lost == effect(quarter, before, after, :lost)
-  claim result.resized == effect(quarter, before, after, :resized)
-  claim result.postponed == effect(quarter, before, after, :postponed)
-  claim result.pulled_forward == effect(quarter, before, after, :pulled_forward)
+  claim result.added == effect_in_team(quarter, before, after, :added)
+  claim result.won == effect_in_team(quarter, before, after, :won)
+  claim result.lost == effect_in_team(quarter, before, after, :lost)
+  claim result.resized == effect_in_team(quarter, before, after, :resized)
+  claim result.postponed == effect_in_team(quarter, before, after, :postponed)
+  claim result.pulled_forward == effect_in_team(quarter, before, after, :pulled_forward)
 
   // No reason is given unless it happened.
+  claim result.handovers.value == Handovers {}
   claim if before == some(after) { result == Breakdown {} }
   claim if result.added != 0 {
     result.added == after.amount and (before?.stage else :lost) is :lost
@@ -177,8 +237,8 @@ pub fn won_amount(quarter: Quarter, deal: Terms?) -> Money {
 pub proof fn quarters_agree(left: Quarter, entered: Quarter, before: Terms, after: Terms) {
   require left != entered and left.has(before.close_on) and entered.has(after.close_on)
 
-  spec leaving = of_deal(left, before, after)
-  spec entering = of_deal(entered, before, after)
+  spec leaving = of_course(left, :stayed(before, after))
+  spec entering = of_course(entered, :stayed(before, after))
   claim leaving.postponed + entering.postponed == 0
   claim leaving.pulled_forward + entering.pulled_forward == 0
   claim leaving.resized == 0 and leaving.added == 0 and entering.lost == 0
@@ -189,7 +249,7 @@ pub proof fn quarters_agree(left: Quarter, entered: Quarter, before: Terms, afte
 pub proof fn bad_news_is_not_disguised(quarter: Quarter, before: Terms, after: Terms) {
   require before.stage is not (:won | :lost) and quarter.has(before.close_on)
 
-  spec parts = of_deal(quarter, before, after)
+  spec parts = of_course(quarter, :stayed(before, after))
   claim if after.stage is :lost { parts == Breakdown { lost: -before.amount } }
   claim if after.stage is not :lost and after.close_on > quarter.last_day() {
     parts == Breakdown { postponed: -before.amount }
@@ -201,10 +261,25 @@ pub proof fn bad_news_is_not_disguised(quarter: Quarter, before: Terms, after: T
 pub proof fn brief_deal_is_listed(quarter: Quarter, deal: Terms) {
   require quarter.has(deal.close_on)
 
-  spec parts = of_deal(quarter, none, deal)
+  spec parts = of_course(quarter, :stayed(none, deal))
   claim if deal.stage is :lost {
     parts == Breakdown { added: deal.amount, lost: -deal.amount }
   }
 
   claim if deal.stage is :won { parts == Breakdown { added: deal.amount, won: -deal.amount } }
+}
+
+// The two teams' reports add up to the company's under every reason. So a handover never passes for
+// a loss or a new deal, and hides nothing that did happen.
+pub proof fn teams_agree(quarter: Quarter, before: Terms, after: Terms) {
+  spec old_team = of_course(quarter, :left(before))
+  spec new_team = of_course(quarter, :joined(before, after))
+  spec company = of_course(quarter, :stayed(before, after))
+  claim every reason: Reason {
+    reason is (:handed_in | :handed_out)
+      or old_team.of(reason) + new_team.of(reason) == company.of(reason)
+  }
+
+  claim old_team.of(:handed_out) + new_team.of(:handed_in) == 0
+  claim old_team.lost == 0 and company.of(:handed_in) == 0 and company.of(:handed_out) == 0
 }

@@ -63,3 +63,39 @@ test "a finished deal that's corrected" {
   expect of_deal(q1, won, lost) == Breakdown { won: 100, lost: -100 }
   expect of_deal(q1, won, deal(:won, 90, march)) == Breakdown { won: 10, resized: -10 }
 }
+
+fn listed(course: Course) -> Text {
+  parts = of_course(q1, course)
+  Reason.all
+    .filter(reason => parts.of(reason) != 0)
+    .map(reason => "{reason.name} {parts.of(reason)}")
+    .join(", ")
+}
+
+test "a deal changes teams at its old amount, and all else happens in the new team" {
+  expect listed(:left(usual)) == "handed_out -100.00"
+  expect listed(:joined(usual, usual)) == "handed_in 100.00"
+  expect listed(:joined(usual, deal(:lost, 0, march))) == "lost -100.00, handed_in 100.00"
+  expect listed(:joined(usual, deal(:proposal, 70, april))) == "postponed -100.00, handed_in 100.00"
+  expect listed(:joined(usual, deal(:won, 120, march)))
+    == "won -120.00, resized 20.00, handed_in 100.00"
+}
+
+test "a deal that was lost, or due in another quarter, has nothing to hand over" {
+  (lost, later) = (deal(:lost, 100, march), deal(:proposal, 100, april))
+  expect listed(:left(lost)) == "" and listed(:joined(lost, usual)) == "added 100.00"
+  expect listed(:left(later)) == "" and listed(:joined(later, usual)) == "pulled_forward 100.00"
+}
+
+test "a win that's reopened and handed over is undone in the old team" {
+  won = deal(:won, 100, march)
+  expect listed(:left(won)) == "won 100.00, handed_out -100.00"
+  expect listed(:joined(won, usual)) == "handed_in 100.00"
+  expect listed(:joined(won, won)) == "won -100.00, handed_in 100.00"
+}
+
+test "the totals only mention a handover if there was one" {
+  expect json.encode(Breakdown {}).ends_with(`"pulled_forward":0.00}`)
+  expect json.encode(of_course(q1, :left(usual)))
+    .ends_with(`"pulled_forward":0.00,"handed_out":-100.00}`)
+}

@@ -44,7 +44,7 @@ spec fn is_about(change: Change, deal: Movement) -> Bool {
 
 spec fn is_true(quarter: Quarter, change: Change) -> Bool {
   change.amount != 0
-    and change.amount == effect(quarter, change.before, change.after, change.reason)
+    and change.amount == effect(quarter, :stayed(change.before, change.after), change.reason)
 }
 
 spec fn times_listed(changes: [Change], deal_id: Int, reason: Reason) -> Int {
@@ -54,12 +54,13 @@ spec fn times_listed(changes: [Change], deal_id: Int, reason: Reason) -> Int {
 // This is 0 or 1, unless two of the deals have the same id.
 spec fn times_happened(quarter: Quarter, deals: [Movement], deal_id: Int, reason: Reason) -> Int {
   deals.count(
-    deal => deal.deal_id == deal_id and effect(quarter, deal.before, deal.after, reason) != 0
+    deal => deal.deal_id == deal_id
+      and effect(quarter, :stayed(deal.before, deal.after), reason) != 0
   )
 }
 
 spec fn total_effect(quarter: Quarter, deals: [Movement], reason: Reason) -> Money {
-  deals.sum(deal => effect(quarter, deal.before, deal.after, reason))
+  deals.sum(deal => effect(quarter, :stayed(deal.before, deal.after), reason))
 }
 
 pub fn explain(quarter: Quarter, deals: [Movement]) -> Bridge {
@@ -110,7 +111,7 @@ pub fn explain(quarter: Quarter, deals: [Movement]) -> Bridge {
       totals.of(reason) == total_effect(quarter, deals[..at], reason)
     }
 
-    parts = breakdown.of_deal(quarter, deal.before, deal.after)
+    parts = breakdown.of_course(quarter, :stayed(deal.before, deal.after))
     totals = totals.plus(parts)
     changes.append(changes_of(deal, parts))
   }
