@@ -1,18 +1,9 @@
 // Explains how a quarter's pipeline got from its total on one day to its total on another.
 import json { Json }
 import ./breakdown { Breakdown, Reason, effect, in_pipeline, in_sales, net }
+import ./movement { Movement }
 import ./quarter { Quarter }
 import ./terms { Money, Terms }
-
-// A deal on the two days. `before` is none if it didn't exist on the first.
-pub data Movement {
-  deal_id: Int,
-  team_id: Int,
-  owner_id: Int,
-  name: Text,
-  before: Terms?,
-  after: Terms,
-}
 
 // A deal that changed in several ways has one of these for each.
 pub data Change {
@@ -21,7 +12,7 @@ pub data Change {
   deal_id: Int,
   name: Text,
   before: Terms?,
-  after: Terms,
+  after: Terms?,
 }
 
 pub data Bridge {
@@ -38,13 +29,14 @@ pub Bridge is Json
 spec fn is_about(change: Change, deal: Movement) -> Bool {
   change.deal_id == deal.deal_id
     and change.name == deal.name
-    and change.before == deal.before
-    and change.after == deal.after
+    and change.before == deal.course.before()
+    and change.after == deal.course.after()
 }
 
-spec fn is_true(quarter: Quarter, change: Change) -> Bool {
-  change.amount != 0
-    and change.amount == effect(quarter, :stayed(change.before, change.after), change.reason)
+spec fn is_true_of(quarter: Quarter, change: Change, deal: Movement) -> Bool {
+  is_about(change, deal)
+    and change.amount != 0
+    and change.amount == effect(quarter, deal.course, change.reason)
 }
 
 spec fn times_listed(changes: [Change], deal_id: Int, reason: Reason) -> Int {
@@ -53,30 +45,26 @@ spec fn times_listed(changes: [Change], deal_id: Int, reason: Reason) -> Int {
 
 // This is 0 or 1, unless two of the deals have the same id.
 spec fn times_happened(quarter: Quarter, deals: [Movement], deal_id: Int, reason: Reason) -> Int {
-  deals.count(
-    deal => deal.deal_id == deal_id
-      and effect(quarter, :stayed(deal.before, deal.after), reason) != 0
-  )
+  deals.count(deal => deal.deal_id == deal_id and effect(quarter, deal.course, reason) != 0)
 }
 
 spec fn total_effect(quarter: Quarter, deals: [Movement], reason: Reason) -> Money {
-  deals.sum(deal => effect(quarter, :stayed(deal.before, deal.after), reason))
+  deals.sum(deal => effect(quarter, deal.course, reason))
 }
 
 pub fn explain(quarter: Quarter, deals: [Movement]) -> Bridge {
-  claim result.starting_pipeline == deals.sum(deal => in_pipeline(quarter, deal.before))
-  claim result.ending_pipeline == deals.sum(deal => in_pipeline(quarter, deal.after))
+  claim result.starting_pipeline == deals.sum(deal => in_pipeline(quarter, deal.course.starting()))
+  claim result.ending_pipeline == deals.sum(deal => in_pipeline(quarter, deal.course.after()))
   claim result.starting_pipeline + result.changes.sum(change => change.amount)
     == result.ending_pipeline
   claim result.starting_pipeline + net(result.totals) == result.ending_pipeline
-  claim result.starting_sales == deals.sum(deal => in_sales(quarter, deal.before))
-  claim result.ending_sales == deals.sum(deal => in_sales(quarter, deal.after))
+  claim result.starting_sales == deals.sum(deal => in_sales(quarter, deal.course.starting()))
+  claim result.ending_sales == deals.sum(deal => in_sales(quarter, deal.course.after()))
   claim result.starting_sales - result.totals.won == result.ending_sales
 
   // Each line is true of one of the deals, and all that happened to a deal is listed, just once.
-  claim every change in result.changes { is_true(quarter, change) }
   claim every change in result.changes {
-    any deal in deals { is_about(change, deal) }
+    any deal in deals { is_true_of(quarter, change, deal) }
   }
 
   claim every id: Int, reason: Reason {
@@ -93,14 +81,13 @@ pub fn explain(quarter: Quarter, deals: [Movement]) -> Bridge {
 
   var changes = List<Change>(), totals = Breakdown {}
   for at, deal in deals {
-    invariant deals[..at].sum(done => in_pipeline(quarter, done.before)) + net(totals)
-      == deals[..at].sum(done => in_pipeline(quarter, done.after))
-    invariant deals[..at].sum(done => in_sales(quarter, done.before)) - totals.won
-      == deals[..at].sum(done => in_sales(quarter, done.after))
+    invariant deals[..at].sum(done => in_pipeline(quarter, done.course.starting())) + net(totals)
+      == deals[..at].sum(done => in_pipeline(quarter, done.course.after()))
+    invariant deals[..at].sum(done => in_sales(quarter, done.course.starting())) - totals.won
+      == deals[..at].sum(done => in_sales(quarter, done.course.after()))
     invariant changes.sum(change => change.amount) == net(totals)
-    invariant every change in changes { is_true(quarter, change) }
     invariant every change in changes {
-      any done in deals { is_about(change, done) }
+      any done in deals { is_true_of(quarter, change, done) }
     }
 
     invariant every id: Int, reason: Reason {
@@ -111,18 +98,18 @@ pub fn explain(quarter: Quarter, deals: [Movement]) -> Bridge {
       totals.of(reason) == total_effect(quarter, deals[..at], reason)
     }
 
-    parts = breakdown.of_course(quarter, :stayed(deal.before, deal.after))
+    parts = breakdown.of_course(quarter, deal.course)
     totals = totals.plus(parts)
     changes.append(changes_of(deal, parts))
   }
 
   changes.sort_by(change => (change.amount.units, change.deal_id))
   Bridge {
-    starting_pipeline: deals.sum(deal => breakdown.open_amount(quarter, deal.before)),
+    starting_pipeline: deals.sum(deal => breakdown.open_amount(quarter, deal.course.starting())),
     totals,
-    ending_pipeline: deals.sum(deal => breakdown.open_amount(quarter, deal.after)),
-    starting_sales: deals.sum(deal => breakdown.won_amount(quarter, deal.before)),
-    ending_sales: deals.sum(deal => breakdown.won_amount(quarter, deal.after)),
+    ending_pipeline: deals.sum(deal => breakdown.open_amount(quarter, deal.course.after())),
+    starting_sales: deals.sum(deal => breakdown.won_amount(quarter, deal.course.starting())),
+    ending_sales: deals.sum(deal => breakdown.won_amount(quarter, deal.course.after())),
     changes,
   }
 }
@@ -137,7 +124,8 @@ fn changes_of(deal: Movement, parts: Breakdown) -> List<Change> {
     times_listed(result, id, reason) == Int(id == deal.deal_id and parts.of(reason) != 0)
   }
 
-  Movement { deal_id, name, before, after, .. } = deal
+  Movement { deal_id, name, course, .. } = deal
+  (before, after) = (course.before(), course.after())
   var changes = List<Change>()
   for reason in Reason.all {
     amount = parts.of(reason)

@@ -1,6 +1,6 @@
 // Puts the teams' explanations of their forecasts together, and picks the changes to show.
 import json { Json }
-import ./bridge { Movement }
+import ./movement { Movement }
 import ./quarter { Quarter }
 import ./team_bridge { Change, Evidence, RateChange, Summary, Totals, net }
 import ./teams { Team }

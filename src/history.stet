@@ -6,8 +6,8 @@ import time { Date }
 import server/db { Tx }
 import server/row
 import ./access { DealRows, Leader }
-import ./bridge { Movement }
 import ./forecast { Holding }
+import ./movement { Movement }
 import ./quarter { Quarter }
 import ./terms { Amount, Stage, Terms }
 import ./win_rates { Cohort }
@@ -101,8 +101,7 @@ pub fn movements(
     team_id: deal.team_id,
     owner_id: deal.owner_id,
     name: deal.name,
-    before: deal.before(),
-    after: deal.after,
+    course: :stayed(deal.before(), deal.after),
   })
 }
 

@@ -29,3 +29,6 @@ pub fn Course.after(self) -> Terms? {
     :left(_) => none
   }
 }
+
+// `owner_id` is the deal's owner on the second day, even if that's someone in another team.
+pub data Movement { deal_id: Int, team_id: Int, owner_id: Int, name: Text, course: Course }

@@ -2,9 +2,11 @@
 // another: first by its deals, at the first day's win rates, and then by the rates.
 part unrounded
 
+import format
 import json { Json }
-import ./bridge { Movement }
+import ./breakdown { Handovers }
 import ./forecast { Holding, StageForecast, held_by }
+import ./movement { Movement }
 import ./quarter { Quarter }
 import ./terms { Money, Stage, Terms, Total, open_stages }
 import ./win_rates { Minimum, RateView, Rates, Tally, WinRate }
@@ -22,7 +24,7 @@ pub data Change {
   owner_id: Int,
   name: Text,
   before: Terms?,
-  after: Terms,
+  after: Terms?,
 }
 
 pub Change is Json
@@ -48,6 +50,7 @@ pub data Totals {
   pulled_forward: Money = 0,
   advanced: Money = 0,
   moved_back: Money = 0,
+  handovers: format.Flat<Handovers> = format.Flat(Handovers {}),
   win_rates: Money = 0,
   rounding: Money = 0,
 }
@@ -64,6 +67,7 @@ pub fn Totals.plus(self, other: Totals) -> Totals {
     pulled_forward: @pulled_forward + other.pulled_forward,
     advanced: @advanced + other.advanced,
     moved_back: @moved_back + other.moved_back,
+    handovers: format.Flat(@handovers.value.plus(other.handovers.value)),
     win_rates: @win_rates + other.win_rates,
     rounding: @rounding + other.rounding,
   }
@@ -98,7 +102,8 @@ pub fn explain(
   )
 
   Evidence { before, after, minimum } = evidence
-  (first, second) = (deals.map(deal => deal.before), deals.map(deal => some(deal.after)))
+  first = deals.map(deal => deal.course.starting())
+  second = deals.map(deal => deal.course.after())
   starting = forecast_from(quarter, team_id, first, before, minimum)
   ending = forecast_from(quarter, team_id, second, after, minimum)
 
@@ -166,18 +171,18 @@ fn changes_of_all(quarter: Quarter, rates: Rates, deals: [Movement]) -> List<Cha
 }
 
 fn changes_of(quarter: Quarter, rates: Rates, deal: Movement) -> List<Change> {
-  claim every change in result { is_about(change, deal) and is_true(quarter, rates, change) }
+  claim every change in result { is_true_of(quarter, rates, change, deal) }
   claim every id: Int, reason: Reason {
     times_listed(result, id, reason)
-      == Int(id == deal.deal_id and effect(quarter, rates, deal.before, deal.after, reason) != 0)
+      == Int(id == deal.deal_id and effect(quarter, rates, deal.course, reason) != 0)
   }
 
   claim every reason: Reason {
-    listed_under(result, reason).units == effect(quarter, rates, deal.before, deal.after, reason)
+    listed_under(result, reason).units == effect(quarter, rates, deal.course, reason)
   }
 
-  Movement { deal_id, team_id, owner_id, name, before, after } = deal
-  worth.lines(quarter, rates, before, after).map(line => {
+  Movement { deal_id, team_id, owner_id, name, course } = deal
+  worth.lines(quarter, rates, course).map(line => {
     Change {
       reason: line.reason,
       amount: line.amount,
@@ -185,8 +190,8 @@ fn changes_of(quarter: Quarter, rates: Rates, deal: Movement) -> List<Change> {
       team_id,
       owner_id,
       name,
-      before,
-      after,
+      before: course.before(),
+      after: course.after(),
     }
   })
 }
@@ -253,6 +258,10 @@ fn summarize(
     pulled_forward: total(changes, :pulled_forward),
     advanced: total(changes, :advanced),
     moved_back: total(changes, :moved_back),
+    handovers: format.Flat(Handovers {
+      handed_in: total(changes, :handed_in),
+      handed_out: total(changes, :handed_out),
+    }),
     win_rates: by_rates,
     rounding: ending - starting - by_deals - by_rates,
   }
@@ -268,8 +277,8 @@ fn total(changes: [Change], reason: Reason) -> Money {
 
 // ## What the claims say
 
-pub spec fn earlier(deals: [Movement]) -> [Terms?] { deals.map(deal => deal.before) }
-pub spec fn later(deals: [Movement]) -> [Terms?] { deals.map(deal => some(deal.after)) }
+pub spec fn earlier(deals: [Movement]) -> [Terms?] { deals.map(deal => deal.course.starting()) }
+pub spec fn later(deals: [Movement]) -> [Terms?] { deals.map(deal => deal.course.after()) }
 
 // The cents that are at a stage, and close in the quarter.
 pub spec fn due(quarter: Quarter, deals: [Terms?], stage: Stage) -> Int {
@@ -330,13 +339,14 @@ spec fn is_about(change: Change, deal: Movement) -> Bool {
     and change.team_id == deal.team_id
     and change.owner_id == deal.owner_id
     and change.name == deal.name
-    and change.before == deal.before
-    and change.after == deal.after
+    and change.before == deal.course.before()
+    and change.after == deal.course.after()
 }
 
-spec fn is_true(quarter: Quarter, rates: Rates, change: Change) -> Bool {
-  change.amount != 0
-    and change.amount.units == effect(quarter, rates, change.before, change.after, change.reason)
+spec fn is_true_of(quarter: Quarter, rates: Rates, change: Change, deal: Movement) -> Bool {
+  is_about(change, deal)
+    and change.amount != 0
+    and change.amount.units == effect(quarter, rates, deal.course, change.reason)
 }
 
 spec fn times_listed(changes: [Change], deal_id: Int, reason: Reason) -> Int {
@@ -351,9 +361,7 @@ spec fn times_happened(
   deal_id: Int,
   reason: Reason,
 ) -> Int {
-  deals.count(
-    deal => deal.deal_id == deal_id and effect(quarter, rates, deal.before, deal.after, reason) != 0
-  )
+  deals.count(deal => deal.deal_id == deal_id and effect(quarter, rates, deal.course, reason) != 0)
 }
 
 spec fn listed_under(changes: [Change], reason: Reason) -> Money {
@@ -361,7 +369,7 @@ spec fn listed_under(changes: [Change], reason: Reason) -> Money {
 }
 
 pub spec fn total_effect(quarter: Quarter, rates: Rates, deals: [Movement], reason: Reason) -> Int {
-  deals.sum(deal => effect(quarter, rates, deal.before, deal.after, reason))
+  deals.sum(deal => effect(quarter, rates, deal.course, reason))
 }
 
 // Each line is true of one of the deals, and all that happened to a deal is listed, just once.
@@ -371,10 +379,9 @@ spec fn are_changes_of(
   rates: Rates,
   deals: [Movement],
 ) -> Bool {
-  (every change in changes { is_true(quarter, rates, change) })
-    and (every change in changes {
-      any deal in deals { is_about(change, deal) }
-    })
+  (every change in changes {
+    any deal in deals { is_true_of(quarter, rates, change, deal) }
+  })
     and (every id: Int, reason: Reason {
       times_listed(changes, id, reason) == times_happened(quarter, rates, deals, id, reason)
     })
@@ -443,6 +450,8 @@ pub spec fn net(totals: Totals) -> Money {
     + totals.pulled_forward
     + totals.advanced
     + totals.moved_back
+    + totals.handovers.value.handed_in
+    + totals.handovers.value.handed_out
     + totals.win_rates
     + totals.rounding
 }
@@ -458,6 +467,8 @@ pub spec fn is_summary_of(summary: Summary, changes: [Change], rate_changes: [Ra
     and totals.pulled_forward == listed_under(changes, :pulled_forward)
     and totals.advanced == listed_under(changes, :advanced)
     and totals.moved_back == listed_under(changes, :moved_back)
+    and totals.handovers.value.handed_in == listed_under(changes, :handed_in)
+    and totals.handovers.value.handed_out == listed_under(changes, :handed_out)
     and totals.win_rates == rate_changes.sum(change => change.amount)
     and summary.starting_forecast + net(totals) == summary.ending_forecast
     and summary.starting_forecast

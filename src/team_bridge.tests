@@ -1,4 +1,5 @@
 import time { Date }
+import ./movement { Course }
 import ./terms { Amount }
 import ./win_rates { Cohort }
 
@@ -9,7 +10,11 @@ fn due(stage: Stage, amount: Amount) -> Terms {
 }
 
 fn deal(deal_id: Int, before: Terms?, after: Terms) -> Movement {
-  Movement { deal_id, team_id: 1, owner_id: 2, name: "deal {deal_id}", before, after }
+  moved(deal_id, :stayed(before, after))
+}
+
+fn moved(deal_id: Int, course: Course) -> Movement {
+  Movement { deal_id, team_id: 1, owner_id: 2, name: "deal {deal_id}", course }
 }
 
 fn proposals(won: Size, lost: Size) -> Tally {
@@ -49,4 +54,16 @@ test "lines that each come to 0.00 are left to rounding" {
   evidence = Evidence { before: proposals(1, 2), after: proposals(1, 2), minimum: 1 }
   explained = explain(q1, 1, deals, evidence)
   expect explained.changes.is_empty() and explained.summary.totals == Totals { rounding: 0.03 }
+}
+
+test "a deal that left is only in the first forecast, and one that joined only in the second" {
+  joined = due(:proposal, 40)
+  deals = [moved(1, :left(due(:proposal, 100))), moved(2, :joined(joined, joined))]
+  evidence = Evidence { before: proposals(1, 1), after: proposals(1, 3), minimum: 1 }
+  handovers = format.Flat(Handovers { handed_in: 20, handed_out: -50 })
+  expect explain(q1, 1, deals, evidence).summary == Summary {
+    starting_forecast: 50,
+    ending_forecast: 10,
+    totals: Totals { handovers, win_rates: -10 },
+  }
 }

@@ -33,7 +33,7 @@ spec fn exact_line(
   reason: Reason,
   scale: Int,
 ) -> Int {
-  (from, to) = around(deal.before, deal.after, reason)
+  (from, to) = around(deal.course, reason)
   exact_worth(quarter, rates, to, scale) - exact_worth(quarter, rates, from, scale)
 }
 
@@ -93,8 +93,8 @@ proof fn deals_explain_their_worth(quarter: Quarter, rates: Rates, deals: [Movem
 
   prove every deal in deals {
     exact_lines(quarter, rates, deal, scale)
-      == exact_worth(quarter, rates, deal.after, scale)
-        - exact_worth(quarter, rates, deal.before, scale)
+      == exact_worth(quarter, rates, deal.course.after(), scale)
+        - exact_worth(quarter, rates, deal.course.starting(), scale)
   } by {
     steps_join_up(quarter, rates, deal, scale)
   }
@@ -102,8 +102,8 @@ proof fn deals_explain_their_worth(quarter: Quarter, rates: Rates, deals: [Movem
 
 proof fn steps_join_up(quarter: Quarter, rates: Rates, deal: Movement, scale: Int) {
   claim exact_lines(quarter, rates, deal, scale)
-    == exact_worth(quarter, rates, deal.after, scale)
-      - exact_worth(quarter, rates, deal.before, scale)
+    == exact_worth(quarter, rates, deal.course.after(), scale)
+      - exact_worth(quarter, rates, deal.course.starting(), scale)
 }
 
 proof fn adds_up_by_stage(quarter: Quarter, rates: Rates, deals: [Terms?], scale: Int) {
@@ -143,8 +143,8 @@ proof fn one_deal_by_stage(quarter: Quarter, rates: Rates, deal: Terms?, scale: 
 
 // ## So `rounding` is small
 
-// It's at most half a cent for each figure that was rounded: three lines for each deal that
-// changed, four for the rates, and four stages in each of the two forecasts.
+// It's at most half a cent for each figure that was rounded: three lines for each deal that changed
+// or left, one for each that joined, four for the rates, and four stages in each of the forecasts.
 pub proof fn rounding_is_small(
   quarter: Quarter,
   team_id: Int,
@@ -152,7 +152,7 @@ pub proof fn rounding_is_small(
   evidence: Evidence,
 ) {
   spec totals = explain(quarter, team_id, deals, evidence).summary.totals
-  claim 2 * totals.rounding.units.abs() <= 3 * changed(deals) + 12
+  claim 2 * totals.rounding.units.abs() <= most_lines(deals) + 12
 
   spec first = win_rates.rates_of(evidence.before, team_id, evidence.minimum)
   spec second = win_rates.rates_of(evidence.after, team_id, evidence.minimum)
@@ -184,17 +184,20 @@ proof fn little_is_left(
   scale: Int,
 ) {
   require suits(scale, first), suits(scale, second)
-  claim 2 * left_over(quarter, first, second, deals).abs() <= 3 * changed(deals) + 12
+  claim 2 * left_over(quarter, first, second, deals).abs() <= most_lines(deals) + 12
 
   lines_explain_everything(quarter, first, second, deals, scale)
   forecast_is_near(quarter, first, earlier(deals), scale)
   forecast_is_near(quarter, second, later(deals), scale)
   deals_are_near(quarter, first, deals, scale)
   rates_are_near(quarter, first, second, later(deals), scale)
-  prove is_near(left_over(quarter, first, second, deals), 0, 3 * changed(deals) + 12, scale)
+  prove is_near(left_over(quarter, first, second, deals), 0, most_lines(deals) + 12, scale)
 }
 
-spec fn changed(deals: [Movement]) -> Int { deals.count(deal => deal.before != some(deal.after)) }
+spec fn most_lines(deals: [Movement]) -> Int {
+  3 * deals.count(deal => deal.course.before() != deal.course.after())
+    + deals.count(deal => deal.course is :joined(_, _))
+}
 
 // Whether `cents` is within so many half cents of `exact`.
 spec fn is_near(cents: Int, exact: Int, halves: Int, scale: Int) -> Bool {
@@ -298,7 +301,7 @@ proof fn deal_is_near(quarter: Quarter, rates: Rates, deal: Movement, scale: Int
 
   prove every reason in Reason.all {
     is_near(
-      effect(quarter, rates, deal.before, deal.after, reason),
+      effect(quarter, rates, deal.course, reason),
       exact_line(quarter, rates, deal, reason, scale),
       Int(is_step(deal, reason)),
       scale,
@@ -309,7 +312,7 @@ proof fn deal_is_near(quarter: Quarter, rates: Rates, deal: Movement, scale: Int
 
   errors_add(
     Reason.all,
-    reason => effect(quarter, rates, deal.before, deal.after, reason),
+    reason => effect(quarter, rates, deal.course, reason),
     reason => exact_line(quarter, rates, deal, reason, scale),
     reason => Int(is_step(deal, reason)),
     scale,
@@ -318,22 +321,22 @@ proof fn deal_is_near(quarter: Quarter, rates: Rates, deal: Movement, scale: Int
 
 spec fn is_step(deal: Movement, reason: Reason) -> Bool {
   opaque
-  (from, to) = around(deal.before, deal.after, reason)
+  (from, to) = around(deal.course, reason)
   from != to
 }
 
 spec fn step_count(deal: Movement) -> Int { Reason.all.sum(reason => Int(is_step(deal, reason))) }
 
 proof fn few_steps(deals: [Movement]) {
-  claim deals.sum(deal => step_count(deal)) <= 3 * changed(deals)
+  claim deals.sum(deal => step_count(deal)) <= most_lines(deals)
 }
 
 proof fn line_is_near(quarter: Quarter, rates: Rates, deal: Movement, reason: Reason, scale: Int) {
   require suits(scale, rates)
 
-  spec ends = around(deal.before, deal.after, reason)
+  spec ends = around(deal.course, reason)
   claim is_near(
-    effect(quarter, rates, deal.before, deal.after, reason),
+    effect(quarter, rates, deal.course, reason),
     exact_line(quarter, rates, deal, reason, scale),
     Int(is_step(deal, reason)),
     scale,
@@ -347,7 +350,7 @@ proof fn deals_are_near(quarter: Quarter, rates: Rates, deals: [Movement], scale
   claim is_near(
     deals.sum(deal => net_effect(quarter, rates, deal)),
     deals.sum(deal => exact_lines(quarter, rates, deal, scale)),
-    3 * changed(deals),
+    most_lines(deals),
     scale,
   )
 
@@ -374,7 +377,7 @@ proof fn deals_are_near(quarter: Quarter, rates: Rates, deals: [Movement], scale
 
 spec fn net_effect(quarter: Quarter, rates: Rates, deal: Movement) -> Int {
   opaque
-  Reason.all.sum(reason => effect(quarter, rates, deal.before, deal.after, reason))
+  Reason.all.sum(reason => effect(quarter, rates, deal.course, reason))
 }
 
 proof fn totals_add_up(quarter: Quarter, rates: Rates, deals: [Movement]) {

@@ -1,22 +1,25 @@
-// Sorts what one deal did to a quarter's forecast, between two days, into eight reasons.
+// Sorts what one deal did to a quarter's forecast, between two days, into its reasons.
 //
 // A deal is valued at the same win rates throughout, so that what happened to it is kept apart from
 // what happened to the rates.
 import json { Json }
+import ./movement { Course }
 import ./quarter { Quarter }
 import ./terms { Money, Terms, Total }
 import ./win_rates { Rates, WinRate, is_nearest }
 
 // `step` is the order in which one deal's changes are taken to have happened.
 pub table Reason | step: Int {
-  added          | 1
-  lost           | 1
-  postponed      | 1
-  pulled_forward | 1
-  resized        | 2
-  won            | 3
-  advanced       | 3
-  moved_back     | 3
+  handed_out     | 1
+  handed_in      | 2
+  added          | 3
+  lost           | 3
+  postponed      | 3
+  pulled_forward | 3
+  resized        | 4
+  won            | 5
+  advanced       | 5
+  moved_back     | 5
 }
 
 pub Reason is Json
@@ -33,7 +36,7 @@ pub fn weighted(amount: Total, rate: WinRate?) -> Worth {
   Worth { amount, share: known.won, out_of: known.finished }
 }
 
-// `deal` is none if it didn't exist yet.
+// `deal` is none if the team didn't have it.
 fn of_deal(quarter: Quarter, rates: Rates, deal: Terms?) -> Worth {
   claim exactly(result) == worth_of(quarter, rates, deal)
 
@@ -53,11 +56,20 @@ pub fn rise(from: Worth, to: Worth) -> Money {
   Money.units(Int(cents else panic("the divisor is at least 1")))
 }
 
-data Step { reason: Reason, from: Terms?, to: Terms }
+data Step { reason: Reason, from: Terms?, to: Terms? }
 
 // Takes a deal from how it was on the first day to how it is on the second. A step may change
 // nothing, and then its reason doesn't matter, since it comes to 0.00.
-fn steps(before: Terms?, after: Terms) -> List<Step> {
+fn steps(course: Course) -> List<Step> {
+  match course {
+    :stayed(before, after) => steps_in_team(before, after)
+    :joined(before, after) =>
+      [Step { reason: :handed_in, from: none, to: before }] + steps_in_team(before, after)
+    :left(before) => [Step { reason: :handed_out, from: before, to: none }]
+  }
+}
+
+fn steps_in_team(before: Terms?, after: Terms) -> List<Step> {
   if before is some(was) and was.stage is not :lost {
     if after.stage is :lost { return [Step { reason: :lost, from: was, to: after }] }
     redated = Terms { ..was, close_on: after.close_on }
@@ -85,38 +97,37 @@ fn stage_reason(before: Terms, after: Terms) -> Reason {
 // An amount is positive if it raised the forecast, and negative if it lowered it.
 pub data Line { reason: Reason, amount: Money }
 
-pub fn lines(quarter: Quarter, rates: Rates, before: Terms?, after: Terms) -> List<Line> {
+pub fn lines(quarter: Quarter, rates: Rates, course: Course) -> List<Line> {
   claim every line in result {
-    line.amount != 0 and line.amount.units == effect(quarter, rates, before, after, line.reason)
+    line.amount != 0 and line.amount.units == effect(quarter, rates, course, line.reason)
   }
 
   claim every reason: Reason {
-    result.count(line => line.reason == reason)
-      == Int(effect(quarter, rates, before, after, reason) != 0)
+    result.count(line => line.reason == reason) == Int(effect(quarter, rates, course, reason) != 0)
   }
 
   claim every reason: Reason {
-    cents_under(result, reason) == effect(quarter, rates, before, after, reason)
+    cents_under(result, reason) == effect(quarter, rates, course, reason)
   } by {
-    equal_lines_add_up(result, reason, effect(quarter, rates, before, after, reason))
+    equal_lines_add_up(result, reason, effect(quarter, rates, course, reason))
   }
 
-  all_lines(quarter, rates, before, after).filter(line => line.amount != 0)
+  all_lines(quarter, rates, course).filter(line => line.amount != 0)
 }
 
-fn all_lines(quarter: Quarter, rates: Rates, before: Terms?, after: Terms) -> List<Line> {
+fn all_lines(quarter: Quarter, rates: Rates, course: Course) -> List<Line> {
   claim every line in result {
-    line.amount.units == effect(quarter, rates, before, after, line.reason)
+    line.amount.units == effect(quarter, rates, course, line.reason)
   }
 
   claim every reason: Reason {
     times = result.count(line => line.reason == reason)
-    times == 1 or (times == 0 and effect(quarter, rates, before, after, reason) == 0)
+    times == 1 or (times == 0 and effect(quarter, rates, course, reason) == 0)
   } by {
     cases reason
   }
 
-  steps(before, after).map(step => line_of(quarter, rates, step))
+  steps(course).map(step => line_of(quarter, rates, step))
 }
 
 fn line_of(quarter: Quarter, rates: Rates, step: Step) -> Line {
@@ -181,7 +192,17 @@ pub spec fn rounded_rise(from: Fraction, to: Fraction) -> Int {
 }
 
 // The deal just before and just after what `reason` names. They're the same if that didn't happen.
-pub spec fn around(before: Terms?, after: Terms, reason: Reason) -> (Terms?, Terms?) {
+pub spec fn around(course: Course, reason: Reason) -> (Terms?, Terms?) {
+  match (course, reason) {
+    (:joined(was, _), :handed_in) => (none, was)
+    (:left(was), :handed_out) => (was, none)
+    (:left(_), _) => (none, none)
+    (:joined(was, after), _) => around_in_team(was, after, reason)
+    (:stayed(before, after), _) => around_in_team(before, after, reason)
+  }
+}
+
+spec fn around_in_team(before: Terms?, after: Terms, reason: Reason) -> (Terms?, Terms?) {
   was = before else Terms { ..after, stage: :lost }
   is_new = was.stage is :lost
   takes_steps = not is_new and after.stage is not :lost
@@ -206,15 +227,9 @@ pub spec fn around(before: Terms?, after: Terms, reason: Reason) -> (Terms?, Ter
 }
 
 // The cents to list for a deal under one reason.
-pub spec fn effect(
-  quarter: Quarter,
-  rates: Rates,
-  before: Terms?,
-  after: Terms,
-  reason: Reason,
-) -> Int {
+pub spec fn effect(quarter: Quarter, rates: Rates, course: Course, reason: Reason) -> Int {
   opaque
-  (from, to) = around(before, after, reason)
+  (from, to) = around(course, reason)
   rounded_rise(worth_of(quarter, rates, from), worth_of(quarter, rates, to))
 }
 
@@ -230,14 +245,21 @@ proof fn equal_lines_add_up(listed: [Line], reason: Reason, cents: Int) {
 // ## What must never be shown
 
 // A win never shows as a fall, or a loss as a rise, and nothing else hides a loss.
-pub proof fn news_has_the_right_sign(quarter: Quarter, rates: Rates, before: Terms?, after: Terms) {
-  spec listed = lines(quarter, rates, before, after)
+pub proof fn news_has_the_right_sign(quarter: Quarter, rates: Rates, course: Course) {
+  spec listed = lines(quarter, rates, course)
   claim every line in listed { line.reason is not (:won | :added) or line.amount > 0 }
   claim every line in listed { line.reason is not :lost or line.amount < 0 }
-  claim every line in listed { (line.reason is :lost) == (after.stage is :lost) }
-  claim if before == some(after) { listed.is_empty() }
+  claim every line in listed {
+    line.reason is :handed_in or (line.reason is :lost) == (course.after()?.stage == :lost)
+  }
 
-  prove effect(quarter, rates, before, after, :won) >= 0
-  prove effect(quarter, rates, before, after, :added) >= 0
-  prove effect(quarter, rates, before, after, :lost) <= 0
+  claim if course is :stayed(before, after) and before == some(after) { listed.is_empty() }
+
+  // A handover is never made up, and a deal that left has no other line.
+  claim every line in listed { line.reason is not :handed_in or course is :joined(_, _) }
+  claim every line in listed { (line.reason is :handed_out) == (course is :left(_)) }
+
+  prove effect(quarter, rates, course, :won) >= 0
+  prove effect(quarter, rates, course, :added) >= 0
+  prove effect(quarter, rates, course, :lost) <= 0
 }

@@ -17,7 +17,11 @@ fn deal(stage: Stage, amount: Amount, close_on: Date) -> Terms { Terms { stage, 
 const usual = deal(:qualified, 100, march)
 
 fn listed(before: Terms?, after: Terms, quarter: Quarter = q1) -> Text {
-  lines(quarter, rates, before, after).map(line => "{line.reason.name} {line.amount}").join(", ")
+  listed_for(:stayed(before, after), quarter)
+}
+
+fn listed_for(course: Course, quarter: Quarter = q1) -> Text {
+  lines(quarter, rates, course).map(line => "{line.reason.name} {line.amount}").join(", ")
 }
 
 test "a deal that changed in one way moves the forecast by its change in worth" {
@@ -60,6 +64,18 @@ test "a win that's corrected or reopened" {
   expect listed(won, deal(:won, 90, january)) == "resized -10.00"
   expect listed(won, deal(:negotiation, 100, march)) == "moved_back -20.00"
   expect listed(won, deal(:negotiation, 100, april)) == "postponed -100.00"
+}
+
+test "a deal changes teams as it stood on the first day, before its other steps" {
+  (later, lost) = (deal(:qualified, 100, april), deal(:lost, 100, march))
+  expect listed_for(:left(usual)) == "handed_out -50.00"
+  expect listed_for(:joined(usual, usual)) == "handed_in 50.00"
+  expect listed_for(:joined(usual, lost)) == "handed_in 50.00, lost -50.00"
+  expect listed_for(:joined(usual, deal(:won, 120, march)))
+    == "handed_in 50.00, resized 10.00, won 60.00"
+  expect listed_for(:left(later)) == "" and listed_for(:left(lost)) == ""
+  expect listed_for(:joined(later, usual)) == "pulled_forward 50.00"
+  expect listed_for(:joined(lost, usual)) == "added 50.00"
 }
 
 test "what doesn't change a deal's worth by a cent isn't listed" {
