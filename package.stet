@@ -8,6 +8,7 @@ limits src/main.stet
   // One file says which rows a statement can reach. Plain SQL can reach any.
   only src/access may use server/tables
   only src/history may use src/access.deals_for_win_rates
+  only src/reports may use src/access.deals_for_reports
   nobody may use db.unchecked
 
   // These callers wouldn't notice a token that ended while its request waited.

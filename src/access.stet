@@ -178,6 +178,18 @@ pub fn check_may_backdate(caller: Employee) {
   }
 }
 
+// A report goes by the team that had a deal on each of its days, so a manager's needs the deals
+// that have since been handed to other teams. package.stet lets only the reports call this, and
+// they show nothing of such a deal's terms or name once it has left.
+pub fn deals_for_reports(leader: Leader) -> DealRows {
+  account = leader.employee.account
+  if account.role is :director { Deals.rows() } else { ever_in_team(Deals.rows(), account.team_id) }
+}
+
+pub fn ever_in_team(deals: DealRows, team_id: Int?) -> DealRows {
+  deals.where("(team_id = {team_id} or former_team_ids @> array[{team_id}::bigint])")
+}
+
 // Every team's deals, since any team may fall back on the company's win rates. package.stet lets
 // only the module that counts them call this.
 pub fn deals_for_win_rates(_: Leader) -> DealRows { Deals.rows() }

@@ -102,8 +102,7 @@ pub Migrations is db.Schema {
         alter table deal_version
           alter column team_id set not null,
           alter column owner_id set not null,
-          add foreign key (team_id, owner_id) references account (team_id, id);
-        create index version_by_team on deal_version (team_id, deal_id)
+          add foreign key (team_id, owner_id) references account (team_id, id)
         """,
     ).block_rollback(),
     db_rules.on_update("saved_version_is_never_changed", "deal_version", "false"),
@@ -116,6 +115,20 @@ pub Migrations is db.Schema {
         owner_id = (
           select owner_id from deal_version where deal_id = deal.id order by version desc limit 1)
         """,
+    ),
+
+    // It also lists the teams that it has left, whose reports about earlier days still need it.
+    db.step(
+      "add_former_teams",
+      """
+        alter table deal add column former_team_ids bigint[] not null default array[]::bigint[];
+        create index deal_by_former_team on deal using gin (former_team_ids) with (fastupdate = off)
+        """,
+    ),
+    db_rules.on_update(
+      "deal_keeps_its_former_teams",
+      "deal",
+      "array_append(new.former_team_ids, new.team_id) @> array_append(old.former_team_ids, old.team_id)",
     ),
   ]
 }

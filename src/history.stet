@@ -1,5 +1,5 @@
 // Reads deals as they stood on a day. A deal is nothing but its versions, which are only ever added
-// to. Its own row just repeats its present owner, and the database checks that the two agree.
+// to. Its own row just repeats who has had it, and the database checks that the two agree.
 import error
 import sql { Row }
 import time { Date }
@@ -7,9 +7,9 @@ import server/db { Tx }
 import server/row
 import ./access { DealRows, Leader }
 import ./forecast { Holding }
-import ./movement { Movement }
+import ./movement { Span }
 import ./quarter { Quarter }
-import ./terms { Amount, Stage, Terms }
+import ./terms { Terms }
 import ./win_rates { Cohort }
 
 // The database's clock is the one that every copy of the server shares.
@@ -64,48 +64,22 @@ pub fn won_on(edit tx: Tx, deals: DealRows, id: Int) -> Date? {
 // These look up each deal's versions by its key, in a lateral subquery. An ordinary join can get a
 // quadratic plan just after an import, when the database has no statistics yet.
 
-data MovementRow is Row {
-  id: Int,
-  team_id: Int,
-  owner_id: Int,
-  name: Text,
-  after: Terms,
-  old_stage: Stage?,
-  old_amount: Amount?,
-  old_close_on: Date?,
-}
-
-fn MovementRow.before(self) -> Terms? {
-  Terms { stage: try @old_stage, amount: try @old_amount, close_on: try @old_close_on }
-}
-
 // The deals that had a closing date in the quarter on either of the two days.
-pub fn movements(
-  edit tx: Tx,
-  deals: DealRows,
-  quarter: Quarter,
-  from: Date,
-  to: Date,
-) -> List<Movement> {
+pub fn spans(edit tx: Tx, deals: DealRows, quarter: Quarter, from: Date, to: Date) -> List<Span> {
   (first, last) = (quarter.first_day(), quarter.last_day())
-  rows = tx.all<MovementRow>("""
+  tx.all<Span>("""
     select later.id, later.team_id, later.owner_id, later.name,
       later.stage, later.amount, later.close_on,
+      earlier.team_id as old_team_id, nullif(earlier.name, later.name) as old_name,
       earlier.stage as old_stage, earlier.amount as old_amount, earlier.close_on as old_close_on
     from {as_of(deals, to)} later left join lateral (
       select * from {as_of(deals, from)} same where same.id = later.id limit 1) earlier on true
     where later.close_on between {first} and {last} or earlier.close_on between {first} and {last}
     """)
-  rows.map(deal => Movement {
-    deal_id: deal.id,
-    team_id: deal.team_id,
-    owner_id: deal.owner_id,
-    name: deal.name,
-    course: :stayed(deal.before(), deal.after),
-  })
 }
 
-// Counts the whole company's deals, each once for every stage that it had been at by `day`.
+// Counts the whole company's deals, each once for every stage that it had been at by `day`, and all
+// under the team that had it then.
 pub fn cohorts(edit tx: Tx, leader: Leader, day: Date) -> List<Cohort> {
   deals = access.deals_for_win_rates(leader)
   tx.all<Cohort>("""

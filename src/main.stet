@@ -20,12 +20,12 @@ import ./teams
 
 // These read every deal that a report covers. Whichever route calls them has to wait for its turn,
 // so that reports can't take all of the database's connections.
-claim before history.movements inside slots.run_when_free { true }
+claim before history.spans inside slots.run_when_free { true }
 claim before history.cohorts inside slots.run_when_free { true }
 claim before history.holdings inside slots.run_when_free { true }
 
 // A token can end during that wait, so the caller is checked in the snapshot that they're shown.
-claim before history.movements inside db.snapshot { access.employee_of returned _ }
+claim before history.spans inside db.snapshot { access.employee_of returned _ }
 claim before history.cohorts inside db.snapshot { access.employee_of returned _ }
 claim before history.holdings inside db.snapshot { access.employee_of returned _ }
 

@@ -1,6 +1,8 @@
 // What a report sees of a deal on its two days. A report covers some teams and not others, so a
 // deal that's handed to another team can join it or leave it.
-import ./terms { Terms }
+import sql { Row }
+import time { Date }
+import ./terms { Amount, Stage, Terms }
 
 // A new deal counts as having stayed, and has no `before`. One that left has no `after`, since
 // that's another team's business.
@@ -32,3 +34,68 @@ pub fn Course.after(self) -> Terms? {
 
 // `owner_id` is the deal's owner on the second day, even if that's someone in another team.
 pub data Movement { deal_id: Int, team_id: Int, owner_id: Int, name: Text, course: Course }
+
+// All that's known of a deal on the two days, whichever teams had it. The fields that begin with
+// `old` are the first day's, and are none if it didn't exist yet.
+pub data Span {
+  id: Int,
+  team_id: Int,
+  owner_id: Int,
+  name: Text,
+  after: Terms,
+  old_team_id: Int?,
+  old_name: Text?,  // also none if it's the same
+  old_stage: Stage?,
+  old_amount: Amount?,
+  old_close_on: Date?,
+}
+
+pub Span is Row
+
+fn Span.before(self) -> Terms? {
+  Terms { stage: try @old_stage, amount: try @old_amount, close_on: try @old_close_on }
+}
+
+// A new deal is taken to have begun in the team that has it on the second day.
+fn Span.first_team_id(self) -> Int { @old_team_id else @team_id }
+
+// What a report may see, given whether the deal was in its teams on the first day and the second.
+fn Span.seen(self, was_ours: Bool, is_ours: Bool) -> Movement? {
+  if is_ours {
+    course: Course = if @before() is some(before) and not was_ours {
+      :joined(before, @after)
+    } else {
+      :stayed(@before(), @after)
+    }
+
+    return Movement { deal_id: @id, team_id: @team_id, owner_id: @owner_id, name: @name, course }
+  }
+
+  if not was_ours { return none }
+  Movement {
+    deal_id: @id,
+    team_id: @first_team_id(),
+    owner_id: @owner_id,
+    name: @old_name else @name,
+    course: :left(try @before()),
+  }
+}
+
+// Takes the teams together, so a deal that's handed from one of them to another has stayed.
+pub fn within(deals: [Span], team_ids: Set<Int>) -> List<Movement> {
+  deals.filter_map(
+    deal => deal.seen(team_ids.has(deal.first_team_id()), team_ids.has(deal.team_id))
+  )
+}
+
+// Takes each team by itself, so a deal that changed teams has a movement for each.
+pub fn by_team(deals: [Span]) -> List<Movement> {
+  var movements = List<Movement>()
+  for deal in deals {
+    has_stayed = deal.first_team_id() == deal.team_id
+    if not has_stayed and deal.seen(true, false) is some(left) { movements.push(left) }
+    if deal.seen(has_stayed, true) is some(present) { movements.push(present) }
+  }
+
+  movements
+}

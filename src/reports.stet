@@ -14,6 +14,7 @@ import ./forecast { Figures, Holding, StageForecast }
 import ./forecast_bridge { ForecastBridge }
 import ./history
 import ./manager_forecasts { Submission }
+import ./movement
 import ./quarter { Quarter }
 import ./team_bridge { Evidence }
 import ./teams { Team }
@@ -76,13 +77,14 @@ fn too_busy() -> error.Error {
   error.with_client_message(busy, "Too many reports are waiting.")
 }
 
+// `deals` are all that those teams have ever had.
 data Scope { teams: List<Team>, deals: DealRows }
 
 // With no `team_id`, a report covers all that the caller may see. Another's team gets 404.
 fn scope_of(leader: Leader, edit tx: Tx, team_id: Int?) -> Scope {
-  (teams, deals) = (access.visible_teams(leader.employee), access.deals_of(leader.employee))
+  (teams, deals) = (access.visible_teams(leader.employee), access.deals_for_reports(leader))
   id = team_id else return Scope { teams: tx.all<Team>("select * from {teams} order by id"), deals }
-  Scope { teams: [error.found(tx.find<Team>(teams, id))], deals: deals.where("team_id = {id}") }
+  Scope { teams: [error.found(tx.find<Team>(teams, id))], deals: access.ever_in_team(deals, id) }
 }
 
 // The later of the two days that a report compares.
@@ -105,7 +107,9 @@ fn show_changes(
 ) -> ChangesReport {
   to = second_day(edit tx, query.from, query.to)
   scope = scope_of(leader, edit tx, query.team_id)
-  movements = history.movements(edit tx, scope.deals, quarter, query.from, to)
+  team_ids = Set.of(scope.teams.map(team => team.id))
+  movements =
+    movement.within(history.spans(edit tx, scope.deals, quarter, query.from, to), team_ids)
   ChangesReport {
     quarter,
     from: query.from,
@@ -253,7 +257,7 @@ fn show_forecast_changes(
 ) -> ForecastChangesReport {
   (from, to) = (query.from, second_day(edit tx, query.from, query.to))
   scope = scope_of(leader, edit tx, query.team_id)
-  movements = history.movements(edit tx, scope.deals, quarter, from, to)
+  movements = movement.by_team(history.spans(edit tx, scope.deals, quarter, from, to))
   evidence = Evidence {
     before: Tally(history.cohorts(edit tx, leader, from)),
     after: Tally(history.cohorts(edit tx, leader, to)),
