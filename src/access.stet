@@ -132,11 +132,7 @@ pub fn visible_teams(caller: Employee) -> sql.Rows<Teams> {
 // ## Deals
 
 pub type Deals {}
-
-Deals is tables.Shared {
-  name = "deal"
-  fixed = ["team_id", "owner_id"]
-}
+Deals is tables.Shared { name = "deal" }
 
 pub Deals is row_ids.Table {
   Key = Int

@@ -130,5 +130,15 @@ pub Migrations is db.Schema {
       "deal",
       "array_append(new.former_team_ids, new.team_id) @> array_append(old.former_team_ids, old.team_id)",
     ),
+    db_rules.on_insert(
+      "finished_deal_keeps_its_owner",
+      "deal_version",
+      """
+        not exists (
+          select 1 from deal_version earlier
+          where earlier.deal_id = new.deal_id and earlier.version = new.version - 1
+            and earlier.stage in ('won', 'lost') and earlier.owner_id <> new.owner_id)
+        """,
+    ),
   ]
 }

@@ -73,32 +73,50 @@ data NewDeal is Json {
   effective_on: Day?,
 }
 
-fn add_deal(caller: Employee, edit tx: Tx, new: NewDeal) -> Created<DealView> {
-  found = tx.find<Account>(access.visible_accounts(caller), new.owner_id else caller.account.id)
+// Refuses anyone to whom the caller may not give a deal.
+fn team_of_owner(caller: Employee, edit tx: Tx, owner_id: Int) -> Int {
+  found = tx.find<Account>(access.visible_accounts(caller), owner_id)
   owner = error.check_field("owner_id", found, "isn't someone whose deals you work on")
-  team_id = error.check_field("owner_id", owner.team_id, "must be someone who's in a team")
+  error.check_field("owner_id", owner.team_id, "must be someone who's in a team")
+}
+
+fn add_deal(caller: Employee, edit tx: Tx, new: NewDeal) -> Created<DealView> {
+  owner_id = new.owner_id else caller.account.id
+  team_id = team_of_owner(caller, edit tx, owner_id)
   id = row.required(tx.execute_one<Int>("""
     insert into {access.deals_of(caller)} (team_id, owner_id)
-    values ({team_id}, {owner.id}) returning id
+    values ({team_id}, {owner_id}) returning id
     """))
 
   terms = Terms { stage: new.stage, amount: new.amount, close_on: new.close_on }
   effective_on = day_of_change(caller, edit tx, new.effective_on)
-  deal = Deal { id, team_id, owner_id: owner.id, version: 1, effective_on, name: new.name, terms }
+  deal = Deal { id, team_id, owner_id, version: 1, effective_on, name: new.name, terms }
   save_version(caller, edit tx, deal)
   Created(show_deal(caller, edit tx, id))
 }
 
-data DealPatch { name: Name?, stage: Stage?, amount: Amount?, close_on: Day?, effective_on: Day? }
+data DealPatch {
+  name: Name?,
+  stage: Stage?,
+  amount: Amount?,
+  close_on: Day?,
+  owner_id: Int?,
+  effective_on: Day?,
+}
+
 DealPatch is Json { null_is_none = false }
 
 fn update_deal(caller: Employee, edit tx: Tx, id: Int, patch: DealPatch) -> DealView {
   deal = error.found(tx.find<Deal>(history.current(access.deals_of(caller)), id))
+  owner_id = patch.owner_id else deal.owner_id
+  is_handover = owner_id != deal.owner_id
+  team_id = if is_handover { team_of_owner(caller, edit tx, owner_id) } else { deal.team_id }
   effective_on = day_of_change(caller, edit tx, patch.effective_on)
   if effective_on < deal.effective_on {
     fail error.conflict("The deal has a later change.", code: "out_of_order")
   }
 
+  if is_handover { hand_over(caller, edit tx, deal, team_id, owner_id) }
   name = patch.name else deal.name
   update = Update { stage: patch.stage, amount: patch.amount, close_on: patch.close_on }
   terms = deal.terms.updated(update, effective_on)
@@ -107,12 +125,34 @@ fn update_deal(caller: Employee, edit tx: Tx, id: Int, patch: DealPatch) -> Deal
     check_closed_by(terms, won_on)
   }
 
-  if name != deal.name or terms != deal.terms {
+  if is_handover or name != deal.name or terms != deal.terms {
     version = deal.version + 1
-    save_version(caller, edit tx, Deal { ..deal, version, effective_on, name, terms })
+    save_version(caller, edit tx, Deal {
+      id,
+      team_id,
+      owner_id,
+      version,
+      effective_on,
+      name,
+      terms,
+    })
   }
 
   show_deal(caller, edit tx, id)
+}
+
+// The database only commits this along with a version that has the new owner.
+fn hand_over(caller: Employee, edit tx: Tx, deal: Deal, team_id: Int, owner_id: Int) {
+  if not deal.terms.stage.is_open {
+    fail error.conflict("A deal that's won or lost stays with its owner.", code: "deal_is_finished")
+  }
+
+  left: List<Int> = if team_id == deal.team_id { [] } else { [deal.team_id] }
+  tx.must_change("""
+    update {access.deals_of(caller)}
+    set team_id = {team_id}, owner_id = {owner_id}, former_team_ids = former_team_ids || {left}::bigint[]
+    where id = {deal.id}
+    """)
 }
 
 fn day_of_change(caller: Employee, edit tx: Tx, wanted: Date?) -> Date {

@@ -1,0 +1,226 @@
+// Handing a deal to another owner, through the server.
+import json
+import keys
+import server/scenarios { Reply, TestClient }
+import ./scenes { Person, add_person, add_team, admin, with_minimum }
+
+with scenarios
+with keys.Keys, keys.KeyChecks = scenes.test_keys()
+
+// A, B and the manager are in East, which is team 1. C is in West.
+data Cast { manager: Person, a: Person, b: Person, west_manager: Person, c: Person }
+
+// These are all A's.
+const won_deal: Str = "/deals/1"
+const lost_deal: Str = "/deals/2"
+const deal: Str = "/deals/3"
+
+fn enter(owner: Person, amount: Int, close_on: Str, day: Str) {
+  body = json.object()
+    .put("name", "Acme")
+    .put("owner_id", owner.id)
+    .put("stage", "proposal")
+    .put("amount", amount)
+    .put("close_on", close_on)
+    .put("effective_on", day)
+  expect admin().post("/deals", body.finish()).status() == 201
+}
+
+// The company's rate for proposal is 1 of 2.
+fn with_cast(scene: fn(Cast)) {
+  with_minimum(10, () => {
+    (east, west) = (add_team("East"), add_team("West"))
+    for (path, stage) in [(won_deal, "won"), (lost_deal, "lost")] {
+      enter(east.seller, 1000, "2026-09-01", "2026-09-01")
+      finish = json.object().put("stage", stage).put("effective_on", "2026-09-01")
+      expect admin().patch(path, finish.finish()).status() == 200
+    }
+
+    enter(east.seller, 10_000, "2026-12-15", "2026-11-02")
+    scene(Cast {
+      manager: east.manager,
+      a: east.seller,
+      b: add_person("b", :salesperson, east.id),
+      west_manager: west.manager,
+      c: west.seller,
+    })
+  })
+}
+
+// `more` is the request's other fields.
+fn hand(by: TestClient, to: Person, more: Str = "", path: Str = deal) -> Reply {
+  by.patch(path, "\{\"owner_id\":{to.id}{if more.is_empty() { "" } else { "," }}{more}}")
+}
+
+const on_the_5th: Str = `"effective_on":"2026-11-05"`
+
+fn owners(reader: TestClient, path: Str = deal) -> List<Int> {
+  kept = reader.get("{path}/history")
+  List.filled_by(kept.int_at("items.size"), at => kept.int_at("items.{at}.owner_id"))
+}
+
+fn listed_deals(person: Person) -> List<Int> {
+  page = person.client.get("/deals")
+  List.filled_by(page.int_at("items.size"), at => page.int_at("items.{at}.id"))
+}
+
+fn is_out_of_reach(person: Person) -> Bool {
+  person.client.get(deal).status() == 404
+    and person.client.get("{deal}/history").status() == 404
+    and person.client.patch(deal, `{"amount":1}`).status() == 404
+    and hand(person.client, person).status() == 404
+    and not listed_deals(person).has(3)
+}
+
+const week: Str = "from=2026-11-02&to=2026-11-09"
+
+fn pipeline(reader: TestClient, query: Str = week) -> Text {
+  summary(reader.get("/quarters/2026-Q4/changes?{query}"), "pipeline")
+}
+
+fn forecast_changes(reader: TestClient, query: Str = week) -> Reply {
+  reader.get("/quarters/2026-Q4/forecast/changes?{query}")
+}
+
+// The report's two ends, and its lines.
+fn summary(report: Reply, figure: Str = "forecast") -> Text {
+  lines = List.filled_by(report.int_at("changes.size"), at => {
+    ", {report.text_at("changes.{at}.reason")} {report.json_at("changes.{at}.amount")}"
+  })
+
+  "{report.json_at("starting_{figure}")} to {report.json_at("ending_{figure}")}" + lines.join("")
+}
+
+test "the new owner gets the deal and its history, and the old one loses them" {
+  with_cast(cast => {
+    Cast { manager, a, b, .. } = cast
+    handed = hand(manager.client, b)
+    expect handed.status() == 200
+    expect handed.body
+      == "\{\"id\":3,\"team_id\":1,\"owner_id\":{b.id},"
+        + `"version":2,"name":"Acme","stage":"proposal","amount":10000.00,"close_on":"2026-12-15"}`
+
+    kept = b.client.get("{deal}/history")
+    expect owners(b.client) == [a.id, b.id]
+    expect kept.text_at("items.1.effective_on") == "2027-03-01"
+    expect kept.int_at("items.1.changed_by") == manager.id
+    expect listed_deals(b) == [3] and is_out_of_reach(a)
+    expect b.client.patch(deal, `{"amount":9000}`).int_at("version") == 3
+    expect owners(b.client) == [a.id, b.id, b.id]
+  })
+}
+
+test "a handover shares a version with other changes, and a line shows the second day's owner" {
+  with_cast(cast => {
+    expect hand(admin(), cast.b, `"amount":12000,` + on_the_5th).int_at("version") == 2
+    expect pipeline(admin()) == "10000.00 to 12000.00, resized 2000.00"
+
+    report = forecast_changes(admin())
+    expect summary(report) == "5000.00 to 6000.00, resized 1000.00"
+    expect report.int_at("changes.0.owner_id") == cast.b.id
+
+    earlier = forecast_changes(admin(), "from=2026-11-01&to=2026-11-04")
+    expect summary(earlier) == "0.00 to 5000.00, added 5000.00"
+    expect earlier.int_at("changes.0.owner_id") == cast.a.id
+  })
+}
+
+test "a handover within a team isn't reported, and can be undone by a later one" {
+  with_cast(cast => {
+    expect hand(admin(), cast.b, on_the_5th).status() == 200
+    expect pipeline(admin()) == "10000.00 to 10000.00"
+    expect summary(forecast_changes(admin())) == "5000.00 to 5000.00"
+    expect forecast_changes(admin()).json_at("rate_changes") == "[]"
+
+    expect hand(admin(), cast.a, `"effective_on":"2026-11-04"`).status() == 409
+    expect hand(admin(), cast.a, `"effective_on":"2026-11-06"`).int_at("version") == 3
+    expect cast.a.client.get(deal).status() == 200 and is_out_of_reach(cast.b)
+  })
+}
+
+test "naming the present owner changes nothing" {
+  with_cast(cast => {
+    for person in [cast.manager, cast.a] {
+      reply = hand(person.client, cast.a)
+      expect reply.status() == 200 and reply.int_at("version") == 1
+    }
+  })
+}
+
+test "a deal only goes to someone for whom the caller could add one, and a refusal saves nothing" {
+  with_cast(cast => {
+    Cast { manager, a, b, c, .. } = cast
+    before = admin().get(deal).body
+    for (client, owner_id) in [
+      (a.client, b.id),
+      (manager.client, c.id),
+      (admin(), 1),
+      (admin(), 999),
+    ] {
+      patch = json.object().put("owner_id", owner_id).put("amount", 1)
+      refusal = client.patch(deal, (copy patch).finish())
+      expect refusal.status() == 400 and refusal.contains("owner_id")
+
+      new = patch.put("name", "Bolt").put("stage", "proposal").put("close_on", "2026-12-15")
+      expect refusal.body == client.post("/deals", new.finish()).body
+    }
+
+    refusal = admin().patch(deal, `{"owner_id":null,"amount":1}`)
+    expect refusal.status() == 400 and refusal.contains("owner_id")
+    expect hand(manager.client, b, `"amount":1,` + on_the_5th).status() == 403
+
+    // This one is refused after the deal's row has been written.
+    expect hand(admin(), c, `"stage":"won","close_on":"2027-03-02"`).status() == 400
+    expect a.client.get(deal).body == before and owners(a.client) == [a.id]
+    expect is_out_of_reach(b) and is_out_of_reach(c)
+  })
+}
+
+test "a finished deal stays with its owner, but an open one can be handed over and won at once" {
+  with_cast(cast => {
+    Cast { manager, a, b, .. } = cast
+    expect hand(manager.client, b, path: won_deal).status() == 409
+    expect hand(manager.client, b, path: lost_deal).status() == 409
+    expect hand(manager.client, b, `"stage":"proposal"`, lost_deal).status() == 409
+    expect hand(manager.client, a, path: won_deal).status() == 200
+    for path in [won_deal, lost_deal] { expect owners(a.client, path) == [a.id, a.id] }
+
+    won = hand(manager.client, b, `"stage":"won"`)
+    expect won.status() == 200 and won.int_at("owner_id") == b.id and won.int_at("version") == 2
+    expect won.text_at("stage") == "won" and won.text_at("close_on") == "2027-03-01"
+  })
+}
+
+test "when someone leaves, their manager can take their deal and pass it on" {
+  with_cast(cast => {
+    Cast { manager, a, b, .. } = cast
+    expect admin().delete("/accounts/{a.id}/token").status() == 204
+    taken = hand(manager.client, manager)
+    expect taken.status() == 200 and taken.int_at("version") == 2
+    expect is_out_of_reach(b)
+    expect hand(manager.client, b).status() == 200
+    expect owners(b.client) == [a.id, manager.id, b.id]
+  })
+}
+
+// Hands a deal to West's salesperson without going through the server.
+fn database_refuses(deal_id: Int, cast: Cast, former_team_ids: List<Int>) -> Bool {
+  scenes.is_refused("""
+    with moved as (
+      update deal set team_id = 2, owner_id = {cast.c.id},
+        former_team_ids = {former_team_ids}::bigint[]
+      where id = {deal_id})
+    insert into deal_version
+    select deal_id, version + 1, effective_on, recorded_at, changed_by, name, stage, amount,
+      close_on, 2, {cast.c.id}
+    from deal_version where deal_id = {deal_id} order by version desc limit 1
+    """)
+}
+
+test "the database refuses to hand over a finished deal, or to forget a deal's old team" {
+  with_cast(cast => {
+    expect database_refuses(1, cast, [1]) and database_refuses(2, cast, [1])
+    expect database_refuses(3, cast, [])
+    expect not database_refuses(3, cast, [1])
+  })
+}
