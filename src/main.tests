@@ -16,6 +16,7 @@ const days: List<Str> = ["2026-12-30", "2026-12-31", "2027-01-01", "2027-01-02"]
 const closing_dates: List<Str> = ["2026-12-31", "2027-01-01", "2027-03-31", "2027-04-01"]
 const stages: List<Str> = ["prospecting", "qualified", "proposal", "negotiation", "won", "lost"]
 const reasons: List<Str> = ["added", "won", "lost", "resized", "postponed", "pulled_forward"]
+const handovers: List<Str> = ["handed_in", "handed_out"]
 const team_names: List<Str> = ["east", "west"]
 const deal_count = 6
 
@@ -30,6 +31,7 @@ const quarters: List<Period> = [
 type DayIndex = Int where 0 <= it < 4
 type DealIndex = Int where 0 <= it < deal_count
 type StageIndex = Int where 0 <= it < 6
+type OwnerIndex = Int where 0 <= it < 4  // the two teams' salespeople, and then their managers
 type Cents = Int where 0 <= it <= 1_000_000_000_000
 
 data Entry {
@@ -39,11 +41,16 @@ data Entry {
   cents: Cents,
   close: DayIndex,
   is_renamed: Bool,
+  owner: OwnerIndex,
 }
 
 type Entries = List<Entry> where it.size <= 24
 
-fn Entry.team(self) -> Int { @deal % 2 }
+fn Entry.team(self) -> Int { @owner % 2 }
+
+fn Entry.owner_id(self, teams: [SalesTeam]) -> Int {
+  if @owner < 2 { teams[@team()].seller.id } else { teams[@team()].manager.id }
+}
 
 fn Entry.name(self) -> Text {
   if @is_renamed { "renamed {@deal}" } else { "deal {@deal}" }
@@ -83,6 +90,10 @@ fn deals_on(log: [Entry], day: Int) -> List<Entry> {
   deals.values()
 }
 
+fn teams_deals_on(log: [Entry], day: Int, teams: [Int]) -> List<Entry> {
+  deals_on(log, day).filter(deal => teams.has(deal.team()))
+}
+
 fn cents_due(deals: [Entry], quarter: Period, counts: fn(Entry) -> Bool) -> Int {
   deals.filter(deal => deal.is_due(quarter) and counts(deal)).sum(deal => deal.cents)
 }
@@ -102,19 +113,34 @@ fn steps(quarter: Period, before: Entry?, after: Entry) -> List<(Str, Int)> {
   }
 }
 
-data Line { reason: Text, cents: Int, before: Entry?, after: Entry }
+data Line { reason: Text, cents: Int, before: Entry?, after: Entry, has_left: Bool = false }
 
-fn lines_of(quarter: Period, earlier: [Entry], after: Entry) -> List<Line> {
+// The deal as the line's team knew it.
+fn Line.known(self) -> Entry {
+  if @has_left and @before is some(was) { was } else { @after }
+}
+
+// A deal's lines in a report that covers `teams`.
+fn lines_of(quarter: Period, teams: [Int], earlier: [Entry], after: Entry) -> List<Line> {
   was = earlier.filter(deal => deal.deal == after.deal)
-  before = was.first()
-  var lines = List<Line>(), worth = cents_due(was, quarter, deal => not deal.is_at("lost"))
-  for (reason, next) in steps(quarter, before, after) {
-    lines.push(Line { reason, cents: next - worth, before, after })
+  had = was.filter(deal => teams.has(deal.team()))
+  has = [after].filter(deal => teams.has(deal.team()))
+  (before, has_left) = (was.first(), has.is_empty())
+  course: List<(Str, Int)> = if has_left {
+    [("handed_out", 0)]
+  } else {
+    [("handed_in", cents_due(was, quarter, deal => not deal.is_at("lost")))]
+      + steps(quarter, before, after)
+  }
+
+  var lines = List<Line>(), worth = cents_due(had, quarter, deal => not deal.is_at("lost"))
+  for (reason, next) in course {
+    lines.push(Line { reason, cents: next - worth, before, after, has_left })
     worth = next
   }
 
-  sold = cents_due([after], quarter, Entry.is_won) - cents_due(was, quarter, Entry.is_won)
-  lines.push(Line { reason: "won", cents: -sold, before, after })
+  sold = cents_due(has, quarter, Entry.is_won) - cents_due(had, quarter, Entry.is_won)
+  lines.push(Line { reason: "won", cents: -sold, before, after, has_left })
   lines.filter(line => line.cents != 0)
 }
 
@@ -146,7 +172,7 @@ data Outlook { stage: Text, pipeline: Int, rate: Rate? }
 fn Outlook.weighted(self) -> Int { @rate?.share_of(@pipeline) else 0 }
 
 fn outlooks_of(log: [Entry], quarter: Period, day: Int, team: Int) -> List<Outlook> {
-  deals = deals_on(log, day).filter(deal => deal.team() == team)
+  deals = teams_deals_on(log, day, [team])
   stages[..4].map(stage => Outlook {
     stage,
     pipeline: cents_due(deals, quarter, deal => deal.is_at(stage)),
@@ -157,7 +183,7 @@ fn outlooks_of(log: [Entry], quarter: Period, day: Int, team: Int) -> List<Outlo
 // No rate rests on more than six deals, so in sixtieths of a cent, nothing needs rounding.
 const cent = 60
 
-const forecast_reasons: List<Str> = reasons + ["advanced", "moved_back"]
+const forecast_reasons: List<Str> = reasons + handovers + ["advanced", "moved_back"]
 
 fn sixtieths(rate: Rate?) -> Int { rate?.share_of(cent) else 0 }
 
@@ -183,7 +209,7 @@ fn worth_steps(
 
   if after.is_at("lost") { return [("lost", 0)] }
   was = before else panic("a new deal was handled above")
-  rate = rate_of(log, from, was.team(), stages[was.stage])
+  rate = rate_of(log, from, after.team(), stages[was.stage])
   per_cent = Int(after.is_due(quarter)) * if was.is_won() { cent } else { sixtieths(rate) }
   move = if after.close_on() < was.close_on() { "pulled_forward" } else { "postponed" }
   turn = if after.is_won() {
@@ -198,12 +224,27 @@ fn worth_steps(
 }
 
 // The lines are in the order of their steps. Each has what it came to before it was rounded.
-fn worth_lines(log: [Entry], quarter: Period, from: Int, after: Entry) -> List<(Line, Int)> {
+fn worth_lines(
+  log: [Entry],
+  quarter: Period,
+  from: Int,
+  team: Int,
+  after: Entry,
+) -> List<(Line, Int)> {
   earlier = deals_on(log, from).filter(deal => deal.deal == after.deal)
-  before = earlier.first()
-  var lines = List<(Line, Int)>(), worth = earlier.sum(was => worth_of(log, quarter, from, was))
-  for (reason, next) in worth_steps(log, quarter, from, before, after) {
-    lines.push((Line { reason, cents: rounded(next - worth, cent), before, after }, next - worth))
+  (before, has_left) = (earlier.first(), after.team() != team)
+  course: List<(Str, Int)> = if has_left {
+    [("handed_out", 0)]
+  } else {
+    handed = earlier.sum(was => worth_of(log, quarter, from, Entry { ..was, owner: after.owner }))
+    [("handed_in", handed)] + worth_steps(log, quarter, from, before, after)
+  }
+
+  had = earlier.filter(was => was.team() == team)
+  var lines = List<(Line, Int)>(), worth = had.sum(was => worth_of(log, quarter, from, was))
+  for (reason, next) in course {
+    exact = next - worth
+    lines.push((Line { reason, cents: rounded(exact, cent), before, after, has_left }, exact))
     worth = next
   }
 
@@ -226,15 +267,14 @@ fn forecast_lines(
   to: Int,
   team: Int,
 ) -> (List<Line>, List<RateLine>) {
-  own = log.filter(entry => entry.team() == team)
-  lines = deals_on(own, to).flat_map(deal => worth_lines(log, quarter, from, deal))
+  lines = deals_on(log, to).flat_map(deal => worth_lines(log, quarter, from, team, deal))
   rate_lines = outlooks_of(log, quarter, to, team).map(after => {
     RateLine { team, before: rate_of(log, from, team, after.stage), after }
   })
 
   // Before anything is rounded, the lines explain the whole difference.
-  starting = deals_on(own, from).sum(deal => worth_of(log, quarter, from, deal))
-  ending = deals_on(own, to).sum(deal => worth_of(log, quarter, to, deal))
+  starting = teams_deals_on(log, from, [team]).sum(deal => worth_of(log, quarter, from, deal))
+  ending = teams_deals_on(log, to, [team]).sum(deal => worth_of(log, quarter, to, deal))
   expect starting + lines.sum(line => line.1) + rate_lines.sum(RateLine.exact) == ending
 
   (
@@ -245,25 +285,37 @@ fn forecast_lines(
 
 // ## The server against the model
 
-// Returns the entries that are allowed, and the id that the server gave each deal.
+fn Entry.body(self, teams: [SalesTeam]) -> Text {
+  json.object()
+    .put("name", @name())
+    .put("owner_id", @owner_id(teams))
+    .put("stage", stages[@stage])
+    .put("amount", terms.Money.units(@cents))
+    .put("close_on", @close_on())
+    .put("effective_on", days[@day])
+    .finish()
+}
+
+// Returns the entries that are allowed, and the id that the server gave each deal. An entry that's
+// refused for handing over a finished deal is sent again with the deal's own owner.
 fn enter(entries: [Entry], teams: [SalesTeam]) -> (List<Entry>, Map<Int, Int>) {
   var log = List<Entry>(), ids = Map<Int, Int>()
-  for entry in entries {
-    is_allowed = not entry.is_too_late(log)
-    if is_allowed { log.push(entry) }
-    body = json.object()
-      .put("name", entry.name())
-      .put("stage", stages[entry.stage])
-      .put("amount", terms.Money.units(entry.cents))
-      .put("close_on", entry.close_on())
-      .put("effective_on", days[entry.day])
-    if ids.get(entry.deal) is some(id) {
-      status = admin().patch("/deals/{id}", body.finish()).status()
-      expect status == if is_allowed { 200 } else { 400 }
+  for wanted in entries {
+    var entry = wanted
+    if log.last_where(past => past.deal == wanted.deal) is some(last) {
+      path = "/deals/{ids[entry.deal]}"
+      if entry.owner != last.owner and not last.is_open() {
+        expect admin().patch(path, entry.body(teams)).status() == 409
+        entry.owner = last.owner
+      }
+
+      status = admin().patch(path, entry.body(teams)).status()
+      expect status == if entry.is_too_late(log) { 400 } else { 200 }
     } else {
-      new = body.put("owner_id", teams[entry.team()].seller.id)
-      ids[entry.deal] = admin().post("/deals", new.finish()).int_at("id")
+      ids[entry.deal] = admin().post("/deals", entry.body(teams)).int_at("id")
     }
+
+    if not entry.is_too_late(log) { log.push(entry) }
   }
 
   (log, ids)
@@ -286,14 +338,27 @@ fn terms_json(entry: Entry) -> Text {
 
 fn check_line(report: Reply, at: Int, line: Line, id: Int) {
   expect report.int_at("changes.{at}.deal_id") == id
-  expect report.text_at("changes.{at}.name") == line.after.name()
+  expect report.text_at("changes.{at}.name") == line.known().name()
   expect report.text_at("changes.{at}.reason") == line.reason
   expect cents_at(report, "changes.{at}.amount") == line.cents
-  expect report.json_at("changes.{at}.after") == terms_json(line.after)
+  if line.has_left {
+    expect not report.json_at("changes.{at}").contains(`"after"`)
+  } else {
+    expect report.json_at("changes.{at}.after") == terms_json(line.after)
+  }
+
   if line.before is some(before) {
     expect report.json_at("changes.{at}.before") == terms_json(before)
   } else {
     expect not report.json_at("changes.{at}").contains(`"before"`)
+  }
+}
+
+fn check_total(report: Reply, totals: Str, reason: Str, cents: Int) {
+  if cents == 0 and handovers.has(reason) {
+    expect not report.json_at(totals).contains(reason)
+  } else {
+    expect cents_at(report, "{totals}.{reason}") == cents
   }
 }
 
@@ -307,8 +372,7 @@ fn check_changes(
 ) {
   path = "/quarters/{quarter.name}/changes?from={days[from]}&to={days[to]}"
   report = reader.client.get(path + reader.query)
-  visible = log.filter(entry => reader.teams.has(entry.team()))
-  (before, after) = (deals_on(visible, from), deals_on(visible, to))
+  (before, after) = (teams_deals_on(log, from, reader.teams), teams_deals_on(log, to, reader.teams))
   starting = cents_due(before, quarter, Entry.is_open)
   ending = cents_due(after, quarter, Entry.is_open)
   expect cents_at(report, "starting_pipeline") == starting
@@ -316,13 +380,13 @@ fn check_changes(
   expect cents_at(report, "starting_sales") == cents_due(before, quarter, Entry.is_won)
   expect cents_at(report, "ending_sales") == cents_due(after, quarter, Entry.is_won)
 
-  expected = after
-    .flat_map(deal => lines_of(quarter, before, deal))
+  expected = deals_on(log, to)
+    .flat_map(deal => lines_of(quarter, reader.teams, deals_on(log, from), deal))
     .sorted_by(
       line => (
         line.cents,
         ids[line.after.deal],
-        reasons.find(line.reason) else panic("it's one of the six"),
+        (reasons + handovers).find(line.reason) else panic("it's one of the eight"),
       )
     )
   expect report.int_at("changes.size") == expected.size
@@ -336,9 +400,9 @@ fn check_changes(
   }
 
   expect starting + listed.values().sum() == ending
-  for reason in reasons {
+  for reason in reasons + handovers {
     lines = listed.entry_list().filter(line => line.key.1 == reason)
-    expect cents_at(report, "totals.{reason}") == lines.sum(line => line.value)
+    check_total(report, "totals", reason, lines.sum(line => line.value))
   }
 }
 
@@ -416,7 +480,7 @@ fn check_summary(
   expect cents_at(report, "{prefix}ending_forecast") == ending
   for reason in forecast_reasons {
     total = lines.filter(line => line.reason == reason).sum(line => line.cents)
-    expect cents_at(report, "{prefix}totals.{reason}") == total
+    check_total(report, "{prefix}totals", reason, total)
   }
 
   (by_deals, by_rates) = (lines.sum(line => line.cents), rate_lines.sum(RateLine.cents))
@@ -466,13 +530,13 @@ fn check_forecast_changes(
   check_rate_lines(report, teams, all_rate_lines)
 
   // The sort is stable, which keeps a deal's steps in order.
-  all_lines.sort_by(line => (-line.cents.abs(), ids[line.after.deal]))
+  all_lines.sort_by(line => (-line.cents.abs(), ids[line.after.deal], not line.has_left))
   shown = all_lines.first_items(limit)
   expect report.int_at("changes.size") == shown.size
   for at, line in shown {
     check_line(report, at, line, ids[line.after.deal])
-    expect report.int_at("changes.{at}.team_id") == teams[line.after.team()].id
-    expect report.int_at("changes.{at}.owner_id") == teams[line.after.team()].seller.id
+    expect report.int_at("changes.{at}.team_id") == teams[line.known().team()].id
+    expect report.int_at("changes.{at}.owner_id") == line.after.owner_id(teams)
   }
 
   others = all_lines[shown.size..]
@@ -480,14 +544,15 @@ fn check_forecast_changes(
   expect cents_at(report, "others.amount") == others.sum(line => line.cents)
 }
 
-fn check_history(entries: [Entry], id: Int) {
+fn check_history(entries: [Entry], id: Int, teams: [SalesTeam]) {
   var versions = copy entries
-  versions.dedup_by(entry => (entry.name(), terms_json(entry)))
+  versions.dedup_by(entry => (entry.owner, entry.name(), terms_json(entry)))
   kept = admin().get("/deals/{id}/history")
   expect kept.int_at("items.size") == versions.size
   for at, entry in versions {
     expect kept.int_at("items.{at}.version") == at + 1
     expect kept.text_at("items.{at}.effective_on") == days[entry.day]
+    expect kept.int_at("items.{at}.owner_id") == entry.owner_id(teams)
     expect kept.text_at("items.{at}.name") == entry.name()
     expect kept.text_at("items.{at}.stage") == stages[entry.stage]
     expect cents_at(kept, "items.{at}.amount") == entry.cents
@@ -495,11 +560,24 @@ fn check_history(entries: [Entry], id: Int) {
   }
 }
 
+// Only a deal's last owner and their manager reach it.
+fn check_reach(deal: Entry, id: Int, teams: [SalesTeam]) {
+  for at, team in teams {
+    for (person, may) in [(team.seller, deal.owner == at), (team.manager, deal.team() == at)] {
+      expect person.client.get("/deals/{id}").status() == if may { 200 } else { 404 }
+    }
+  }
+}
+
 fn check_reports(entries: [Entry]) {
   with_server(() => {
     teams = team_names.map(name => add_team(name))
     (log, ids) = enter(entries.sorted_by(entry => entry.day), teams)
-    for deal, id in ids { check_history(log.filter(entry => entry.deal == deal), id) }
+    for deal, id in ids {
+      check_history(log.filter(entry => entry.deal == deal), id, teams)
+    }
+
+    for deal in deals_on(log, days.size) { check_reach(deal, ids[deal.deal], teams) }
 
     for (reader, asked) in [
       (Reader { client: admin(), query: "", teams: [0, 1] }, quarters[..]),
@@ -529,19 +607,25 @@ test "the reports agree with a plain list of what was entered" (entries: Entries
 test "the reports agree with the list after a busy four days" {
   set_time_limit(5m)
   var rng = random.new(each(0..12))
-  check_reports(List.filled_by(30, _ => Entry {
-    deal: rng.below(deal_count),
-    day: rng.below(4),
-    stage: rng.below(6),
-    cents: rng.below(100_000),
-    close: rng.below(4),
-    is_renamed: rng.below(2) == 1,
+  has_handovers = each(false, true)
+  check_reports(List.filled_by(30, _ => {
+    deal = rng.below(deal_count)
+    Entry {
+      deal,
+      day: rng.below(4),
+      stage: rng.below(6),
+      cents: rng.below(100_000),
+      close: rng.below(4),
+      is_renamed: rng.below(2) == 1,
+      owner: if has_handovers { rng.below(4) } else { deal % 2 },
+    }
   }))
 }
 
 // Generated entries seldom differ in just one way.
 test "a change of any one thing is kept, and a change of nothing isn't" {
-  first = Entry { deal: 0, day: 0, stage: 2, cents: 100, close: 1, is_renamed: false }
+  set_time_limit(5m)
+  first = Entry { deal: 0, day: 0, stage: 2, cents: 100, close: 1, is_renamed: false, owner: 0 }
   same = Entry { ..first, day: 1 }
   check_reports([
     first,
@@ -551,6 +635,8 @@ test "a change of any one thing is kept, and a change of nothing isn't" {
       Entry { ..same, stage: 3 },
       Entry { ..same, cents: 101 },
       Entry { ..same, close: 2 },
+      Entry { ..same, owner: 1 },
+      Entry { ..same, owner: 2 },
     ),
   ])
 }
@@ -558,11 +644,24 @@ test "a change of any one thing is kept, and a change of nothing isn't" {
 // Nor do they often win one deal, and then correct it or win it again.
 test "a sale's closing date can be corrected up to the day that it was last won, and no further" {
   set_time_limit(5m)
-  won = Entry { deal: 0, day: 1, stage: 4, cents: 100, close: 0, is_renamed: false }
+  won = Entry { deal: 0, day: 1, stage: 4, cents: 100, close: 0, is_renamed: false, owner: 0 }
   check_reports([
     Entry { ..won, day: 0, stage: each(2, 4) },
     Entry { ..won, stage: each(2, 4, 5), cents: 90 },
     Entry { ..won, day: 2 },
     Entry { ..won, day: 3, close: each(1, 2) },
+  ])
+}
+
+// Or reopen a deal, hand it to another team and finish it there.
+test "a deal that changes teams is explained however it began and ended" {
+  set_time_limit(5m)
+  open = Entry { deal: 0, day: 2, stage: 2, cents: 100, close: 1, is_renamed: false, owner: 0 }
+  check_reports([
+    Entry { ..open, deal: 1 },
+    Entry { ..open, deal: 1, stage: 4 },
+    Entry { ..open, stage: each(2, 4, 5) },
+    Entry { ..open, day: 3 },
+    Entry { ..open, day: 3, stage: each(2, 4, 5), cents: 70, is_renamed: true, owner: 1 },
   ])
 }
