@@ -84,12 +84,12 @@ fn add_small_team(name: Str) -> SalesTeam {
   team
 }
 
-fn report_paths(teams: [SalesTeam]) -> List<Text> {
+fn report_paths(teams: [SalesTeam], from: Str = "2027-02-28") -> List<Text> {
   queries: List<Text> = [""] + teams.map(team => "team_id={team.id}")
   queries.flat_map(query => [
-    "/quarters/2027-Q1/changes?from=2027-02-28&{query}",
+    "/quarters/2027-Q1/changes?from={from}&{query}",
     "/quarters/2027-Q1/forecast?{query}",
-    "/quarters/2027-Q1/forecast/changes?from=2027-02-28&{query}",
+    "/quarters/2027-Q1/forecast/changes?from={from}&{query}",
     "/win-rates?{query}",
   ])
 }
@@ -127,6 +127,25 @@ test "a team's replies are the same whatever another's amounts, deal names and f
       () => do_business(west, "Bolt", 0, :qualified),
     )
     worlds.also_get(report_paths([east, west]))
+  })
+}
+
+test "a team's replies are the same whatever becomes of a deal that it handed over" {
+  set_time_limit(5m)
+  two_worlds.run(with_server, worlds => {
+    (east, west) = (add_team("east"), add_team("west"))
+    _ = work_deal(east.seller, "Acme", 100, :won)
+    path = "/deals/{new_deal(east.seller, :proposal, 900, "2027-03-20")}"
+    scenes.skip_days(1)
+    expect admin().patch(path, json.object().put("owner_id", west.seller.id).finish()).status()
+      == 200
+    _ = worlds.secretly_either(
+      owner: west.seller.client,
+      outsiders: [east.manager.client],
+      () => west.seller.client.patch(path, `{"name":"Bolt","amount":7000,"stage":"negotiation"}`),
+      () => west.seller.client.patch(path, `{"close_on":"2027-04-02"}`),
+    )
+    worlds.also_get(report_paths([east]) + report_paths([east], "2027-03-01"))
   })
 }
 

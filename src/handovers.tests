@@ -1,6 +1,7 @@
 // Handing a deal to another owner, through the server.
 import json
 import keys
+import tasks
 import server/scenarios { Reply, TestClient }
 import ./scenes { Person, add_person, add_team, admin, with_minimum }
 
@@ -222,5 +223,94 @@ test "the database refuses to hand over a finished deal, or to forget a deal's o
     expect database_refuses(1, cast, [1]) and database_refuses(2, cast, [1])
     expect database_refuses(3, cast, [])
     expect not database_refuses(3, cast, [1])
+  })
+}
+
+// ## Between teams
+
+test "a deal that a director hands to another team leaves one's reports and joins the other's" {
+  with_cast(cast => {
+    (east, west) = (cast.manager.client, cast.west_manager.client)
+    earlier = "from=2026-11-01&to=2026-11-04"
+    seen = [east, west, admin()].map(reader => forecast_changes(reader, earlier).body)
+    expect hand(admin(), cast.c, `"amount":12000,` + on_the_5th).int_at("team_id") == 2
+    expect owners(west) == [cast.a.id, cast.c.id] and is_out_of_reach(cast.manager)
+
+    expect pipeline(east) == "10000.00 to 0.00, handed_out -10000.00"
+    expect pipeline(west) == "0.00 to 12000.00, resized 2000.00, handed_in 10000.00"
+    expect pipeline(admin()) == "10000.00 to 12000.00, resized 2000.00"
+
+    expect summary(forecast_changes(east)) == "5000.00 to 0.00, handed_out -5000.00"
+    expect summary(forecast_changes(west)) == "0.00 to 6000.00, handed_in 5000.00, resized 1000.00"
+    expect summary(forecast_changes(admin()))
+      == "5000.00 to 6000.00, handed_out -5000.00, handed_in 5000.00, resized 1000.00"
+
+    expect pipeline(east, earlier) == "0.00 to 10000.00, added 10000.00"
+    expect [east, west, admin()].map(reader => forecast_changes(reader, earlier).body) == seen
+  })
+}
+
+// ## At once, and when things fail
+
+test "when a deal is handed to two people at once, it ends up with just the last of them" {
+  set_time_limit(5m)
+  with_cast(cast => {
+    Cast { manager, a, b, c, .. } = cast
+    requests = [(manager.client, b), (admin(), c)]
+    statuses =
+      simulate(only: [], () => tasks.map_index(2, i => hand(requests[i].0, requests[i].1).status()))
+
+    // Once the deal is West's, East's manager can't reach it.
+    expect statuses == [200, 200] or statuses == [404, 200]
+    expected: List<Int> = if statuses[0] == 200 { [a.id, b.id, c.id] } else { [a.id, c.id] }
+    expect owners(c.client) == expected
+    expect is_out_of_reach(a) and is_out_of_reach(b)
+  })
+}
+
+test "when a deal is won and handed over at once, only the first of those happens" {
+  set_time_limit(5m)
+  with_cast(cast => {
+    Cast { manager, a, b, .. } = cast
+    statuses = simulate(only: [], () => tasks.map_index(2, i => {
+      if i == 0 {
+        a.client.patch(deal, `{"stage":"won"}`).status()
+      } else {
+        hand(manager.client, b).status()
+      }
+    }))
+
+    if admin().get(deal).text_at("stage") == "won" {
+      expect statuses == [200, 409] and owners(a.client) == [a.id, a.id]
+    } else {
+      expect statuses == [404, 200] and owners(b.client) == [a.id, b.id]
+    }
+  })
+}
+
+test "whatever fails, a handover and its retry make one version between them" {
+  set_time_limit(5m)
+  with_cast(cast => {
+    director = admin().with_header("idempotency-key", "k")
+    first = simulate(() => hand(director, cast.c, `"amount":1`))
+    shown = admin().get(deal)
+    if shown.int_at("version") == 1 {
+      expect first.end is not :status(200) and shown.int_at("owner_id") == cast.a.id
+    } else {
+      expect shown.int_at("owner_id") == cast.c.id and shown.json_at("amount") == "1.00"
+    }
+
+    expect hand(director, cast.c, `"amount":1`).status() == 200
+    expect owners(cast.c.client) == [cast.a.id, cast.c.id] and is_out_of_reach(cast.a)
+  })
+}
+
+test "an old owner who repeats a request changes nothing, and learns nothing new" {
+  with_cast(cast => {
+    a = cast.a.client.with_header("idempotency-key", "k")
+    first = a.patch(deal, `{"amount":80}`)
+    handed = hand(cast.manager.client, cast.b, `"amount":60`)
+    expect a.patch(deal, `{"amount":80}`).body == first.body
+    expect cast.b.client.get(deal).body == handed.body
   })
 }
