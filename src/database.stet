@@ -105,7 +105,9 @@ pub Migrations is db.Schema {
           add foreign key (team_id, owner_id) references account (team_id, id)
         """,
     ).block_rollback(),
-    db_rules.on_update("saved_version_is_never_changed", "deal_version", "false"),
+
+    // With "false" again, a new database would reuse a statement from before the table changed.
+    db_rules.on_update("saved_version_is_never_changed", "deal_version", "1 = 0"),
 
     // A deal's own row repeats its present owner, so that an index can find someone's deals.
     db_rules.always(
