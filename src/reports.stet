@@ -44,12 +44,15 @@ pub fn add_routes(edit router: http.Router<Login>) {
       },
     )
 
-    reports.read(
-      "GET /quarters/:quarter/forecast/changes",
-      (leader: Leader, quarter: Quarter, query: ForecastChangesQuery) => {
-        in_turn(leader, tx => show_forecast_changes(leader, edit tx, quarter, query))
-      },
-    )
+    // This one holds a deal twice if it changed teams.
+    reports.with(http.Options { memory: 2 << 30 }, larger => {
+      larger.read(
+        "GET /quarters/:quarter/forecast/changes",
+        (leader: Leader, quarter: Quarter, query: ForecastChangesQuery) => {
+          in_turn(leader, tx => show_forecast_changes(leader, edit tx, quarter, query))
+        },
+      )
+    })
   })
 }
 

@@ -21,6 +21,13 @@ def call(method, path, body=None, token=TOKEN, timeout=60):
         return json.load(reply, parse_float=Decimal)
 
 
+def timed_get(path):
+    began = time.monotonic()
+    reply = call("GET", path)
+    print(f"{time.monotonic() - began:.2f} s  {path}", flush=True)
+    return reply
+
+
 def wait_until_up():
     for _ in range(300):
         try:

@@ -1,22 +1,14 @@
 #!/usr/bin/env python3
 """Runs the built server on a large company's deals."""
 import os
-import time
 from decimal import Decimal
 
-from harness import call, run_sql, running_server
+from harness import run_sql, running_server, timed_get
 
 TEAMS = int(os.environ.get("TEAMS", 200))
 DEALS = int(os.environ.get("DEALS", 50_000))
 SMALL_TEAMS = 30_000
 LARGEST_AMOUNT = 10_000_000_000
-
-
-def timed_get(path):
-    began = time.monotonic()
-    reply = call("GET", path)
-    print(f"{time.monotonic() - began:.2f} s  {path}", flush=True)
-    return reply
 
 
 # Every deal has the longest name and the largest amount, and changes in three ways: it's pulled
