@@ -127,7 +127,13 @@ fn changes_of(deal: Movement, parts: Breakdown) -> List<Change> {
   Movement { deal_id, name, course, .. } = deal
   (before, after) = (course.before(), course.after())
   var changes = List<Change>()
-  for reason in Reason.all {
+  for at, reason in Reason.all {
+    invariant changes.sum(change => change.amount) == Reason.all[..at].sum(done => parts.of(done))
+    invariant every id: Int, done: Reason {
+      times_listed(changes, id, done)
+        == Int(id == deal_id and Int(done) < at and parts.of(done) != 0)
+    }
+
     amount = parts.of(reason)
     if amount != 0 {
       changes.push(Change { reason, amount, deal_id, name, before, after })

@@ -61,6 +61,15 @@ fn Span.first_team_id(self) -> Int { @old_team_id else @team_id }
 
 // What a report may see, given whether the deal was in its teams on the first day and the second.
 fn Span.seen(self, was_ours: Bool, is_ours: Bool) -> Movement? {
+  claim (result is not none) == (is_ours or (was_ours and @before() is not none))
+  claim if result is some(movement) {
+    movement.deal_id == @id
+      and movement.owner_id == @owner_id
+      and movement.course.before() == @before()
+      and movement.course.starting() == (if was_ours { @before() } else { none })
+      and movement.course.after() == (if is_ours { some(@after) } else { none })
+  }
+
   if is_ours {
     course: Course = if @before() is some(before) and not was_ours {
       :joined(before, @after)
@@ -98,4 +107,14 @@ pub fn by_team(deals: [Span]) -> List<Movement> {
   }
 
   movements
+}
+
+// A team learns nothing of the name or the terms that a deal has once it's another's.
+pub proof fn later_terms_are_hidden(deal: Span, team_ids: Set<Int>, name: Text, after: Terms) {
+  require not team_ids.has(deal.team_id)
+
+  spec altered = Span { ..deal, name, after, old_name: deal.old_name else deal.name }
+  claim within([altered], team_ids) == within([deal], team_ids)
+  claim by_team([altered]).filter(movement => team_ids.has(movement.team_id))
+    == by_team([deal]).filter(movement => team_ids.has(movement.team_id))
 }

@@ -102,8 +102,16 @@ proof fn deals_explain_their_worth(quarter: Quarter, rates: Rates, deals: [Movem
 
 proof fn steps_join_up(quarter: Quarter, rates: Rates, deal: Movement, scale: Int) {
   claim exact_lines(quarter, rates, deal, scale)
-    == exact_worth(quarter, rates, deal.course.after(), scale)
-      - exact_worth(quarter, rates, deal.course.starting(), scale)
+      == exact_worth(quarter, rates, deal.course.after(), scale)
+        - exact_worth(quarter, rates, deal.course.starting(), scale) by {
+    cases deal.course
+  }
+
+  // A deal that's missing or lost is worth nothing, which is where some steps begin or end.
+  prove exact_worth(quarter, rates, none, scale) == 0
+  prove every terms: Terms {
+    terms.stage is not :lost or exact_worth(quarter, rates, terms, scale) == 0
+  }
 }
 
 proof fn adds_up_by_stage(quarter: Quarter, rates: Rates, deals: [Terms?], scale: Int) {
@@ -156,6 +164,12 @@ pub proof fn rounding_is_small(
 
   spec first = win_rates.rates_of(evidence.before, team_id, evidence.minimum)
   spec second = win_rates.rates_of(evidence.after, team_id, evidence.minimum)
+  spec changes = explain(quarter, team_id, deals, evidence).changes
+  prove changes.sum(change => change.amount).units
+      == Reason.all.sum(reason => total_effect(quarter, first, deals, reason)) by {
+    adds_up_by_reason(changes)
+  }
+
   totals_add_up(quarter, first, deals)
   prove totals.rounding.units == left_over(quarter, first, second, deals)
   little_is_left(quarter, first, second, deals, product(first) * product(second))
@@ -383,4 +397,19 @@ spec fn net_effect(quarter: Quarter, rates: Rates, deal: Movement) -> Int {
 proof fn totals_add_up(quarter: Quarter, rates: Rates, deals: [Movement]) {
   claim Reason.all.sum(reason => total_effect(quarter, rates, deals, reason))
     == deals.sum(deal => net_effect(quarter, rates, deal))
+}
+
+proof fn adds_up_by_reason(changes: [Change]) {
+  claim changes.sum(change => change.amount).units
+    == Reason.all.sum(reason => listed_under(changes, reason).units)
+
+  if changes.last() is some(last) {
+    spec rest = changes[..changes.size - 1]
+    adds_up_by_reason(rest)
+    prove every reason: Reason {
+      listed_under(changes, reason).units
+        == listed_under(rest, reason).units
+          + if last.reason == reason { last.amount.units } else { 0 }
+    }
+  }
 }
