@@ -171,6 +171,8 @@ pub proof fn rounding_is_small(
   }
 
   totals_add_up(quarter, first, deals)
+
+  // This takes the report's figure over to the exact ones, which the other lemmas are about.
   prove totals.rounding.units == left_over(quarter, first, second, deals)
   little_is_left(quarter, first, second, deals, product(first) * product(second))
 }
