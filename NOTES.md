@@ -63,6 +63,7 @@
 - A deal counts toward the win rates of the team that it finished in, even at the stages that it was at in another.
 - A handover among the teams that a changes report covers isn't listed. The forecast changes report explains each team by itself, so it lists both sides of one between teams, each at its own team's first-day rates.
 - A deal that was in one team on the first day, and is in another on the second, is taken to have been handed over before anything else happened to it. The old team lists it as `handed_out` and the new one as `handed_in`, as it stood on the first day, and all its other changes are the new team's. If it was lost on the first day, there's nothing to hand over, and the new team lists it as revived.
+- A deal that's added and handed over between the two days is only listed by the team that has it on the second, as a new deal.
 - The old team's lines have no `after`, and show the first day's name, since the rest is now another team's business. If the deal was won on the first day, its changes report also lists that win as undone.
 - `totals` only has `handed_in` or `handed_out` when that isn't 0.00.
 - A forecast line's `owner_id` is the deal's owner on the second day. Its `team_id` is the team whose forecast it explains.

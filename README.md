@@ -1,6 +1,6 @@
 # Sales Pipeline Changes
 
-An HTTP service on Postgres that explains how a quarter's expected sales changed between two dates. Salespeople update their deals, and every change is kept. Reports sort the difference between any two days into deals added, won, lost, resized, postponed or pulled forward. The service also learns win rates by stage, sets its own forecast beside each manager's, and explains why that forecast changed. NOTES.md has the choices that were made where SPEC.md is silent.
+An HTTP service on Postgres that explains how a quarter's expected sales changed between two dates. Salespeople update their deals, which can be handed to a colleague, and every change is kept. Reports sort the difference between any two days into deals added, won, lost, resized, postponed or pulled forward. The service also learns win rates by stage, sets its own forecast beside each manager's, and explains why that forecast changed. NOTES.md has the choices that were made where SPEC.md is silent.
 
 ## Running it
 Postgres 14 or later has to be installed.
@@ -31,6 +31,8 @@ Once it's listening, this enters two deals' history as the director, and asks wh
 
 The pipeline goes from 8000.00 to 0.00: Acme was resized (-500.00) and won (-4500.00), and Bolt was postponed (-3000.00).
 
+**To upgrade from a build without handovers,** stop its copies first, since they can't save a deal once the tables have changed. The new build then gives each saved version its deal's owner, which takes about 15 seconds with 800,000 versions. The old build can't be started again after that.
+
 ## Routes
 Send a token as `Authorization: Bearer …`. A salesperson reaches their own deals, a manager their team's, and a director all of them. Amounts are JSON numbers with up to two decimal places. A write that's repeated with the same `Idempotency-Key` header is done once, apart from issuing a token. A list has `items`, up to `limit` (100) of them, and a `next` to pass as `after`. Fields in brackets are optional.
 
@@ -41,8 +43,8 @@ Send a token as `Authorization: Bearer …`. A salesperson reaches their own dea
 | `POST`, `DELETE /accounts/:id/token` | director | | Replaces or revokes the account's token, unless that's `ADMIN_TOKEN` |
 | `GET /teams`, `/accounts`, `/deals`, `/deals/:id` | all | | Shows those within reach |
 | `POST /deals` | all | `name`, `stage`, `amount`, `close_on`, [`owner_id`, `effective_on`] | Adds a deal |
-| `PATCH /deals/:id` | all | [`name`, `stage`, `amount`, `close_on`, `effective_on`] | Saves a new version |
-| `GET /deals/:id/history` | all | | Lists every version, with who saved it and when |
+| `PATCH /deals/:id` | all | [`name`, `stage`, `amount`, `close_on`, `owner_id`, `effective_on`] | Saves a new version. Another `owner_id` hands an open deal over |
+| `GET /deals/:id/history` | all | | Lists every version, with its owner, and who saved it and when |
 | `GET /quarters/:quarter/changes` | manager, director | `?from`, [`to`, `team_id`] | Explains the change in the pipeline |
 | `GET /win-rates` | manager, director | [`?as_of`, `team_id`] | Gives the company's and each team's rates |
 | `POST /quarters/:quarter/forecast` | manager | `amount` | Submits the sales that they expect of their team, including what's already won |
@@ -54,39 +56,44 @@ The stages are `prospecting`, `qualified`, `proposal`, `negotiation`, `won` and 
 
 **The changes report** has `starting_pipeline`, `ending_pipeline`, net `totals` for the six reasons, and the `changes` themselves, with the largest fall first. Each shows the deal `before` and `after`. `starting_sales` and `ending_sales` are what the quarter had won by each day.
 
+**A deal that changed teams** is `handed_out` of one team's figures and `handed_in` to the other's, in both changes reports. `totals` only has those two reasons when they aren't 0.00, and the old team's lines have no `after`. A handover within a team isn't listed. NOTES.md has the details.
+
 **A win rate** is the share that were won, of the finished deals that were ever at a stage. Its `basis` says whether it's the team's or the company's. **The forecast** is what's been won, plus each stage's open deals times its rate. A manager's `gap` is how far their figure is above it.
 
 **The forecast changes report** has `starting_forecast`, `ending_forecast` and `totals`, for everyone that it covers and for each of its `teams`. An amount is positive if it raised the forecast, and NOTES.md says how each is worked out.
-- `changes` has what the deals did, at the first day's win rates: `added`, `won`, `lost`, `resized`, `postponed`, `pulled_forward`, `advanced` or `moved_back`. Each has the same fields as in the changes report, plus `team_id` and `owner_id`. The largest comes first, ignoring sign, and only `limit` are shown, which is 100 by default and from 1 to 10,000.
+- `changes` has what the deals did, at the first day's win rates: `added`, `won`, `lost`, `resized`, `postponed`, `pulled_forward`, `advanced` or `moved_back`. Each has the same fields as in the changes report, plus `team_id` and the second day's `owner_id`. The largest comes first, ignoring sign, and only `limit` are shown, which is 100 by default and from 1 to 10,000.
 - `others` has the `count` and `amount` of the changes that were cut off. The totals include them.
 - `rate_changes` has what the win rates did, for each team and stage: the second day's `pipeline`, the `amount`, and the rate `before` and `after`, or null. Their total is `win_rates`.
 - `rounding`, in the totals, is what's left over because each line is rounded to the cent.
 
 ## What's proved, and what's tested
 **Proved,** of the calculations, for any deals that they're given:
-- In the changes report, the starting pipeline plus the listed changes equals the ending pipeline to the cent, and so does the starting pipeline plus the six totals. The `won` total is exactly the rise in the quarter's sales, negated.
+- In the changes report, the starting pipeline plus the listed changes equals the ending pipeline to the cent, and so does the starting pipeline plus the totals. The `won` total is exactly the rise in the quarter's sales, negated.
 - A deal is listed there under a reason exactly when that happened to it and doesn't come to 0.00, and then once, at the amount that NOTES.md gives, with its own id, name, `before` and `after`. Each total is that of its reason, and the largest fall comes first.
-- So an open deal that's lost, or postponed out of the quarter, leaves at its old amount whatever else changed, and one that's added and finished between the two days is listed both ways. What's postponed or pulled out of one quarter enters the other at the same amount.
+- So an open deal that stays in the report's teams and is lost, or postponed out of the quarter, leaves at its old amount whatever else changed, and one that's added and finished between the two days is listed both ways. What's postponed or pulled out of one quarter enters the other at the same amount.
+- When a deal changes teams, what's handed out of one pipeline is handed in to the other at the same amount. Under every other reason the two teams' figures for it add up to the company's, and the old team never shows it as lost.
+- What the changes reports take from a deal for its old team is the same whatever its name, stage, amount and closing date are on the second day.
 - Win rates count only won and lost deals. A team's own are used exactly when it has enough, and otherwise the company's. The `rate` that's shown is that fraction to four places.
 - A team's forecast is its own won deals, plus its own open deals at each stage times that stage's rate, rounded to the cent. Its `won`, `pipeline` and `unrated` are its own too, and other teams' amounts make no difference to any of it.
 - A team's forecast is at least its `won`, and at most that plus its `pipeline`. So is the total of several teams'.
 - The managers' forecasts that are shown with a team are just that team's, and each `gap` is from that team's forecast.
 - In the forecast changes report, the starting forecast plus `changes`, `others`, `rate_changes` and `rounding` equals the ending forecast to the cent. So does the starting forecast plus the totals, for each team and for all of them. A team's two forecasts are what the forecast report works out from the same deals.
-- Those sums would hold with a line missing, since `rounding` takes what's left. So it's also proved that, before anything is rounded, the lines explain the whole difference, and that a team's `rounding` is at most 6 cents, plus 1.5 for each of its deals that changed.
-- Before `limit` is applied, a team's deal has a line for a reason exactly when NOTES.md gives it one, at that amount, with its own id, team, owner and name. So does each stage's change in rate. Each of a team's totals is that of its lines. A `won` line is never a fall, and a deal that ends up lost has no line but `lost`, which is never a rise.
+- Those sums would hold with a line missing, since `rounding` takes what's left. So it's also proved that, before anything is rounded, the lines explain the whole difference, and that a team's `rounding` is at most 6 cents, plus 1.5 for each of its deals that changed or left, and 0.5 for each that joined.
+- Before `limit` is applied, a team's deal has a line for a reason exactly when NOTES.md gives it one, at that amount, with its own id, team, owner and name. So does each stage's change in rate. Each of a team's totals is that of its lines. A `won` line is never a fall, and a `lost` line is never a rise. A deal that ends up lost in a team has no other line there, apart from `handed_in`. Only a deal that joined the team is `handed_in`, and one that left has no line but `handed_out`.
 - The changes that are shown are the largest, in the order that NOTES.md gives, and `others` has the count and sum of the rest. Each team's figures come from its own deals and the counts behind the win rates, and no line is of a team that the report doesn't cover.
 - An update takes the stage, amount and closing date that it sends, and leaves the others alone, except that a deal which is newly won with no date closes that day.
 
 **Where the proofs stop.** They start from the rows that the SQL returns, and end at the values that are written as JSON. They don't cover the SQL, the JSON, or a handler's passing the right caller, days and quarter. A deal is only listed once if the SQL returns it once, and a quarter's first and last days are taken as given. A total that's too large to hold, which takes over nine million of the largest deals, fails the request.
 
-**Checked on every write,** by the database: no version of a deal is changed or deleted, and versions are in order of date.
+**Checked on every write,** by the database: no version of a deal is changed or deleted, and versions are in order of date. Each version has one owner, who's in its team, and a deal's owner is that of its last version. The version after a won or lost one has the same owner.
 
 **Only tested:**
-- Finding each deal's state on a day, and counting deals for the win rates. On generated histories, src/main.tests compares each line and total of both changes reports, each win rate, each of the service's forecast figures and each deal's history with a plain model, which also says when a sale's closing date is refused as too late. It also checks that the forecast changes report starts and ends at what the forecast report gave, that its totals are the sums of the teams', and that its rate changes are in order of team. Finding each manager's latest forecast is tested by example.
+- Finding each deal's state and team on a day, whether it joined or left a report's teams, and counting deals for the win rates. On generated histories, which include handovers, src/main.tests compares each line and total of both changes reports, each win rate, each of the service's forecast figures and each deal's history with a plain model, which also says when a sale's closing date is refused as too late. It also checks that the forecast changes report starts and ends at what the forecast report gave, that its totals are the sums of the teams', and that its rate changes are in order of team. Finding each manager's latest forecast is tested by example.
 - Who can reach what. src/access.tests tries each route across two teams, and across two salespeople in one team.
+- Who may hand a deal to whom, that a refused handover changes nothing, and that reports about earlier days stay the same. src/handovers.tests also has handovers that race with each other and with a win, and src/database.tests opens the data of a build without handovers.
 - That a token stops working once it's replaced or revoked, on generated runs of those steps, and that each route then refuses a request that was already waiting.
-- That nothing leaks. One team's replies, including refusals, are compared byte for byte when another team's amounts, deal names, open stages and submitted forecasts differ, and so are a salesperson's when a colleague's deal differs. Two things do show: the company's counts of won and finished deals, to a manager, and how many deals have been added, in a new deal's id. How long a reply takes isn't compared.
+- That nothing leaks. One team's replies, including refusals, are compared byte for byte when another team's amounts, deal names, open stages and submitted forecasts differ, or when a deal that it handed over is changed in different ways. So are a salesperson's when a colleague's deal differs. Three things do show: the company's counts of won and finished deals, to a manager; who owns a deal that left their team, in its `handed_out` forecast line; and how many deals have been added, in a new deal's id. How long a reply takes isn't compared.
 - That every change is kept when people save at once, when the server or its connection to the database fails, and when a request is retried.
 - That deals can be saved and shown while 200 reports are stalled, and that one manager's reports don't hold up another's. It's proved that the four reports' queries of the deals only run during a turn, but not that the turns leave enough connections free. Keep `SQL_POOL` at its default of 16, or above.
 
-test/large_company.py runs the built server with 50,000 deals that all changed in one quarter, where most reports take about a second. With 400,000 they take up to ten. The changes aren't paged, so that reply is then 300 MB, and four at once take about 3 GB of memory. The forecast changes report counts the win rates of two days, so it takes about 3 seconds with 50,000 deals and 25 with 400,000, whatever its `limit`. A report's time grows with the number of deals, and it's stopped at 30 seconds.
+test/large_company.py runs the built server with 50,000 deals that all changed in one quarter, where most reports take about a second. With 400,000 they take up to ten. The changes aren't paged, so that reply is then 300 MB, and four at once take about 3 GB of memory. The forecast changes report counts the win rates of two days, so it takes about 3 seconds with 50,000 deals and 25 with 400,000, whatever its `limit`. test/large_handover.py runs both changes reports on deals that all changed teams. They take about as long, but with 400,000 the forecast changes report needs about 1.2 GB. A report's time grows with the number of deals, and it's stopped at 30 seconds.
