@@ -67,23 +67,39 @@ The stages are `prospecting`, `qualified`, `proposal`, `negotiation`, `won` and 
 - `rounding`, in the totals, is what's left over because each line is rounded to the cent.
 
 ## What's proved, and what's tested
-**Proved,** of the calculations, for any deals that they're given:
-- In the changes report, the starting pipeline plus the listed changes equals the ending pipeline to the cent, and so does the starting pipeline plus the totals. The `won` total is exactly the rise in the quarter's sales, negated.
-- A deal is listed there under a reason exactly when that happened to it and doesn't come to 0.00, and then once, at the amount that NOTES.md gives, with its own id, name, `before` and `after`. Each total is that of its reason, and the largest fall comes first.
-- So an open deal that stays in the report's teams and is lost, or postponed out of the quarter, leaves at its old amount whatever else changed, and one that's added and finished between the two days is listed both ways. What's postponed or pulled out of one quarter enters the other at the same amount.
-- When a deal changes teams, what's handed out of one pipeline is handed in to the other at the same amount. Under every other reason the two teams' figures for it add up to the company's, and the old team never shows it as lost.
-- What the changes reports take from a deal for its old team is the same whatever its name, stage, amount and closing date are on the second day.
+The proofs are of the calculations, and hold for any deals that they're given.
+
+**Proved of the changes report,** which explains the pipeline:
+- The starting pipeline plus the listed changes equals the ending pipeline to the cent, and so does the starting pipeline plus the totals. The `won` total lowers the pipeline by exactly what the quarter's sales rose.
+- A deal is listed once for each reason that happened to it, unless that comes to 0.00, and for no other. Each line has the amount that NOTES.md gives, and the deal's own id, name, `before` and `after`. Each total is the sum of its reason's lines, and the largest fall comes first.
+- An open deal that's lost, or postponed out of the quarter, leaves at its old amount whatever else changed, unless it also left the report's teams. One that's added and finished between the two days is listed both ways.
+- What's postponed or pulled out of one quarter enters the other at the same amount.
+- When a deal changes teams, it's handed out of one pipeline and in to the other at the same amount. Under every other reason, the two teams' figures for it add up to the company's, and the old team never shows it as lost. The amounts needn't match in the forecast changes report, where each team uses its own win rates.
+
+**Proved of the win rates and the forecast:**
 - Win rates count only won and lost deals. A team's own are used exactly when it has enough, and otherwise the company's. The `rate` that's shown is that fraction to four places.
 - A team's forecast is its own won deals, plus its own open deals at each stage times that stage's rate, rounded to the cent. Its `won`, `pipeline` and `unrated` are its own too, and other teams' amounts make no difference to any of it.
 - A team's forecast is at least its `won`, and at most that plus its `pipeline`. So is the total of several teams'.
 - The managers' forecasts that are shown with a team are just that team's, and each `gap` is from that team's forecast.
-- In the forecast changes report, the starting forecast plus `changes`, `others`, `rate_changes` and `rounding` equals the ending forecast to the cent. So does the starting forecast plus the totals, for each team and for all of them. A team's two forecasts are what the forecast report works out from the same deals.
-- Those sums would hold with a line missing, since `rounding` takes what's left. So it's also proved that, before anything is rounded, the lines explain the whole difference, and that a team's `rounding` is at most 6 cents, plus 1.5 for each of its deals that changed or left, and 0.5 for each that joined.
-- Before `limit` is applied, a team's deal has a line for a reason exactly when NOTES.md gives it one, at that amount, with its own id, team, owner and name. So does each stage's change in rate. Each of a team's totals is that of its lines. A `won` line is never a fall, and a `lost` line is never a rise. A deal that ends up lost in a team has no other line there, apart from `handed_in`. Only a deal that joined the team is `handed_in`, and one that left has no line but `handed_out`.
-- The changes that are shown are the largest, in the order that NOTES.md gives, and `others` has the count and sum of the rest. Each team's figures come from its own deals and the counts behind the win rates, and no line is of a team that the report doesn't cover.
+
+**Proved of the forecast changes report:**
+- The starting forecast plus `changes`, `others`, `rate_changes` and `rounding` equals the ending forecast to the cent. So does the starting forecast plus the totals, for each team and for all of them. A team's two forecasts are what the forecast report works out from the same deals.
+- `rounding` hides no real change: before anything is rounded, the lines explain the whole difference. A team's `rounding` is at most 6 cents, plus 1.5 cents for each of its deals that changed or left, and 0.5 for each that joined.
+- Within a team, each deal has exactly the lines and amounts that NOTES.md gives it, with its own id, team, owner and name. Each stage's change in rate is as NOTES.md gives it too. Each of the team's totals is the sum of its lines.
+- A `won` line is never a fall, and a `lost` line is never a rise. A deal that ends up lost has no other line in its team, apart from `handed_in`. Only a deal that joined the team is `handed_in`, and one that left has no line but `handed_out`.
+- When the lines are cut off, the largest are kept, in the order that NOTES.md gives, and `others` has the count and sum of the rest.
+- Each team's figures come from its own deals and the counts behind the win rates. No line is of a team that the report doesn't cover.
+
+**Also proved:**
+- In both changes reports, a team's lines for a deal that left it don't depend on the deal's new name, stage, amount or closing date. Its win or loss can still move the company's win rates, and so that team's forecast.
 - An update takes the stage, amount and closing date that it sends, and leaves the others alone, except that a deal which is newly won with no date closes that day.
 
-**Where the proofs stop.** They start from the rows that the SQL returns, and end at the values that are written as JSON. They don't cover the SQL, the JSON, or a handler's passing the right caller, days and quarter. A deal is only listed once if the SQL returns it once, and a quarter's first and last days are taken as given. A total that's too large to hold, which takes over nine million of the largest deals, fails the request.
+**Where the proofs stop.** They don't cover:
+- The SQL, the JSON, or a handler's passing on the right caller, days, quarter and other values. A quarter's first and last days are taken as given.
+- Sorting the deals into teams for the two changes reports. If a deal were left out, given twice or put in the wrong team, the report would be wrong and still add up.
+- Putting the teams together in the forecast changes report. It's proved that the result adds up, but only tested that it shows the teams' lines unchanged, cuts them off at `limit`, and has the sum of the teams' totals under each reason.
+
+A total that's too large to hold, which takes over nine million of the largest deals, fails the request.
 
 **Checked on every write,** by the database: no version of a deal is changed or deleted, and versions are in order of date. Each version has one owner, who's in its team, and a deal's owner is that of its last version. The version after a won or lost one has the same owner.
 
