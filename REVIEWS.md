@@ -18,3 +18,23 @@ README.md or NOTES.md allows each of these, but they could hurt someone.
 3. **The old team's manager can follow a deal through later handovers.** That deal went on to a third team on the 12th. East's forecast changes report names West's salesperson with `to=2026-11-09`, and the third team's with `to=2026-11-13`. So trying each day shows who has had it, and when. This is the second open question in NOTES.md.
 4. **A deal can be handed to someone who has left.** Naming an account whose token was revoked gets 200, and `GET /accounts` doesn't show who has left. No salesperson can then see the deal. The ticket allows it, since a deal can be added for that person too. Should it be refused?
 5. **In a very large company, even a small team's forecast changes report is slow.** With those 300,000 deals, it took 16 seconds for a team that has none. When one director asked for four at once, one got 504 after 30 seconds. Is the service meant for that many deals?
+
+## 2027-01-07, at c0c699f, a second look at the same code
+**No bug was found.**
+
+### What was tried
+All of it was on the built server, with Postgres, and in places that the review above left out.
+- 18 days across a year's end, on a database clock that the test set to each day's first and last instant, with the database's time zone 14 hours off UTC. There were 2,160 random writes through two copies of the server, and none was backdated. Each day's forecasts, managers' figures and gaps agreed with a separate model. 576 reports gave the same bytes at the end as on their own day, and again after `pg_dump` and `pg_restore`.
+- Managers' forecasts with the largest and oddest amounts and quarters, bad settings, README.md's example, an `Idempotency-Key` used for another request or by another person, and 16 callers who raced to add one team or to replace one token.
+- 3,000 writes, retried on either of two copies while their database connections were cut several times a second. Each was saved exactly once.
+- Up to 2,000 reports at once on 50,000 deals, from callers who never read the reply. Every deal was still saved and shown, within a quarter of a second.
+- An import of 24,000 deals through the routes, by 16 callers, with reports as it grew. Also 5,000 deals with a year of daily versions, one deal with 100,000, a new team that the database had no statistics for, and paging through 162,000 deals. No request failed, and the slowest report took 7 seconds.
+
+### For the owner to decide
+README.md or NOTES.md allows each of these, but they could hurt someone. The five above are still open.
+1. **One salesperson can move another team's forecast with deals worth nothing.** West had 1,000,000 at proposal, at the company's rate of 1 of 2. An East salesperson added eight deals of 0.00 at proposal and won them, and West's forecast went from 500,000.00 to 900,000.00. Neither changes report lists those deals, so the director sees only a rate change of 400,000.00. Should a deal of 0.00 count toward a rate?
+2. **The company's rate may rest on a single deal.** West had 1,000,000 at prospecting, unrated. East then won one deal of 100 that had been at prospecting, and all of the 1,000,000 entered West's forecast. Should the company need a minimum too?
+3. **A mistyped stage counts toward the win rates for good.** A deal was entered at negotiation, corrected to prospecting at once, and then lost. Negotiation's rate went from 1 of 1 to 1 of 2, which halved the forecast for another deal of 100,000. Should a stage count only if the deal was still at it when a day ended?
+4. **Undoing a slip can move a sale to another quarter.** A deal of 10,000 was won on 2026-11-05. On 2027-01-07 its owner sent `{"stage":"lost"}`, and then `{"stage":"won"}` to put it back. The sale left 2026-Q4 for 2027-Q1, and the changes report calls it postponed. Sending the old `close_on` avoids that. Should a win that's restored on the same day keep its date?
+5. **A manager who has left still has a forecast.** After their token was revoked, their last figure and its `gap` stayed beside their colleague's, with nothing to tell them apart but the ids and dates. No one can withdraw it. Should it be dropped from that day on?
+6. **The changes report can need more memory than README.md suggests.** Replies that aren't read pile up beyond the four turns: with 50,000 deals, one manager's 60 requests took the server to 1.4 GB, and 50 managers' 2,000 took it to 3.4 GB. And with 400,000 changed deals whose names are 200 Japanese characters, the whole company's report gets 507, though one team's works. Should it have a `limit`, as the forecast changes report does?
