@@ -4,7 +4,7 @@ import json
 import keys { FakeKeys }
 import sql
 import server/db { Schema }
-import server/scenarios { TestClient, as_user }
+import server/scenarios { Reply, TestClient, as_user }
 import server/test_db
 import ./access { Role }
 import ./database
@@ -55,6 +55,31 @@ pub fn new_deal(owner: Person, stage: Stage, amount: Money, close_on: Str) -> In
     .put("amount", amount)
     .put("close_on", close_on)
   owner.client.post("/deals", body.finish()).int_at("id")
+}
+
+// The director enters a deal with effect from `day`. Returns its path.
+pub fn enter_on(
+  day: Str,
+  owner: Person,
+  stage: Stage,
+  amount: Money = 10_000,
+  close_on: Str = "2026-12-15",
+) -> Text {
+  body = json.object()
+    .put("name", "Acme")
+    .put("owner_id", owner.id)
+    .put("stage", stage)
+    .put("amount", amount)
+    .put("close_on", close_on)
+    .put("effective_on", day)
+  "/deals/{admin().post("/deals", body.finish()).int_at("id")}"
+}
+
+// The director changes a deal with effect from `day`. `fields` are the request's other members.
+pub fn change_on(day: Str, path: Str, fields: Str) -> Reply {
+  reply = admin().patch(path, "\{{fields},\"effective_on\":\"{day}\"}")
+  expect reply.status() == 200
+  reply
 }
 
 // Time passes quickest while the server is off.
