@@ -1,7 +1,9 @@
 // Putting a deal's stage right after a slip, through the server.
 import keys
+import random
 import server/scenarios
 import ./scenes { add_team, admin, change_on, enter_on, with_server }
+import ./terms
 
 with scenarios
 with keys.Keys, keys.KeyChecks = scenes.test_keys()
@@ -57,5 +59,95 @@ test "a deal that's entered as won keeps its date when it's reopened and won tha
     for stage in [`"stage":"proposal"`, `"stage":"won"`] {
       expect change_on("2026-11-05", deal, stage).text_at("close_on") == "2026-11-03"
     }
+  })
+}
+
+// With only three, a deal often goes into and out of won.
+type Mark = proposal | won | lost
+
+// An update always sends the name, so that each one saves a version.
+data Step { is_next_day: Bool, mark: Mark?, sends_date: Bool }
+type Steps = List<Step> where it.size <= 16
+type Detour = List<Mark> where it.size <= 5
+
+data Saved { day: Text, mark: Mark, close_on: Text }
+
+fn Saved.is_won(self) -> Bool { @mark is :won }
+
+// The closing date after an update that sends none.
+fn expected_date(log: [Saved], day: Str, mark: Mark) -> Text {
+  present = log[log.size - 1]
+  if present.is_won() == (mark is :won) { return present.close_on }
+  for at in reverse 1..log.size {
+    is_move = log[at].is_won() != log[at - 1].is_won()
+    if is_move and log[at].day == day { return log[at - 1].close_on }
+  }
+
+  if mark is :won { day } else { present.close_on }
+}
+
+fn stage_field(mark: Mark) -> Text { "\"stage\":\"{mark.name}\"" }
+
+// Each date that's sent is a new one. Returns the deal's path, and what each step should have
+// saved.
+fn play(first: Mark, steps: [Step]) -> (Text, List<Saved>) {
+  stage = terms.Stage.from_name(first.name) else panic("a mark is a stage")
+  deal = enter_on("2026-11-10", add_team("East").seller, stage, close_on: "2026-09-30")
+  var log: List<Saved> = [Saved { day: "2026-11-10", mark: first, close_on: "2026-09-30" }]
+  for at, step in steps {
+    day = "2026-11-{10 + steps[..=at].count(past => past.is_next_day)}"
+    mark = step.mark else log[at].mark
+    var fields = "\"name\":\"step {at}\"", close_on = expected_date(log, day, mark)
+    if step.mark is some(sent) { fields += ",{stage_field(sent)}" }
+    if step.sends_date {
+      close_on = if mark is :won { "2026-10-{10 + at}" } else { "2027-05-{10 + at}" }
+      fields += ",\"close_on\":\"{close_on}\""
+    }
+
+    _ = change_on(day, deal, fields)
+    log.push(Saved { day, mark, close_on })
+  }
+
+  (deal, log)
+}
+
+fn check_dates(first: Mark, steps: [Step]) {
+  with_server(() => {
+    (deal, log) = play(first, steps)
+    kept = admin().get("{deal}/history")
+    expect List.filled_by(kept.int_at("items.size"), at => kept.text_at("items.{at}.close_on"))
+      == log.map(saved => saved.close_on)
+  })
+}
+
+test "closing dates agree with a plain list of what was saved" (first: Mark, steps: Steps) {
+  check_dates(first, steps)
+}
+
+// Generated lists tend to be short, and seldom stay on one day.
+test "closing dates agree with the list after a few busy days" {
+  var rng = random.new(each(0..8))
+  steps = List.filled_by(16, _ => Step {
+    is_next_day: rng.below(4) == 0,
+    mark: Mark.all.get(rng.below(4)),
+    sends_date: rng.below(5) == 0,
+  })
+
+  check_dates(each(Mark.all), steps)
+}
+
+test "stages that are tried and taken back within a day leave any deal's date alone" (
+  first: Mark,
+  steps: Steps,
+  detour: Detour,
+  is_later: Bool,
+) {
+  with_server(() => {
+    (deal, log) = play(first, steps)
+    last = log[log.size - 1]
+    day = if is_later { "2027-01-07" } else { last.day }
+    before = admin().get(deal).text_at("close_on")
+    for mark in detour { _ = change_on(day, deal, stage_field(mark)) }
+    expect change_on(day, deal, stage_field(last.mark)).text_at("close_on") == before
   })
 }

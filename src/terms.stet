@@ -53,3 +53,9 @@ pub fn Terms.updated(self, update: Update, day: Date) -> Terms {
   close_on = update.close_on else if is_newly_won { day } else { @close_on }
   Terms { stage, amount: update.amount else @amount, close_on }
 }
+
+// Marking a deal with the wrong stage does no harm, if it's put back the same day.
+pub proof fn a_slip_can_be_undone(terms: Terms, slip: Stage, day: Date) {
+  spec slipped = terms.updated(Update { stage: slip, amount: none, close_on: none }, day)
+  claim slipped.updated(Update { stage: terms.stage, amount: none, close_on: none }, day) == terms
+}
