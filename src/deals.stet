@@ -119,7 +119,13 @@ fn update_deal(caller: Employee, edit tx: Tx, id: Int, patch: DealPatch) -> Deal
   if is_handover { hand_over(caller, edit tx, deal, team_id, owner_id) }
   name = patch.name else deal.name
   update = Update { stage: patch.stage, amount: patch.amount, close_on: patch.close_on }
-  terms = deal.terms.updated(update, effective_on)
+  last_move = if deal.terms.is_moved_by(update) {
+    history.last_move(edit tx, access.deals_of(caller), deal)
+  } else {
+    none
+  }
+
+  terms = deal.terms.updated(update, effective_on, last_move)
   if terms.close_on > deal.terms.close_on
       and history.won_on(edit tx, access.deals_of(caller), id) is some(won_on) {
     check_closed_by(terms, won_on)

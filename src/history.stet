@@ -9,7 +9,7 @@ import ./access { DealRows, Leader }
 import ./forecast { Holding }
 import ./movement { Span }
 import ./quarter { Quarter }
-import ./terms { Terms }
+import ./terms { Move, Terms }
 import ./win_rates { Cohort }
 
 // The database's clock is the one that every copy of the server shares.
@@ -57,6 +57,18 @@ pub fn won_on(edit tx: Tx, deals: DealRows, id: Int) -> Date? {
     select effective_on from {versions}
     where version > (select coalesce(max(version), 0) from {versions} where stage <> 'won')
     order by version limit 1
+    """)
+}
+
+// The last time that a deal went into or out of `won`, if it ever has.
+pub fn last_move(edit tx: Tx, deals: DealRows, deal: Deal) -> Move? {
+  versions = access.versions_of(deals).where("deal_id = {deal.id}")
+  tx.one<Move>("""
+    select effective_on as day, earlier.close_on as close_on_before
+    from (
+      select version, close_on from {versions}
+      where (stage = 'won') <> {deal.terms.stage is :won} order by version desc limit 1) earlier
+    join {versions} on deal_version.version = earlier.version + 1
     """)
 }
 

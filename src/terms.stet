@@ -34,28 +34,49 @@ pub Terms is Row
 // A field that's none stays as it is.
 pub data Update { stage: Stage?, amount: Amount?, close_on: Date? }
 
+// An update that took a deal into or out of `won`. Being entered as won isn't one.
+pub data Move is Row { day: Date, close_on_before: Date }
+
+pub fn Terms.is_moved_by(self, update: Update) -> Bool {
+  update.stage is some(stage) and (stage is :won) != (@stage is :won)
+}
+
 // A deal that's won closes that day, unless the update says when. Otherwise the sale would count
-// toward the quarter that it had been expected in, and not the one that it was made in.
-pub fn Terms.updated(self, update: Update, day: Date) -> Terms {
+// toward the quarter that it had been expected in, and not the one that it was made in. But a second
+// move in one day takes back the first, so it puts back the date that the deal had.
+pub fn Terms.updated(self, update: Update, day: Date, last_move: Move?) -> Terms {
   // What's sent is taken, and what isn't is left alone, so that it can't undo someone's change.
   claim result.stage == (update.stage else @stage)
   claim result.amount == (update.amount else @amount)
   claim if update.close_on is some(sent) {
     result.close_on == sent
-  } else if update.stage == :won and @stage != :won {
-    result.close_on == day
-  } else {
+  } else if (result.stage == :won) == (@stage == :won) {
     result.close_on == @close_on
+  } else if last_move is some(move) and move.day == day {
+    result.close_on == move.close_on_before
+  } else {
+    result.close_on == if result.stage == :won { day } else { @close_on }
   }
 
   stage = update.stage else @stage
-  is_newly_won = stage is :won and @stage is not :won
-  close_on = update.close_on else if is_newly_won { day } else { @close_on }
+  close_on = update.close_on else if not @is_moved_by(update) {
+    @close_on
+  } else if last_move is some(move) and move.day == day {
+    move.close_on_before
+  } else if stage is :won {
+    day
+  } else {
+    @close_on
+  }
+
   Terms { stage, amount: update.amount else @amount, close_on }
 }
 
 // Marking a deal with the wrong stage does no harm, if it's put back the same day.
-pub proof fn a_slip_can_be_undone(terms: Terms, slip: Stage, day: Date) {
-  spec slipped = terms.updated(Update { stage: slip, amount: none, close_on: none }, day)
-  claim slipped.updated(Update { stage: terms.stage, amount: none, close_on: none }, day) == terms
+pub proof fn a_slip_can_be_undone(terms: Terms, last_move: Move?, slip: Stage, day: Date) {
+  spec slipped = terms.updated(Update { stage: slip, amount: none, close_on: none }, day, last_move)
+  spec has_moved = (slip == :won) != (terms.stage == :won)
+  spec move = if has_moved { some(Move { day, close_on_before: terms.close_on }) } else { last_move }
+  spec undo = Update { stage: terms.stage, amount: none, close_on: none }
+  claim slipped.updated(undo, day, move) == terms
 }
