@@ -3,7 +3,7 @@ import json
 import keys
 import tasks
 import server/scenarios { Reply, TestClient }
-import ./scenes { Person, add_person, add_team, admin, with_minimum }
+import ./scenes { Person, add_person, add_team, admin, change_on, with_minimum }
 
 with scenarios
 with keys.Keys, keys.KeyChecks = scenes.test_keys()
@@ -223,6 +223,36 @@ test "the database refuses to hand over a finished deal, or to forget a deal's o
     expect database_refuses(1, cast, [1]) and database_refuses(2, cast, [1])
     expect database_refuses(3, cast, [])
     expect not database_refuses(3, cast, [1])
+  })
+}
+
+// ## Deals that were once won
+
+test "only a director hands over a sale that's been reopened" {
+  with_cast(cast => {
+    Cast { a, b, c, .. } = cast
+    manager = cast.manager.client
+    _ = change_on("2026-11-05", deal, `"stage":"won"`)
+    expect hand(manager, b).status() == 409
+    reopened = manager.patch(deal, `{"stage":"proposal"}`)
+    expect reopened.int_at("version") == 3 and reopened.int_at("owner_id") == a.id
+
+    expect hand(manager, b).status() == 403
+    expect hand(manager, b, `"stage":"won","close_on":"2026-11-05"`).status() == 403
+    refusal = hand(manager, c)
+    expect refusal.status() == 400 and refusal.contains("owner_id")
+    expect hand(manager, a).status() == 200
+    expect a.client.get(deal).body == reopened.body and is_out_of_reach(b)
+
+    expect hand(admin(), b).status() == 200
+    expect hand(manager, a).status() == 403
+  })
+}
+
+test "a manager can hand over a loss that's been reopened, if it was never won" {
+  with_cast(cast => {
+    expect cast.a.client.patch(lost_deal, `{"stage":"proposal"}`).status() == 200
+    expect hand(cast.manager.client, cast.b, path: lost_deal).int_at("owner_id") == cast.b.id
   })
 }
 
