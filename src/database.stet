@@ -142,5 +142,21 @@ pub Migrations is db.Schema {
             and earlier.stage in ('won', 'lost') and earlier.owner_id <> new.owner_id)
         """,
     ),
+
+    // It goes by each handover, since a manager may have moved a sale before this rule was added.
+    db_rules.on_insert(
+      "only_a_director_moves_a_sale",
+      "deal_version",
+      """
+        not exists (
+          select 1 from deal_version earlier
+          where earlier.deal_id = new.deal_id and earlier.version = new.version - 1
+            and earlier.owner_id <> new.owner_id)
+        or not exists (
+          select 1 from deal_version sale
+          where sale.deal_id = new.deal_id and sale.version < new.version and sale.stage = 'won')
+        or exists (select 1 from account where account.id = new.changed_by and role = 'director')
+        """,
+    ),
   ]
 }

@@ -1,9 +1,12 @@
 // Handing a deal to another owner, through the server.
 import json
 import keys
+import random
 import tasks
 import server/scenarios { Reply, TestClient }
 import ./scenes { Person, add_person, add_team, admin, change_on, with_minimum }
+import ./access
+import ./terms
 
 with scenarios
 with keys.Keys, keys.KeyChecks = scenes.test_keys()
@@ -256,6 +259,93 @@ test "a manager can hand over a loss that's been reopened, if it was never won" 
   })
 }
 
+// Hands a deal to B in someone's name, without going through the server.
+fn database_refuses_from(changed_by: Int, deal_id: Int, cast: Cast) -> Bool {
+  scenes.is_refused("""
+    with moved as (update deal set owner_id = {cast.b.id} where id = {deal_id})
+    insert into deal_version
+    select deal_id, version + 1, effective_on, recorded_at, {changed_by}, name, stage, amount,
+      close_on, team_id, {cast.b.id}
+    from deal_version where deal_id = {deal_id} order by version desc limit 1
+    """)
+}
+
+test "the database refuses a handover of a former sale, unless a director made it" {
+  with_cast(cast => {
+    for path in [won_deal, lost_deal] {
+      expect cast.a.client.patch(path, `{"stage":"proposal"}`).status() == 200
+    }
+
+    for person in [cast.manager, cast.a] { expect database_refuses_from(person.id, 1, cast) }
+    expect not database_refuses_from(access.admin_id, 1, cast)
+    expect not database_refuses_from(cast.manager.id, 2, cast)
+  })
+}
+
+// With only three, a deal is often won and reopened.
+type Mark = proposal | won | lost
+
+// Each request names an owner, who's the present one unless it swaps A and B.
+data Request { is_by_director: Bool, mark: Mark, swaps_owner: Bool }
+type Requests = List<Request> where it.size <= 16
+
+// `marks` are the stages that the deal has been saved at.
+fn status_for(request: Request, marks: [Mark]) -> Int {
+  if not request.swaps_owner { return 200 }
+  if marks.last() != :proposal { return 409 }
+  if marks.has(:won) and not request.is_by_director { 403 } else { 200 }
+}
+
+fn check_credit(first: Mark, requests: [Request]) {
+  with_cast(cast => {
+    stage = terms.Stage.from_name(first.name) else panic("a mark is a stage")
+    path = "/deals/{scenes.new_deal(cast.a, stage, 100, "2026-11-05")}"
+    var marks: List<Mark> = [first], owner = cast.a, seller: Int? = none
+    for request in requests {
+      if marks.last() == :won { seller = owner.id }
+      other = if owner.id == cast.a.id { cast.b } else { cast.a }
+      named = if request.swaps_owner { other } else { copy owner }
+      client = if request.is_by_director { admin() } else { cast.manager.client }
+      before = admin().get(path).body
+      status = hand(client, named, "\"stage\":\"{request.mark.name}\"", path).status()
+      after = admin().get(path)
+
+      // Once someone has made the sale, it's theirs until a director says otherwise.
+      if seller is some(id) {
+        if request.is_by_director {
+          seller = after.int_at("owner_id")
+        } else {
+          expect after.int_at("owner_id") == id
+        }
+      }
+
+      expect status == status_for(request, marks)
+      if status == 200 {
+        marks.push(request.mark)
+        owner = named
+      } else {
+        expect after.body == before
+      }
+    }
+  })
+}
+
+test "whatever a manager sends, a sale stays with its owner" (first: Mark, requests: Requests) {
+  check_credit(first, requests)
+}
+
+// Generated lists tend to be short.
+test "a sale stays with its owner through a long run of requests" {
+  var rng = random.new(each(0..6))
+  requests = List.filled_by(16, _ => Request {
+    is_by_director: rng.below(4) == 0,
+    mark: [Mark.proposal, :proposal, :won, :lost][rng.below(4)],
+    swaps_owner: rng.below(2) == 0,
+  })
+
+  check_credit(each(Mark.all), requests)
+}
+
 // ## Between teams
 
 test "a deal that a director hands to another team leaves one's reports and joins the other's" {
@@ -315,6 +405,23 @@ test "when a deal is won and handed over at once, only the first of those happen
     } else {
       expect statuses == [404, 200] and owners(b.client) == [a.id, b.id]
     }
+  })
+}
+
+test "a sale that's reopened as a manager hands it over stays with its owner" {
+  set_time_limit(5m)
+  with_cast(cast => {
+    Cast { manager, a, b, .. } = cast
+    statuses = simulate(only: [], () => tasks.map_index(2, i => {
+      if i == 0 {
+        a.client.patch(won_deal, `{"stage":"proposal"}`).status()
+      } else {
+        hand(manager.client, b, path: won_deal).status()
+      }
+    }))
+
+    expect statuses == [200, 403] or statuses == [200, 409]
+    expect owners(a.client, won_deal) == [a.id, a.id, a.id]
   })
 }
 
