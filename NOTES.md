@@ -21,6 +21,7 @@
 14. A request that's refused changes nothing.
 15. A deal that's won or lost stays with its owner.
 16. A handover doesn't alter the reports about the days before it.
+17. Only a director can move a sale from one person to another.
 
 ## Other rules that a user would notice
 
@@ -60,6 +61,7 @@
 - The new owner may be anyone for whom the caller could add a deal, so only a director can hand one to another team. From that day it's the new owner's, and counts for their team.
 - A handover is saved as one version, with whatever else the request changes. Naming the present owner changes nothing.
 - Handing over a won or lost deal gets 409, even if the request would reopen it. It can be reopened first and then handed over, and an open deal can be handed over and finished at once.
+- Only a director may hand over a deal that has ever been saved as won, however briefly. A manager gets 403, after the 400 on `owner_id` and the 409 for a finished deal.
 - A deal counts toward the win rates of the team that it finished in, even at the stages that it was at in another.
 - A handover among the teams that a changes report covers isn't listed. The forecast changes report explains each team by itself, so it lists both sides of one between teams, each at its own team's first-day rates.
 - A deal that was in one team on the first day, and is in another on the second, is taken to have been handed over before anything else happened to it. The old team lists it as `handed_out` and the new one as `handed_in`, as it stood on the first day, and all its other changes are the new team's. If it was lost on the first day, there's nothing to hand over, and the new team lists it as revived.

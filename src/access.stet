@@ -174,6 +174,13 @@ pub fn check_may_backdate(caller: Employee) {
   }
 }
 
+// Otherwise a manager could reopen one person's sale, and win it again as another's.
+pub fn check_may_move_sale(caller: Employee) {
+  if caller.account.role is not :director {
+    fail error.forbidden("Only a director can hand over a deal that has been won.")
+  }
+}
+
 // A report goes by the team that had a deal on each of its days, so a manager's needs the deals
 // that have since been handed to other teams. package.stet lets only the reports call this, and
 // they show nothing of such a deal's terms or name once it has left.

@@ -153,6 +153,10 @@ fn hand_over(caller: Employee, edit tx: Tx, deal: Deal, team_id: Int, owner_id: 
     fail error.conflict("A deal that's won or lost stays with its owner.", code: "deal_is_finished")
   }
 
+  if history.was_ever_won(edit tx, access.deals_of(caller), deal.id) {
+    access.check_may_move_sale(caller)
+  }
+
   left: List<Int> = if team_id == deal.team_id { [] } else { [deal.team_id] }
   tx.must_change("""
     update {access.deals_of(caller)}

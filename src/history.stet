@@ -72,6 +72,11 @@ pub fn last_move(edit tx: Tx, deals: DealRows, deal: Deal) -> Move? {
     """)
 }
 
+pub fn was_ever_won(edit tx: Tx, deals: DealRows, id: Int) -> Bool {
+  versions = access.versions_of(deals).where("deal_id = {id}")
+  tx.one<Int>("select version from {versions} where stage = 'won' limit 1") is not none
+}
+
 // ## What the reports read
 // These look up each deal's versions by its key, in a lateral subquery. An ordinary join can get a
 // quadratic plan just after an import, when the database has no statistics yet.
