@@ -82,6 +82,15 @@ pub fn change_on(day: Str, path: Str, fields: Str) -> Reply {
   reply
 }
 
+// The win rates at a `path` in a report of them, each as "1 of 2" or "none".
+pub fn rates_at(report: Reply, path: Str) -> List<Text> {
+  List.filled_by(report.int_at("{path}.size"), at => {
+    rate = "{path}.{at}.win_rate"
+    if report.json_at(rate) == "null" { return "none" }
+    "{report.int_at("{rate}.won")} of {report.int_at("{rate}.finished")}"
+  })
+}
+
 // Time passes quickest while the server is off.
 pub fn skip_days(days: Int) {
   scenarios.kill()

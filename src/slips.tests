@@ -2,7 +2,7 @@
 import keys
 import random
 import server/scenarios
-import ./scenes { add_team, admin, change_on, enter_on, with_server }
+import ./scenes { add_team, admin, change_on, enter_on, rates_at, with_minimum, with_server }
 import ./terms
 
 with scenarios
@@ -149,5 +149,44 @@ test "stages that are tried and taken back within a day leave any deal's date al
     before = admin().get(deal).text_at("close_on")
     for mark in detour { _ = change_on(day, deal, stage_field(mark)) }
     expect change_on(day, deal, stage_field(last.mark)).text_at("close_on") == before
+  })
+}
+
+// ## Win rates
+
+fn company_rates() -> List<Text> {
+  rates_at(admin().get("/win-rates?as_of=2026-11-09"), "company")
+}
+
+test "a mistyped stage only counts if it's left until a later day" {
+  (corrected_on, rate, forecast) =
+    each(("2026-11-03", "1 of 1", "100000.00"), ("2026-11-04", "1 of 2", "50000.00"))
+  with_minimum(10, () => {
+    (a, west) = (add_team("East").seller, add_team("West"))
+    _ = enter_on("2026-11-02", a, :proposal)
+    _ = change_on("2026-09-01", enter_on("2026-08-01", a, :negotiation), `"stage":"won"`)
+    _ = enter_on("2026-11-02", west.seller, :negotiation, 100_000)
+    mistyped = enter_on("2026-11-03", a, :negotiation)
+    _ = change_on(corrected_on, mistyped, `"stage":"prospecting"`)
+    _ = change_on("2026-11-04", mistyped, `"stage":"lost"`)
+
+    expect company_rates() == ["0 of 1", "none", "none", rate]
+    report = west.manager.client.get("/quarters/2026-Q4/forecast?as_of=2026-11-09")
+    expect report.json_at("total.forecast") == forecast
+  })
+}
+
+test "a stage that's taken back still counts if the deal was also at it at another time" {
+  with_server(() => {
+    a = add_team("East").seller
+    (first, second) = (enter_on("2026-11-02", a, :proposal), enter_on("2026-11-02", a, :proposal))
+    for stage in ["negotiation", "qualified", "proposal", "won"] {
+      _ = change_on("2026-11-05", first, "\"stage\":\"{stage}\"")
+    }
+
+    _ = change_on("2026-11-05", second, `"name":"Bolt"`)
+    _ = change_on("2026-11-05", second, `"stage":"prospecting"`)
+    _ = change_on("2026-11-06", second, `"stage":"lost"`)
+    expect company_rates() == ["0 of 1", "1 of 1", "1 of 2", "none"]
   })
 }
