@@ -146,11 +146,21 @@ fn lines_of(quarter: Period, teams: [Int], earlier: [Entry], after: Entry) -> Li
 
 data Rate { basis: Text, won: Int, finished: Int }
 
+// Whether one of a deal's entries is at the stage, and no later one that day has an earlier stage.
+fn counts_at(entries: [Entry], stage: Str) -> Bool {
+  for at, entry in entries {
+    that_day = entries[at + 1..].filter(later => later.day == entry.day and later.is_open())
+    if entry.is_at(stage) and not that_day.any(later => later.stage < entry.stage) { return true }
+  }
+
+  false
+}
+
 // A team's win rate, or with no team, the company's. The scenes' minimum is 2.
 fn rate_of(log: [Entry], day: Int, team: Int?, stage: Str) -> Rate? {
   company = deals_on(log, day).filter(deal => {
     not deal.is_open()
-      and log.any(past => past.deal == deal.deal and past.day <= day and past.is_at(stage))
+      and counts_at(log.filter(past => past.deal == deal.deal and past.day <= day), stage)
   })
 
   own = company.filter(deal => team == deal.team())
@@ -296,10 +306,9 @@ fn Entry.body(self, teams: [SalesTeam]) -> Text {
     .finish()
 }
 
-// Returns the entries that are allowed, and the id that the server gave each deal. An entry that's
+// Logs the entries that are allowed, and the id that the server gave each deal. An entry that's
 // refused for handing over a finished deal is sent again with the deal's own owner.
-fn enter(entries: [Entry], teams: [SalesTeam]) -> (List<Entry>, Map<Int, Int>) {
-  var log = List<Entry>(), ids = Map<Int, Int>()
+fn enter(entries: [Entry], teams: [SalesTeam], edit log: List<Entry>, edit ids: Map<Int, Int>) {
   for wanted in entries {
     var entry = wanted
     if log.last_where(past => past.deal == wanted.deal) is some(last) {
@@ -317,8 +326,6 @@ fn enter(entries: [Entry], teams: [SalesTeam]) -> (List<Entry>, Map<Int, Int>) {
 
     if not entry.is_too_late(log) { log.push(entry) }
   }
-
-  (log, ids)
 }
 
 fn cents_at(report: Reply, path: Str) -> Int {
@@ -572,7 +579,8 @@ fn check_reach(deal: Entry, id: Int, teams: [SalesTeam]) {
 fn check_reports(entries: [Entry]) {
   with_server(() => {
     teams = team_names.map(name => add_team(name))
-    (log, ids) = enter(entries.sorted_by(entry => entry.day), teams)
+    var log = List<Entry>(), ids = Map<Int, Int>()
+    enter(entries.sorted_by(entry => entry.day), teams, edit log, edit ids)
     for deal, id in ids {
       check_history(log.filter(entry => entry.deal == deal), id, teams)
     }
@@ -603,12 +611,9 @@ test "the reports agree with a plain list of what was entered" (entries: Entries
   check_reports(entries)
 }
 
-// Generated lists tend to be short, and a team's own win rate takes a longer history.
-test "the reports agree with the list after a busy four days" {
-  set_time_limit(5m)
-  var rng = random.new(each(0..12))
-  has_handovers = each(false, true)
-  check_reports(List.filled_by(30, _ => {
+fn busy_days(seed: Int, has_handovers: Bool) -> List<Entry> {
+  var rng = random.new(seed)
+  List.filled_by(30, _ => {
     deal = rng.below(deal_count)
     Entry {
       deal,
@@ -619,7 +624,39 @@ test "the reports agree with the list after a busy four days" {
       is_renamed: rng.below(2) == 1,
       owner: if has_handovers { rng.below(4) } else { deal % 2 },
     }
-  }))
+  })
+}
+
+// Generated lists tend to be short, and a team's own win rate takes a longer history.
+test "the reports agree with the list after a busy four days" {
+  set_time_limit(5m)
+  check_reports(busy_days(each(0..12), each(false, true)))
+}
+
+fn reports_about(day: Int, readers: [TestClient]) -> List<Text> {
+  (as_of, between) = ("as_of={days[day]}", "from={days[0]}&to={days[day]}")
+  readers.flat_map(reader => [
+    reader.get("/win-rates?{as_of}").body,
+    reader.get("/quarters/2027-Q1/forecast?{as_of}").body,
+    reader.get("/quarters/2027-Q1/changes?{between}").body,
+    reader.get("/quarters/2027-Q1/forecast/changes?{between}").body,
+  ])
+}
+
+test "a day's reports stay the same whatever is entered for later days" {
+  set_time_limit(5m)
+  entries = busy_days(each(0..12), true)
+  with_server(() => {
+    teams = team_names.map(name => add_team(name))
+    readers = teams.map(team => team.manager.client) + [admin()]
+    var log = List<Entry>(), ids = Map<Int, Int>(), seen = List<List<Text>>()
+    for day in 0..days.size {
+      enter(entries.filter(entry => entry.day == day), teams, edit log, edit ids)
+      seen.push(reports_about(day, readers))
+    }
+
+    for day, reports in seen { expect reports_about(day, readers) == reports }
+  })
 }
 
 // Generated entries seldom differ in just one way.

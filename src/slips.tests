@@ -2,8 +2,10 @@
 import keys
 import random
 import server/scenarios
-import ./scenes { add_team, admin, change_on, enter_on, rates_at, with_minimum, with_server }
-import ./terms
+import ./scenes {
+  Person, add_team, admin, change_on, enter_on, rates_at, with_minimum, with_server,
+}
+import ./terms { Stage }
 
 with scenarios
 with keys.Keys, keys.KeyChecks = scenes.test_keys()
@@ -91,7 +93,7 @@ fn stage_field(mark: Mark) -> Text { "\"stage\":\"{mark.name}\"" }
 // Each date that's sent is a new one. Returns the deal's path, and what each step should have
 // saved.
 fn play(first: Mark, steps: [Step]) -> (Text, List<Saved>) {
-  stage = terms.Stage.from_name(first.name) else panic("a mark is a stage")
+  stage = Stage.from_name(first.name) else panic("a mark is a stage")
   deal = enter_on("2026-11-10", add_team("East").seller, stage, close_on: "2026-09-30")
   var log: List<Saved> = [Saved { day: "2026-11-10", mark: first, close_on: "2026-09-30" }]
   for at, step in steps {
@@ -188,5 +190,41 @@ test "a stage that's taken back still counts if the deal was also at it at anoth
     _ = change_on("2026-11-05", second, `"stage":"prospecting"`)
     _ = change_on("2026-11-06", second, `"stage":"lost"`)
     expect company_rates() == ["0 of 1", "1 of 1", "1 of 2", "none"]
+  })
+}
+
+// `slip` is a stage that's typed first, if it's further on than the one that's meant.
+data Visit { is_next_day: Bool, stage: Stage, slip: Stage }
+type Visits = List<Visit> where 1 <= it.size <= 8
+
+// Takes a deal through the stages, and then loses it.
+fn visit_all(owner: Person, visits: [Visit], has_slips: Bool) {
+  var deal: Text? = none
+  for at, visit in visits {
+    day = "2026-11-{10 + visits[..=at].count(past => past.is_next_day)}"
+    is_mistyped = has_slips and visit.slip.is_open and Int(visit.slip) > Int(visit.stage)
+    for stage in [if is_mistyped { visit.slip } else { visit.stage }, visit.stage] {
+      if deal is some(path) {
+        _ = change_on(day, path, "\"stage\":\"{stage.name}\"")
+      } else {
+        deal = enter_on(day, owner, stage, close_on: "2026-11-01")
+      }
+    }
+  }
+
+  _ = change_on("2026-11-30", deal else panic("there's at least one visit"), `"stage":"lost"`)
+}
+
+test "a team that corrects its slips at once has the rates of one that makes none" (
+  visits: Visits,
+) {
+  with_minimum(1, () => {
+    visit_all(add_team("Careful").seller, visits, false)
+    careful = rates_at(admin().get("/win-rates"), "company")
+    visit_all(add_team("Hasty").seller, visits, true)
+    report = admin().get("/win-rates")
+    expect rates_at(report, "teams.0.stages") == careful
+    expect rates_at(report, "teams.1.stages") == careful
+    expect rates_at(report, "company") == careful.map(rate => rate.replace("of 1", "of 2"))
   })
 }
