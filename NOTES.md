@@ -20,7 +20,7 @@
 13. A deal has exactly one owner at a time, and its history shows who that was at each version.
 14. A request that's refused changes nothing.
 15. A deal that's won or lost stays with its owner.
-16. A handover doesn't alter the reports about the days before it.
+16. A change never alters a report about a day before its `effective_on`.
 17. Only a director can move a sale from one person to another.
 
 ## Other rules that a user would notice
@@ -78,7 +78,8 @@
 - A change can't be dated in the future, or before the deal's last change. An update that changes nothing adds no version.
 - A deal's amount is from 0 to 10,000,000,000, and a name has up to 200 characters.
 - Deals and accounts can't be deleted, and an account can't be moved to another team or role. When someone leaves, their token is revoked, and their manager can still update their deals or hand them over.
-- A deal counts once toward the win rate of each stage that it was ever saved at, and not of a stage that it skipped. "Too few" is judged for each stage, and the company's rate is used however few deals it rests on.
+- A deal counts once toward the win rate of each stage that it was saved at, and not of a stage that it skipped. But a version's open stage doesn't count if a later version with the same `effective_on` has an earlier open stage. The deal still counts there if another of its versions does.
+- "Too few" is judged for each stage, and the company's rate is used however few deals it rests on.
 - Each stage's weighted amount is rounded to the cent, half to even, for each team. The company's forecast is the sum of the teams'.
 - Each copy of the server runs four reports at once, and at most two for one account. Another waits up to 20 seconds, and then gets 503 with `Retry-After`.
 - A request that the database had already begun to work on when its token ended may still finish.

@@ -9,7 +9,7 @@ import ./access { DealRows, Leader }
 import ./forecast { Holding }
 import ./movement { Span }
 import ./quarter { Quarter }
-import ./terms { Move, Terms }
+import ./terms { Move, Terms, open_stages }
 import ./win_rates { Cohort }
 
 // The database's clock is the one that every copy of the server shares.
@@ -78,8 +78,8 @@ pub fn was_ever_won(edit tx: Tx, deals: DealRows, id: Int) -> Bool {
 }
 
 // ## What the reports read
-// These look up each deal's versions by its key, in a lateral subquery. An ordinary join can get a
-// quadratic plan just after an import, when the database has no statistics yet.
+// These look up each deal's versions by its key, in a lateral subquery, or read them all in one pass.
+// An ordinary join can get a quadratic plan just after an import, when there are no statistics yet.
 
 // The deals that had a closing date in the quarter on either of the two days.
 pub fn spans(edit tx: Tx, deals: DealRows, quarter: Quarter, from: Date, to: Date) -> List<Span> {
@@ -95,16 +95,27 @@ pub fn spans(edit tx: Tx, deals: DealRows, quarter: Quarter, from: Date, to: Dat
     """)
 }
 
-// Counts the whole company's deals, each once for every stage that it had been at by `day`, and all
-// under the team that had it then.
+// Counts the whole company's deals, each once for every open stage that it had been at by `day`, and
+// all under the team that had it then. A version doesn't count if a later one on its day has an
+// earlier open stage.
+//
+// Versions are in order of date, so that's when a later one has a lower day and stage. `place` is
+// those two as one number, or null if the stage isn't open, so one pass from the newest finds them.
 pub fn cohorts(edit tx: Tx, leader: Leader, day: Date) -> List<Cohort> {
-  deals = access.deals_for_win_rates(leader)
+  versions = access.versions_of(access.deals_for_win_rates(leader)).where("effective_on <= {day}")
   tx.all<Cohort>("""
-    select deal.team_id, visit.stage as reached, deal.stage as now_at, count(*) as deals
-    from {as_of(deals, day)} deal cross join lateral (
-      select distinct stage from {access.versions_of(deals)}
-      where deal_id = deal.id and effective_on <= {day}) visit
-    group by deal.team_id, visit.stage, deal.stage
+    with placed as (
+      select deal_id, version, team_id, stage,
+        (effective_on - {day}::date) * {open_stages.size} + array_position({open_stages}::text[], stage) as place
+      from {versions}),
+    compared as (
+      select deal_id, stage as reached, place = min(place) over newer as does_count,
+        first_value(team_id) over newer as team_id, first_value(stage) over newer as now_at
+      from placed
+      window newer as (partition by deal_id order by version desc rows unbounded preceding))
+    select team_id, reached, now_at, count(*) as deals
+    from (select distinct deal_id, team_id, reached, now_at from compared where does_count) visit
+    group by team_id, reached, now_at
     """)
 }
 

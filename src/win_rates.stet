@@ -3,7 +3,7 @@ import json { Json }
 import sql { Row }
 import ./terms { Stage, open_stages }
 
-// Counts a team's deals that have ever been at the stage `reached`, and are now at `now_at`.
+// Counts a team's deals that count toward the open stage `reached`, and are now at `now_at`.
 pub data Cohort { team_id: Int, reached: Stage, now_at: Stage, deals: Size }
 pub Cohort is Row
 
