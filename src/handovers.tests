@@ -370,6 +370,41 @@ test "a deal that a director hands to another team leaves one's reports and join
   })
 }
 
+// Each line's reason, amount, team and owner.
+fn lines_with_owners(report: Reply) -> List<(Text, Text, Int, Int)> {
+  List.filled_by(
+    report.int_at("changes.size"),
+    at => (
+      report.text_at("changes.{at}.reason"),
+      report.json_at("changes.{at}.amount"),
+      report.int_at("changes.{at}.team_id"),
+      report.int_at("changes.{at}.owner_id"),
+    ),
+  )
+}
+
+test "a deal that left is shown with its first day's owner, wherever it went next" {
+  with_cast(cast => {
+    Cast { manager, a, b, c, .. } = cast
+    north = add_team("North")
+    for (owner, day) in [(b, "2026-11-03"), (c, "2026-11-05"), (north.seller, "2026-11-12")] {
+      _ = change_on(day, deal, "\"owner_id\":{owner.id}")
+    }
+
+    for (days, owner) in [
+      ("from=2026-11-02&to=2026-11-09", a),
+      ("from=2026-11-02&to=2026-11-13", a),
+      ("from=2026-11-04&to=2026-11-13", b),
+    ] {
+      expect lines_with_owners(forecast_changes(manager.client, days))
+        == [("handed_out", "-5000.00", 1, owner.id)]
+    }
+
+    expect lines_with_owners(forecast_changes(admin(), "from=2026-11-02&to=2026-11-13"))
+      == [("handed_out", "-5000.00", 1, a.id), ("handed_in", "5000.00", north.id, north.seller.id)]
+  })
+}
+
 // ## At once, and when things fail
 
 test "when a deal is handed to two people at once, it ends up with just the last of them" {
