@@ -149,6 +149,23 @@ test "a team's replies are the same whatever becomes of a deal that it handed ov
   })
 }
 
+test "a team's replies are the same whoever has a deal that left it" {
+  set_time_limit(5m)
+  two_worlds.run(with_server, worlds => {
+    (east, west, north) = (add_team("east"), add_team("west"), add_team("north"))
+    _ = work_deal(east.seller, "Acme", 100, :won)
+    path = "/deals/{new_deal(east.seller, :proposal, 900, "2027-03-20")}"
+    scenes.skip_days(1)
+    _ = worlds.secretly_either(
+      owner: admin(),
+      outsiders: [east.manager.client],
+      () => admin().patch(path, json.object().put("owner_id", west.seller.id).finish()),
+      () => admin().patch(path, json.object().put("owner_id", north.seller.id).finish()),
+    )
+    worlds.also_get(report_paths([east]) + report_paths([east], "2027-03-01"))
+  })
+}
+
 test "a salesperson's replies are the same whatever happens to a colleague's deal" {
   set_time_limit(5m)
   two_worlds.run(with_server, worlds => {

@@ -539,11 +539,13 @@ fn check_forecast_changes(
   // The sort is stable, which keeps a deal's steps in order.
   all_lines.sort_by(line => (-line.cents.abs(), ids[line.after.deal], not line.has_left))
   shown = all_lines.first_items(limit)
+  colleagues = reader.teams.flat_map(team => [teams[team].seller.id, teams[team].manager.id])
   expect report.int_at("changes.size") == shown.size
   for at, line in shown {
     check_line(report, at, line, ids[line.after.deal])
     expect report.int_at("changes.{at}.team_id") == teams[line.known().team()].id
-    expect report.int_at("changes.{at}.owner_id") == line.after.owner_id(teams)
+    expect report.int_at("changes.{at}.owner_id") == line.known().owner_id(teams)
+    expect colleagues.has(report.int_at("changes.{at}.owner_id"))
   }
 
   others = all_lines[shown.size..]

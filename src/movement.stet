@@ -109,11 +109,19 @@ pub fn by_team(deals: [Span]) -> List<Movement> {
   movements
 }
 
-// A team learns nothing of the name or the terms that a deal has once it's another's.
-pub proof fn later_terms_are_hidden(deal: Span, team_ids: Set<Int>, name: Text, after: Terms) {
-  require not team_ids.has(deal.team_id)
+// Once a deal is another team's, a team learns nothing of who has it, or of its name or terms.
+pub proof fn later_state_is_hidden(
+  deal: Span,
+  team_ids: Set<Int>,
+  team_id: Int,
+  owner_id: Int,
+  name: Text,
+  after: Terms,
+) {
+  require not team_ids.has(deal.team_id), not team_ids.has(team_id)
 
-  spec altered = Span { ..deal, name, after, old_name: deal.old_name else deal.name }
+  spec old_name = deal.old_name else deal.name
+  spec altered = Span { ..deal, team_id, owner_id, name, after, old_name }
   claim within([altered], team_ids) == within([deal], team_ids)
   claim by_team([altered]).filter(movement => team_ids.has(movement.team_id))
     == by_team([deal]).filter(movement => team_ids.has(movement.team_id))
