@@ -2,7 +2,6 @@
 
 ## Open questions about the spec
 1. How should a team's changes reports show a deal that a director handed to or from another team? None of their reasons is true of it, and rules 1, 2 and 11 don't let it go unlisted, or pass for `added`, `lost` or `rounding`. For now it has two new reasons, `handed_in` and `handed_out`, which are described below.
-2. May the manager of the team that a deal left see who has it? For now they do, since a forecast line's `owner_id` is to be the owner on the second day. That id is all that they learn of the deal after it left.
 
 ## Rules that must always hold
 1. The starting pipeline plus the listed changes equals the ending pipeline to the cent, even when one deal changed in several ways.
@@ -22,6 +21,7 @@
 15. A deal that's won or lost stays with its owner.
 16. A change never alters a report about a day before its `effective_on`.
 17. Only a director can move a sale from one person to another.
+18. A manager's reports never show who has a deal in another team.
 
 ## Other rules that a user would notice
 
@@ -68,7 +68,7 @@
 - A deal that's added and handed over between the two days is only listed by the team that has it on the second, as a new deal.
 - The old team's lines have no `after`, and show the first day's name, since the rest is now another team's business. If the deal was won on the first day, its changes report also lists that win as undone.
 - `totals` only has `handed_in` or `handed_out` when that isn't 0.00.
-- A forecast line's `owner_id` is the deal's owner on the second day. Its `team_id` is the team whose forecast it explains.
+- A `handed_out` forecast line's `owner_id` is the deal's owner on the first day, whoever reads it, and any other line's is the second day's. A line's `team_id` is the team whose forecast it explains.
 - Someone who repeats a request with its `Idempotency-Key` gets the reply that they got before, even if the deal is no longer theirs.
 
 ### Everything else

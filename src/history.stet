@@ -87,7 +87,8 @@ pub fn spans(edit tx: Tx, deals: DealRows, quarter: Quarter, from: Date, to: Dat
   tx.all<Span>("""
     select later.id, later.team_id, later.owner_id, later.name,
       later.stage, later.amount, later.close_on,
-      earlier.team_id as old_team_id, nullif(earlier.name, later.name) as old_name,
+      earlier.team_id as old_team_id, earlier.owner_id as old_owner_id,
+      nullif(earlier.name, later.name) as old_name,
       earlier.stage as old_stage, earlier.amount as old_amount, earlier.close_on as old_close_on
     from {as_of(deals, to)} later left join lateral (
       select * from {as_of(deals, from)} same where same.id = later.id limit 1) earlier on true

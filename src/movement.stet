@@ -32,7 +32,7 @@ pub fn Course.after(self) -> Terms? {
   }
 }
 
-// `owner_id` is the deal's owner on the second day, even if that's someone in another team.
+// `owner_id` and `name` are the second day's, or the first day's if the deal left.
 pub data Movement { deal_id: Int, team_id: Int, owner_id: Int, name: Text, course: Course }
 
 // All that's known of a deal on the two days, whichever teams had it. The fields that begin with
@@ -44,6 +44,7 @@ pub data Span {
   name: Text,
   after: Terms,
   old_team_id: Int?,
+  old_owner_id: Int?,
   old_name: Text?,  // also none if it's the same
   old_stage: Stage?,
   old_amount: Amount?,
@@ -61,10 +62,11 @@ fn Span.first_team_id(self) -> Int { @old_team_id else @team_id }
 
 // What a report may see, given whether the deal was in its teams on the first day and the second.
 fn Span.seen(self, was_ours: Bool, is_ours: Bool) -> Movement? {
-  claim (result is not none) == (is_ours or (was_ours and @before() is not none))
+  spec did_exist = @before() is not none and @old_owner_id is not none
+  claim (result is not none) == (is_ours or (was_ours and did_exist))
   claim if result is some(movement) {
     movement.deal_id == @id
-      and movement.owner_id == @owner_id
+      and movement.owner_id == (if is_ours { some(@owner_id) } else { @old_owner_id })
       and movement.course.before() == @before()
       and movement.course.starting() == (if was_ours { @before() } else { none })
       and movement.course.after() == (if is_ours { some(@after) } else { none })
@@ -84,7 +86,7 @@ fn Span.seen(self, was_ours: Bool, is_ours: Bool) -> Movement? {
   Movement {
     deal_id: @id,
     team_id: @first_team_id(),
-    owner_id: @owner_id,
+    owner_id: try @old_owner_id,
     name: @old_name else @name,
     course: :left(try @before()),
   }

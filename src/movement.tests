@@ -2,7 +2,7 @@ const march = Date { year: 2027, month: 3, day: 31 }
 const first = Terms { stage: :proposal, amount: 100, close_on: march }
 const second = Terms { stage: :won, amount: 70, close_on: march }
 
-// It went from team 1 to team 2.
+// It went from account 4 in team 1 to account 5 in team 2.
 const handed = Span {
   id: 9,
   team_id: 2,
@@ -10,28 +10,29 @@ const handed = Span {
   name: "new name",
   after: second,
   old_team_id: 1,
+  old_owner_id: 4,
   old_name: "old name",
   old_stage: first.stage,
   old_amount: first.amount,
   old_close_on: first.close_on,
 }
 
-fn seen_as(team_id: Int, name: Str, course: Course) -> Movement {
-  Movement { deal_id: 9, team_id, owner_id: 5, name, course }
+fn seen_as(team_id: Int, owner_id: Int, name: Str, course: Course) -> Movement {
+  Movement { deal_id: 9, team_id, owner_id, name, course }
 }
 
 test "a deal leaves its old team, joins its new one, and stays in the two together" {
-  left = seen_as(1, "old name", :left(first))
-  joined = seen_as(2, "new name", :joined(first, second))
+  left = seen_as(1, 4, "old name", :left(first))
+  joined = seen_as(2, 5, "new name", :joined(first, second))
   expect within([handed], Set.of([1])) == [left]
   expect within([handed], Set.of([2])) == [joined]
-  expect within([handed], Set.of([1, 2])) == [seen_as(2, "new name", :stayed(first, second))]
+  expect within([handed], Set.of([1, 2])) == [seen_as(2, 5, "new name", :stayed(first, second))]
   expect within([handed], Set.of([3])).is_empty()
   expect by_team([handed]) == [left, joined]
 }
 
 test "a new deal is only seen by the team that has it on the second day" {
-  new = Span { ..handed, old_team_id: none, old_name: none, old_stage: none }
+  new = Span { ..handed, old_team_id: none, old_owner_id: none, old_name: none, old_stage: none }
   expect within([new], Set.of([1])).is_empty()
-  expect by_team([new]) == [seen_as(2, "new name", :stayed(none, second))]
+  expect by_team([new]) == [seen_as(2, 5, "new name", :stayed(none, second))]
 }
