@@ -1,7 +1,7 @@
 # Notes
 
 ## Open questions about the spec
-1. How should a team's changes reports show a deal that a director handed to or from another team? None of their reasons is true of it, and rules 1, 2 and 11 don't let it go unlisted, or pass for `added`, `lost` or `rounding`. For now it has two new reasons, `handed_in` and `handed_out`, which are described below.
+None.
 
 ## Rules that must always hold
 1. The starting pipeline plus the listed changes equals the ending pipeline to the cent, even when one deal changed in several ways.
@@ -27,7 +27,7 @@
 
 ### Settled by the owner
 - The pipeline is the full amounts of the open deals that are expected to close in the quarter. So a win lowers it, as a loss does, and the changes report shows the quarter's won sales beside it.
-- "Too few" is under 10 of the team's finished deals at that stage. `MIN_FINISHED_DEALS` changes that.
+- "Too few" is under 10 of the team's finished deals at that stage, and is judged for each stage. `MIN_FINISHED_DEALS` changes that.
 - If the company has no finished deals at a stage either, no rate is made up. Those open deals add nothing to the forecast, and their amount is shown as `unrated`.
 - Quarters are calendar quarters, days are in UTC, and there's one currency, with two decimal places.
 - Only a director may date a change in the past, so that history can be brought in from another system. That does alter reports about those days.
@@ -37,6 +37,10 @@
 - A deal that's entered as already won or lost counts toward no win rate, since it was never at an open stage. So importing only how old deals ended teaches the service nothing.
 - An overdue deal doesn't move to the current quarter. Until someone updates it, it stays in the pipeline and the forecast of its closing date's quarter, even once that has ended.
 - There's no limit on what one person may store, since everyone who has a token is an employee. Nothing can be deleted, so a runaway client would slow everyone's reports for good.
+- A deal that changes teams is listed as `handed_out` and `handed_in`, at the first day's terms.
+- A deal may be handed to someone with no working token, and a manager's forecast stays after their token is revoked.
+- Deals of 0.00 count toward win rates, and the company's rate is used however few deals it rests on.
+- The service is meant for up to 100,000 deals, and the changes report isn't paged.
 
 ### The changes report, which explains the pipeline
 - It compares only its two days, so a change that's undone between them isn't listed. Nor is a change of stage alone, a date that moves within the quarter, or anything worth 0.00.
@@ -79,7 +83,6 @@
 - A deal's amount is from 0 to 10,000,000,000, and a name has up to 200 characters.
 - Deals and accounts can't be deleted, and an account can't be moved to another team or role. When someone leaves, their token is revoked, and their manager can still update their deals or hand them over.
 - A deal counts once toward the win rate of each stage that it was saved at, and not of a stage that it skipped. But a version's open stage doesn't count if a later version with the same `effective_on` has an earlier open stage. The deal still counts there if another of its versions does.
-- "Too few" is judged for each stage, and the company's rate is used however few deals it rests on.
 - Each stage's weighted amount is rounded to the cent, half to even, for each team. The company's forecast is the sum of the teams'.
 - Each copy of the server runs four reports at once, and at most two for one account. Another waits up to 20 seconds, and then gets 503 with `Retry-After`.
 - A request that the database had already begun to work on when its token ended may still finish.

@@ -1,4 +1,5 @@
 # Reviews
+The owner has answered all of the questions below, and NOTES.md has the rules as they now stand. The first review's 1 and 3, and the second's 3 and 4, were faults and are fixed. The rest stay as they were.
 
 ## 2027-01-07, at 4d3d1d4, after handovers were added
 **No bug was found.**

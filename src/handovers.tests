@@ -207,6 +207,13 @@ test "when someone leaves, their manager can take their deal and pass it on" {
   })
 }
 
+test "a deal can be handed to someone who has no working token" {
+  with_cast(cast => {
+    expect admin().delete("/accounts/{cast.b.id}/token").status() == 204
+    expect hand(cast.manager.client, cast.b).int_at("owner_id") == cast.b.id
+  })
+}
+
 // Hands a deal to West's salesperson without going through the server.
 fn database_refuses(deal_id: Int, cast: Cast, former_team_ids: List<Int>) -> Bool {
   scenes.is_refused("""
@@ -367,6 +374,18 @@ test "a deal that a director hands to another team leaves one's reports and join
 
     expect pipeline(east, earlier) == "0.00 to 10000.00, added 10000.00"
     expect [east, west, admin()].map(reader => forecast_changes(reader, earlier).body) == seen
+  })
+}
+
+test "a report that ends the day before a handover shows what the old team had done" {
+  with_cast(cast => {
+    east = cast.manager.client
+    _ = change_on("2026-11-03", deal, `"amount":1000`)
+    expect hand(admin(), cast.c, on_the_5th).status() == 200
+    expect pipeline(east) == "10000.00 to 0.00, handed_out -10000.00"
+    expect pipeline(east, "from=2026-11-02&to=2026-11-04")
+      == "10000.00 to 1000.00, resized -9000.00"
+    expect pipeline(east, "from=2026-11-04&to=2026-11-09") == "1000.00 to 0.00, handed_out -1000.00"
   })
 }
 

@@ -39,3 +39,13 @@ test "only a manager submits a forecast, which can't be negative" {
     expect admin().get(path).json_at("teams.0.managers.0.gap") == "92233720368547758.07"
   })
 }
+
+test "a manager's forecast stays after their token is revoked" {
+  with_server(() => {
+    manager = add_team("east").manager
+    expect manager.client.post("/quarters/2027-Q1/forecast", `{"amount":500}`).status() == 201
+    expect admin().delete("/accounts/{manager.id}/token").status() == 204
+    expect admin().get("/quarters/2027-Q1/forecast").json_at("teams.0.managers.0.amount")
+      == "500.00"
+  })
+}

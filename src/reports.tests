@@ -131,6 +131,15 @@ test "a past day's win rates leave out what finished later" {
   })
 }
 
+test "a single deal of 0.00 gives the company a win rate" {
+  with_server(() => {
+    seller = add_team("east").seller
+    id = new_deal(seller, :proposal, 0, "2027-03-01")
+    expect seller.client.patch("/deals/{id}", `{"stage":"won"}`).status() == 200
+    expect scenes.rates_at(admin().get("/win-rates"), "company")[2] == "1 of 1"
+  })
+}
+
 test "each team's open deals are weighted by its own rate or the company's" {
   with_server(() => {
     (east, west) = (add_team("east"), add_team("west"))
