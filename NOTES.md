@@ -78,7 +78,7 @@ None.
 ### Everything else
 - A finished deal can be corrected or reopened.
 - A won deal's closing date becomes the day that it was won, unless the request gives an earlier one or takes back a move. It can't be later, even in a correction, unless the deal is reopened and won again.
-- A second move into or out of `won` on one `effective_on` takes back the first: unless it sends a `close_on`, the closing date goes back to what it was just before the deal's last such move. Being entered as won isn't a move.
+- A move into or out of `won` takes back the deal's last such move, if they have the same `effective_on`. Unless it sends a `close_on`, the closing date goes back to what it was just before that move. Being entered as won isn't a move.
 - A change can't be dated in the future, or before the deal's last change. An update that changes nothing adds no version.
 - A deal's amount is from 0 to 10,000,000,000, and a name has up to 200 characters.
 - Deals and accounts can't be deleted, and an account can't be moved to another team or role. When someone leaves, their token is revoked, and their manager can still update their deals or hand them over.
