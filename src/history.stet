@@ -78,8 +78,9 @@ pub fn was_ever_won(edit tx: Tx, deals: DealRows, id: Int) -> Bool {
 }
 
 // ## What the reports read
-// These look up each deal's versions by its key, in a lateral subquery, or read them all in one pass.
-// An ordinary join can get a quadratic plan just after an import, when there are no statistics yet.
+// These look up each deal's versions by its key, in a lateral subquery, or read them all in one
+// pass. An ordinary join can get a quadratic plan just after an import, when there are no
+// statistics yet.
 
 // The deals that had a closing date in the quarter on either of the two days.
 pub fn spans(edit tx: Tx, deals: DealRows, quarter: Quarter, from: Date, to: Date) -> List<Span> {
@@ -96,8 +97,8 @@ pub fn spans(edit tx: Tx, deals: DealRows, quarter: Quarter, from: Date, to: Dat
     """)
 }
 
-// Counts the whole company's deals, each once for every open stage that it had been at by `day`, and
-// all under the team that had it then. A version doesn't count if a later one on its day has an
+// Counts the whole company's deals, each once for every open stage that it had been at by `day`,
+// and all under the team that had it then. A version doesn't count if a later one on its day has an
 // earlier open stage.
 //
 // Versions are in order of date, so that's when a later one has a lower day and stage. `place` is

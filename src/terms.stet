@@ -42,8 +42,8 @@ pub fn Terms.is_moved_by(self, update: Update) -> Bool {
 }
 
 // A deal that's won closes that day, unless the update says when. Otherwise the sale would count
-// toward the quarter that it had been expected in, and not the one that it was made in. But a second
-// move in one day takes back the first, so it puts back the date that the deal had.
+// toward the quarter that it had been expected in, and not the one that it was made in. But a
+// second move in one day takes back the first, so it puts back the date that the deal had.
 pub fn Terms.updated(self, update: Update, day: Date, last_move: Move?) -> Terms {
   // What's sent is taken, and what isn't is left alone, so that it can't undo someone's change.
   claim result.stage == (update.stage else @stage)
@@ -59,15 +59,16 @@ pub fn Terms.updated(self, update: Update, day: Date, last_move: Move?) -> Terms
   }
 
   stage = update.stage else @stage
-  close_on = update.close_on else if not @is_moved_by(update) {
-    @close_on
-  } else if last_move is some(move) and move.day == day {
-    move.close_on_before
-  } else if stage is :won {
-    day
-  } else {
-    @close_on
-  }
+  close_on = update.close_on
+    else if not @is_moved_by(update) {
+      @close_on
+    } else if last_move is some(move) and move.day == day {
+      move.close_on_before
+    } else if stage is :won {
+      day
+    } else {
+      @close_on
+    }
 
   Terms { stage, amount: update.amount else @amount, close_on }
 }
@@ -76,7 +77,12 @@ pub fn Terms.updated(self, update: Update, day: Date, last_move: Move?) -> Terms
 pub proof fn a_slip_can_be_undone(terms: Terms, last_move: Move?, slip: Stage, day: Date) {
   spec slipped = terms.updated(Update { stage: slip, amount: none, close_on: none }, day, last_move)
   spec has_moved = (slip == :won) != (terms.stage == :won)
-  spec move = if has_moved { some(Move { day, close_on_before: terms.close_on }) } else { last_move }
+  spec move = if has_moved {
+    some(Move { day, close_on_before: terms.close_on })
+  } else {
+    last_move
+  }
+
   spec undo = Update { stage: terms.stage, amount: none, close_on: none }
   claim slipped.updated(undo, day, move) == terms
 }
