@@ -2,8 +2,11 @@
 import server/access_test { Customer }
 import server/scenarios { Reply }
 import server/two_worlds
-import ./scenes { Person, SalesTeam, add_person, add_team, admin, new_deal, with_server }
-import ./terms { Stage }
+import ./scenes {
+  Person, SalesTeam, add_person, add_team, admin, change, new_deal, owner_field, stage_field,
+  with_server,
+}
+import ./terms { Money, Stage }
 
 with scenarios
 with keys.Keys, keys.KeyChecks = scenes.test_keys()
@@ -11,16 +14,16 @@ with keys.Keys, keys.KeyChecks = scenes.test_keys()
 fn set_up_team(name: Str) -> Customer {
   team = add_team(name)
   (manager, seller) = (team.manager.client, team.seller.client)
-  id = new_deal(team.seller, :proposal, 100, "2027-03-20")
+  deal = new_deal(team.seller, :proposal, 100, "2027-03-20")
   _ = new_deal(team.seller, :won, 200, "2027-03-01")
   _ = admin().post("/accounts", json.object().put("name", "boss").put("role", "director").finish())
-  _ = seller.patch("/deals/{id}", `{"amount":80}`)
+  _ = seller.patch(deal.path, `{"amount":80}`)
   _ = manager.post("/quarters/2027-Q1/forecast", `{"amount":500}`)
   _ = manager.get("/quarters/2027-Q1/changes?from=2027-02-28&team_id={team.id}")
   _ = manager.get("/quarters/2027-Q1/forecast?team_id={team.id}")
   _ = manager.get("/quarters/2027-Q1/forecast/changes?from=2027-02-28&team_id={team.id}")
   _ = manager.get("/win-rates?team_id={team.id}")
-  for list in ["/accounts", "/deals", "/deals/{id}/history"] {
+  for list in ["/accounts", "/deals", "{deal.path}/history"] {
     _ = manager.get("{list}?after={manager.get("{list}?limit=1").text_at("next")}")
   }
 
@@ -47,12 +50,12 @@ fn with_one_team(scene: fn()) {
 fn set_up_salesperson(name: Str) -> Customer {
   seller = add_person(name, :salesperson, 1)
   manager = add_person("{name}-manager", :manager, 1).client
-  id = new_deal(seller, :proposal, 100, "2027-03-20")
+  deal = new_deal(seller, :proposal, 100, "2027-03-20")
   _ = new_deal(seller, :won, 200, "2027-03-01")
   _ = admin().post("/accounts", json.object().put("name", "boss").put("role", "director").finish())
-  _ = seller.client.patch("/deals/{id}", `{"amount":80}`)
+  _ = seller.client.patch(deal.path, `{"amount":80}`)
   _ = manager.post("/quarters/2027-Q1/forecast", `{"amount":500}`)
-  for list in ["/deals", "/deals/{id}/history"] {
+  for list in ["/deals", "{deal.path}/history"] {
     _ = seller.client.get("{list}?after={seller.client.get("{list}?limit=1").text_at("next")}")
   }
 
@@ -78,7 +81,7 @@ test "each route keeps two salespeople in one team apart" {
 fn add_small_team(name: Str) -> SalesTeam {
   team = add_team(name)
   finished = new_deal(team.seller, :proposal, 100, "2027-03-20")
-  expect team.seller.client.patch("/deals/{finished}", `{"stage":"lost"}`).status() == 200
+  _ = change(team.seller.client, finished, `"stage":"lost"`)
   _ = new_deal(team.seller, :proposal, 900, "2027-03-20")
   expect team.manager.client.post("/quarters/2027-Q1/forecast", `{"amount":500}`).status() == 201
   team
@@ -94,26 +97,17 @@ fn report_paths(teams: [SalesTeam], from: Str = "2027-02-28") -> List<Text> {
   ])
 }
 
-// Adds a proposal, and moves it to `stage`.
-fn work_deal(owner: Person, name: Str, amount: Int, stage: Stage) -> Reply {
-  new = json.object()
-    .put("name", name)
-    .put("stage", "proposal")
-    .put("amount", amount)
-    .put("close_on", "2027-03-20")
-  id = owner.client.post("/deals", new.finish()).int_at("id")
-  moved = owner.client.patch("/deals/{id}", json.object().put("stage", stage).finish())
-  expect moved.status() == 200
-  moved
+fn propose_and_move(owner: Person, name: Str, amount: Money, stage: Stage) -> Reply {
+  change(owner.client, new_deal(owner, :proposal, amount, "2027-03-20", name), stage_field(stage))
 }
 
 // It always wins one deal and loses one, since every manager may see the company's counts.
-fn do_business(team: SalesTeam, name: Str, amount: Int, open_stage: Stage) -> Reply {
+fn do_business(team: SalesTeam, name: Str, amount: Money, open_stage: Stage) -> Reply {
   submission = json.object().put("amount", amount * 3).finish()
   expect team.manager.client.post("/quarters/2027-Q1/forecast", submission).status() == 201
-  _ = work_deal(team.seller, "{name} tools", amount + 1, :won)
-  _ = work_deal(team.manager, "{name} parts", amount + 2, :lost)
-  work_deal(team.seller, name, amount, open_stage)
+  _ = propose_and_move(team.seller, "{name} tools", amount + 1, :won)
+  _ = propose_and_move(team.manager, "{name} parts", amount + 2, :lost)
+  propose_and_move(team.seller, name, amount, open_stage)
 }
 
 test "a team's replies are the same whatever another's amounts, deal names and forecasts are" {
@@ -134,16 +128,15 @@ test "a team's replies are the same whatever becomes of a deal that it handed ov
   set_time_limit(5m)
   two_worlds.run(with_server, worlds => {
     (east, west) = (add_team("east"), add_team("west"))
-    _ = work_deal(east.seller, "Acme", 100, :won)
-    path = "/deals/{new_deal(east.seller, :proposal, 900, "2027-03-20")}"
+    _ = propose_and_move(east.seller, "Acme", 100, :won)
+    deal = new_deal(east.seller, :proposal, 900, "2027-03-20")
     scenes.skip_days(1)
-    expect admin().patch(path, json.object().put("owner_id", west.seller.id).finish()).status()
-      == 200
+    _ = change(admin(), deal, owner_field(west.seller))
     _ = worlds.secretly_either(
       owner: west.seller.client,
       outsiders: [east.manager.client],
-      () => west.seller.client.patch(path, `{"name":"Bolt","amount":7000,"stage":"negotiation"}`),
-      () => west.seller.client.patch(path, `{"close_on":"2027-04-02"}`),
+      () => change(west.seller.client, deal, `"name":"Bolt","amount":7000,"stage":"negotiation"`),
+      () => change(west.seller.client, deal, `"close_on":"2027-04-02"`),
     )
     worlds.also_get(report_paths([east]) + report_paths([east], "2027-03-01"))
   })
@@ -153,14 +146,14 @@ test "a team's replies are the same whoever has a deal that left it" {
   set_time_limit(5m)
   two_worlds.run(with_server, worlds => {
     (east, west, north) = (add_team("east"), add_team("west"), add_team("north"))
-    _ = work_deal(east.seller, "Acme", 100, :won)
-    path = "/deals/{new_deal(east.seller, :proposal, 900, "2027-03-20")}"
+    _ = propose_and_move(east.seller, "Acme", 100, :won)
+    deal = new_deal(east.seller, :proposal, 900, "2027-03-20")
     scenes.skip_days(1)
     _ = worlds.secretly_either(
       owner: admin(),
       outsiders: [east.manager.client],
-      () => admin().patch(path, json.object().put("owner_id", west.seller.id).finish()),
-      () => admin().patch(path, json.object().put("owner_id", north.seller.id).finish()),
+      () => change(admin(), deal, owner_field(west.seller)),
+      () => change(admin(), deal, owner_field(north.seller)),
     )
     worlds.also_get(report_paths([east]) + report_paths([east], "2027-03-01"))
   })
@@ -174,8 +167,8 @@ test "a salesperson's replies are the same whatever happens to a colleague's dea
     _ = worlds.secretly_either(
       owner: colleague.client,
       outsiders: [east.seller.client],
-      () => work_deal(colleague, "Acme", 7000, :won),
-      () => work_deal(colleague, "Bolt", 30, :proposal),
+      () => propose_and_move(colleague, "Acme", 7000, :won),
+      () => propose_and_move(colleague, "Bolt", 30, :proposal),
     )
     worlds.also_get(report_paths([east]))
   })
@@ -192,7 +185,7 @@ test "only a new deal's id shows that a deal exists out of one's reach" {
       _ = worlds.secretly(
         owner: colleague.client,
         outsiders: [east.seller.client, west.manager.client],
-        () => work_deal(colleague, "Acme", 7000, :negotiation),
+        () => propose_and_move(colleague, "Acme", 7000, :negotiation),
       )
       worlds.also_get(report_paths([east, west]))
     },

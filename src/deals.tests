@@ -2,7 +2,9 @@ import json
 import keys
 import tasks
 import server/scenarios
-import ./scenes { new_deal, skip_days, add_person, add_team, admin, with_server }
+import ./scenes {
+  TestDeal, add_person, add_team, admin, change_on, enter_on, new_deal, skip_days, with_server,
+}
 
 with scenarios
 with keys.Keys, keys.KeyChecks = scenes.test_keys()
@@ -43,15 +45,15 @@ test "a salesperson sees their own deals, a manager their team's, and a director
   with_server(() => {
     (east, west) = (add_team("east"), add_team("west"))
     colleague = add_person("colleague", :salesperson, east.id)
-    id = new_deal(east.seller, :proposal, 100, "2027-03-20")
+    deal = new_deal(east.seller, :proposal, 100, "2027-03-20")
 
     for client in [east.seller.client, east.manager.client, admin()] {
-      expect client.get("/deals/{id}").status() == 200
+      expect client.get(deal.path).status() == 200
       expect client.get("/deals").int_at("items.size") == 1
     }
 
     for client in [colleague.client, west.manager.client] {
-      expect client.get("/deals/{id}").status() == 404
+      expect client.get(deal.path).status() == 404
       expect client.get("/deals").int_at("items.size") == 0
     }
   })
@@ -84,18 +86,18 @@ test "a retry doesn't add a deal twice, even if a reply is lost" {
 test "every change is kept, with its day and who made it" {
   with_server(() => {
     (east, west) = (add_team("east"), add_team("west"))
-    path = "/deals/{new_deal(east.seller, :proposal, 100, "2027-03-20")}"
-    expect east.seller.client.patch(path, `{"amount":80}`).int_at("version") == 2
+    deal = new_deal(east.seller, :proposal, 100, "2027-03-20")
+    expect east.seller.client.patch(deal.path, `{"amount":80}`).int_at("version") == 2
     skip_days(2)
-    moved = east.manager.client.patch(path, `{"name":"Acme","close_on":"2027-04-02"}`)
+    moved = east.manager.client.patch(deal.path, `{"name":"Acme","close_on":"2027-04-02"}`)
     expect moved.text_at("name") == "Acme" and moved.json_at("amount") == "80.00"
 
     // None of these is a change.
-    expect east.seller.client.patch(path, `{"amount":80}`).int_at("version") == 3
-    expect east.seller.client.patch(path, `{"amount":null}`).status() == 400
-    expect west.manager.client.patch(path, `{"amount":1}`).status() == 404
+    expect east.seller.client.patch(deal.path, `{"amount":80}`).int_at("version") == 3
+    expect east.seller.client.patch(deal.path, `{"amount":null}`).status() == 400
+    expect west.manager.client.patch(deal.path, `{"amount":1}`).status() == 404
 
-    kept = east.seller.client.get("{path}/history")
+    kept = east.seller.client.get("{deal.path}/history")
     expect kept.int_at("items.size") == 3
     expect kept.json_at("items.0.amount") == "100.00" and kept.json_at("items.1.amount") == "80.00"
     expect kept.text_at("items.1.effective_on") == "2027-03-01"
@@ -103,32 +105,30 @@ test "every change is kept, with its day and who made it" {
     expect kept.text_at("items.2.effective_on") == "2027-03-03"
     expect kept.int_at("items.2.changed_by") == east.manager.id
     expect kept.int_at("items.2.owner_id") == east.seller.id
-    expect west.manager.client.get("{path}/history").status() == 404
+    expect west.manager.client.get("{deal.path}/history").status() == 404
   })
 }
 
 test "a deal closes on the day that it's won, unless it's given an earlier one" {
   with_server(() => {
     seller = add_team("east").seller
-    path = "/deals/{new_deal(seller, :proposal, 100, "2027-05-20")}"
-    expect seller.client.patch(path, `{"stage":"won","close_on":"2027-03-02"}`).status() == 400
-    expect seller.client.patch(path, `{"stage":"won"}`).text_at("close_on") == "2027-03-01"
+    deal = new_deal(seller, :proposal, 100, "2027-05-20")
+    expect seller.client.patch(deal.path, `{"stage":"won","close_on":"2027-03-02"}`).status() == 400
+    expect seller.client.patch(deal.path, `{"stage":"won"}`).text_at("close_on") == "2027-03-01"
     skip_days(1)
-    corrected = seller.client.patch(path, `{"stage":"won","amount":90}`)
+    corrected = seller.client.patch(deal.path, `{"stage":"won","amount":90}`)
     expect corrected.text_at("close_on") == "2027-03-01"
-    expect seller.client.patch(path, `{"close_on":"2027-02-27"}`).status() == 200
+    expect seller.client.patch(deal.path, `{"close_on":"2027-02-27"}`).status() == 200
   })
 }
 
 test "a sale can't be moved into a quarter that began after it was won" {
   with_server(() => {
     east = add_team("east")
-    body = `{"name":"Acme","stage":"proposal","amount":100,"close_on":"2027-01-15",`
-      + `"owner_id":3,"effective_on":"2026-12-01"}`
-    path = "/deals/{admin().post("/deals", body).int_at("id")}"
-    expect admin().patch(path, `{"stage":"won","effective_on":"2026-12-28"}`).status() == 200
+    deal = enter_on("2026-12-01", east.seller, :proposal, 100, "2027-01-15")
+    _ = change_on("2026-12-28", deal, `"stage":"won"`)
 
-    expect east.seller.client.patch(path, `{"close_on":"2027-01-15"}`).status() == 400
+    expect east.seller.client.patch(deal.path, `{"close_on":"2027-01-15"}`).status() == 400
     expect admin().get("/quarters/2026-Q4/forecast").json_at("total.won") == "100.00"
     expect admin().get("/quarters/2027-Q1/forecast").json_at("total.won") == "0.00"
   })
@@ -140,7 +140,7 @@ test "only a director dates a change in the past, and never before the deal's la
     body = `{"name":"Acme","stage":"proposal","amount":1,"close_on":"2027-03-20",`
       + `"owner_id":3,"effective_on":"2027-02-10"}`
     expect east.manager.client.post("/deals", body).status() == 403
-    id = admin().post("/deals", body).int_at("id")
+    deal = TestDeal(admin().post("/deals", body).int_at("id"))
 
     for (client, day, status) in [
       (east.seller.client, "2027-02-28", 403),
@@ -150,7 +150,7 @@ test "only a director dates a change in the past, and never before the deal's la
       (east.seller.client, "2027-03-01", 200),
     ] {
       patch = json.object().put("amount", 2).put("effective_on", day).finish()
-      expect client.patch("/deals/{id}", patch).status() == status
+      expect client.patch(deal.path, patch).status() == status
     }
   })
 }
@@ -158,34 +158,36 @@ test "only a director dates a change in the past, and never before the deal's la
 test "when three people change a deal at once, every change is kept" {
   with_server(() => {
     east = add_team("east")
-    path = "/deals/{new_deal(east.seller, :proposal, 100, "2027-03-20")}"
+    deal = new_deal(east.seller, :proposal, 100, "2027-03-20")
     clients = [east.seller.client, east.manager.client, admin()]
     bodies = [`{"amount":80}`, `{"stage":"negotiation"}`, `{"close_on":"2027-04-02"}`]
-    statuses =
-      simulate(only: [], () => tasks.map_index(3, i => clients[i].patch(path, bodies[i]).status()))
+    statuses = simulate(
+      only: [],
+      () => tasks.map_index(3, i => clients[i].patch(deal.path, bodies[i]).status()),
+    )
     expect statuses == [200, 200, 200]
 
-    deal = admin().get(path)
-    expect deal.int_at("version") == 4 and deal.json_at("amount") == "80.00"
-    expect deal.text_at("stage") == "negotiation" and deal.text_at("close_on") == "2027-04-02"
+    shown = admin().get(deal.path)
+    expect shown.int_at("version") == 4 and shown.json_at("amount") == "80.00"
+    expect shown.text_at("stage") == "negotiation" and shown.text_at("close_on") == "2027-04-02"
   })
 }
 
-fn amounts_kept(path: Str) -> List<Text> {
-  kept = admin().get("{path}/history")
+fn amounts_kept(deal: TestDeal) -> List<Text> {
+  kept = admin().get("{deal.path}/history")
   List.filled_by(kept.int_at("items.size"), i => kept.json_at("items.{i}.amount"))
 }
 
 test "when two people change the same field at once, each gets a version of their own" {
   with_server(() => {
     east = add_team("east")
-    path = "/deals/{new_deal(east.seller, :proposal, 100, "2027-03-20")}"
+    deal = new_deal(east.seller, :proposal, 100, "2027-03-20")
     clients = [east.seller.client, east.manager.client]
     replies = simulate(only: [], () => tasks.map_index(2, i => {
-      clients[i].patch(path, json.object().put("amount", i).finish())
+      clients[i].patch(deal.path, json.object().put("amount", i).finish())
     }))
 
-    kept = amounts_kept(path)
+    kept = amounts_kept(deal)
     expect kept.size == 3 and kept[0] == "100.00"
     for i, reply in replies { expect kept[reply.int_at("version") - 1] == "{i}.00" }
   })
@@ -195,18 +197,18 @@ test "whatever fails, a change that was confirmed is kept, and its retry doesn't
   set_time_limit(5m)
   with_server(() => {
     east = add_team("east")
-    path = "/deals/{new_deal(east.seller, :proposal, 100, "2027-03-20")}"
+    deal = new_deal(east.seller, :proposal, 100, "2027-03-20")
     seller = east.seller.client.with_header("idempotency-key", "k")
-    first = simulate(() => seller.patch(path, `{"amount":80}`))
-    was_saved = amounts_kept(path) == ["100.00", "80.00"]
+    first = simulate(() => seller.patch(deal.path, `{"amount":80}`))
+    was_saved = amounts_kept(deal) == ["100.00", "80.00"]
     expect was_saved or first.end is not :status(200)
 
     // A write whose caller was cut off may still be running, so the next version says which was
     // first.
-    came_first = east.manager.client.patch(path, `{"amount":60}`).int_at("version") == 3
+    came_first = east.manager.client.patch(deal.path, `{"amount":60}`).int_at("version") == 3
     expect came_first or not was_saved
-    expect seller.patch(path, `{"amount":80}`).status() == 200
-    expect amounts_kept(path).join(" ")
+    expect seller.patch(deal.path, `{"amount":80}`).status() == 200
+    expect amounts_kept(deal).join(" ")
       == if came_first { "100.00 80.00 60.00" } else { "100.00 60.00 80.00" }
   })
 }
@@ -214,13 +216,13 @@ test "whatever fails, a change that was confirmed is kept, and its retry doesn't
 test "repeating a colleague's request, with their key, doesn't get their reply" {
   with_server(() => {
     east = add_team("east")
-    path = "/deals/{new_deal(east.seller, :proposal, 100, "2027-03-20")}"
+    deal = new_deal(east.seller, :proposal, 100, "2027-03-20")
     for (person, status) in [
       (east.seller, 200),
       (add_person("colleague", :salesperson, east.id), 404),
     ] {
       client = person.client.with_header("idempotency-key", "k")
-      expect client.patch(path, `{"amount":80}`).status() == status
+      expect client.patch(deal.path, `{"amount":80}`).status() == status
     }
   })
 }

@@ -1,32 +1,11 @@
 // The forecast changes report, through the server.
 import keys
 import server/scenarios { Reply, TestClient }
-import ./scenes { SalesTeam, add_team, admin, with_minimum }
+import ./scenes { SalesTeam, add_team, admin, change_on, enter_on, stage_field, with_minimum }
 import ./terms { Stage }
 
 with scenarios
 with keys.Keys, keys.KeyChecks = scenes.test_keys()
-
-fn enter(
-  team: SalesTeam,
-  stage: Stage,
-  amount: Money,
-  close_on: Str = "2026-12-15",
-  day: Str = "2026-11-02",
-) -> Int {
-  body = json.object()
-    .put("name", "Acme")
-    .put("owner_id", team.seller.id)
-    .put("stage", stage)
-    .put("amount", amount)
-    .put("close_on", close_on)
-    .put("effective_on", day)
-  admin().post("/deals", body.finish()).int_at("id")
-}
-
-fn update(id: Int, fields: Str, day: Str = "2026-11-05") {
-  expect admin().patch("/deals/{id}", "\{{fields},\"effective_on\":\"{day}\"}").status() == 200
-}
 
 // East has won 4 of 5 at negotiation and 1 of 5 at qualified, as deals 1 to 10. West has none.
 fn with_history(scene: fn(SalesTeam, SalesTeam)) {
@@ -34,8 +13,8 @@ fn with_history(scene: fn(SalesTeam, SalesTeam)) {
     (east, west) = (add_team("East"), add_team("West"))
     for (stage, wins) in [(Stage.negotiation, 4), (Stage.qualified, 1)] {
       for i in 0..5 {
-        id = enter(east, stage, 1000, "2026-09-01", "2026-09-01")
-        update(id, if i < wins { `"stage":"won"` } else { `"stage":"lost"` }, "2026-09-01")
+        deal = enter_on("2026-09-01", east.seller, stage, 1000, "2026-09-01")
+        _ = change_on("2026-09-01", deal, stage_field(if i < wins { :won } else { :lost }))
       }
     }
 
@@ -72,7 +51,8 @@ fn listed(report: Reply) -> List<Text> {
 
 test "a deal that slips a stage explains the forecast's fall" {
   with_history((east, _) => {
-    update(enter(east, :negotiation, 100_000), `"stage":"qualified"`)
+    deal = enter_on("2026-11-02", east.seller, :negotiation, 100_000)
+    _ = change_on("2026-11-05", deal, `"stage":"qualified"`)
     figures = (
       `"starting_forecast":80000.00,"ending_forecast":20000.00,"totals":{`
         + `"added":0.00,"won":0.00,"lost":0.00,"resized":0.00,"postponed":0.00,`
@@ -97,8 +77,12 @@ test "a deal that slips a stage explains the forecast's fall" {
 
 test "a deal that changed in three ways has three lines, and a limit doesn't alter the totals" {
   with_history((east, _) => {
-    id = enter(east, :qualified, 10_000, "2027-01-15")
-    update(id, `"stage":"negotiation","amount":15000,"close_on":"2026-12-15"`)
+    deal = enter_on("2026-11-02", east.seller, :qualified, 10_000, "2027-01-15")
+    _ = change_on(
+      "2026-11-05",
+      deal,
+      `"stage":"negotiation","amount":15000,"close_on":"2026-12-15"`,
+    )
     whole = ask(admin())
     expect summary(whole)
       == "0.00 to 12000.00, resized 1000.00, pulled_forward 2000.00, advanced 9000.00"
@@ -118,8 +102,9 @@ test "a deal that changed in three ways has three lines, and a limit doesn't alt
 
 test "a win raises the forecast, and the rate of the deals that are left" {
   with_history((east, _) => {
-    update(enter(east, :negotiation, 50_000), `"stage":"won"`)
-    _ = enter(east, :negotiation, 30_000)
+    deal = enter_on("2026-11-02", east.seller, :negotiation, 50_000)
+    _ = change_on("2026-11-05", deal, `"stage":"won"`)
+    _ = enter_on("2026-11-02", east.seller, :negotiation, 30_000)
     report = ask(admin())
     expect summary(report) == "64000.00 to 75000.00, won 10000.00, win_rates 1000.00"
     expect listed(report) == ["11 won 10000.00"]
@@ -132,8 +117,9 @@ test "a win raises the forecast, and the rate of the deals that are left" {
 
 test "another team's loss reaches a manager only as a change in the company's rate" {
   with_history((east, west) => {
-    _ = enter(west, :negotiation, 60_000)
-    update(enter(east, :negotiation, 10_000), `"stage":"lost","amount":7000`)
+    _ = enter_on("2026-11-02", west.seller, :negotiation, 60_000)
+    deal = enter_on("2026-11-02", east.seller, :negotiation, 10_000)
+    _ = change_on("2026-11-05", deal, `"stage":"lost","amount":7000`)
     own = ask(west.manager.client)
     expect summary(own) == "48000.00 to 40000.00, win_rates -8000.00" and listed(own).is_empty()
     expect own.int_at("teams.size") == 1 and own.text_at("teams.0.team.name") == "West"
@@ -152,8 +138,10 @@ test "another team's loss reaches a manager only as a change in the company's ra
 
 test "a stage that had no rate is worth nothing, until the rate's own line" {
   with_history((east, _) => {
-    update(enter(east, :qualified, 5000), `"stage":"proposal"`)
-    update(enter(east, :proposal, 2000, day: "2026-11-03"), `"stage":"won"`)
+    advanced = enter_on("2026-11-02", east.seller, :qualified, 5000)
+    _ = change_on("2026-11-05", advanced, `"stage":"proposal"`)
+    won = enter_on("2026-11-03", east.seller, :proposal, 2000)
+    _ = change_on("2026-11-05", won, `"stage":"won"`)
     report = ask(admin())
     expect summary(report)
       == "1000.00 to 7000.00, won 2000.00, advanced -1000.00, win_rates 5000.00"
@@ -166,7 +154,7 @@ test "a stage that had no rate is worth nothing, until the rate's own line" {
 
 test "each line is rounded by itself, and what's left over is rounding" {
   with_history((east, _) => {
-    for _ in 0..3 { _ = enter(east, :qualified, 100.03, day: "2026-11-05") }
+    for _ in 0..3 { _ = enter_on("2026-11-05", east.seller, :qualified, 100.03) }
     report = ask(admin())
     expect summary(report) == "0.00 to 60.02, added 60.03, rounding -0.01"
     expect listed(report) == ["11 added 20.01", "12 added 20.01", "13 added 20.01"]
@@ -176,7 +164,8 @@ test "each line is rounded by itself, and what's left over is rounding" {
 
 test "a win that's reopened has moved back" {
   with_history((east, _) => {
-    update(enter(east, :won, 20_000, "2026-10-20"), `"stage":"negotiation","close_on":"2026-12-15"`)
+    deal = enter_on("2026-11-02", east.seller, :won, 20_000, "2026-10-20")
+    _ = change_on("2026-11-05", deal, `"stage":"negotiation","close_on":"2026-12-15"`)
     report = ask(admin())
     expect summary(report) == "20000.00 to 16000.00, moved_back -4000.00"
     expect listed(report) == ["11 moved_back -4000.00"] and report.json_at("rate_changes") == "[]"
@@ -185,7 +174,8 @@ test "a win that's reopened has moved back" {
 
 test "the report needs a leader, their own team, two days in order and a limit in range" {
   with_history((east, west) => {
-    update(enter(east, :negotiation, 100_000), `"stage":"qualified"`)
+    deal = enter_on("2026-11-02", east.seller, :negotiation, 100_000)
+    _ = change_on("2026-11-05", deal, `"stage":"qualified"`)
     expect ask(east.seller.client).status() == 403
     expect ask(west.manager.client, "{week}&team_id={east.id}").status() == 404
     for query in [
@@ -207,9 +197,12 @@ test "the report needs a leader, their own team, two days in order and a limit i
 
 test "changes of equal size go by deal id and then by step, whatever their team or sign" {
   with_history((east, west) => {
-    update(enter(west, :qualified, 100), `"amount":200`)
-    update(enter(east, :negotiation, 25, "2027-01-15"), `"amount":0,"close_on":"2026-12-15"`)
-    update(enter(east, :negotiation, 75), `"amount":100,"stage":"won"`)
+    grown = enter_on("2026-11-02", west.seller, :qualified, 100)
+    _ = change_on("2026-11-05", grown, `"amount":200`)
+    emptied = enter_on("2026-11-02", east.seller, :negotiation, 25, "2027-01-15")
+    _ = change_on("2026-11-05", emptied, `"amount":0,"close_on":"2026-12-15"`)
+    won = enter_on("2026-11-02", east.seller, :negotiation, 75)
+    _ = change_on("2026-11-05", won, `"amount":100,"stage":"won"`)
     expect listed(ask(admin())) == [
       "11 resized 20.00",
       "12 pulled_forward 20.00",

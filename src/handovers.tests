@@ -4,9 +4,12 @@ import keys
 import random
 import tasks
 import server/scenarios { Reply, TestClient }
-import ./scenes { Person, add_person, add_team, admin, change_on, with_minimum }
+import ./scenes {
+  Mark, Person, TestDeal, add_person, add_team, admin, change, change_on, enter_on, new_deal,
+  owner_field, stage_field, with_minimum,
+}
 import ./access
-import ./terms
+import ./terms { Stage }
 
 with scenarios
 with keys.Keys, keys.KeyChecks = scenes.test_keys()
@@ -15,32 +18,20 @@ with keys.Keys, keys.KeyChecks = scenes.test_keys()
 data Cast { manager: Person, a: Person, b: Person, west_manager: Person, c: Person }
 
 // These are all A's.
-const won_deal: Str = "/deals/1"
-const lost_deal: Str = "/deals/2"
-const deal: Str = "/deals/3"
-
-fn enter(owner: Person, amount: Int, close_on: Str, day: Str) {
-  body = json.object()
-    .put("name", "Acme")
-    .put("owner_id", owner.id)
-    .put("stage", "proposal")
-    .put("amount", amount)
-    .put("close_on", close_on)
-    .put("effective_on", day)
-  expect admin().post("/deals", body.finish()).status() == 201
-}
+const won_deal = TestDeal(1)
+const lost_deal = TestDeal(2)
+const deal = TestDeal(3)
 
 // The company's rate for proposal is 1 of 2.
 fn with_cast(scene: fn(Cast)) {
   with_minimum(10, () => {
     (east, west) = (add_team("East"), add_team("West"))
-    for (path, stage) in [(won_deal, "won"), (lost_deal, "lost")] {
-      enter(east.seller, 1000, "2026-09-01", "2026-09-01")
-      finish = json.object().put("stage", stage).put("effective_on", "2026-09-01")
-      expect admin().patch(path, finish.finish()).status() == 200
+    for outcome in [Stage.won, :lost] {
+      finished = enter_on("2026-09-01", east.seller, :proposal, 1000, "2026-09-01")
+      _ = change_on("2026-09-01", finished, stage_field(outcome))
     }
 
-    enter(east.seller, 10_000, "2026-12-15", "2026-11-02")
+    expect enter_on("2026-11-02", east.seller, :proposal).id == deal.id
     scene(Cast {
       manager: east.manager,
       a: east.seller,
@@ -52,14 +43,14 @@ fn with_cast(scene: fn(Cast)) {
 }
 
 // `more` is the request's other fields.
-fn hand(by: TestClient, to: Person, more: Str = "", path: Str = deal) -> Reply {
-  by.patch(path, "\{\"owner_id\":{to.id}{if more.is_empty() { "" } else { "," }}{more}}")
+fn hand(by: TestClient, to: Person, more: Str = "", which: TestDeal = deal) -> Reply {
+  by.patch(which.path, "\{{owner_field(to)}{if more.is_empty() { "" } else { "," }}{more}}")
 }
 
 const on_the_5th: Str = `"effective_on":"2026-11-05"`
 
-fn owners(reader: TestClient, path: Str = deal) -> List<Int> {
-  kept = reader.get("{path}/history")
+fn owners(reader: TestClient, which: TestDeal = deal) -> List<Int> {
+  kept = reader.get("{which.path}/history")
   List.filled_by(kept.int_at("items.size"), at => kept.int_at("items.{at}.owner_id"))
 }
 
@@ -69,11 +60,11 @@ fn listed_deals(person: Person) -> List<Int> {
 }
 
 fn is_out_of_reach(person: Person) -> Bool {
-  person.client.get(deal).status() == 404
-    and person.client.get("{deal}/history").status() == 404
-    and person.client.patch(deal, `{"amount":1}`).status() == 404
+  person.client.get(deal.path).status() == 404
+    and person.client.get("{deal.path}/history").status() == 404
+    and person.client.patch(deal.path, `{"amount":1}`).status() == 404
     and hand(person.client, person).status() == 404
-    and not listed_deals(person).has(3)
+    and not listed_deals(person).has(deal.id)
 }
 
 const week: Str = "from=2026-11-02&to=2026-11-09"
@@ -104,12 +95,12 @@ test "the new owner gets the deal and its history, and the old one loses them" {
       == "\{\"id\":3,\"team_id\":1,\"owner_id\":{b.id},"
         + `"version":2,"name":"Acme","stage":"proposal","amount":10000.00,"close_on":"2026-12-15"}`
 
-    kept = b.client.get("{deal}/history")
+    kept = b.client.get("{deal.path}/history")
     expect owners(b.client) == [a.id, b.id]
     expect kept.text_at("items.1.effective_on") == "2027-03-01"
     expect kept.int_at("items.1.changed_by") == manager.id
-    expect listed_deals(b) == [3] and is_out_of_reach(a)
-    expect b.client.patch(deal, `{"amount":9000}`).int_at("version") == 3
+    expect listed_deals(b) == [deal.id] and is_out_of_reach(a)
+    expect b.client.patch(deal.path, `{"amount":9000}`).int_at("version") == 3
     expect owners(b.client) == [a.id, b.id, b.id]
   })
 }
@@ -138,7 +129,7 @@ test "a handover within a team isn't reported, and can be undone by a later one"
 
     expect hand(admin(), cast.a, `"effective_on":"2026-11-04"`).status() == 409
     expect hand(admin(), cast.a, `"effective_on":"2026-11-06"`).int_at("version") == 3
-    expect cast.a.client.get(deal).status() == 200 and is_out_of_reach(cast.b)
+    expect cast.a.client.get(deal.path).status() == 200 and is_out_of_reach(cast.b)
   })
 }
 
@@ -154,7 +145,7 @@ test "naming the present owner changes nothing" {
 test "a deal only goes to someone for whom the caller could add one, and a refusal saves nothing" {
   with_cast(cast => {
     Cast { manager, a, b, c, .. } = cast
-    before = admin().get(deal).body
+    before = admin().get(deal.path).body
     for (client, owner_id) in [
       (a.client, b.id),
       (manager.client, c.id),
@@ -162,20 +153,20 @@ test "a deal only goes to someone for whom the caller could add one, and a refus
       (admin(), 999),
     ] {
       patch = json.object().put("owner_id", owner_id).put("amount", 1)
-      refusal = client.patch(deal, (copy patch).finish())
+      refusal = client.patch(deal.path, (copy patch).finish())
       expect refusal.status() == 400 and refusal.contains("owner_id")
 
       new = patch.put("name", "Bolt").put("stage", "proposal").put("close_on", "2026-12-15")
       expect refusal.body == client.post("/deals", new.finish()).body
     }
 
-    refusal = admin().patch(deal, `{"owner_id":null,"amount":1}`)
+    refusal = admin().patch(deal.path, `{"owner_id":null,"amount":1}`)
     expect refusal.status() == 400 and refusal.contains("owner_id")
     expect hand(manager.client, b, `"amount":1,` + on_the_5th).status() == 403
 
     // This one is refused after the deal's row has been written.
     expect hand(admin(), c, `"stage":"won","close_on":"2027-03-02"`).status() == 400
-    expect a.client.get(deal).body == before and owners(a.client) == [a.id]
+    expect a.client.get(deal.path).body == before and owners(a.client) == [a.id]
     expect is_out_of_reach(b) and is_out_of_reach(c)
   })
 }
@@ -183,11 +174,11 @@ test "a deal only goes to someone for whom the caller could add one, and a refus
 test "a finished deal stays with its owner, but an open one can be handed over and won at once" {
   with_cast(cast => {
     Cast { manager, a, b, .. } = cast
-    expect hand(manager.client, b, path: won_deal).status() == 409
-    expect hand(manager.client, b, path: lost_deal).status() == 409
+    expect hand(manager.client, b, which: won_deal).status() == 409
+    expect hand(manager.client, b, which: lost_deal).status() == 409
     expect hand(manager.client, b, `"stage":"proposal"`, lost_deal).status() == 409
-    expect hand(manager.client, a, path: won_deal).status() == 200
-    for path in [won_deal, lost_deal] { expect owners(a.client, path) == [a.id, a.id] }
+    expect hand(manager.client, a, which: won_deal).status() == 200
+    for finished in [won_deal, lost_deal] { expect owners(a.client, finished) == [a.id, a.id] }
 
     won = hand(manager.client, b, `"stage":"won"`)
     expect won.status() == 200 and won.int_at("owner_id") == b.id and won.int_at("version") == 2
@@ -214,25 +205,32 @@ test "a deal can be handed to someone who has no working token" {
   })
 }
 
-// Hands a deal to West's salesperson without going through the server.
-fn database_refuses(deal_id: Int, cast: Cast, former_team_ids: List<Int>) -> Bool {
+// Hands a deal over in someone's name, without going through the server.
+fn database_refuses(
+  which: TestDeal,
+  to: Person,
+  changed_by: Int = access.admin_id,
+  former_team_ids: [Int] = [],
+) -> Bool {
   scenes.is_refused("""
     with moved as (
-      update deal set team_id = 2, owner_id = {cast.c.id},
+      update deal set team_id = {to.team_id}, owner_id = {to.id},
         former_team_ids = {former_team_ids}::bigint[]
-      where id = {deal_id})
+      where id = {which.id})
     insert into deal_version
-    select deal_id, version + 1, effective_on, recorded_at, changed_by, name, stage, amount,
-      close_on, 2, {cast.c.id}
-    from deal_version where deal_id = {deal_id} order by version desc limit 1
+    select deal_id, version + 1, effective_on, recorded_at, {changed_by}, name, stage, amount,
+      close_on, {to.team_id}, {to.id}
+    from deal_version where deal_id = {which.id} order by version desc limit 1
     """)
 }
 
 test "the database refuses to hand over a finished deal, or to forget a deal's old team" {
   with_cast(cast => {
-    expect database_refuses(1, cast, [1]) and database_refuses(2, cast, [1])
-    expect database_refuses(3, cast, [])
-    expect not database_refuses(3, cast, [1])
+    east = cast.a.team_id
+    expect database_refuses(won_deal, cast.c, former_team_ids: [east])
+    expect database_refuses(lost_deal, cast.c, former_team_ids: [east])
+    expect database_refuses(deal, cast.c, former_team_ids: [])
+    expect not database_refuses(deal, cast.c, former_team_ids: [east])
   })
 }
 
@@ -244,7 +242,7 @@ test "only a director hands over a sale that's been reopened" {
     manager = cast.manager.client
     _ = change_on("2026-11-05", deal, `"stage":"won"`)
     expect hand(manager, b).status() == 409
-    reopened = manager.patch(deal, `{"stage":"proposal"}`)
+    reopened = manager.patch(deal.path, `{"stage":"proposal"}`)
     expect reopened.int_at("version") == 3 and reopened.int_at("owner_id") == a.id
 
     expect hand(manager, b).status() == 403
@@ -252,7 +250,7 @@ test "only a director hands over a sale that's been reopened" {
     refusal = hand(manager, c)
     expect refusal.status() == 400 and refusal.contains("owner_id")
     expect hand(manager, a).status() == 200
-    expect a.client.get(deal).body == reopened.body and is_out_of_reach(b)
+    expect a.client.get(deal.path).body == reopened.body and is_out_of_reach(b)
 
     expect hand(admin(), b).status() == 200
     expect hand(manager, a).status() == 403
@@ -261,36 +259,21 @@ test "only a director hands over a sale that's been reopened" {
 
 test "a manager can hand over a loss that's been reopened, if it was never won" {
   with_cast(cast => {
-    expect cast.a.client.patch(lost_deal, `{"stage":"proposal"}`).status() == 200
-    expect hand(cast.manager.client, cast.b, path: lost_deal).int_at("owner_id") == cast.b.id
+    _ = change(cast.a.client, lost_deal, `"stage":"proposal"`)
+    expect hand(cast.manager.client, cast.b, which: lost_deal).int_at("owner_id") == cast.b.id
   })
-}
-
-// Hands a deal to B in someone's name, without going through the server.
-fn database_refuses_from(changed_by: Int, deal_id: Int, cast: Cast) -> Bool {
-  scenes.is_refused("""
-    with moved as (update deal set owner_id = {cast.b.id} where id = {deal_id})
-    insert into deal_version
-    select deal_id, version + 1, effective_on, recorded_at, {changed_by}, name, stage, amount,
-      close_on, team_id, {cast.b.id}
-    from deal_version where deal_id = {deal_id} order by version desc limit 1
-    """)
 }
 
 test "the database refuses a handover of a former sale, unless a director made it" {
   with_cast(cast => {
-    for path in [won_deal, lost_deal] {
-      expect cast.a.client.patch(path, `{"stage":"proposal"}`).status() == 200
-    }
-
-    for person in [cast.manager, cast.a] { expect database_refuses_from(person.id, 1, cast) }
-    expect not database_refuses_from(access.admin_id, 1, cast)
-    expect not database_refuses_from(cast.manager.id, 2, cast)
+    Cast { manager, a, b, .. } = cast
+    for finished in [won_deal, lost_deal] { _ = change(a.client, finished, `"stage":"proposal"`) }
+    expect database_refuses(won_deal, b, changed_by: manager.id)
+    expect database_refuses(won_deal, b, changed_by: a.id)
+    expect not database_refuses(won_deal, b, changed_by: access.admin_id)
+    expect not database_refuses(lost_deal, b, changed_by: manager.id)
   })
 }
-
-// With only three, a deal is often won and reopened.
-type Mark = proposal | won | lost
 
 // Each request names an owner, who's the present one unless it swaps A and B.
 data Request { is_by_director: Bool, mark: Mark, swaps_owner: Bool }
@@ -305,17 +288,16 @@ fn status_for(request: Request, marks: [Mark]) -> Int {
 
 fn check_credit(first: Mark, requests: [Request]) {
   with_cast(cast => {
-    stage = terms.Stage.from_name(first.name) else panic("a mark is a stage")
-    path = "/deals/{scenes.new_deal(cast.a, stage, 100, "2026-11-05")}"
+    sale = new_deal(cast.a, first.stage, 100, "2026-11-05")
     var marks: List<Mark> = [first], owner = cast.a, seller: Int? = none
     for request in requests {
       if marks.last() == :won { seller = owner.id }
       other = if owner.id == cast.a.id { cast.b } else { cast.a }
       named = if request.swaps_owner { other } else { copy owner }
       client = if request.is_by_director { admin() } else { cast.manager.client }
-      before = admin().get(path).body
-      status = hand(client, named, "\"stage\":\"{request.mark.name}\"", path).status()
-      after = admin().get(path)
+      before = admin().get(sale.path).body
+      status = hand(client, named, stage_field(request.mark.stage), sale).status()
+      after = admin().get(sale.path)
 
       // Once someone has made the sale, it's theirs until a director says otherwise.
       if seller is some(id) {
@@ -407,7 +389,7 @@ test "a deal that left is shown with its first day's owner, wherever it went nex
     Cast { manager, a, b, c, .. } = cast
     north = add_team("North")
     for (owner, day) in [(b, "2026-11-03"), (c, "2026-11-05"), (north.seller, "2026-11-12")] {
-      _ = change_on(day, deal, "\"owner_id\":{owner.id}")
+      _ = change_on(day, deal, owner_field(owner))
     }
 
     for (days, owner) in [
@@ -448,13 +430,13 @@ test "when a deal is won and handed over at once, only the first of those happen
     Cast { manager, a, b, .. } = cast
     statuses = simulate(only: [], () => tasks.map_index(2, i => {
       if i == 0 {
-        a.client.patch(deal, `{"stage":"won"}`).status()
+        a.client.patch(deal.path, `{"stage":"won"}`).status()
       } else {
         hand(manager.client, b).status()
       }
     }))
 
-    if admin().get(deal).text_at("stage") == "won" {
+    if admin().get(deal.path).text_at("stage") == "won" {
       expect statuses == [200, 409] and owners(a.client) == [a.id, a.id]
     } else {
       expect statuses == [404, 200] and owners(b.client) == [a.id, b.id]
@@ -468,9 +450,9 @@ test "a sale that's reopened as a manager hands it over stays with its owner" {
     Cast { manager, a, b, .. } = cast
     statuses = simulate(only: [], () => tasks.map_index(2, i => {
       if i == 0 {
-        a.client.patch(won_deal, `{"stage":"proposal"}`).status()
+        a.client.patch(won_deal.path, `{"stage":"proposal"}`).status()
       } else {
-        hand(manager.client, b, path: won_deal).status()
+        hand(manager.client, b, which: won_deal).status()
       }
     }))
 
@@ -484,7 +466,7 @@ test "whatever fails, a handover and its retry make one version between them" {
   with_cast(cast => {
     director = admin().with_header("idempotency-key", "k")
     first = simulate(() => hand(director, cast.c, `"amount":1`))
-    shown = admin().get(deal)
+    shown = admin().get(deal.path)
     if shown.int_at("version") == 1 {
       expect first.end is not :status(200) and shown.int_at("owner_id") == cast.a.id
     } else {
@@ -499,9 +481,9 @@ test "whatever fails, a handover and its retry make one version between them" {
 test "an old owner who repeats a request changes nothing, and learns nothing new" {
   with_cast(cast => {
     a = cast.a.client.with_header("idempotency-key", "k")
-    first = a.patch(deal, `{"amount":80}`)
+    first = a.patch(deal.path, `{"amount":80}`)
     handed = hand(cast.manager.client, cast.b, `"amount":60`)
-    expect a.patch(deal, `{"amount":80}`).body == first.body
-    expect cast.b.client.get(deal).body == handed.body
+    expect a.patch(deal.path, `{"amount":80}`).body == first.body
+    expect cast.b.client.get(deal.path).body == handed.body
   })
 }

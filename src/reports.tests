@@ -1,6 +1,8 @@
 import keys
 import server/scenarios { Reply }
-import ./scenes { add_team, admin, new_deal, skip_days, with_server }
+import ./scenes {
+  Person, TestDeal, add_team, admin, change, new_deal, skip_days, stage_field, with_server,
+}
 
 with scenarios
 with keys.Keys, keys.KeyChecks = scenes.test_keys()
@@ -22,15 +24,15 @@ test "a week's fall is explained deal by deal" {
     _ = new_deal(seller, :qualified, 600, "2027-04-01")
     skip_days(7)
     _ = new_deal(seller, :prospecting, 70.07, "2027-03-31")
-    for (id, patch) in [
-      (1, `{"stage":"won"}`),
-      (2, `{"stage":"lost"}`),
-      (3, `{"close_on":"2027-04-01"}`),
-      (4, `{"amount":1}`),
-      (4, `{"amount":350.25}`),
-      (6, `{"amount":550,"close_on":"2027-03-31"}`),
+    for (id, fields) in [
+      (1, `"stage":"won"`),
+      (2, `"stage":"lost"`),
+      (3, `"close_on":"2027-04-01"`),
+      (4, `"amount":1`),
+      (4, `"amount":350.25`),
+      (6, `"amount":550,"close_on":"2027-03-31"`),
     ] {
-      expect seller.client.patch("/deals/{id}", patch).status() == 200
+      _ = change(seller.client, TestDeal(id), fields)
     }
 
     report = admin().get("/quarters/2027-Q1/changes?from=2027-03-01")
@@ -88,12 +90,9 @@ test "a report needs a quarter, and two days that are in order and have come" {
 }
 
 // Adds a deal at the first of the stages, and moves it through the others.
-fn work_deal(owner: scenes.Person, stages: [Stage]) {
-  id = new_deal(owner, stages[0], 100, "2027-03-01")
-  for stage in stages[1..] {
-    patch = json.object().put("stage", stage).finish()
-    expect owner.client.patch("/deals/{id}", patch).status() == 200
-  }
+fn work_deal(owner: Person, stages: [Stage]) {
+  deal = new_deal(owner, stages[0], 100, "2027-03-01")
+  for stage in stages[1..] { _ = change(owner.client, deal, stage_field(stage)) }
 }
 
 test "win rates count each finished deal once at every stage that it was at" {
@@ -122,9 +121,9 @@ test "win rates count each finished deal once at every stage that it was at" {
 test "a past day's win rates leave out what finished later" {
   with_server(() => {
     seller = add_team("east").seller
-    work_deal(seller, [:proposal])
+    deal = new_deal(seller, :proposal, 100, "2027-03-01")
     skip_days(1)
-    _ = seller.client.patch("/deals/1", `{"stage":"won","close_on":"2027-03-01"}`)
+    _ = change(seller.client, deal, `"stage":"won","close_on":"2027-03-01"`)
     expect admin().get("/win-rates").int_at("company.2.win_rate.won") == 1
     expect admin().get("/win-rates?as_of=2027-03-01").json_at("company.2.win_rate") == "null"
     expect admin().get("/win-rates?as_of=2027-03-03").status() == 400
@@ -134,8 +133,7 @@ test "a past day's win rates leave out what finished later" {
 test "a single deal of 0.00 gives the company a win rate" {
   with_server(() => {
     seller = add_team("east").seller
-    id = new_deal(seller, :proposal, 0, "2027-03-01")
-    expect seller.client.patch("/deals/{id}", `{"stage":"won"}`).status() == 200
+    _ = change(seller.client, new_deal(seller, :proposal, 0, "2027-03-01"), `"stage":"won"`)
     expect scenes.rates_at(admin().get("/win-rates"), "company")[2] == "1 of 1"
   })
 }

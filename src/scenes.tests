@@ -1,4 +1,4 @@
-// What the scenes share. A scene runs the real server beside an empty database, on a simulated
+// How a scene is set. A scene runs the real server beside an empty database, on a simulated
 // network and a clock that starts on 2027-03-01.
 import json
 import keys { FakeKeys }
@@ -26,71 +26,6 @@ pub fn with_minimum(finished_deals: Int, scene: fn()) {
   test_db.run(main.main, database.Migrations.steps, settings: [setting], scene)
 }
 
-pub fn with_token(name: Str, token: Str) -> TestClient {
-  as_user(name).with_header("authorization", "Bearer {token}")
-}
-
-pub fn admin() -> TestClient { with_token("admin", admin_token) }
-
-pub data Person { id: Int, client: TestClient }
-
-pub fn add_person(name: Str, role: Role, team_id: Int) -> Person {
-  body = json.object().put("name", name).put("role", role.name).put("team_id", team_id).finish()
-  id = admin().post("/accounts", body).int_at("id")
-  Person { id, client: with_token(name, admin().post("/accounts/{id}/token", "").text_at("token")) }
-}
-
-pub data SalesTeam { id: Int, manager: Person, seller: Person }
-
-pub fn add_team(name: Str) -> SalesTeam {
-  id = admin().post("/teams", json.object().put("name", name).finish()).int_at("id")
-  manager = add_person("{name}-manager", :manager, id)
-  SalesTeam { id, manager, seller: add_person("{name}-seller", :salesperson, id) }
-}
-
-pub fn new_deal(owner: Person, stage: Stage, amount: Money, close_on: Str) -> Int {
-  body = json.object()
-    .put("name", "{owner.client.name}'s deal")
-    .put("stage", stage)
-    .put("amount", amount)
-    .put("close_on", close_on)
-  owner.client.post("/deals", body.finish()).int_at("id")
-}
-
-// The director enters a deal with effect from `day`. Returns its path.
-pub fn enter_on(
-  day: Str,
-  owner: Person,
-  stage: Stage,
-  amount: Money = 10_000,
-  close_on: Str = "2026-12-15",
-) -> Text {
-  body = json.object()
-    .put("name", "Acme")
-    .put("owner_id", owner.id)
-    .put("stage", stage)
-    .put("amount", amount)
-    .put("close_on", close_on)
-    .put("effective_on", day)
-  "/deals/{admin().post("/deals", body.finish()).int_at("id")}"
-}
-
-// The director changes a deal with effect from `day`. `fields` are the request's other members.
-pub fn change_on(day: Str, path: Str, fields: Str) -> Reply {
-  reply = admin().patch(path, "\{{fields},\"effective_on\":\"{day}\"}")
-  expect reply.status() == 200
-  reply
-}
-
-// The win rates at a `path` in a report of them, each as "1 of 2" or "none".
-pub fn rates_at(report: Reply, path: Str) -> List<Text> {
-  List.filled_by(report.int_at("{path}.size"), at => {
-    rate = "{path}.{at}.win_rate"
-    if report.json_at(rate) == "null" { return "none" }
-    "{report.int_at("{rate}.won")} of {report.int_at("{rate}.finished")}"
-  })
-}
-
 // Time passes quickest while the server is off.
 pub fn skip_days(days: Int) {
   scenarios.kill()
@@ -105,4 +40,107 @@ pub fn is_refused(statement: sql.Statement) -> Bool {
   }
 
   false
+}
+
+// ## People
+
+pub fn with_token(name: Str, token: Str) -> TestClient {
+  as_user(name).with_header("authorization", "Bearer {token}")
+}
+
+pub fn admin() -> TestClient { with_token("admin", admin_token) }
+
+pub data Person { id: Int, team_id: Int, client: TestClient }
+
+pub fn add_person(name: Str, role: Role, team_id: Int) -> Person {
+  body = json.object().put("name", name).put("role", role.name).put("team_id", team_id).finish()
+  id = admin().post("/accounts", body).int_at("id")
+  token = admin().post("/accounts/{id}/token", "").text_at("token")
+  Person { id, team_id, client: with_token(name, token) }
+}
+
+pub data SalesTeam { id: Int, manager: Person, seller: Person }
+
+pub fn add_team(name: Str) -> SalesTeam {
+  id = admin().post("/teams", json.object().put("name", name).finish()).int_at("id")
+  manager = add_person("{name}-manager", :manager, id)
+  SalesTeam { id, manager, seller: add_person("{name}-seller", :salesperson, id) }
+}
+
+// ## Deals
+
+// Every helper knows a deal by one of these.
+pub type TestDeal { pub readonly id: Int, pub readonly path: Text }
+
+pub fn TestDeal.new(id: Int) -> TestDeal { TestDeal { id, path: "/deals/{id}" } }
+
+fn post_deal(by: TestClient, body: Str) -> TestDeal {
+  reply = by.post("/deals", body)
+  expect reply.status() == 201
+  TestDeal(reply.int_at("id"))
+}
+
+// Its owner adds a deal today.
+pub fn new_deal(
+  owner: Person,
+  stage: Stage,
+  amount: Money,
+  close_on: Str,
+  name: Str? = none,
+) -> TestDeal {
+  body = json.object()
+    .put("name", name else "{owner.client.name}'s deal")
+    .put("stage", stage)
+    .put("amount", amount)
+    .put("close_on", close_on)
+  post_deal(owner.client, body.finish())
+}
+
+// The director enters a deal with effect from `day`.
+pub fn enter_on(
+  day: Str,
+  owner: Person,
+  stage: Stage,
+  amount: Money = 10_000,
+  close_on: Str = "2026-12-15",
+) -> TestDeal {
+  body = json.object()
+    .put("name", "Acme")
+    .put("owner_id", owner.id)
+    .put("stage", stage)
+    .put("amount", amount)
+    .put("close_on", close_on)
+    .put("effective_on", day)
+  post_deal(admin(), body.finish())
+}
+
+// Someone changes a deal today, which has to succeed. `fields` are the request's members.
+pub fn change(by: TestClient, deal: TestDeal, fields: Str) -> Reply {
+  reply = by.patch(deal.path, "\{{fields}}")
+  expect reply.status() == 200
+  reply
+}
+
+// The director changes a deal with effect from `day`, which has to succeed.
+pub fn change_on(day: Str, deal: TestDeal, fields: Str) -> Reply {
+  change(admin(), deal, "{fields},\"effective_on\":\"{day}\"")
+}
+
+pub fn stage_field(stage: Stage) -> Text { "\"stage\":\"{stage.name}\"" }
+pub fn owner_field(owner: Person) -> Text { "\"owner_id\":{owner.id}" }
+
+// The stages for generated steps. With only three, a deal often goes into and out of won.
+pub table Mark | stage: Stage {
+  proposal     | :proposal
+  won          | :won
+  lost         | :lost
+}
+
+// The win rates at a `path` in a report of them, each as "1 of 2" or "none".
+pub fn rates_at(report: Reply, path: Str) -> List<Text> {
+  List.filled_by(report.int_at("{path}.size"), at => {
+    rate = "{path}.{at}.win_rate"
+    if report.json_at(rate) == "null" { return "none" }
+    "{report.int_at("{rate}.won")} of {report.int_at("{rate}.finished")}"
+  })
 }

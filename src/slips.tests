@@ -3,7 +3,8 @@ import keys
 import random
 import server/scenarios
 import ./scenes {
-  Person, add_team, admin, change_on, enter_on, rates_at, with_minimum, with_server,
+  Mark, Person, TestDeal, add_team, admin, change, change_on, enter_on, rates_at, stage_field,
+  with_minimum, with_server,
 }
 import ./terms { Stage }
 
@@ -17,8 +18,8 @@ test "a sale that's marked lost and put back that day stays in its quarter" {
     seller = add_team("East").seller
     deal = enter_on("2026-11-02", seller, :proposal)
     _ = change_on("2026-11-05", deal, `"stage":"won"`)
-    expect seller.client.patch(deal, `{"stage":"lost"}`).status() == 200
-    restored = seller.client.patch(deal, `{"stage":"won"}`)
+    _ = change(seller.client, deal, `"stage":"lost"`)
+    restored = change(seller.client, deal, `"stage":"won"`)
     expect restored.int_at("version") == 4 and restored.text_at("close_on") == "2026-11-05"
 
     report = admin().get("/quarters/2026-Q4/changes?from=2026-11-06")
@@ -64,9 +65,6 @@ test "a deal that's entered as won keeps its date when it's reopened and won tha
   })
 }
 
-// With only three, a deal often goes into and out of won.
-type Mark = proposal | won | lost
-
 // An update always sends the name, so that each one saves a version.
 data Step { is_next_day: Bool, mark: Mark?, sends_date: Bool }
 type Steps = List<Step> where it.size <= 16
@@ -88,19 +86,15 @@ fn expected_date(log: [Saved], day: Str, mark: Mark) -> Text {
   if mark is :won { day } else { present.close_on }
 }
 
-fn stage_field(mark: Mark) -> Text { "\"stage\":\"{mark.name}\"" }
-
-// Each date that's sent is a new one. Returns the deal's path, and what each step should have
-// saved.
-fn play(first: Mark, steps: [Step]) -> (Text, List<Saved>) {
-  stage = Stage.from_name(first.name) else panic("a mark is a stage")
-  deal = enter_on("2026-11-10", add_team("East").seller, stage, close_on: "2026-09-30")
+// Each date that's sent is a new one. Returns the deal, and what each step should have saved.
+fn play(first: Mark, steps: [Step]) -> (TestDeal, List<Saved>) {
+  deal = enter_on("2026-11-10", add_team("East").seller, first.stage, close_on: "2026-09-30")
   var log: List<Saved> = [Saved { day: "2026-11-10", mark: first, close_on: "2026-09-30" }]
   for at, step in steps {
     day = "2026-11-{10 + steps[..=at].count(past => past.is_next_day)}"
     mark = step.mark else log[at].mark
     var fields = "\"name\":\"step {at}\"", close_on = expected_date(log, day, mark)
-    if step.mark is some(sent) { fields += ",{stage_field(sent)}" }
+    if step.mark is some(sent) { fields += ",{stage_field(sent.stage)}" }
     if step.sends_date {
       close_on = if mark is :won { "2026-10-{10 + at}" } else { "2027-05-{10 + at}" }
       fields += ",\"close_on\":\"{close_on}\""
@@ -116,7 +110,7 @@ fn play(first: Mark, steps: [Step]) -> (Text, List<Saved>) {
 fn check_dates(first: Mark, steps: [Step]) {
   with_server(() => {
     (deal, log) = play(first, steps)
-    kept = admin().get("{deal}/history")
+    kept = admin().get("{deal.path}/history")
     expect List.filled_by(kept.int_at("items.size"), at => kept.text_at("items.{at}.close_on"))
       == log.map(saved => saved.close_on)
   })
@@ -148,9 +142,9 @@ test "stages that are tried and taken back within a day leave any deal's date al
     (deal, log) = play(first, steps)
     last = log[log.size - 1]
     day = if is_later { "2027-01-07" } else { last.day }
-    before = admin().get(deal).text_at("close_on")
-    for mark in detour { _ = change_on(day, deal, stage_field(mark)) }
-    expect change_on(day, deal, stage_field(last.mark)).text_at("close_on") == before
+    before = admin().get(deal.path).text_at("close_on")
+    for mark in detour { _ = change_on(day, deal, stage_field(mark.stage)) }
+    expect change_on(day, deal, stage_field(last.mark.stage)).text_at("close_on") == before
   })
 }
 
@@ -182,8 +176,8 @@ test "a stage that's taken back still counts if the deal was also at it at anoth
   with_server(() => {
     a = add_team("East").seller
     (first, second) = (enter_on("2026-11-02", a, :proposal), enter_on("2026-11-02", a, :proposal))
-    for stage in ["negotiation", "qualified", "proposal", "won"] {
-      _ = change_on("2026-11-05", first, "\"stage\":\"{stage}\"")
+    for stage in [Stage.negotiation, :qualified, :proposal, :won] {
+      _ = change_on("2026-11-05", first, stage_field(stage))
     }
 
     _ = change_on("2026-11-05", second, `"name":"Bolt"`)
@@ -199,13 +193,13 @@ type Visits = List<Visit> where 1 <= it.size <= 8
 
 // Takes a deal through the stages, and then loses it.
 fn visit_all(owner: Person, visits: [Visit], has_slips: Bool) {
-  var deal: Text? = none
+  var deal: TestDeal? = none
   for at, visit in visits {
     day = "2026-11-{10 + visits[..=at].count(past => past.is_next_day)}"
     is_mistyped = has_slips and visit.slip.is_open and Int(visit.slip) > Int(visit.stage)
     for stage in [if is_mistyped { visit.slip } else { visit.stage }, visit.stage] {
-      if deal is some(path) {
-        _ = change_on(day, path, "\"stage\":\"{stage.name}\"")
+      if deal is some(entered) {
+        _ = change_on(day, entered, stage_field(stage))
       } else {
         deal = enter_on(day, owner, stage, close_on: "2026-11-01")
       }
