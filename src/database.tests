@@ -3,7 +3,8 @@ import sql { Sql }
 import server/scenarios
 import server/test_db
 import ./main
-import ./scenes { admin }
+import ./replies { history_of, rates_at }
+import ./scenes { TestDeal, admin, change }
 
 with scenarios
 with keys.Keys, keys.KeyChecks = scenes.test_keys()
@@ -20,10 +21,9 @@ const deals_before_handovers: Sql = """
 
 test "versions that were saved without an owner get their deal's" {
   test_db.run(main.main, Migrations.steps[..10], inserts: [deals_before_handovers], () => {
-    expect admin().patch("/deals/1", `{"amount":60}`).int_at("version") == 3
-    kept = admin().get("/deals/1/history")
-    expect List.filled_by(3, at => kept.int_at("items.{at}.owner_id")) == [2, 2, 2]
-    expect admin().get("/deals/2/history").int_at("items.0.owner_id") == 3
+    expect change(admin(), TestDeal(1), `"amount":60`).int_at("version") == 3
+    expect history_of<Int>(admin(), TestDeal(1), "owner_id") == [2, 2, 2]
+    expect history_of<Int>(admin(), TestDeal(2), "owner_id") == [3]
 
     report = admin().get("/quarters/2026-Q4/forecast?as_of=2026-11-02")
     expect report.json_at("teams.0.figures.pipeline") == "100.00"
@@ -48,16 +48,13 @@ const deals_with_mistyped_stages: Sql = """
     (2, 4, '2026-11-06', 1, 'Bolt', 'lost', 100, '2026-12-15')
   """
 
-fn stages_kept(id: Int) -> List<Text> {
-  kept = admin().get("/deals/{id}/history")
-  List.filled_by(kept.int_at("items.size"), at => kept.text_at("items.{at}.stage"))
-}
-
 test "a mistyped stage that an older build saved leaves the win rates, and stays in the history" {
   test_db.run(main.main, Migrations.steps[..10], inserts: [deals_with_mistyped_stages], () => {
     report = admin().get("/win-rates?as_of=2026-11-09")
-    expect scenes.rates_at(report, "company") == ["0 of 1", "1 of 1", "1 of 2", "none"]
-    expect stages_kept(1) == ["proposal", "negotiation", "qualified", "proposal", "won"]
-    expect stages_kept(2) == ["proposal", "proposal", "prospecting", "lost"]
+    expect rates_at(report, "company") == ["0 of 1", "1 of 1", "1 of 2", "none"]
+    expect history_of<Text>(admin(), TestDeal(1), "stage")
+      == ["proposal", "negotiation", "qualified", "proposal", "won"]
+    expect history_of<Text>(admin(), TestDeal(2), "stage")
+      == ["proposal", "proposal", "prospecting", "lost"]
   })
 }

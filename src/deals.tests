@@ -2,9 +2,11 @@ import json
 import keys
 import tasks
 import server/scenarios
+import ./replies { history_of }
 import ./scenes {
   TestDeal, add_person, add_team, admin, change_on, enter_on, new_deal, skip_days, with_server,
 }
+import ./terms { Money }
 
 with scenarios
 with keys.Keys, keys.KeyChecks = scenes.test_keys()
@@ -173,11 +175,6 @@ test "when three people change a deal at once, every change is kept" {
   })
 }
 
-fn amounts_kept(deal: TestDeal) -> List<Text> {
-  kept = admin().get("{deal.path}/history")
-  List.filled_by(kept.int_at("items.size"), i => kept.json_at("items.{i}.amount"))
-}
-
 test "when two people change the same field at once, each gets a version of their own" {
   with_server(() => {
     east = add_team("east")
@@ -187,9 +184,11 @@ test "when two people change the same field at once, each gets a version of thei
       clients[i].patch(deal.path, json.object().put("amount", i).finish())
     }))
 
-    kept = amounts_kept(deal)
-    expect kept.size == 3 and kept[0] == "100.00"
-    for i, reply in replies { expect kept[reply.int_at("version") - 1] == "{i}.00" }
+    kept = history_of<Money>(admin(), deal, "amount")
+    expect kept.size == 3 and kept[0] == 100
+    for i, reply in replies {
+      expect kept[reply.int_at("version") - 1] == Money.units(i * 100)
+    }
   })
 }
 
@@ -200,7 +199,7 @@ test "whatever fails, a change that was confirmed is kept, and its retry doesn't
     deal = new_deal(east.seller, :proposal, 100, "2027-03-20")
     seller = east.seller.client.with_header("idempotency-key", "k")
     first = simulate(() => seller.patch(deal.path, `{"amount":80}`))
-    was_saved = amounts_kept(deal) == ["100.00", "80.00"]
+    was_saved = history_of<Money>(admin(), deal, "amount") == [100, 80]
     expect was_saved or first.end is not :status(200)
 
     // A write whose caller was cut off may still be running, so the next version says which was
@@ -208,8 +207,8 @@ test "whatever fails, a change that was confirmed is kept, and its retry doesn't
     came_first = east.manager.client.patch(deal.path, `{"amount":60}`).int_at("version") == 3
     expect came_first or not was_saved
     expect seller.patch(deal.path, `{"amount":80}`).status() == 200
-    expect amounts_kept(deal).join(" ")
-      == if came_first { "100.00 80.00 60.00" } else { "100.00 60.00 80.00" }
+    expect history_of<Money>(admin(), deal, "amount")
+      == if came_first { [100, 80, 60] } else { [100, 60, 80] }
   })
 }
 

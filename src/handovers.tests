@@ -4,11 +4,14 @@ import keys
 import random
 import tasks
 import server/scenarios { Reply, TestClient }
+import ./access
+import ./replies {
+  column, forecast_changes, forecast_lines, history_of, list_at, pipeline_changes, pipeline_lines,
+}
 import ./scenes {
   Mark, Person, TestDeal, add_person, add_team, admin, change, change_on, enter_on, new_deal,
   owner_field, stage_field, with_minimum,
 }
-import ./access
 import ./terms { Stage }
 
 with scenarios
@@ -49,15 +52,7 @@ fn hand(by: TestClient, to: Person, more: Str = "", which: TestDeal = deal) -> R
 
 const on_the_5th: Str = `"effective_on":"2026-11-05"`
 
-fn owners(reader: TestClient, which: TestDeal = deal) -> List<Int> {
-  kept = reader.get("{which.path}/history")
-  List.filled_by(kept.int_at("items.size"), at => kept.int_at("items.{at}.owner_id"))
-}
-
-fn listed_deals(person: Person) -> List<Int> {
-  page = person.client.get("/deals")
-  List.filled_by(page.int_at("items.size"), at => page.int_at("items.{at}.id"))
-}
+fn listed_deals(person: Person) -> List<Int> { column<Int>(person.client.get("/deals"), "id") }
 
 fn is_out_of_reach(person: Person) -> Bool {
   person.client.get(deal.path).status() == 404
@@ -65,25 +60,6 @@ fn is_out_of_reach(person: Person) -> Bool {
     and person.client.patch(deal.path, `{"amount":1}`).status() == 404
     and hand(person.client, person).status() == 404
     and not listed_deals(person).has(deal.id)
-}
-
-const week: Str = "from=2026-11-02&to=2026-11-09"
-
-fn pipeline(reader: TestClient, query: Str = week) -> Text {
-  summary(reader.get("/quarters/2026-Q4/changes?{query}"), "pipeline")
-}
-
-fn forecast_changes(reader: TestClient, query: Str = week) -> Reply {
-  reader.get("/quarters/2026-Q4/forecast/changes?{query}")
-}
-
-// The report's two ends, and its lines.
-fn summary(report: Reply, figure: Str = "forecast") -> Text {
-  lines = List.filled_by(report.int_at("changes.size"), at => {
-    ", {report.text_at("changes.{at}.reason")} {report.json_at("changes.{at}.amount")}"
-  })
-
-  "{report.json_at("starting_{figure}")} to {report.json_at("ending_{figure}")}" + lines.join("")
 }
 
 test "the new owner gets the deal and its history, and the old one loses them" {
@@ -96,26 +72,26 @@ test "the new owner gets the deal and its history, and the old one loses them" {
         + `"version":2,"name":"Acme","stage":"proposal","amount":10000.00,"close_on":"2026-12-15"}`
 
     kept = b.client.get("{deal.path}/history")
-    expect owners(b.client) == [a.id, b.id]
+    expect history_of<Int>(b.client, deal, "owner_id") == [a.id, b.id]
     expect kept.text_at("items.1.effective_on") == "2027-03-01"
     expect kept.int_at("items.1.changed_by") == manager.id
     expect listed_deals(b) == [deal.id] and is_out_of_reach(a)
     expect b.client.patch(deal.path, `{"amount":9000}`).int_at("version") == 3
-    expect owners(b.client) == [a.id, b.id, b.id]
+    expect history_of<Int>(b.client, deal, "owner_id") == [a.id, b.id, b.id]
   })
 }
 
 test "a handover shares a version with other changes, and a line shows the second day's owner" {
   with_cast(cast => {
     expect hand(admin(), cast.b, `"amount":12000,` + on_the_5th).int_at("version") == 2
-    expect pipeline(admin()) == "10000.00 to 12000.00, resized 2000.00"
+    expect pipeline_lines(pipeline_changes(admin())) == "10000.00 to 12000.00, resized 2000.00"
 
     report = forecast_changes(admin())
-    expect summary(report) == "5000.00 to 6000.00, resized 1000.00"
+    expect forecast_lines(report) == "5000.00 to 6000.00, resized 1000.00"
     expect report.int_at("changes.0.owner_id") == cast.b.id
 
     earlier = forecast_changes(admin(), "from=2026-11-01&to=2026-11-04")
-    expect summary(earlier) == "0.00 to 5000.00, added 5000.00"
+    expect forecast_lines(earlier) == "0.00 to 5000.00, added 5000.00"
     expect earlier.int_at("changes.0.owner_id") == cast.a.id
   })
 }
@@ -123,8 +99,8 @@ test "a handover shares a version with other changes, and a line shows the secon
 test "a handover within a team isn't reported, and can be undone by a later one" {
   with_cast(cast => {
     expect hand(admin(), cast.b, on_the_5th).status() == 200
-    expect pipeline(admin()) == "10000.00 to 10000.00"
-    expect summary(forecast_changes(admin())) == "5000.00 to 5000.00"
+    expect pipeline_lines(pipeline_changes(admin())) == "10000.00 to 10000.00"
+    expect forecast_lines(forecast_changes(admin())) == "5000.00 to 5000.00"
     expect forecast_changes(admin()).json_at("rate_changes") == "[]"
 
     expect hand(admin(), cast.a, `"effective_on":"2026-11-04"`).status() == 409
@@ -166,7 +142,8 @@ test "a deal only goes to someone for whom the caller could add one, and a refus
 
     // This one is refused after the deal's row has been written.
     expect hand(admin(), c, `"stage":"won","close_on":"2027-03-02"`).status() == 400
-    expect a.client.get(deal.path).body == before and owners(a.client) == [a.id]
+    expect a.client.get(deal.path).body == before
+      and history_of<Int>(a.client, deal, "owner_id") == [a.id]
     expect is_out_of_reach(b) and is_out_of_reach(c)
   })
 }
@@ -178,7 +155,9 @@ test "a finished deal stays with its owner, but an open one can be handed over a
     expect hand(manager.client, b, which: lost_deal).status() == 409
     expect hand(manager.client, b, `"stage":"proposal"`, lost_deal).status() == 409
     expect hand(manager.client, a, which: won_deal).status() == 200
-    for finished in [won_deal, lost_deal] { expect owners(a.client, finished) == [a.id, a.id] }
+    for finished in [won_deal, lost_deal] {
+      expect history_of<Int>(a.client, finished, "owner_id") == [a.id, a.id]
+    }
 
     won = hand(manager.client, b, `"stage":"won"`)
     expect won.status() == 200 and won.int_at("owner_id") == b.id and won.int_at("version") == 2
@@ -194,7 +173,7 @@ test "when someone leaves, their manager can take their deal and pass it on" {
     expect taken.status() == 200 and taken.int_at("version") == 2
     expect is_out_of_reach(b)
     expect hand(manager.client, b).status() == 200
-    expect owners(b.client) == [a.id, manager.id, b.id]
+    expect history_of<Int>(b.client, deal, "owner_id") == [a.id, manager.id, b.id]
   })
 }
 
@@ -343,18 +322,21 @@ test "a deal that a director hands to another team leaves one's reports and join
     earlier = "from=2026-11-01&to=2026-11-04"
     seen = [east, west, admin()].map(reader => forecast_changes(reader, earlier).body)
     expect hand(admin(), cast.c, `"amount":12000,` + on_the_5th).int_at("team_id") == 2
-    expect owners(west) == [cast.a.id, cast.c.id] and is_out_of_reach(cast.manager)
+    expect history_of<Int>(west, deal, "owner_id") == [cast.a.id, cast.c.id]
+      and is_out_of_reach(cast.manager)
 
-    expect pipeline(east) == "10000.00 to 0.00, handed_out -10000.00"
-    expect pipeline(west) == "0.00 to 12000.00, resized 2000.00, handed_in 10000.00"
-    expect pipeline(admin()) == "10000.00 to 12000.00, resized 2000.00"
+    expect pipeline_lines(pipeline_changes(east)) == "10000.00 to 0.00, handed_out -10000.00"
+    expect pipeline_lines(pipeline_changes(west))
+      == "0.00 to 12000.00, resized 2000.00, handed_in 10000.00"
+    expect pipeline_lines(pipeline_changes(admin())) == "10000.00 to 12000.00, resized 2000.00"
 
-    expect summary(forecast_changes(east)) == "5000.00 to 0.00, handed_out -5000.00"
-    expect summary(forecast_changes(west)) == "0.00 to 6000.00, handed_in 5000.00, resized 1000.00"
-    expect summary(forecast_changes(admin()))
+    expect forecast_lines(forecast_changes(east)) == "5000.00 to 0.00, handed_out -5000.00"
+    expect forecast_lines(forecast_changes(west))
+      == "0.00 to 6000.00, handed_in 5000.00, resized 1000.00"
+    expect forecast_lines(forecast_changes(admin()))
       == "5000.00 to 6000.00, handed_out -5000.00, handed_in 5000.00, resized 1000.00"
 
-    expect pipeline(east, earlier) == "0.00 to 10000.00, added 10000.00"
+    expect pipeline_lines(pipeline_changes(east, earlier)) == "0.00 to 10000.00, added 10000.00"
     expect [east, west, admin()].map(reader => forecast_changes(reader, earlier).body) == seen
   })
 }
@@ -364,22 +346,24 @@ test "a report that ends the day before a handover shows what the old team had d
     east = cast.manager.client
     _ = change_on("2026-11-03", deal, `"amount":1000`)
     expect hand(admin(), cast.c, on_the_5th).status() == 200
-    expect pipeline(east) == "10000.00 to 0.00, handed_out -10000.00"
-    expect pipeline(east, "from=2026-11-02&to=2026-11-04")
+    expect pipeline_lines(pipeline_changes(east)) == "10000.00 to 0.00, handed_out -10000.00"
+    expect pipeline_lines(pipeline_changes(east, "from=2026-11-02&to=2026-11-04"))
       == "10000.00 to 1000.00, resized -9000.00"
-    expect pipeline(east, "from=2026-11-04&to=2026-11-09") == "1000.00 to 0.00, handed_out -1000.00"
+    expect pipeline_lines(pipeline_changes(east, "from=2026-11-04&to=2026-11-09"))
+      == "1000.00 to 0.00, handed_out -1000.00"
   })
 }
 
 // Each line's reason, amount, team and owner.
 fn lines_with_owners(report: Reply) -> List<(Text, Text, Int, Int)> {
-  List.filled_by(
-    report.int_at("changes.size"),
-    at => (
-      report.text_at("changes.{at}.reason"),
-      report.json_at("changes.{at}.amount"),
-      report.int_at("changes.{at}.team_id"),
-      report.int_at("changes.{at}.owner_id"),
+  list_at(
+    report,
+    "changes",
+    line => (
+      report.text_at("{line}.reason"),
+      report.json_at("{line}.amount"),
+      report.int_at("{line}.team_id"),
+      report.int_at("{line}.owner_id"),
     ),
   )
 }
@@ -419,7 +403,7 @@ test "when a deal is handed to two people at once, it ends up with just the last
     // Once the deal is West's, East's manager can't reach it.
     expect statuses == [200, 200] or statuses == [404, 200]
     expected: List<Int> = if statuses[0] == 200 { [a.id, b.id, c.id] } else { [a.id, c.id] }
-    expect owners(c.client) == expected
+    expect history_of<Int>(c.client, deal, "owner_id") == expected
     expect is_out_of_reach(a) and is_out_of_reach(b)
   })
 }
@@ -437,9 +421,9 @@ test "when a deal is won and handed over at once, only the first of those happen
     }))
 
     if admin().get(deal.path).text_at("stage") == "won" {
-      expect statuses == [200, 409] and owners(a.client) == [a.id, a.id]
+      expect statuses == [200, 409] and history_of<Int>(a.client, deal, "owner_id") == [a.id, a.id]
     } else {
-      expect statuses == [404, 200] and owners(b.client) == [a.id, b.id]
+      expect statuses == [404, 200] and history_of<Int>(b.client, deal, "owner_id") == [a.id, b.id]
     }
   })
 }
@@ -457,7 +441,7 @@ test "a sale that's reopened as a manager hands it over stays with its owner" {
     }))
 
     expect statuses == [200, 403] or statuses == [200, 409]
-    expect owners(a.client, won_deal) == [a.id, a.id, a.id]
+    expect history_of<Int>(a.client, won_deal, "owner_id") == [a.id, a.id, a.id]
   })
 }
 
@@ -474,7 +458,8 @@ test "whatever fails, a handover and its retry make one version between them" {
     }
 
     expect hand(director, cast.c, `"amount":1`).status() == 200
-    expect owners(cast.c.client) == [cast.a.id, cast.c.id] and is_out_of_reach(cast.a)
+    expect history_of<Int>(cast.c.client, deal, "owner_id") == [cast.a.id, cast.c.id]
+      and is_out_of_reach(cast.a)
   })
 }
 

@@ -1,18 +1,12 @@
 import keys
-import server/scenarios { Reply }
+import server/scenarios
+import ./replies { listed_changes, rates_at }
 import ./scenes {
   Person, TestDeal, add_team, admin, change, new_deal, skip_days, stage_field, with_server,
 }
 
 with scenarios
 with keys.Keys, keys.KeyChecks = scenes.test_keys()
-
-fn listed_changes(report: Reply) -> List<Text> {
-  List.filled_by(report.int_at("changes.size"), i => {
-    at = "changes.{i}"
-    "{report.int_at("{at}.deal_id")} {report.text_at("{at}.reason")} {report.json_at("{at}.amount")}"
-  })
-}
 
 test "a week's fall is explained deal by deal" {
   with_server(() => {
@@ -134,7 +128,7 @@ test "a single deal of 0.00 gives the company a win rate" {
   with_server(() => {
     seller = add_team("east").seller
     _ = change(seller.client, new_deal(seller, :proposal, 0, "2027-03-01"), `"stage":"won"`)
-    expect scenes.rates_at(admin().get("/win-rates"), "company")[2] == "1 of 1"
+    expect rates_at(admin().get("/win-rates"), "company")[2] == "1 of 1"
   })
 }
 

@@ -1,5 +1,5 @@
 // How a scene is set. A scene runs the real server beside an empty database, on a simulated
-// network and a clock that starts on 2027-03-01.
+// network and a clock that starts on 2027-03-01. replies.tests reads what the server sends back.
 import json
 import keys { FakeKeys }
 import sql
@@ -134,13 +134,4 @@ pub table Mark | stage: Stage {
   proposal     | :proposal
   won          | :won
   lost         | :lost
-}
-
-// The win rates at a `path` in a report of them, each as "1 of 2" or "none".
-pub fn rates_at(report: Reply, path: Str) -> List<Text> {
-  List.filled_by(report.int_at("{path}.size"), at => {
-    rate = "{path}.{at}.win_rate"
-    if report.json_at(rate) == "null" { return "none" }
-    "{report.int_at("{rate}.won")} of {report.int_at("{rate}.finished")}"
-  })
 }

@@ -2,9 +2,10 @@
 import keys
 import random
 import server/scenarios
+import ./replies { history_of, rates_at }
 import ./scenes {
-  Mark, Person, TestDeal, add_team, admin, change, change_on, enter_on, rates_at, stage_field,
-  with_minimum, with_server,
+  Mark, Person, TestDeal, add_team, admin, change, change_on, enter_on, stage_field, with_minimum,
+  with_server,
 }
 import ./terms { Stage }
 
@@ -110,9 +111,7 @@ fn play(first: Mark, steps: [Step]) -> (TestDeal, List<Saved>) {
 fn check_dates(first: Mark, steps: [Step]) {
   with_server(() => {
     (deal, log) = play(first, steps)
-    kept = admin().get("{deal.path}/history")
-    expect List.filled_by(kept.int_at("items.size"), at => kept.text_at("items.{at}.close_on"))
-      == log.map(saved => saved.close_on)
+    expect history_of<Text>(admin(), deal, "close_on") == log.map(saved => saved.close_on)
   })
 }
 
