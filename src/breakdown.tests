@@ -1,14 +1,4 @@
-import time { Date }
-import ./terms { Amount, Stage }
-
-const q1 = Quarter { year: 2027, number: 1 }
-const q2 = Quarter { year: 2027, number: 2 }
-const december = Date { year: 2026, month: 12, day: 31 }
-const january = Date { year: 2027, month: 1, day: 1 }
-const march = Date { year: 2027, month: 3, day: 31 }
-const april = Date { year: 2027, month: 4, day: 1 }
-
-fn deal(stage: Stage, amount: Amount, close_on: Date) -> Terms { Terms { stage, amount, close_on } }
+import ./samples { april, deal, december, january, march, q1, q2 }
 
 const usual = deal(:proposal, 100, march)
 
@@ -64,7 +54,7 @@ test "a finished deal that's corrected" {
   expect of_deal(q1, won, deal(:won, 90, march)) == Breakdown { won: 10, resized: -10 }
 }
 
-fn listed(course: Course) -> Text {
+fn nonzero_totals(course: Course) -> Text {
   parts = of_course(q1, course)
   Reason.all
     .filter(reason => parts.of(reason) != 0)
@@ -73,25 +63,28 @@ fn listed(course: Course) -> Text {
 }
 
 test "a deal changes teams at its old amount, and all else happens in the new team" {
-  expect listed(:left(usual)) == "handed_out -100.00"
-  expect listed(:joined(usual, usual)) == "handed_in 100.00"
-  expect listed(:joined(usual, deal(:lost, 0, march))) == "lost -100.00, handed_in 100.00"
-  expect listed(:joined(usual, deal(:proposal, 70, april))) == "postponed -100.00, handed_in 100.00"
-  expect listed(:joined(usual, deal(:won, 120, march)))
+  expect nonzero_totals(:left(usual)) == "handed_out -100.00"
+  expect nonzero_totals(:joined(usual, usual)) == "handed_in 100.00"
+  expect nonzero_totals(:joined(usual, deal(:lost, 0, march))) == "lost -100.00, handed_in 100.00"
+  expect nonzero_totals(:joined(usual, deal(:proposal, 70, april)))
+    == "postponed -100.00, handed_in 100.00"
+  expect nonzero_totals(:joined(usual, deal(:won, 120, march)))
     == "won -120.00, resized 20.00, handed_in 100.00"
 }
 
 test "a deal that was lost, or due in another quarter, has nothing to hand over" {
   (lost, later) = (deal(:lost, 100, march), deal(:proposal, 100, april))
-  expect listed(:left(lost)) == "" and listed(:joined(lost, usual)) == "added 100.00"
-  expect listed(:left(later)) == "" and listed(:joined(later, usual)) == "pulled_forward 100.00"
+  expect nonzero_totals(:left(lost)) == ""
+    and nonzero_totals(:joined(lost, usual)) == "added 100.00"
+  expect nonzero_totals(:left(later)) == ""
+    and nonzero_totals(:joined(later, usual)) == "pulled_forward 100.00"
 }
 
 test "a win that's reopened and handed over is undone in the old team" {
   won = deal(:won, 100, march)
-  expect listed(:left(won)) == "won 100.00, handed_out -100.00"
-  expect listed(:joined(won, usual)) == "handed_in 100.00"
-  expect listed(:joined(won, won)) == "won -100.00, handed_in 100.00"
+  expect nonzero_totals(:left(won)) == "won 100.00, handed_out -100.00"
+  expect nonzero_totals(:joined(won, usual)) == "handed_in 100.00"
+  expect nonzero_totals(:joined(won, won)) == "won -100.00, handed_in 100.00"
 }
 
 test "the totals only mention a handover if there was one" {

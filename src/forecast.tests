@@ -1,6 +1,5 @@
+import ./samples { rate }
 import ./win_rates { Cohort }
-
-fn rate(won: Int, finished: Int) -> WinRate { WinRate { basis: :team, won, finished } }
 
 test "an amount is weighted by the exact fraction, and half a cent goes to the even one" {
   expect weigh(3_000_000, rate(1, 3)) == 1_000_000

@@ -1,6 +1,7 @@
-const march = Date { year: 2027, month: 3, day: 31 }
-const first = Terms { stage: :proposal, amount: 100, close_on: march }
-const second = Terms { stage: :won, amount: 70, close_on: march }
+import ./samples { deal }
+
+const first = deal(:proposal, 100)
+const second = deal(:won, 70)
 
 // It went from account 4 in team 1 to account 5 in team 2.
 const handed = Span {

@@ -1,15 +1,8 @@
-import time { Date }
 import ./movement { Course }
-import ./terms { Amount }
+import ./samples { deal, q1 }
 import ./win_rates { Cohort }
 
-const q1 = Quarter { year: 2027, number: 1 }
-
-fn due(stage: Stage, amount: Amount) -> Terms {
-  Terms { stage, amount, close_on: Date { year: 2027, month: 3, day: 31 } }
-}
-
-fn deal(deal_id: Int, before: Terms?, after: Terms) -> Movement {
+fn stayed(deal_id: Int, before: Terms?, after: Terms) -> Movement {
   moved(deal_id, :stayed(before, after))
 }
 
@@ -17,7 +10,7 @@ fn moved(deal_id: Int, course: Course) -> Movement {
   Movement { deal_id, team_id: 1, owner_id: 2, name: "deal {deal_id}", course }
 }
 
-fn proposals(won: Size, lost: Size) -> Tally {
+fn finished_proposals(won: Size, lost: Size) -> Tally {
   Tally([
     Cohort { team_id: 1, reached: :proposal, now_at: :won, deals: won },
     Cohort { team_id: 1, reached: :proposal, now_at: :lost, deals: lost },
@@ -25,8 +18,13 @@ fn proposals(won: Size, lost: Size) -> Tally {
 }
 
 test "deals are valued at the first day's rates, and the rates' change at the second day's pipeline" {
-  deals = [deal(1, due(:proposal, 100), due(:proposal, 300))]
-  evidence = Evidence { before: proposals(1, 1), after: proposals(1, 3), minimum: 1 }
+  deals = [stayed(1, deal(:proposal, 100), deal(:proposal, 300))]
+  evidence = Evidence {
+    before: finished_proposals(1, 1),
+    after: finished_proposals(1, 3),
+    minimum: 1,
+  }
+
   explained = explain(q1, 1, deals, evidence)
   totals = Totals { resized: 100, win_rates: -75 }
   expect explained.summary == Summary { starting_forecast: 50, ending_forecast: 75, totals }
@@ -35,8 +33,8 @@ test "deals are valued at the first day's rates, and the rates' change at the se
 }
 
 test "a rate that appears or disappears counts from zero, or to it" {
-  deals = [deal(1, due(:proposal, 100), due(:proposal, 100))]
-  (unknown, known) = (proposals(0, 0), proposals(1, 3))
+  deals = [stayed(1, deal(:proposal, 100), deal(:proposal, 100))]
+  (unknown, known) = (finished_proposals(0, 0), finished_proposals(1, 3))
   gained = explain(q1, 1, deals, Evidence { before: unknown, after: known, minimum: 1 })
   expect gained.summary.totals == Totals { win_rates: 25 }
   lost = explain(q1, 1, deals, Evidence { before: known, after: unknown, minimum: 1 })
@@ -44,22 +42,37 @@ test "a rate that appears or disappears counts from zero, or to it" {
 }
 
 test "a rate that rests on more deals, but is the same, isn't listed" {
-  deals = [deal(1, due(:proposal, 100), due(:proposal, 100))]
-  evidence = Evidence { before: proposals(1, 1), after: proposals(2, 2), minimum: 1 }
+  deals = [stayed(1, deal(:proposal, 100), deal(:proposal, 100))]
+  evidence = Evidence {
+    before: finished_proposals(1, 1),
+    after: finished_proposals(2, 2),
+    minimum: 1,
+  }
+
   expect explain(q1, 1, deals, evidence).rate_changes.is_empty()
 }
 
 test "lines that each come to 0.00 are left to rounding" {
-  deals = List.filled_by(9, id => deal(id, none, due(:proposal, 0.01)))
-  evidence = Evidence { before: proposals(1, 2), after: proposals(1, 2), minimum: 1 }
+  deals = List.filled_by(9, id => stayed(id, none, deal(:proposal, 0.01)))
+  evidence = Evidence {
+    before: finished_proposals(1, 2),
+    after: finished_proposals(1, 2),
+    minimum: 1,
+  }
+
   explained = explain(q1, 1, deals, evidence)
   expect explained.changes.is_empty() and explained.summary.totals == Totals { rounding: 0.03 }
 }
 
 test "a deal that left is only in the first forecast, and one that joined only in the second" {
-  joined = due(:proposal, 40)
-  deals = [moved(1, :left(due(:proposal, 100))), moved(2, :joined(joined, joined))]
-  evidence = Evidence { before: proposals(1, 1), after: proposals(1, 3), minimum: 1 }
+  joined = deal(:proposal, 40)
+  deals = [moved(1, :left(deal(:proposal, 100))), moved(2, :joined(joined, joined))]
+  evidence = Evidence {
+    before: finished_proposals(1, 1),
+    after: finished_proposals(1, 3),
+    minimum: 1,
+  }
+
   handovers = format.Flat(Handovers { handed_in: 20, handed_out: -50 })
   expect explain(q1, 1, deals, evidence).summary == Summary {
     starting_forecast: 50,

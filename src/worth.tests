@@ -1,18 +1,7 @@
-import time { Date }
-import ./terms { Amount, Stage }
-
-const q1 = Quarter { year: 2027, number: 1 }
-const q2 = Quarter { year: 2027, number: 2 }
-const january = Date { year: 2027, month: 1, day: 1 }
-const march = Date { year: 2027, month: 3, day: 31 }
-const april = Date { year: 2027, month: 4, day: 1 }
-
-fn rate(won: Int, finished: Int) -> WinRate { WinRate { basis: :team, won, finished } }
+import ./samples { april, deal, january, march, q1, q2, rate }
 
 // Prospecting has no rate, and proposal's is lower than that of the stage before it.
 const rates = Rates { qualified: rate(1, 2), proposal: rate(1, 4), negotiation: rate(4, 5) }
-
-fn deal(stage: Stage, amount: Amount, close_on: Date) -> Terms { Terms { stage, amount, close_on } }
 
 const usual = deal(:qualified, 100, march)
 
