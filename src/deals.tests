@@ -1,10 +1,15 @@
 import json
 import keys
+import sql { Sql }
 import tasks
 import server/scenarios
-import ./replies { history_of }
+import server/test_db
+import ./database
+import ./main
+import ./replies { column, history_of, refusal_of }
 import ./scenes {
-  TestDeal, add_person, add_team, admin, change_on, enter_on, new_deal, skip_days, with_server,
+  TestDeal, add_cast, add_person, add_team, admin, change, change_on, enter_on, new_deal, skip_days,
+  with_server,
 }
 import ./terms { Money }
 
@@ -136,6 +141,59 @@ test "a sale can't be moved into a quarter that began after it was won" {
   })
 }
 
+// A build from before that rule saved this sale, which closes after the day that it was won.
+const late_sale: Sql = """
+  insert into team (name) values ('east');
+  insert into account (name, role, team_id) values ('ann', 'salesperson', 1);
+  insert into deal (team_id, owner_id) values (1, 2);
+  insert into deal_version (deal_id, version, effective_on, changed_by, name, stage, amount, close_on)
+  values (1, 1, '2026-11-05', 1, 'Acme', 'won', 100, '2026-11-05'),
+    (1, 2, '2026-11-20', 1, 'Acme', 'won', 100, '2026-11-20')
+  """
+
+test "a sale that was saved with too late a date can be corrected, but not made later" {
+  test_db.run(main.main, database.Migrations.steps[..10], inserts: [late_sale], () => {
+    sale = TestDeal(1)
+    expect change(admin(), sale, `"amount":90`).text_at("close_on") == "2026-11-20"
+    expect change(admin(), sale, `"close_on":"2026-11-10"`).text_at("close_on") == "2026-11-10"
+    expect refusal_of(admin().patch(sale.path, `{"close_on":"2026-11-11"}`)) == "400 close_on"
+  })
+}
+
+test "a name has up to 200 characters, and an empty update saves nothing" {
+  with_server(() => {
+    a = add_cast().a
+    deal = enter_on("2026-11-02", a, :proposal)
+    expect change(a.client, deal, "\"name\":\"{"é".repeat(200)}\"").int_at("version") == 2
+    for name in ["é".repeat(201), "   "] {
+      expect refusal_of(a.client.patch(deal.path, json.object().put("name", name).finish()))
+        == "400 name"
+    }
+
+    expect change(a.client, deal, "").int_at("version") == 2
+  })
+}
+
+test "the deals and a deal's history come in pages" {
+  with_server(() => {
+    a = add_cast().a
+    deals = List.filled_by(3, _ => enter_on("2026-11-02", a, :proposal))
+    for amount in [9000, 8000] { _ = change(a.client, deals[0], "\"amount\":{amount}") }
+    for (list, key) in [("/deals", "id"), ("{deals[0].path}/history", "version")] {
+      first = a.client.get("{list}?limit=2")
+      last = a.client.get("{list}?limit=2&after={first.text_at("next")}")
+      expect column<Int>(first, key) == [1, 2] and column<Int>(last, key) == [3]
+      expect not last.body.contains(`"next"`)
+    }
+
+    for limit in [0, 101] {
+      expect refusal_of(a.client.get("/deals?limit={limit}")) == "400 limit"
+    }
+
+    expect a.client.get("/deals?after=junk").status() == 400
+  })
+}
+
 test "only a director dates a change in the past, and never before the deal's last one" {
   with_server(() => {
     east = add_team("east")
@@ -209,6 +267,17 @@ test "whatever fails, a change that was confirmed is kept, and its retry doesn't
     expect seller.patch(deal.path, `{"amount":80}`).status() == 200
     expect history_of<Money>(admin(), deal, "amount")
       == if came_first { [100, 80, 60] } else { [100, 60, 80] }
+  })
+}
+
+test "an idempotency key can't be used for a different change" {
+  with_server(() => {
+    a = add_cast().a
+    deal = enter_on("2026-11-02", a, :proposal)
+    keyed = a.client.with_header("idempotency-key", "k")
+    _ = change(keyed, deal, `"amount":9000`)
+    expect refusal_of(keyed.patch(deal.path, `{"amount":8000}`)) == "409 key_reused"
+    expect a.client.get(deal.path).json_at("amount") == "9000.00"
   })
 }
 

@@ -7,18 +7,16 @@ import server/scenarios { Reply, TestClient }
 import ./access
 import ./replies {
   column, forecast_changes, forecast_lines, history_of, list_at, pipeline_changes, pipeline_lines,
+  refusal_of,
 }
 import ./scenes {
-  Mark, Person, TestDeal, add_person, add_team, admin, change, change_on, enter_on, new_deal,
+  Cast, Mark, Person, TestDeal, add_cast, add_team, admin, change, change_on, enter_on, new_deal,
   owner_field, stage_field, with_minimum,
 }
 import ./terms { Stage }
 
 with scenarios
 with keys.Keys, keys.KeyChecks = scenes.test_keys()
-
-// A, B and the manager are in East, which is team 1. C is in West.
-data Cast { manager: Person, a: Person, b: Person, west_manager: Person, c: Person }
 
 // These are all A's.
 const won_deal = TestDeal(1)
@@ -28,20 +26,14 @@ const deal = TestDeal(3)
 // The company's rate for proposal is 1 of 2.
 fn with_cast(scene: fn(Cast)) {
   with_minimum(10, () => {
-    (east, west) = (add_team("East"), add_team("West"))
+    cast = add_cast()
     for outcome in [Stage.won, :lost] {
-      finished = enter_on("2026-09-01", east.seller, :proposal, 1000, "2026-09-01")
+      finished = enter_on("2026-09-01", cast.a, :proposal, 1000, "2026-09-01")
       _ = change_on("2026-09-01", finished, stage_field(outcome))
     }
 
-    expect enter_on("2026-11-02", east.seller, :proposal).id == deal.id
-    scene(Cast {
-      manager: east.manager,
-      a: east.seller,
-      b: add_person("b", :salesperson, east.id),
-      west_manager: west.manager,
-      c: west.seller,
-    })
+    expect enter_on("2026-11-02", cast.a, :proposal).id == deal.id
+    scene(cast)
   })
 }
 
@@ -236,6 +228,26 @@ test "only a director hands over a sale that's been reopened" {
   })
 }
 
+test "an update that's wrong in several ways gets the first of their refusals" {
+  with_cast(cast => {
+    Cast { b, c, .. } = cast
+    manager = cast.manager.client
+    _ = change_on("2026-11-05", deal, `"stage":"won"`)
+    earlier = `"effective_on":"2026-11-04"`
+    expect refusal_of(hand(manager, c, earlier)) == "400 owner_id"
+    expect refusal_of(hand(manager, b, earlier))
+      == "403 Only a director can date a change in the past."
+    expect refusal_of(hand(admin(), b, `"effective_on":"2099-01-01"`)) == "400 effective_on"
+    expect refusal_of(hand(admin(), b, earlier)) == "409 out_of_order"
+    expect refusal_of(hand(admin(), b, `"close_on":"2026-11-20"`)) == "409 deal_is_finished"
+    expect admin().get(deal.path).int_at("version") == 2
+
+    _ = change(manager, deal, `"stage":"proposal"`)
+    expect refusal_of(hand(manager, b, `"stage":"won","close_on":"2099-01-01"`))
+      == "403 Only a director can hand over a deal that has been won."
+  })
+}
+
 test "a manager can hand over a loss that's been reopened, if it was never won" {
   with_cast(cast => {
     _ = change(cast.a.client, lost_deal, `"stage":"proposal"`)
@@ -351,6 +363,45 @@ test "a report that ends the day before a handover shows what the old team had d
       == "10000.00 to 1000.00, resized -9000.00"
     expect pipeline_lines(pipeline_changes(east, "from=2026-11-04&to=2026-11-09"))
       == "1000.00 to 0.00, handed_out -1000.00"
+  })
+}
+
+test "a deal that goes to another team and back is judged by the report's two days alone" {
+  with_cast(cast => {
+    (east, west) = (cast.manager.client, cast.west_manager.client)
+    _ = change_on("2026-11-05", deal, owner_field(cast.c))
+    _ = change_on("2026-11-06", deal, `"name":"Bolt","amount":7000`)
+    _ = change_on("2026-11-07", deal, owner_field(cast.b))
+    expect pipeline_lines(pipeline_changes(west)) == "0.00 to 0.00"
+
+    later = "from=2026-11-06&to=2026-11-09"
+    for (report, lines) in [
+      (pipeline_changes(east), "10000.00 to 7000.00, resized -3000.00"),
+      (pipeline_changes(east, later), "0.00 to 7000.00, handed_in 7000.00"),
+      (pipeline_changes(west, later), "7000.00 to 0.00, handed_out -7000.00"),
+    ] {
+      expect pipeline_lines(report) == lines and report.text_at("changes.0.name") == "Bolt"
+    }
+  })
+}
+
+test "the forecast's totals have both sides of a handover, even if the limit cuts one off" {
+  with_minimum(10, () => {
+    Cast { a, c, .. } = add_cast()
+    handed = enter_on("2026-11-02", a, :proposal)
+    for outcome in [Stage.won, :lost] {
+      _ = change_on("2026-09-01", enter_on("2026-08-01", a, :proposal), stage_field(outcome))
+    }
+
+    _ = change_on("2026-11-05", handed, owner_field(c) + `,"amount":12000,"stage":"won"`)
+    report = forecast_changes(admin(), "{replies.week}&limit=2")
+    expect forecast_lines(report) == "5000.00 to 12000.00, won 6000.00, handed_out -5000.00"
+    expect report.json_at("others") == `{"count":2,"amount":6000.00}`
+    expect report.json_at("rate_changes") == "[]"
+    expect report.json_at("totals")
+      == `{"added":0.00,"won":6000.00,"lost":0.00,"resized":1000.00,"postponed":0.00,`
+        + `"pulled_forward":0.00,"advanced":0.00,"moved_back":0.00,"handed_in":5000.00,`
+        + `"handed_out":-5000.00,"win_rates":0.00,"rounding":0.00}`
   })
 }
 

@@ -8,6 +8,12 @@ pub fn list_at<T: Owned>(reply: Reply, path: Str, read_item: fn(Str) -> T) -> Li
   List.filled_by(reply.int_at("{path}.size"), at => read_item("{path}.{at}"))
 }
 
+// A refusal's status, and the field that it blames, or else its code, or else its message.
+pub fn refusal_of(reply: Reply) -> Text {
+  said = ["field", "code", "error"].first_where(name => reply.body.contains("\"{name}\":"))
+  "{reply.status()} {reply.text_at(said else panic("{reply.body} isn't a refusal"))}"
+}
+
 // One field of each item on a page.
 pub fn column<T: Json + Owned>(page: Reply, field: Str) -> List<T> {
   list_at(page, "items", item => {

@@ -67,6 +67,20 @@ pub fn add_team(name: Str) -> SalesTeam {
   SalesTeam { id, manager, seller: add_person("{name}-seller", :salesperson, id) }
 }
 
+// A, B and the manager are in East, which is team 1. C is in West.
+pub data Cast { manager: Person, a: Person, b: Person, west_manager: Person, c: Person }
+
+pub fn add_cast() -> Cast {
+  (east, west) = (add_team("East"), add_team("West"))
+  Cast {
+    manager: east.manager,
+    a: east.seller,
+    b: add_person("b", :salesperson, east.id),
+    west_manager: west.manager,
+    c: west.seller,
+  }
+}
+
 // ## Deals
 
 // Every helper knows a deal by one of these.

@@ -2,7 +2,7 @@
 import keys
 import random
 import server/scenarios
-import ./replies { history_of, rates_at }
+import ./replies { history_of, rates_at, refusal_of }
 import ./scenes {
   Mark, Person, TestDeal, add_team, admin, change, change_on, enter_on, stage_field, with_minimum,
   with_server,
@@ -27,6 +27,20 @@ test "a sale that's marked lost and put back that day stays in its quarter" {
     expect report.json_at("changes") == "[]"
     expect report.json_at("starting_sales") == "10000.00"
     expect report.json_at("ending_sales") == "10000.00"
+  })
+}
+
+test "a win that's put back can be dated up to the day that it was put back" {
+  with_server(() => {
+    a = add_team("East").seller
+    deal = enter_on("2026-11-02", a, :proposal)
+    _ = change_on("2026-11-05", deal, `"stage":"won"`)
+    _ = change_on("2026-11-20", deal, `"stage":"lost"`)
+    expect change_on("2026-11-20", deal, `"stage":"won"`).text_at("close_on") == "2026-11-05"
+
+    expect refusal_of(a.client.patch(deal.path, `{"close_on":"2026-11-21"}`)) == "400 close_on"
+    redated = change(a.client, deal, `"close_on":"2026-11-20"`)
+    expect redated.text_at("close_on") == "2026-11-20" and redated.int_at("version") == 5
   })
 }
 
