@@ -175,7 +175,7 @@ pub fn check_may_backdate(caller: Employee) {
 }
 
 // Otherwise a manager could reopen one person's sale, and win it again as another's.
-pub fn check_may_move_sale(caller: Employee) {
+pub fn check_may_hand_over_sale(caller: Employee) {
   if caller.account.role is not :director {
     fail error.forbidden("Only a director can hand over a deal that has been won.")
   }

@@ -13,6 +13,7 @@ import ./access { Account, Deals, Employee, Login }
 import ./history { Deal }
 import ./teams { Name }
 import ./terms { Amount, Day, Stage, Terms, Update }
+import ./wins { Wins }
 
 pub fn add_routes(edit router: http.Router<Login>) {
   router.change("POST /deals", add_deal)
@@ -119,15 +120,14 @@ fn update_deal(caller: Employee, edit tx: Tx, id: Int, patch: DealPatch) -> Deal
   if is_handover { hand_over(caller, edit tx, deal, team_id, owner_id) }
   name = patch.name else deal.name
   update = Update { stage: patch.stage, amount: patch.amount, close_on: patch.close_on }
-  last_move = if deal.terms.is_moved_by(update) {
-    history.last_move(edit tx, access.deals_of(caller), deal)
+  last_flip = if deal.terms.is_win_flipped_by(update) {
+    Wins(caller, deal).last_flip(edit tx)
   } else {
     none
   }
 
-  terms = deal.terms.updated(update, effective_on, last_move)
-  if terms.close_on > deal.terms.close_on
-      and history.won_on(edit tx, access.deals_of(caller), id) is some(won_on) {
+  terms = deal.terms.updated(update, effective_on, last_flip)
+  if terms.close_on > deal.terms.close_on and Wins(caller, deal).won_on(edit tx) is some(won_on) {
     check_closed_by(terms, won_on)
   }
 
@@ -153,9 +153,7 @@ fn hand_over(caller: Employee, edit tx: Tx, deal: Deal, team_id: Int, owner_id: 
     fail error.conflict("A deal that's won or lost stays with its owner.", code: "deal_is_finished")
   }
 
-  if history.was_ever_won(edit tx, access.deals_of(caller), deal.id) {
-    access.check_may_move_sale(caller)
-  }
+  if Wins(caller, deal).has_any(edit tx) { access.check_may_hand_over_sale(caller) }
 
   left: List<Int> = if team_id == deal.team_id { [] } else { [deal.team_id] }
   tx.must_change("""

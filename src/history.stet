@@ -9,7 +9,7 @@ import ./access { DealRows, Leader }
 import ./forecast { Holding }
 import ./movement { Span }
 import ./quarter { Quarter }
-import ./terms { Move, Terms, open_stages }
+import ./terms { Terms, open_stages }
 import ./win_rates { Cohort }
 
 // The database's clock is the one that every copy of the server shares.
@@ -49,33 +49,6 @@ pub fn as_of(deals: DealRows, day: Date) -> sql.Rows<Deal> {
 const last_day = Date { year: 9999, month: 12, day: 31 }
 
 pub fn current(deals: DealRows) -> sql.Rows<Deal> { as_of(deals, last_day) }
-
-// The day that a deal last became won. It's none if the deal isn't won now.
-pub fn won_on(edit tx: Tx, deals: DealRows, id: Int) -> Date? {
-  versions = access.versions_of(deals).where("deal_id = {id}")
-  tx.one<Date>("""
-    select effective_on from {versions}
-    where version > (select coalesce(max(version), 0) from {versions} where stage <> 'won')
-    order by version limit 1
-    """)
-}
-
-// The last time that a deal went into or out of `won`, if it ever has.
-pub fn last_move(edit tx: Tx, deals: DealRows, deal: Deal) -> Move? {
-  versions = access.versions_of(deals).where("deal_id = {deal.id}")
-  tx.one<Move>("""
-    select effective_on as day, earlier.close_on as close_on_before
-    from (
-      select version, close_on from {versions}
-      where (stage = 'won') <> {deal.terms.stage is :won} order by version desc limit 1) earlier
-    join {versions} on deal_version.version = earlier.version + 1
-    """)
-}
-
-pub fn was_ever_won(edit tx: Tx, deals: DealRows, id: Int) -> Bool {
-  versions = access.versions_of(deals).where("deal_id = {id}")
-  tx.one<Int>("select version from {versions} where stage = 'won' limit 1") is not none
-}
 
 // ## What the reports read
 // These look up each deal's versions by its key, in a lateral subquery, or read them all in one

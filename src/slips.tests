@@ -94,8 +94,8 @@ fn expected_date(log: [Saved], day: Str, mark: Mark) -> Text {
   present = log[log.size - 1]
   if present.is_won() == (mark is :won) { return present.close_on }
   for at in reverse 1..log.size {
-    is_move = log[at].is_won() != log[at - 1].is_won()
-    if is_move and log[at].day == day { return log[at - 1].close_on }
+    is_flip = log[at].is_won() != log[at - 1].is_won()
+    if is_flip and log[at].day == day { return log[at - 1].close_on }
   }
 
   if mark is :won { day } else { present.close_on }

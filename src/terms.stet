@@ -35,16 +35,16 @@ pub Terms is Row
 pub data Update { stage: Stage?, amount: Amount?, close_on: Date? }
 
 // An update that took a deal into or out of `won`. Being entered as won isn't one.
-pub data Move is Row { day: Date, close_on_before: Date }
+pub data WinFlip is Row { day: Date, close_on_before: Date }
 
-pub fn Terms.is_moved_by(self, update: Update) -> Bool {
+pub fn Terms.is_win_flipped_by(self, update: Update) -> Bool {
   update.stage is some(stage) and (stage is :won) != (@stage is :won)
 }
 
 // A deal that's won closes that day, unless the update says when. Otherwise the sale would count
 // toward the quarter that it had been expected in, and not the one that it was made in. But a
-// second move in one day takes back the first, so it puts back the date that the deal had.
-pub fn Terms.updated(self, update: Update, day: Date, last_move: Move?) -> Terms {
+// second flip in one day takes back the first, so it puts back the date that the deal had.
+pub fn Terms.updated(self, update: Update, day: Date, last_flip: WinFlip?) -> Terms {
   // What's sent is taken, and what isn't is left alone, so that it can't undo someone's change.
   claim result.stage == (update.stage else @stage)
   claim result.amount == (update.amount else @amount)
@@ -52,18 +52,18 @@ pub fn Terms.updated(self, update: Update, day: Date, last_move: Move?) -> Terms
     result.close_on == sent
   } else if (result.stage == :won) == (@stage == :won) {
     result.close_on == @close_on
-  } else if last_move is some(move) and move.day == day {
-    result.close_on == move.close_on_before
+  } else if last_flip is some(flip) and flip.day == day {
+    result.close_on == flip.close_on_before
   } else {
     result.close_on == if result.stage == :won { day } else { @close_on }
   }
 
   stage = update.stage else @stage
   close_on = update.close_on
-    else if not @is_moved_by(update) {
+    else if not @is_win_flipped_by(update) {
       @close_on
-    } else if last_move is some(move) and move.day == day {
-      move.close_on_before
+    } else if last_flip is some(flip) and flip.day == day {
+      flip.close_on_before
     } else if stage is :won {
       day
     } else {
@@ -74,15 +74,15 @@ pub fn Terms.updated(self, update: Update, day: Date, last_move: Move?) -> Terms
 }
 
 // Marking a deal with the wrong stage does no harm, if it's put back the same day.
-pub proof fn a_slip_can_be_undone(terms: Terms, last_move: Move?, slip: Stage, day: Date) {
-  spec slipped = terms.updated(Update { stage: slip, amount: none, close_on: none }, day, last_move)
-  spec has_moved = (slip == :won) != (terms.stage == :won)
-  spec move = if has_moved {
-    some(Move { day, close_on_before: terms.close_on })
+pub proof fn a_slip_can_be_undone(terms: Terms, last_flip: WinFlip?, slip: Stage, day: Date) {
+  spec slipped = terms.updated(Update { stage: slip, amount: none, close_on: none }, day, last_flip)
+  spec has_flipped = (slip == :won) != (terms.stage == :won)
+  spec flip = if has_flipped {
+    some(WinFlip { day, close_on_before: terms.close_on })
   } else {
-    last_move
+    last_flip
   }
 
   spec undo = Update { stage: terms.stage, amount: none, close_on: none }
-  claim slipped.updated(undo, day, move) == terms
+  claim slipped.updated(undo, day, flip) == terms
 }
