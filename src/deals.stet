@@ -23,6 +23,8 @@ pub fn add_routes(edit router: http.Router<Login>) {
   router.query("GET /deals/:id/history", list_versions)
 }
 
+// ## Showing deals
+
 data DealView is Json, Row {
   id: Id<Deals>,
   team_id: Int,
@@ -65,6 +67,8 @@ fn list_versions(
   tx.page<Version>(versions, "version", paging.page())
 }
 
+// ## Adding and updating them
+
 data NewDeal is Json {
   name: Name,
   stage: Stage,
@@ -72,13 +76,6 @@ data NewDeal is Json {
   close_on: Day,
   owner_id: Int?,  // the caller, if it's left out
   effective_on: Day?,
-}
-
-// Refuses anyone to whom the caller may not give a deal.
-fn team_of_owner(caller: Employee, edit tx: Tx, owner_id: Int) -> Int {
-  found = tx.find<Account>(access.visible_accounts(caller), owner_id)
-  owner = error.check_field("owner_id", found, "isn't someone whose deals you work on")
-  error.check_field("owner_id", owner.team_id, "must be someone who's in a team")
 }
 
 fn add_deal(caller: Employee, edit tx: Tx, new: NewDeal) -> Created<DealView> {
@@ -91,6 +88,7 @@ fn add_deal(caller: Employee, edit tx: Tx, new: NewDeal) -> Created<DealView> {
 
   terms = Terms { stage: new.stage, amount: new.amount, close_on: new.close_on }
   effective_on = day_of_change(caller, edit tx, new.effective_on)
+  check_closed_by(terms, effective_on)
   deal = Deal { id, team_id, owner_id, version: 1, effective_on, name: new.name, terms }
   save_version(caller, edit tx, deal)
   Created(show_deal(caller, edit tx, id))
@@ -109,60 +107,50 @@ DealPatch is Json { null_is_none = false }
 
 fn update_deal(caller: Employee, edit tx: Tx, id: Int, patch: DealPatch) -> DealView {
   deal = error.found(tx.find<Deal>(history.current(access.deals_of(caller)), id))
-  owner_id = patch.owner_id else deal.owner_id
-  is_handover = owner_id != deal.owner_id
-  team_id = if is_handover { team_of_owner(caller, edit tx, owner_id) } else { deal.team_id }
-  effective_on = day_of_change(caller, edit tx, patch.effective_on)
-  if effective_on < deal.effective_on {
-    fail error.conflict("The deal has a later change.", code: "out_of_order")
-  }
-
-  if is_handover { hand_over(caller, edit tx, deal, team_id, owner_id) }
-  name = patch.name else deal.name
-  update = Update { stage: patch.stage, amount: patch.amount, close_on: patch.close_on }
-  last_flip = if deal.terms.is_win_flipped_by(update) {
-    Wins(caller, deal).last_flip(edit tx)
-  } else {
-    none
-  }
-
-  terms = deal.terms.updated(update, effective_on, last_flip)
-  if terms.close_on > deal.terms.close_on and Wins(caller, deal).won_on(edit tx) is some(won_on) {
-    check_closed_by(terms, won_on)
-  }
-
-  if is_handover or name != deal.name or terms != deal.terms {
-    version = deal.version + 1
-    save_version(caller, edit tx, Deal {
-      id,
-      team_id,
-      owner_id,
-      version,
-      effective_on,
-      name,
-      terms,
-    })
+  next = next_version(caller, edit tx, deal, patch)
+  is_handover = next.owner_id != deal.owner_id
+  if is_handover { save_owner(caller, edit tx, deal, next) }
+  if is_handover or next.name != deal.name or next.terms != deal.terms {
+    save_version(caller, edit tx, next)
   }
 
   show_deal(caller, edit tx, id)
 }
 
-// The database only commits this along with a version that has the new owner.
-fn hand_over(caller: Employee, edit tx: Tx, deal: Deal, team_id: Int, owner_id: Int) {
-  if not deal.terms.stage.is_open {
-    fail error.conflict("A deal that's won or lost stays with its owner.", code: "deal_is_finished")
-  }
+// Works out what the patch would save, or refuses it, and writes nothing. A patch that's wrong in
+// several ways gets the first refusal here, so callers would notice another order.
+fn next_version(caller: Employee, edit tx: Tx, deal: Deal, patch: DealPatch) -> Deal {
+  owner_id = patch.owner_id else deal.owner_id
+  is_handover = owner_id != deal.owner_id
+  wins = Wins(caller, deal)
 
-  if Wins(caller, deal).has_any(edit tx) { access.check_may_hand_over_sale(caller) }
+  team_id = if is_handover { team_of_owner(caller, edit tx, owner_id) } else { deal.team_id }
+  effective_on = day_of_change(caller, edit tx, patch.effective_on)
+  check_in_order(deal, effective_on)
+  if is_handover { check_handover(caller, edit tx, deal, wins) }
+  terms = next_terms(edit tx, deal, wins, patch, effective_on)
+  check_closed_by(terms, latest_closing_date(edit tx, deal, wins, terms, effective_on))
 
-  left: List<Int> = if team_id == deal.team_id { [] } else { [deal.team_id] }
-  tx.must_change("""
-    update {access.deals_of(caller)}
-    set team_id = {team_id}, owner_id = {owner_id}, former_team_ids = former_team_ids || {left}::bigint[]
-    where id = {deal.id}
-    """)
+  name = patch.name else deal.name
+  Deal { id: deal.id, team_id, owner_id, version: deal.version + 1, effective_on, name, terms }
 }
 
+fn next_terms(edit tx: Tx, deal: Deal, wins: Wins, patch: DealPatch, effective_on: Date) -> Terms {
+  update = Update { stage: patch.stage, amount: patch.amount, close_on: patch.close_on }
+  last_flip = if deal.terms.is_win_flipped_by(update) { wins.last_flip(edit tx) } else { none }
+  deal.terms.updated(update, effective_on, last_flip)
+}
+
+// ## Refusals
+
+// Refuses anyone to whom the caller may not give a deal.
+fn team_of_owner(caller: Employee, edit tx: Tx, owner_id: Int) -> Int {
+  found = tx.find<Account>(access.visible_accounts(caller), owner_id)
+  owner = error.check_field("owner_id", found, "isn't someone whose deals you work on")
+  error.check_field("owner_id", owner.team_id, "must be someone who's in a team")
+}
+
+// Refuses a day in the future, and one in the past unless the caller is a director.
 fn day_of_change(caller: Employee, edit tx: Tx, wanted: Date?) -> Date {
   today = history.today(edit tx)
   day = history.day_up_to(today, "effective_on", wanted)
@@ -170,15 +158,56 @@ fn day_of_change(caller: Employee, edit tx: Tx, wanted: Date?) -> Date {
   day
 }
 
+fn check_in_order(deal: Deal, effective_on: Date) {
+  if effective_on < deal.effective_on {
+    fail error.conflict("The deal has a later change.", code: "out_of_order")
+  }
+}
+
+fn check_handover(caller: Employee, edit tx: Tx, deal: Deal, wins: Wins) {
+  if not deal.terms.stage.is_open {
+    fail error.conflict("A deal that's won or lost stays with its owner.", code: "deal_is_finished")
+  }
+
+  if wins.has_any(edit tx) { access.check_may_hand_over_sale(caller) }
+}
+
+// A sale closes by the day that it was won, which is this change's day unless it's already won.
+//
+// An older build may have saved a sale with a later date than that. Such a sale can still be
+// corrected, because the day of its win is only held against a date that moves later.
+fn latest_closing_date(
+  edit tx: Tx,
+  deal: Deal,
+  wins: Wins,
+  next: Terms,
+  effective_on: Date,
+) -> Date {
+  if next.close_on <= deal.terms.close_on { return effective_on }
+  wins.won_on(edit tx) else effective_on
+}
+
 // Otherwise a sale could count toward a quarter that began after it was made.
-fn check_closed_by(terms: Terms, won_on: Date) {
-  if terms.stage is :won and terms.close_on > won_on {
+fn check_closed_by(terms: Terms, latest: Date) {
+  if terms.stage is :won and terms.close_on > latest {
     fail error.with_field(error.bad_request("A deal can't close after it's won."), "close_on")
   }
 }
 
+// ## Writes
+
+// The database only commits this along with a version that has the new owner.
+fn save_owner(caller: Employee, edit tx: Tx, deal: Deal, next: Deal) {
+  left: List<Int> = if next.team_id == deal.team_id { [] } else { [deal.team_id] }
+  tx.must_change("""
+    update {access.deals_of(caller)}
+    set team_id = {next.team_id}, owner_id = {next.owner_id},
+      former_team_ids = former_team_ids || {left}::bigint[]
+    where id = {deal.id}
+    """)
+}
+
 fn save_version(caller: Employee, edit tx: Tx, deal: Deal) {
-  check_closed_by(deal.terms, deal.effective_on)
   tx.execute("""
     insert into {access.versions_to_add_to(caller, deal.id)}
       (version, effective_on, changed_by, team_id, owner_id, name, stage, amount, close_on)

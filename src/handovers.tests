@@ -132,7 +132,7 @@ test "a deal only goes to someone for whom the caller could add one, and a refus
     expect refusal.status() == 400 and refusal.contains("owner_id")
     expect hand(manager.client, b, `"amount":1,` + on_the_5th).status() == 403
 
-    // This one is refused after the deal's row has been written.
+    // This one passes every check but the last.
     expect hand(admin(), c, `"stage":"won","close_on":"2027-03-02"`).status() == 400
     expect a.client.get(deal.path).body == before
       and history_of<Int>(a.client, deal, "owner_id") == [a.id]
