@@ -1,8 +1,12 @@
-// Puts the teams' explanations of their forecasts together, and picks the changes to show.
+// Explains how a quarter's forecast got from its figure on one day to its figure on another. It
+// puts together the teams' explanations from forecast_team_bridge.stet, and picks the changes to
+// show.
 import json { Json }
+import ./forecast_team_bridge {
+  Evidence, ForecastChange, ForecastTotals, RateChange, Summary, forecast_net,
+}
 import ./movement { Movement }
 import ./quarter { Quarter }
-import ./team_bridge { Change, Evidence, RateChange, Summary, Totals, net }
 import ./teams { Team }
 import ./terms { Money }
 
@@ -10,7 +14,7 @@ pub data TeamSummary {
   team: Team,
   starting_forecast: Money,
   ending_forecast: Money,
-  totals: Totals,
+  totals: ForecastTotals,
 }
 
 // The changes that the limit cut off.
@@ -19,9 +23,9 @@ pub data Others { count: Int, amount: Money }
 pub data ForecastBridge {
   starting_forecast: Money,
   ending_forecast: Money,
-  totals: Totals,
+  totals: ForecastTotals,
   teams: List<TeamSummary>,
-  changes: List<Change>,  // with the largest first, ignoring sign
+  changes: List<ForecastChange>,  // with the largest first, ignoring sign
   others: Others,
   rate_changes: List<RateChange>,
 }
@@ -41,7 +45,7 @@ pub fn explain(
       + result.rate_changes.sum(change => change.amount)
       + result.totals.rounding
     == result.ending_forecast
-  claim result.starting_forecast + net(result.totals) == result.ending_forecast
+  claim result.starting_forecast + forecast_net(result.totals) == result.ending_forecast
   claim result.starting_forecast == result.teams.sum(summary => summary.starting_forecast)
   claim result.ending_forecast == result.teams.sum(summary => summary.ending_forecast)
   claim result.totals.rounding == result.teams.sum(summary => summary.totals.rounding)
@@ -51,7 +55,7 @@ pub fn explain(
     own_deals = deals.filter(deal => deal.team_id == team.id)
     is_shown_as(
       team,
-      team_bridge.explain(quarter, team.id, own_deals, evidence).summary,
+      forecast_team_bridge.explain(quarter, team.id, own_deals, evidence).summary,
       result.teams[i],
     )
   }
@@ -61,21 +65,21 @@ pub fn explain(
 
   // The deals are grouped first, so that each team doesn't search through all of them.
   by_team = deals.group_by(deal => deal.team_id)
-  var summaries = List<TeamSummary>(), totals = Totals {}
-  var changes = List<Change>(), rate_changes = List<RateChange>()
+  var summaries = List<TeamSummary>(), totals = ForecastTotals {}
+  var changes = List<ForecastChange>(), rate_changes = List<RateChange>()
   for at, team in teams {
-    invariant summaries.sum(summary => summary.starting_forecast) + net(totals)
+    invariant summaries.sum(summary => summary.starting_forecast) + forecast_net(totals)
       == summaries.sum(summary => summary.ending_forecast)
     invariant changes.sum(change => change.amount)
         + rate_changes.sum(change => change.amount)
         + totals.rounding
-      == net(totals)
+      == forecast_net(totals)
     invariant totals.rounding == summaries.sum(summary => summary.totals.rounding)
     invariant summaries.size == at and every i in 0..at {
       own_deals = deals.filter(deal => deal.team_id == teams[i].id)
       is_shown_as(
         teams[i],
-        team_bridge.explain(quarter, teams[i].id, own_deals, evidence).summary,
+        forecast_team_bridge.explain(quarter, teams[i].id, own_deals, evidence).summary,
         summaries[i],
       )
     }
@@ -83,7 +87,7 @@ pub fn explain(
     invariant every change in changes { is_covered(teams, change.team_id) }
     invariant every change in rate_changes { is_covered(teams, change.team_id) }
 
-    own = team_bridge.explain(quarter, team.id, by_team.get(team.id) else [], evidence)
+    own = forecast_team_bridge.explain(quarter, team.id, by_team.get(team.id) else [], evidence)
     summaries.push(TeamSummary {
       team,
       starting_forecast: own.summary.starting_forecast,
@@ -108,7 +112,7 @@ pub fn explain(
   }
 }
 
-fn keep_largest(edit changes: List<Change>, limit: Size) -> Others {
+fn keep_largest(edit changes: List<ForecastChange>, limit: Size) -> Others {
   claim changes.size == min(limit, (old changes).size)
     and changes.size + result.count == (old changes).size
   claim changes.sum(change => change.amount) + result.amount
@@ -126,7 +130,7 @@ fn keep_largest(edit changes: List<Change>, limit: Size) -> Others {
   Others { count: cut.size, amount: cut.sum(change => change.amount) }
 }
 
-spec fn may_precede(a: Change, b: Change) -> Bool {
+spec fn may_precede(a: ForecastChange, b: ForecastChange) -> Bool {
   if a.amount.units.abs() != b.amount.units.abs() {
     return a.amount.units.abs() > b.amount.units.abs()
   }

@@ -9,14 +9,14 @@ import server/http
 import server/slots
 import server/verbs { Verbs }
 import ./access { DealRows, Leader, Login }
-import ./bridge { Bridge }
 import ./forecast { Figures, Holding, StageForecast }
 import ./forecast_bridge { ForecastBridge }
+import ./forecast_team_bridge { Evidence }
 import ./history
 import ./manager_forecasts { Submission }
 import ./movement
+import ./pipeline_bridge { PipelineBridge }
 import ./quarter { Quarter }
-import ./team_bridge { Evidence }
 import ./teams { Team }
 import ./terms { Day, Money, Stage, open_stages }
 import ./win_rates { Minimum, RateView, Tally, WinRate }
@@ -28,8 +28,8 @@ pub fn add_routes(edit router: http.Router<Login>) {
   router.with(http.Options { cpu: 5s, memory: 1 << 30 }, reports => {
     reports.read(
       "GET /quarters/:quarter/changes",
-      (leader: Leader, quarter: Quarter, query: ChangesQuery) => {
-        in_turn(leader, tx => show_changes(leader, edit tx, quarter, query))
+      (leader: Leader, quarter: Quarter, query: PipelineChangesQuery) => {
+        in_turn(leader, tx => show_pipeline_changes(leader, edit tx, quarter, query))
       },
     )
 
@@ -97,27 +97,33 @@ fn second_day(edit tx: Tx, from: Date, wanted: Date?) -> Date {
   to
 }
 
-// ## Changes
+// ## Changes in the pipeline
 
-data ChangesQuery is http.Query { from: Day, to: Day?, team_id: Int? }
-data ChangesReport is Json { quarter: Quarter, from: Date, to: Date, bridge: format.Flat<Bridge> }
+data PipelineChangesQuery is http.Query { from: Day, to: Day?, team_id: Int? }
 
-fn show_changes(
+data PipelineChangesReport is Json {
+  quarter: Quarter,
+  from: Date,
+  to: Date,
+  bridge: format.Flat<PipelineBridge>,
+}
+
+fn show_pipeline_changes(
   leader: Leader,
   edit tx: Tx,
   quarter: Quarter,
-  query: ChangesQuery,
-) -> ChangesReport {
+  query: PipelineChangesQuery,
+) -> PipelineChangesReport {
   to = second_day(edit tx, query.from, query.to)
   scope = scope_of(leader, edit tx, query.team_id)
   team_ids = Set.of(scope.teams.map(team => team.id))
   movements =
     movement.within(history.spans(edit tx, scope.deals, quarter, query.from, to), team_ids)
-  ChangesReport {
+  PipelineChangesReport {
     quarter,
     from: query.from,
     to,
-    bridge: format.Flat(bridge.explain(quarter, movements)),
+    bridge: format.Flat(pipeline_bridge.explain(quarter, movements)),
   }
 }
 

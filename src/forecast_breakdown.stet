@@ -9,20 +9,20 @@ import ./terms { Money, Terms, Total }
 import ./win_rates { Rates, WinRate, is_nearest }
 
 // `step` is the order in which one deal's changes are taken to have happened.
-pub table Reason | step: Int {
-  handed_out     | 1
-  handed_in      | 2
-  added          | 3
-  lost           | 3
-  postponed      | 3
-  pulled_forward | 3
-  resized        | 4
-  won            | 5
-  advanced       | 5
-  moved_back     | 5
+pub table ForecastReason | step: Int {
+  handed_out             | 1
+  handed_in              | 2
+  added                  | 3
+  lost                   | 3
+  postponed              | 3
+  pulled_forward         | 3
+  resized                | 4
+  won                    | 5
+  advanced               | 5
+  moved_back             | 5
 }
 
-pub Reason is Json
+pub ForecastReason is Json
 
 // This is exactly `amount * share / out_of`. Only a difference between two is ever rounded.
 pub data Worth { amount: Total, share: Int, out_of: Int } where 0 <= share <= out_of and out_of >= 1
@@ -37,7 +37,7 @@ pub fn weighted(amount: Total, rate: WinRate?) -> Worth {
 }
 
 // `deal` is none if the team didn't have it.
-fn of_deal(quarter: Quarter, rates: Rates, deal: Terms?) -> Worth {
+fn deal_worth(quarter: Quarter, rates: Rates, deal: Terms?) -> Worth {
   claim exactly(result) == worth_of(quarter, rates, deal)
 
   terms = deal else return nothing
@@ -56,7 +56,7 @@ pub fn rise(from: Worth, to: Worth) -> Money {
   Money.units(Int(cents else panic("the divisor is at least 1")))
 }
 
-data Step { reason: Reason, from: Terms?, to: Terms? }
+data Step { reason: ForecastReason, from: Terms?, to: Terms? }
 
 // Takes a deal from how it was on the first day to how it is on the second. A step may change
 // nothing, and then its reason doesn't matter, since it comes to 0.00.
@@ -84,32 +84,33 @@ fn steps_in_team(before: Terms?, after: Terms) -> List<Step> {
   [Step { reason: if after.stage is :won { :won } else { :added }, from: before, to: after }]
 }
 
-fn date_reason(before: Terms, after: Terms) -> Reason {
+fn date_reason(before: Terms, after: Terms) -> ForecastReason {
   if after.close_on > before.close_on { :postponed } else { :pulled_forward }
 }
 
 // `won` comes after every open stage, so a win that's reopened has moved back.
-fn stage_reason(before: Terms, after: Terms) -> Reason {
+fn stage_reason(before: Terms, after: Terms) -> ForecastReason {
   if after.stage is :won { return :won }
   if Int(after.stage) > Int(before.stage) { :advanced } else { :moved_back }
 }
 
 // An amount is positive if it raised the forecast, and negative if it lowered it.
-pub data Line { reason: Reason, amount: Money }
+pub data Line { reason: ForecastReason, amount: Money }
 
 pub fn lines(quarter: Quarter, rates: Rates, course: Course) -> List<Line> {
   claim every line in result {
-    line.amount != 0 and line.amount.units == effect(quarter, rates, course, line.reason)
+    line.amount != 0 and line.amount.units == forecast_effect(quarter, rates, course, line.reason)
   }
 
-  claim every reason: Reason {
-    result.count(line => line.reason == reason) == Int(effect(quarter, rates, course, reason) != 0)
+  claim every reason: ForecastReason {
+    result.count(line => line.reason == reason)
+      == Int(forecast_effect(quarter, rates, course, reason) != 0)
   }
 
-  claim every reason: Reason {
-    cents_under(result, reason) == effect(quarter, rates, course, reason)
+  claim every reason: ForecastReason {
+    cents_under(result, reason) == forecast_effect(quarter, rates, course, reason)
   } by {
-    equal_lines_add_up(result, reason, effect(quarter, rates, course, reason))
+    equal_lines_add_up(result, reason, forecast_effect(quarter, rates, course, reason))
   }
 
   all_lines(quarter, rates, course).filter(line => line.amount != 0)
@@ -117,12 +118,12 @@ pub fn lines(quarter: Quarter, rates: Rates, course: Course) -> List<Line> {
 
 fn all_lines(quarter: Quarter, rates: Rates, course: Course) -> List<Line> {
   claim every line in result {
-    line.amount.units == effect(quarter, rates, course, line.reason)
+    line.amount.units == forecast_effect(quarter, rates, course, line.reason)
   }
 
-  claim every reason: Reason {
+  claim every reason: ForecastReason {
     times = result.count(line => line.reason == reason)
-    times == 1 or (times == 0 and effect(quarter, rates, course, reason) == 0)
+    times == 1 or (times == 0 and forecast_effect(quarter, rates, course, reason) == 0)
   } by {
     cases reason
   }
@@ -135,7 +136,7 @@ fn line_of(quarter: Quarter, rates: Rates, step: Step) -> Line {
   claim result.amount.units
     == rounded_rise(worth_of(quarter, rates, step.from), worth_of(quarter, rates, step.to))
 
-  (from, to) = (of_deal(quarter, rates, step.from), of_deal(quarter, rates, step.to))
+  (from, to) = (deal_worth(quarter, rates, step.from), deal_worth(quarter, rates, step.to))
   Line { reason: step.reason, amount: rise(from, to) }
 }
 
@@ -192,7 +193,7 @@ pub spec fn rounded_rise(from: Fraction, to: Fraction) -> Int {
 }
 
 // The deal just before and just after what `reason` names. They're the same if that didn't happen.
-pub spec fn around(course: Course, reason: Reason) -> (Terms?, Terms?) {
+pub spec fn around(course: Course, reason: ForecastReason) -> (Terms?, Terms?) {
   match (course, reason) {
     (:joined(was, _), :handed_in) => (none, was)
     (:left(was), :handed_out) => (was, none)
@@ -202,7 +203,7 @@ pub spec fn around(course: Course, reason: Reason) -> (Terms?, Terms?) {
   }
 }
 
-spec fn around_in_team(before: Terms?, after: Terms, reason: Reason) -> (Terms?, Terms?) {
+spec fn around_in_team(before: Terms?, after: Terms, reason: ForecastReason) -> (Terms?, Terms?) {
   was = before else Terms { ..after, stage: :lost }
   is_new = was.stage is :lost
   takes_steps = not is_new and after.stage is not :lost
@@ -227,17 +228,22 @@ spec fn around_in_team(before: Terms?, after: Terms, reason: Reason) -> (Terms?,
 }
 
 // The cents to list for a deal under one reason.
-pub spec fn effect(quarter: Quarter, rates: Rates, course: Course, reason: Reason) -> Int {
+pub spec fn forecast_effect(
+  quarter: Quarter,
+  rates: Rates,
+  course: Course,
+  reason: ForecastReason,
+) -> Int {
   opaque
   (from, to) = around(course, reason)
   rounded_rise(worth_of(quarter, rates, from), worth_of(quarter, rates, to))
 }
 
-pub spec fn cents_under(listed: [Line], reason: Reason) -> Int {
+pub spec fn cents_under(listed: [Line], reason: ForecastReason) -> Int {
   listed.sum(line => if line.reason == reason { line.amount.units } else { 0 })
 }
 
-proof fn equal_lines_add_up(listed: [Line], reason: Reason, cents: Int) {
+proof fn equal_lines_add_up(listed: [Line], reason: ForecastReason, cents: Int) {
   require every line in listed { line.reason != reason or line.amount.units == cents }
   claim cents_under(listed, reason) == cents * listed.count(line => line.reason == reason)
 }
@@ -259,7 +265,7 @@ pub proof fn news_has_the_right_sign(quarter: Quarter, rates: Rates, course: Cou
   claim every line in listed { line.reason is not :handed_in or course is :joined(_, _) }
   claim every line in listed { (line.reason is :handed_out) == (course is :left(_)) }
 
-  prove effect(quarter, rates, course, :won) >= 0
-  prove effect(quarter, rates, course, :added) >= 0
-  prove effect(quarter, rates, course, :lost) <= 0
+  prove forecast_effect(quarter, rates, course, :won) >= 0
+  prove forecast_effect(quarter, rates, course, :added) >= 0
+  prove forecast_effect(quarter, rates, course, :lost) <= 0
 }

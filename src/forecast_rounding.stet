@@ -3,7 +3,7 @@
 //
 // Exact amounts are counted in parts of a cent. `scale` is the number of parts, which can be any
 // that all the rates' denominators divide, such as their product.
-part of team_bridge
+part of forecast_team_bridge
 
 spec fn per_of(rates: Rates, stage: Stage) -> Int { rates.at(stage)?.finished else 1 }
 
@@ -25,12 +25,12 @@ spec fn exact_forecast(quarter: Quarter, rates: Rates, deals: [Terms?], scale: I
   deals.sum(deal => exact_worth(quarter, rates, deal, scale))
 }
 
-// This is what `effect` rounds.
+// This is what `forecast_effect` rounds.
 spec fn exact_line(
   quarter: Quarter,
   rates: Rates,
   deal: Movement,
-  reason: Reason,
+  reason: ForecastReason,
   scale: Int,
 ) -> Int {
   (from, to) = around(deal.course, reason)
@@ -39,7 +39,7 @@ spec fn exact_line(
 
 spec fn exact_lines(quarter: Quarter, rates: Rates, deal: Movement, scale: Int) -> Int {
   opaque
-  Reason.all.sum(reason => exact_line(quarter, rates, deal, reason, scale))
+  ForecastReason.all.sum(reason => exact_line(quarter, rates, deal, reason, scale))
 }
 
 spec fn exact_share(
@@ -166,7 +166,7 @@ pub proof fn rounding_is_small(
   spec second = win_rates.rates_of(evidence.after, team_id, evidence.minimum)
   spec changes = explain(quarter, team_id, deals, evidence).changes
   prove changes.sum(change => change.amount).units
-      == Reason.all.sum(reason => total_effect(quarter, first, deals, reason)) by {
+      == ForecastReason.all.sum(reason => total_effect(quarter, first, deals, reason)) by {
     adds_up_by_reason(changes)
   }
 
@@ -315,9 +315,9 @@ proof fn deal_is_near(quarter: Quarter, rates: Rates, deal: Movement, scale: Int
     scale,
   )
 
-  prove every reason in Reason.all {
+  prove every reason in ForecastReason.all {
     is_near(
-      effect(quarter, rates, deal.course, reason),
+      forecast_effect(quarter, rates, deal.course, reason),
       exact_line(quarter, rates, deal, reason, scale),
       Int(is_step(deal, reason)),
       scale,
@@ -327,32 +327,40 @@ proof fn deal_is_near(quarter: Quarter, rates: Rates, deal: Movement, scale: Int
   }
 
   errors_add(
-    Reason.all,
-    reason => effect(quarter, rates, deal.course, reason),
+    ForecastReason.all,
+    reason => forecast_effect(quarter, rates, deal.course, reason),
     reason => exact_line(quarter, rates, deal, reason, scale),
     reason => Int(is_step(deal, reason)),
     scale,
   )
 }
 
-spec fn is_step(deal: Movement, reason: Reason) -> Bool {
+spec fn is_step(deal: Movement, reason: ForecastReason) -> Bool {
   opaque
   (from, to) = around(deal.course, reason)
   from != to
 }
 
-spec fn step_count(deal: Movement) -> Int { Reason.all.sum(reason => Int(is_step(deal, reason))) }
+spec fn step_count(deal: Movement) -> Int {
+  ForecastReason.all.sum(reason => Int(is_step(deal, reason)))
+}
 
 proof fn few_steps(deals: [Movement]) {
   claim deals.sum(deal => step_count(deal)) <= most_lines(deals)
 }
 
-proof fn line_is_near(quarter: Quarter, rates: Rates, deal: Movement, reason: Reason, scale: Int) {
+proof fn line_is_near(
+  quarter: Quarter,
+  rates: Rates,
+  deal: Movement,
+  reason: ForecastReason,
+  scale: Int,
+) {
   require suits(scale, rates)
 
   spec ends = around(deal.course, reason)
   claim is_near(
-    effect(quarter, rates, deal.course, reason),
+    forecast_effect(quarter, rates, deal.course, reason),
     exact_line(quarter, rates, deal, reason, scale),
     Int(is_step(deal, reason)),
     scale,
@@ -393,22 +401,22 @@ proof fn deals_are_near(quarter: Quarter, rates: Rates, deals: [Movement], scale
 
 spec fn net_effect(quarter: Quarter, rates: Rates, deal: Movement) -> Int {
   opaque
-  Reason.all.sum(reason => effect(quarter, rates, deal.course, reason))
+  ForecastReason.all.sum(reason => forecast_effect(quarter, rates, deal.course, reason))
 }
 
 proof fn totals_add_up(quarter: Quarter, rates: Rates, deals: [Movement]) {
-  claim Reason.all.sum(reason => total_effect(quarter, rates, deals, reason))
+  claim ForecastReason.all.sum(reason => total_effect(quarter, rates, deals, reason))
     == deals.sum(deal => net_effect(quarter, rates, deal))
 }
 
-proof fn adds_up_by_reason(changes: [Change]) {
+proof fn adds_up_by_reason(changes: [ForecastChange]) {
   claim changes.sum(change => change.amount).units
-    == Reason.all.sum(reason => listed_under(changes, reason).units)
+    == ForecastReason.all.sum(reason => listed_under(changes, reason).units)
 
   if changes.last() is some(last) {
     spec rest = changes[..changes.size - 1]
     adds_up_by_reason(rest)
-    prove every reason: Reason {
+    prove every reason: ForecastReason {
       listed_under(changes, reason).units
         == listed_under(rest, reason).units
           + if last.reason == reason { last.amount.units } else { 0 }

@@ -10,8 +10,17 @@ import ./movement { Course }
 import ./quarter { Quarter }
 import ./terms { Money, Terms }
 
-pub type Reason = added | won | lost | resized | postponed | pulled_forward | handed_in | handed_out
-pub Reason is Json
+pub type PipelineReason =
+  | added
+  | won
+  | lost
+  | resized
+  | postponed
+  | pulled_forward
+  | handed_in
+  | handed_out
+
+pub PipelineReason is Json
 
 // A report only has these totals if they aren't 0.00.
 pub data Handovers { handed_in: Money = 0, handed_out: Money = 0 }
@@ -22,7 +31,7 @@ pub fn Handovers.plus(self, other: Handovers) -> Handovers {
 }
 
 // An amount is positive if it raised the pipeline, and negative if it lowered it.
-pub data Breakdown {
+pub data PipelineTotals {
   added: Money = 0,
   won: Money = 0,
   lost: Money = 0,
@@ -32,9 +41,9 @@ pub data Breakdown {
   handovers: format.Flat<Handovers> = format.Flat(Handovers {}),
 }
 
-pub Breakdown is Json
+pub PipelineTotals is Json
 
-pub fn Breakdown.of(self, reason: Reason) -> Money {
+pub fn PipelineTotals.of(self, reason: PipelineReason) -> Money {
   match reason {
     :added => @added
     :won => @won
@@ -47,8 +56,8 @@ pub fn Breakdown.of(self, reason: Reason) -> Money {
   }
 }
 
-pub fn Breakdown.plus(self, other: Breakdown) -> Breakdown {
-  Breakdown {
+pub fn PipelineTotals.plus(self, other: PipelineTotals) -> PipelineTotals {
+  PipelineTotals {
     added: @added + other.added,
     won: @won + other.won,
     lost: @lost + other.lost,
@@ -76,7 +85,7 @@ pub spec fn in_sales(quarter: Quarter, deal: Terms?) -> Money {
   }
 }
 
-pub spec fn net(parts: Breakdown) -> Money {
+pub spec fn pipeline_net(parts: PipelineTotals) -> Money {
   parts.added
     + parts.won
     + parts.lost
@@ -88,7 +97,7 @@ pub spec fn net(parts: Breakdown) -> Money {
 }
 
 // What NOTES.md says to list for a deal under one reason. It's 0 if that didn't happen.
-pub spec fn effect(quarter: Quarter, course: Course, reason: Reason) -> Money {
+pub spec fn pipeline_effect(quarter: Quarter, course: Course, reason: PipelineReason) -> Money {
   match (course, reason) {
     (_, :won) => in_sales(quarter, course.starting()) - in_sales(quarter, course.after())
     (:joined(was, _), :handed_in) => in_pipeline(quarter, was) + in_sales(quarter, was)
@@ -99,7 +108,12 @@ pub spec fn effect(quarter: Quarter, course: Course, reason: Reason) -> Money {
   }
 }
 
-spec fn effect_in_team(quarter: Quarter, before: Terms?, after: Terms, reason: Reason) -> Money {
+spec fn effect_in_team(
+  quarter: Quarter,
+  before: Terms?,
+  after: Terms,
+  reason: PipelineReason,
+) -> Money {
   (was_lost, is_lost) = (before?.stage == :lost, after.stage is :lost)
   ends_inside = quarter.has(after.close_on)
   match reason {
@@ -132,22 +146,24 @@ spec fn crossing(quarter: Quarter, before: Terms, after: Terms) -> Money {
   }
 }
 
-pub fn of_course(quarter: Quarter, course: Course) -> Breakdown {
-  claim in_pipeline(quarter, course.starting()) + net(result)
+pub fn totals_of(quarter: Quarter, course: Course) -> PipelineTotals {
+  claim in_pipeline(quarter, course.starting()) + pipeline_net(result)
     == in_pipeline(quarter, course.after())
   claim in_sales(quarter, course.starting()) - result.won == in_sales(quarter, course.after())
-  claim every reason: Reason { result.of(reason) == effect(quarter, course, reason) }
+  claim every reason: PipelineReason {
+    result.of(reason) == pipeline_effect(quarter, course, reason)
+  }
 
   // A deal is only handed over while it's open. So if it was won on the first day, the old team's
   // win was undone, and the new team didn't have it to lose.
   match course {
-    :stayed(before, after) => of_deal(quarter, before, after)
-    :joined(before, after) => Breakdown {
-      ..of_deal(quarter, before, after),
+    :stayed(before, after) => totals_in_team(quarter, before, after)
+    :joined(before, after) => PipelineTotals {
+      ..totals_in_team(quarter, before, after),
       won: -won_amount(quarter, after),
       handovers: format.Flat(Handovers { handed_in: amount_handed(quarter, before) }),
     }
-    :left(before) => Breakdown {
+    :left(before) => PipelineTotals {
       won: won_amount(quarter, before),
       handovers: format.Flat(Handovers { handed_out: -amount_handed(quarter, before) }),
     }
@@ -158,8 +174,8 @@ fn amount_handed(quarter: Quarter, deal: Terms) -> Money {
   if deal.stage is :lost { 0 } else { amount_due(quarter, deal) }
 }
 
-fn of_deal(quarter: Quarter, before: Terms?, after: Terms) -> Breakdown {
-  claim in_pipeline(quarter, before) + net(result) == in_pipeline(quarter, after)
+fn totals_in_team(quarter: Quarter, before: Terms?, after: Terms) -> PipelineTotals {
+  claim in_pipeline(quarter, before) + pipeline_net(result) == in_pipeline(quarter, after)
 
   // What's listed as won is exactly what the quarter's sales rose by.
   claim in_sales(quarter, before) - result.won == in_sales(quarter, after)
@@ -174,7 +190,7 @@ fn of_deal(quarter: Quarter, before: Terms?, after: Terms) -> Breakdown {
 
   // No reason is given unless it happened.
   claim result.handovers.value == Handovers {}
-  claim if before == some(after) { result == Breakdown {} }
+  claim if before == some(after) { result == PipelineTotals {} }
   claim if result.added != 0 {
     result.added == after.amount and (before?.stage else :lost) is :lost
   }
@@ -200,23 +216,23 @@ fn of_deal(quarter: Quarter, before: Terms?, after: Terms) -> Breakdown {
   parts
 }
 
-fn apart_from_winning(quarter: Quarter, before: Terms?, after: Terms) -> Breakdown {
+fn apart_from_winning(quarter: Quarter, before: Terms?, after: Terms) -> PipelineTotals {
   ending = amount_due(quarter, after)
   is_lost = after.stage is :lost
-  was = before else return Breakdown { added: ending, lost: if is_lost { -ending } else { 0 } }
+  was = before else return PipelineTotals { added: ending, lost: if is_lost { -ending } else { 0 } }
   if was.stage is :lost {
-    return Breakdown { added: if is_lost { 0 } else { ending } }
+    return PipelineTotals { added: if is_lost { 0 } else { ending } }
   }
 
   // People often zero a deal or redate it as they give up on it, which mustn't hide the loss.
   starting = amount_due(quarter, was)
-  if is_lost { return Breakdown { lost: -starting } }
+  if is_lost { return PipelineTotals { lost: -starting } }
 
   redated = amount_due(quarter, Terms { ..was, close_on: after.close_on })
   if after.close_on > was.close_on {
-    Breakdown { postponed: redated - starting, resized: ending - redated }
+    PipelineTotals { postponed: redated - starting, resized: ending - redated }
   } else {
-    Breakdown { pulled_forward: redated - starting, resized: ending - redated }
+    PipelineTotals { pulled_forward: redated - starting, resized: ending - redated }
   }
 }
 
@@ -237,22 +253,22 @@ pub fn won_amount(quarter: Quarter, deal: Terms?) -> Money {
 pub proof fn quarters_agree(left: Quarter, entered: Quarter, before: Terms, after: Terms) {
   require left != entered and left.has(before.close_on) and entered.has(after.close_on)
 
-  spec leaving = of_course(left, :stayed(before, after))
-  spec entering = of_course(entered, :stayed(before, after))
+  spec leaving = totals_of(left, :stayed(before, after))
+  spec entering = totals_of(entered, :stayed(before, after))
   claim leaving.postponed + entering.postponed == 0
   claim leaving.pulled_forward + entering.pulled_forward == 0
   claim leaving.resized == 0 and leaving.added == 0 and entering.lost == 0
 }
 
 // Whatever else is done to a deal at the same time, bad news can't be passed off as something
-// milder. This doesn't use `effect`, so a mistake there can't carry over.
+// milder. This doesn't use `pipeline_effect`, so a mistake there can't carry over.
 pub proof fn bad_news_is_not_disguised(quarter: Quarter, before: Terms, after: Terms) {
   require before.stage is not (:won | :lost) and quarter.has(before.close_on)
 
-  spec parts = of_course(quarter, :stayed(before, after))
-  claim if after.stage is :lost { parts == Breakdown { lost: -before.amount } }
+  spec parts = totals_of(quarter, :stayed(before, after))
+  claim if after.stage is :lost { parts == PipelineTotals { lost: -before.amount } }
   claim if after.stage is not :lost and after.close_on > quarter.last_day() {
-    parts == Breakdown { postponed: -before.amount }
+    parts == PipelineTotals { postponed: -before.amount }
   }
 }
 
@@ -261,21 +277,23 @@ pub proof fn bad_news_is_not_disguised(quarter: Quarter, before: Terms, after: T
 pub proof fn brief_deal_is_listed(quarter: Quarter, deal: Terms) {
   require quarter.has(deal.close_on)
 
-  spec parts = of_course(quarter, :stayed(none, deal))
+  spec parts = totals_of(quarter, :stayed(none, deal))
   claim if deal.stage is :lost {
-    parts == Breakdown { added: deal.amount, lost: -deal.amount }
+    parts == PipelineTotals { added: deal.amount, lost: -deal.amount }
   }
 
-  claim if deal.stage is :won { parts == Breakdown { added: deal.amount, won: -deal.amount } }
+  claim if deal.stage is :won {
+    parts == PipelineTotals { added: deal.amount, won: -deal.amount }
+  }
 }
 
 // The two teams' reports add up to the company's under every reason. So a handover never passes for
 // a loss or a new deal, and hides nothing that did happen.
 pub proof fn teams_agree(quarter: Quarter, before: Terms, after: Terms) {
-  spec old_team = of_course(quarter, :left(before))
-  spec new_team = of_course(quarter, :joined(before, after))
-  spec company = of_course(quarter, :stayed(before, after))
-  claim every reason: Reason {
+  spec old_team = totals_of(quarter, :left(before))
+  spec new_team = totals_of(quarter, :joined(before, after))
+  spec company = totals_of(quarter, :stayed(before, after))
+  claim every reason: PipelineReason {
     reason is (:handed_in | :handed_out)
       or old_team.of(reason) + new_team.of(reason) == company.of(reason)
   }

@@ -1,23 +1,26 @@
 // Explains how one team's forecast for a quarter got from its figure on one day to its figure on
 // another: first by its deals, at the first day's win rates, and then by the rates.
-part unrounded
+// forecast_breakdown.stet explains each deal.
+part forecast_rounding
 
 import format
 import json { Json }
-import ./breakdown { Handovers }
 import ./forecast { Holding, StageForecast, held_by }
+import ./forecast_breakdown {
+  ForecastReason, Fraction, around, forecast_effect, rounded, rounded_rise, share_of, worth_of,
+}
 import ./movement { Movement }
+import ./pipeline_breakdown { Handovers }
 import ./quarter { Quarter }
 import ./terms { Money, Stage, Terms, Total, open_stages }
 import ./win_rates { Minimum, RateView, Rates, Tally, WinRate }
-import ./worth { Fraction, Reason, around, effect, rounded, rounded_rise, share_of, worth_of }
 
 // What the win rates are learned from, on the first day and on the second.
 pub data Evidence { before: Tally, after: Tally, minimum: Minimum }
 
 // A deal that changed in several ways has one of these for each.
-pub data Change {
-  reason: Reason,
+pub data ForecastChange {
+  reason: ForecastReason,
   amount: Money,
   deal_id: Int,
   team_id: Int,
@@ -27,7 +30,7 @@ pub data Change {
   after: Terms?,
 }
 
-pub Change is Json
+pub ForecastChange is Json
 
 // `pipeline` is the second day's.
 pub data RateChange {
@@ -41,7 +44,7 @@ pub data RateChange {
 
 pub RateChange is Json { writes_null = true }
 
-pub data Totals {
+pub data ForecastTotals {
   added: Money = 0,
   won: Money = 0,
   lost: Money = 0,
@@ -55,10 +58,10 @@ pub data Totals {
   rounding: Money = 0,
 }
 
-pub Totals is Json
+pub ForecastTotals is Json
 
-pub fn Totals.plus(self, other: Totals) -> Totals {
-  Totals {
+pub fn ForecastTotals.plus(self, other: ForecastTotals) -> ForecastTotals {
+  ForecastTotals {
     added: @added + other.added,
     won: @won + other.won,
     lost: @lost + other.lost,
@@ -73,9 +76,13 @@ pub fn Totals.plus(self, other: Totals) -> Totals {
   }
 }
 
-pub data Summary { starting_forecast: Money, ending_forecast: Money, totals: Totals }
+pub data Summary { starting_forecast: Money, ending_forecast: Money, totals: ForecastTotals }
 
-pub data TeamBridge { summary: Summary, changes: List<Change>, rate_changes: List<RateChange> }
+pub data TeamBridge {
+  summary: Summary,
+  changes: List<ForecastChange>,
+  rate_changes: List<RateChange>,
+}
 
 // `deals` are the team's own.
 pub fn explain(
@@ -151,16 +158,16 @@ fn amount_at(quarter: Quarter, deals: [Terms?], stage: Stage) -> Total {
   )
 }
 
-fn changes_of_all(quarter: Quarter, rates: Rates, deals: [Movement]) -> List<Change> {
+fn changes_of_all(quarter: Quarter, rates: Rates, deals: [Movement]) -> List<ForecastChange> {
   claim are_changes_of(result, quarter, rates, deals)
 
-  var changes = List<Change>()
+  var changes = List<ForecastChange>()
   for at, deal in deals {
-    invariant every id: Int, reason: Reason {
+    invariant every id: Int, reason: ForecastReason {
       times_listed(changes, id, reason) == times_happened(quarter, rates, deals[..at], id, reason)
     }
 
-    invariant every reason: Reason {
+    invariant every reason: ForecastReason {
       listed_under(changes, reason).units == total_effect(quarter, rates, deals[..at], reason)
     }
 
@@ -170,20 +177,20 @@ fn changes_of_all(quarter: Quarter, rates: Rates, deals: [Movement]) -> List<Cha
   changes
 }
 
-fn changes_of(quarter: Quarter, rates: Rates, deal: Movement) -> List<Change> {
+fn changes_of(quarter: Quarter, rates: Rates, deal: Movement) -> List<ForecastChange> {
   claim every change in result { is_true_of(quarter, rates, change, deal) }
-  claim every id: Int, reason: Reason {
+  claim every id: Int, reason: ForecastReason {
     times_listed(result, id, reason)
-      == Int(id == deal.deal_id and effect(quarter, rates, deal.course, reason) != 0)
+      == Int(id == deal.deal_id and forecast_effect(quarter, rates, deal.course, reason) != 0)
   }
 
-  claim every reason: Reason {
-    listed_under(result, reason).units == effect(quarter, rates, deal.course, reason)
+  claim every reason: ForecastReason {
+    listed_under(result, reason).units == forecast_effect(quarter, rates, deal.course, reason)
   }
 
   Movement { deal_id, team_id, owner_id, name, course } = deal
-  worth.lines(quarter, rates, course).map(line => {
-    Change {
+  forecast_breakdown.lines(quarter, rates, course).map(line => {
+    ForecastChange {
       reason: line.reason,
       amount: line.amount,
       deal_id,
@@ -232,7 +239,10 @@ fn rate_change(
     team_id,
     stage,
     pipeline,
-    amount: worth.rise(worth.weighted(pipeline, before), worth.weighted(pipeline, after)),
+    amount: forecast_breakdown.rise(
+      forecast_breakdown.weighted(pipeline, before),
+      forecast_breakdown.weighted(pipeline, after),
+    ),
     before: before.map(rate => rate.view()),
     after: after.map(rate => rate.view()),
   }
@@ -241,7 +251,7 @@ fn rate_change(
 fn summarize(
   starting: Money,
   ending: Money,
-  changes: [Change],
+  changes: [ForecastChange],
   rate_changes: [RateChange],
 ) -> Summary {
   claim result.starting_forecast == starting and result.ending_forecast == ending
@@ -249,7 +259,7 @@ fn summarize(
 
   by_deals = changes.sum(change => change.amount)
   by_rates = rate_changes.sum(change => change.amount)
-  totals = Totals {
+  totals = ForecastTotals {
     added: total(changes, :added),
     won: total(changes, :won),
     lost: total(changes, :lost),
@@ -269,7 +279,7 @@ fn summarize(
   Summary { starting_forecast: starting, ending_forecast: ending, totals }
 }
 
-fn total(changes: [Change], reason: Reason) -> Money {
+fn total(changes: [ForecastChange], reason: ForecastReason) -> Money {
   claim result == listed_under(changes, reason)
 
   changes.sum(change => if change.reason == reason { change.amount } else { 0 })
@@ -334,7 +344,7 @@ proof fn line_is_rounded(line: StageForecast, rate: WinRate?) {
   claim line.weighted.units == rounded(share_of(line.pipeline.units, rate))
 }
 
-spec fn is_about(change: Change, deal: Movement) -> Bool {
+spec fn is_about(change: ForecastChange, deal: Movement) -> Bool {
   change.deal_id == deal.deal_id
     and change.team_id == deal.team_id
     and change.owner_id == deal.owner_id
@@ -343,13 +353,13 @@ spec fn is_about(change: Change, deal: Movement) -> Bool {
     and change.after == deal.course.after()
 }
 
-spec fn is_true_of(quarter: Quarter, rates: Rates, change: Change, deal: Movement) -> Bool {
+spec fn is_true_of(quarter: Quarter, rates: Rates, change: ForecastChange, deal: Movement) -> Bool {
   is_about(change, deal)
     and change.amount != 0
-    and change.amount.units == effect(quarter, rates, deal.course, change.reason)
+    and change.amount.units == forecast_effect(quarter, rates, deal.course, change.reason)
 }
 
-spec fn times_listed(changes: [Change], deal_id: Int, reason: Reason) -> Int {
+spec fn times_listed(changes: [ForecastChange], deal_id: Int, reason: ForecastReason) -> Int {
   changes.count(change => change.deal_id == deal_id and change.reason == reason)
 }
 
@@ -359,22 +369,29 @@ spec fn times_happened(
   rates: Rates,
   deals: [Movement],
   deal_id: Int,
-  reason: Reason,
+  reason: ForecastReason,
 ) -> Int {
-  deals.count(deal => deal.deal_id == deal_id and effect(quarter, rates, deal.course, reason) != 0)
+  deals.count(
+    deal => deal.deal_id == deal_id and forecast_effect(quarter, rates, deal.course, reason) != 0
+  )
 }
 
-spec fn listed_under(changes: [Change], reason: Reason) -> Money {
+spec fn listed_under(changes: [ForecastChange], reason: ForecastReason) -> Money {
   changes.filter(change => change.reason == reason).sum(change => change.amount)
 }
 
-pub spec fn total_effect(quarter: Quarter, rates: Rates, deals: [Movement], reason: Reason) -> Int {
-  deals.sum(deal => effect(quarter, rates, deal.course, reason))
+pub spec fn total_effect(
+  quarter: Quarter,
+  rates: Rates,
+  deals: [Movement],
+  reason: ForecastReason,
+) -> Int {
+  deals.sum(deal => forecast_effect(quarter, rates, deal.course, reason))
 }
 
 // Each line is true of one of the deals, and all that happened to a deal is listed, just once.
 spec fn are_changes_of(
-  changes: [Change],
+  changes: [ForecastChange],
   quarter: Quarter,
   rates: Rates,
   deals: [Movement],
@@ -382,10 +399,10 @@ spec fn are_changes_of(
   (every change in changes {
     any deal in deals { is_true_of(quarter, rates, change, deal) }
   })
-    and (every id: Int, reason: Reason {
+    and (every id: Int, reason: ForecastReason {
       times_listed(changes, id, reason) == times_happened(quarter, rates, deals, id, reason)
     })
-    and (every reason: Reason {
+    and (every reason: ForecastReason {
       listed_under(changes, reason).units == total_effect(quarter, rates, deals, reason)
     })
 }
@@ -441,7 +458,7 @@ spec fn are_rate_changes_of(
     }
 }
 
-pub spec fn net(totals: Totals) -> Money {
+pub spec fn forecast_net(totals: ForecastTotals) -> Money {
   totals.added
     + totals.won
     + totals.lost
@@ -457,7 +474,11 @@ pub spec fn net(totals: Totals) -> Money {
 }
 
 // Each total is that of its lines, and both the lines and the totals reach the ending forecast.
-pub spec fn is_summary_of(summary: Summary, changes: [Change], rate_changes: [RateChange]) -> Bool {
+pub spec fn is_summary_of(
+  summary: Summary,
+  changes: [ForecastChange],
+  rate_changes: [RateChange],
+) -> Bool {
   totals = summary.totals
   totals.added == listed_under(changes, :added)
     and totals.won == listed_under(changes, :won)
@@ -470,7 +491,7 @@ pub spec fn is_summary_of(summary: Summary, changes: [Change], rate_changes: [Ra
     and totals.handovers.value.handed_in == listed_under(changes, :handed_in)
     and totals.handovers.value.handed_out == listed_under(changes, :handed_out)
     and totals.win_rates == rate_changes.sum(change => change.amount)
-    and summary.starting_forecast + net(totals) == summary.ending_forecast
+    and summary.starting_forecast + forecast_net(totals) == summary.ending_forecast
     and summary.starting_forecast
         + changes.sum(change => change.amount)
         + totals.win_rates
