@@ -3,7 +3,7 @@
 // show.
 import json { Json }
 import ./forecast_team_bridge {
-  Evidence, ForecastChange, ForecastTotals, RateChange, Summary, forecast_net,
+  Evidence, ForecastChange, ForecastTotals, RateChange, Summary, forecast_net, forecast_zeros,
 }
 import ./movement { Movement }
 import ./quarter { Quarter }
@@ -65,7 +65,7 @@ pub fn explain(
 
   // The deals are grouped first, so that each team doesn't search through all of them.
   by_team = deals.group_by(deal => deal.team_id)
-  var summaries = List<TeamSummary>(), totals = ForecastTotals {}
+  var summaries = List<TeamSummary>(), totals = forecast_zeros
   var changes = List<ForecastChange>(), rate_changes = List<RateChange>()
   for at, team in teams {
     invariant summaries.sum(summary => summary.starting_forecast) + forecast_net(totals)

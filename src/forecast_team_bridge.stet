@@ -3,14 +3,12 @@
 // forecast_breakdown.stet explains each deal.
 part forecast_rounding
 
-import format
 import json { Json }
 import ./forecast { Holding, StageForecast, held_by }
 import ./forecast_breakdown {
   ForecastReason, Fraction, around, forecast_effect, rounded, rounded_rise, share_of, worth_of,
 }
 import ./movement { Movement }
-import ./pipeline_breakdown { Handovers }
 import ./quarter { Quarter }
 import ./terms { Money, Stage, Terms, Total, open_stages }
 import ./win_rates { Minimum, RateView, Rates, Tally, WinRate }
@@ -45,20 +43,35 @@ pub data RateChange {
 pub RateChange is Json { writes_null = true }
 
 pub data ForecastTotals {
-  added: Money = 0,
-  won: Money = 0,
-  lost: Money = 0,
-  resized: Money = 0,
-  postponed: Money = 0,
-  pulled_forward: Money = 0,
-  advanced: Money = 0,
-  moved_back: Money = 0,
-  handovers: format.Flat<Handovers> = format.Flat(Handovers {}),
-  win_rates: Money = 0,
-  rounding: Money = 0,
+  added: Money,
+  won: Money,
+  lost: Money,
+  resized: Money,
+  postponed: Money,
+  pulled_forward: Money,
+  advanced: Money,
+  moved_back: Money,
+  handed_in: Money = 0,
+  handed_out: Money = 0,
+  win_rates: Money,
+  rounding: Money,
 }
 
-pub ForecastTotals is Json
+// Only the two handover totals have defaults, because only they are left out when they're 0.00.
+pub ForecastTotals is Json { omits_defaults = true }
+
+pub const forecast_zeros = ForecastTotals {
+  added: 0,
+  won: 0,
+  lost: 0,
+  resized: 0,
+  postponed: 0,
+  pulled_forward: 0,
+  advanced: 0,
+  moved_back: 0,
+  win_rates: 0,
+  rounding: 0,
+}
 
 pub fn ForecastTotals.plus(self, other: ForecastTotals) -> ForecastTotals {
   ForecastTotals {
@@ -70,7 +83,8 @@ pub fn ForecastTotals.plus(self, other: ForecastTotals) -> ForecastTotals {
     pulled_forward: @pulled_forward + other.pulled_forward,
     advanced: @advanced + other.advanced,
     moved_back: @moved_back + other.moved_back,
-    handovers: format.Flat(@handovers.value.plus(other.handovers.value)),
+    handed_in: @handed_in + other.handed_in,
+    handed_out: @handed_out + other.handed_out,
     win_rates: @win_rates + other.win_rates,
     rounding: @rounding + other.rounding,
   }
@@ -268,10 +282,8 @@ fn summarize(
     pulled_forward: total(changes, :pulled_forward),
     advanced: total(changes, :advanced),
     moved_back: total(changes, :moved_back),
-    handovers: format.Flat(Handovers {
-      handed_in: total(changes, :handed_in),
-      handed_out: total(changes, :handed_out),
-    }),
+    handed_in: total(changes, :handed_in),
+    handed_out: total(changes, :handed_out),
     win_rates: by_rates,
     rounding: ending - starting - by_deals - by_rates,
   }
@@ -467,8 +479,8 @@ pub spec fn forecast_net(totals: ForecastTotals) -> Money {
     + totals.pulled_forward
     + totals.advanced
     + totals.moved_back
-    + totals.handovers.value.handed_in
-    + totals.handovers.value.handed_out
+    + totals.handed_in
+    + totals.handed_out
     + totals.win_rates
     + totals.rounding
 }
@@ -488,8 +500,8 @@ pub spec fn is_summary_of(
     and totals.pulled_forward == listed_under(changes, :pulled_forward)
     and totals.advanced == listed_under(changes, :advanced)
     and totals.moved_back == listed_under(changes, :moved_back)
-    and totals.handovers.value.handed_in == listed_under(changes, :handed_in)
-    and totals.handovers.value.handed_out == listed_under(changes, :handed_out)
+    and totals.handed_in == listed_under(changes, :handed_in)
+    and totals.handed_out == listed_under(changes, :handed_out)
     and totals.win_rates == rate_changes.sum(change => change.amount)
     and summary.starting_forecast + forecast_net(totals) == summary.ending_forecast
     and summary.starting_forecast

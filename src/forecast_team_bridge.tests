@@ -26,7 +26,7 @@ test "deals are valued at the first day's rates, and the rates' change at the se
   }
 
   explained = explain(q1, 1, deals, evidence)
-  totals = ForecastTotals { resized: 100, win_rates: -75 }
+  totals = ForecastTotals { ..forecast_zeros, resized: 100, win_rates: -75 }
   expect explained.summary == Summary { starting_forecast: 50, ending_forecast: 75, totals }
   expect explained.changes.map(change => change.amount) == [100]
   expect explained.rate_changes.map(change => change.pipeline) == [300]
@@ -36,9 +36,9 @@ test "a rate that appears or disappears counts from zero, or to it" {
   deals = [stayed(1, deal(:proposal, 100), deal(:proposal, 100))]
   (unknown, known) = (finished_proposals(0, 0), finished_proposals(1, 3))
   gained = explain(q1, 1, deals, Evidence { before: unknown, after: known, minimum: 1 })
-  expect gained.summary.totals == ForecastTotals { win_rates: 25 }
+  expect gained.summary.totals == ForecastTotals { ..forecast_zeros, win_rates: 25 }
   lost = explain(q1, 1, deals, Evidence { before: known, after: unknown, minimum: 1 })
-  expect lost.summary.totals == ForecastTotals { win_rates: -25 }
+  expect lost.summary.totals == ForecastTotals { ..forecast_zeros, win_rates: -25 }
 }
 
 test "a rate that rests on more deals, but is the same, isn't listed" {
@@ -62,7 +62,7 @@ test "lines that each come to 0.00 are left to rounding" {
 
   explained = explain(q1, 1, deals, evidence)
   expect explained.changes.is_empty()
-    and explained.summary.totals == ForecastTotals { rounding: 0.03 }
+    and explained.summary.totals == ForecastTotals { ..forecast_zeros, rounding: 0.03 }
 }
 
 test "a deal that left is only in the first forecast, and one that joined only in the second" {
@@ -74,10 +74,9 @@ test "a deal that left is only in the first forecast, and one that joined only i
     minimum: 1,
   }
 
-  handovers = format.Flat(Handovers { handed_in: 20, handed_out: -50 })
   expect explain(q1, 1, deals, evidence).summary == Summary {
     starting_forecast: 50,
     ending_forecast: 10,
-    totals: ForecastTotals { handovers, win_rates: -10 },
+    totals: ForecastTotals { ..forecast_zeros, handed_in: 20, handed_out: -50, win_rates: -10 },
   }
 }

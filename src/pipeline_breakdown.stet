@@ -4,7 +4,6 @@
 // then it's won. So it leaves one quarter and enters another at the same amount, its resizing
 // counts only in the quarter where it ends up, and it's won at the amount that was really sold.
 // If it changed teams, that comes before all of those, in the same way.
-import format
 import json { Json }
 import ./movement { Course }
 import ./quarter { Quarter }
@@ -22,26 +21,29 @@ pub type PipelineReason =
 
 pub PipelineReason is Json
 
-// A report only has these totals if they aren't 0.00.
-pub data Handovers { handed_in: Money = 0, handed_out: Money = 0 }
-pub Handovers is Json { omits_defaults = true }
-
-pub fn Handovers.plus(self, other: Handovers) -> Handovers {
-  Handovers { handed_in: @handed_in + other.handed_in, handed_out: @handed_out + other.handed_out }
-}
-
 // An amount is positive if it raised the pipeline, and negative if it lowered it.
 pub data PipelineTotals {
-  added: Money = 0,
-  won: Money = 0,
-  lost: Money = 0,
-  resized: Money = 0,
-  postponed: Money = 0,
-  pulled_forward: Money = 0,
-  handovers: format.Flat<Handovers> = format.Flat(Handovers {}),
+  added: Money,
+  won: Money,
+  lost: Money,
+  resized: Money,
+  postponed: Money,
+  pulled_forward: Money,
+  handed_in: Money = 0,
+  handed_out: Money = 0,
 }
 
-pub PipelineTotals is Json
+// Only the two handover totals have defaults, because only they are left out when they're 0.00.
+pub PipelineTotals is Json { omits_defaults = true }
+
+pub const pipeline_zeros = PipelineTotals {
+  added: 0,
+  won: 0,
+  lost: 0,
+  resized: 0,
+  postponed: 0,
+  pulled_forward: 0,
+}
 
 pub fn PipelineTotals.of(self, reason: PipelineReason) -> Money {
   match reason {
@@ -51,8 +53,8 @@ pub fn PipelineTotals.of(self, reason: PipelineReason) -> Money {
     :resized => @resized
     :postponed => @postponed
     :pulled_forward => @pulled_forward
-    :handed_in => @handovers.value.handed_in
-    :handed_out => @handovers.value.handed_out
+    :handed_in => @handed_in
+    :handed_out => @handed_out
   }
 }
 
@@ -64,7 +66,8 @@ pub fn PipelineTotals.plus(self, other: PipelineTotals) -> PipelineTotals {
     resized: @resized + other.resized,
     postponed: @postponed + other.postponed,
     pulled_forward: @pulled_forward + other.pulled_forward,
-    handovers: format.Flat(@handovers.value.plus(other.handovers.value)),
+    handed_in: @handed_in + other.handed_in,
+    handed_out: @handed_out + other.handed_out,
   }
 }
 
@@ -92,8 +95,8 @@ pub spec fn pipeline_net(parts: PipelineTotals) -> Money {
     + parts.resized
     + parts.postponed
     + parts.pulled_forward
-    + parts.handovers.value.handed_in
-    + parts.handovers.value.handed_out
+    + parts.handed_in
+    + parts.handed_out
 }
 
 // What NOTES.md says to list for a deal under one reason. It's 0 if that didn't happen.
@@ -161,11 +164,12 @@ pub fn totals_of(quarter: Quarter, course: Course) -> PipelineTotals {
     :joined(before, after) => PipelineTotals {
       ..totals_in_team(quarter, before, after),
       won: -won_amount(quarter, after),
-      handovers: format.Flat(Handovers { handed_in: amount_handed(quarter, before) }),
+      handed_in: amount_handed(quarter, before),
     }
     :left(before) => PipelineTotals {
+      ..pipeline_zeros,
       won: won_amount(quarter, before),
-      handovers: format.Flat(Handovers { handed_out: -amount_handed(quarter, before) }),
+      handed_out: -amount_handed(quarter, before),
     }
   }
 }
@@ -189,8 +193,8 @@ fn totals_in_team(quarter: Quarter, before: Terms?, after: Terms) -> PipelineTot
   claim result.pulled_forward == effect_in_team(quarter, before, after, :pulled_forward)
 
   // No reason is given unless it happened.
-  claim result.handovers.value == Handovers {}
-  claim if before == some(after) { result == PipelineTotals {} }
+  claim result.handed_in == 0 and result.handed_out == 0
+  claim if before == some(after) { result == pipeline_zeros }
   claim if result.added != 0 {
     result.added == after.amount and (before?.stage else :lost) is :lost
   }
@@ -219,20 +223,29 @@ fn totals_in_team(quarter: Quarter, before: Terms?, after: Terms) -> PipelineTot
 fn apart_from_winning(quarter: Quarter, before: Terms?, after: Terms) -> PipelineTotals {
   ending = amount_due(quarter, after)
   is_lost = after.stage is :lost
-  was = before else return PipelineTotals { added: ending, lost: if is_lost { -ending } else { 0 } }
+  was = before else return PipelineTotals {
+    ..pipeline_zeros,
+    added: ending,
+    lost: if is_lost { -ending } else { 0 },
+  }
+
   if was.stage is :lost {
-    return PipelineTotals { added: if is_lost { 0 } else { ending } }
+    return PipelineTotals { ..pipeline_zeros, added: if is_lost { 0 } else { ending } }
   }
 
   // People often zero a deal or redate it as they give up on it, which mustn't hide the loss.
   starting = amount_due(quarter, was)
-  if is_lost { return PipelineTotals { lost: -starting } }
+  if is_lost { return PipelineTotals { ..pipeline_zeros, lost: -starting } }
 
   redated = amount_due(quarter, Terms { ..was, close_on: after.close_on })
   if after.close_on > was.close_on {
-    PipelineTotals { postponed: redated - starting, resized: ending - redated }
+    PipelineTotals { ..pipeline_zeros, postponed: redated - starting, resized: ending - redated }
   } else {
-    PipelineTotals { pulled_forward: redated - starting, resized: ending - redated }
+    PipelineTotals {
+      ..pipeline_zeros,
+      pulled_forward: redated - starting,
+      resized: ending - redated,
+    }
   }
 }
 
@@ -266,9 +279,12 @@ pub proof fn bad_news_is_not_disguised(quarter: Quarter, before: Terms, after: T
   require before.stage is not (:won | :lost) and quarter.has(before.close_on)
 
   spec parts = totals_of(quarter, :stayed(before, after))
-  claim if after.stage is :lost { parts == PipelineTotals { lost: -before.amount } }
+  claim if after.stage is :lost {
+    parts == PipelineTotals { ..pipeline_zeros, lost: -before.amount }
+  }
+
   claim if after.stage is not :lost and after.close_on > quarter.last_day() {
-    parts == PipelineTotals { postponed: -before.amount }
+    parts == PipelineTotals { ..pipeline_zeros, postponed: -before.amount }
   }
 }
 
@@ -279,11 +295,11 @@ pub proof fn brief_deal_is_listed(quarter: Quarter, deal: Terms) {
 
   spec parts = totals_of(quarter, :stayed(none, deal))
   claim if deal.stage is :lost {
-    parts == PipelineTotals { added: deal.amount, lost: -deal.amount }
+    parts == PipelineTotals { ..pipeline_zeros, added: deal.amount, lost: -deal.amount }
   }
 
   claim if deal.stage is :won {
-    parts == PipelineTotals { added: deal.amount, won: -deal.amount }
+    parts == PipelineTotals { ..pipeline_zeros, added: deal.amount, won: -deal.amount }
   }
 }
 

@@ -4,6 +4,7 @@ import json { Json }
 import ./movement { Movement }
 import ./pipeline_breakdown {
   PipelineReason, PipelineTotals, in_pipeline, in_sales, pipeline_effect, pipeline_net,
+  pipeline_zeros,
 }
 import ./quarter { Quarter }
 import ./terms { Money, Terms }
@@ -89,7 +90,7 @@ pub fn explain(quarter: Quarter, deals: [Movement]) -> PipelineBridge {
     result.changes[i - 1].amount <= result.changes[i].amount
   }
 
-  var changes = List<PipelineChange>(), totals = PipelineTotals {}
+  var changes = List<PipelineChange>(), totals = pipeline_zeros
   for at, deal in deals {
     invariant deals[..at].sum(done => in_pipeline(quarter, done.course.starting()))
         + pipeline_net(totals)
