@@ -3,19 +3,12 @@
 // show.
 import json { Json }
 import ./forecast_team_bridge {
-  Evidence, ForecastChange, ForecastTotals, RateChange, Summary, forecast_net, forecast_zeros,
+  Evidence, ForecastChange, ForecastTotals, RateChange, TeamSummary, forecast_net, forecast_zeros,
 }
 import ./movement { Movement }
 import ./quarter { Quarter }
 import ./teams { Team }
 import ./terms { Money }
-
-pub data TeamSummary {
-  team: Team,
-  starting_forecast: Money,
-  ending_forecast: Money,
-  totals: ForecastTotals,
-}
 
 // The changes that the limit cut off.
 pub data Others { count: Int, amount: Money }
@@ -53,11 +46,9 @@ pub fn explain(
   // Each team's figures come from its own deals alone, and no other team's lines are shown.
   claim result.teams.size == teams.size and every i, team in teams {
     own_deals = deals.filter(deal => deal.team_id == team.id)
-    is_shown_as(
-      team,
-      forecast_team_bridge.explain(quarter, team.id, own_deals, evidence).summary,
-      result.teams[i],
-    )
+    result.teams[i].team == team
+      and result.teams[i]
+        == forecast_team_bridge.explain(quarter, team, own_deals, evidence).summary
   }
 
   claim every change in result.changes { is_covered(teams, change.team_id) }
@@ -77,24 +68,16 @@ pub fn explain(
     invariant totals.rounding == summaries.sum(summary => summary.totals.rounding)
     invariant summaries.size == at and every i in 0..at {
       own_deals = deals.filter(deal => deal.team_id == teams[i].id)
-      is_shown_as(
-        teams[i],
-        forecast_team_bridge.explain(quarter, teams[i].id, own_deals, evidence).summary,
-        summaries[i],
-      )
+      summaries[i].team == teams[i]
+        and summaries[i]
+          == forecast_team_bridge.explain(quarter, teams[i], own_deals, evidence).summary
     }
 
     invariant every change in changes { is_covered(teams, change.team_id) }
     invariant every change in rate_changes { is_covered(teams, change.team_id) }
 
-    own = forecast_team_bridge.explain(quarter, team.id, by_team.get(team.id) else [], evidence)
-    summaries.push(TeamSummary {
-      team,
-      starting_forecast: own.summary.starting_forecast,
-      ending_forecast: own.summary.ending_forecast,
-      totals: own.summary.totals,
-    })
-
+    own = forecast_team_bridge.explain(quarter, team, by_team.get(team.id) else [], evidence)
+    summaries.push(own.summary)
     totals = totals.plus(own.summary.totals)
     changes.append(take own.changes)
     rate_changes.append(take own.rate_changes)
@@ -140,11 +123,4 @@ spec fn may_precede(a: ForecastChange, b: ForecastChange) -> Bool {
 
 spec fn is_covered(teams: [Team], team_id: Int) -> Bool {
   any team in teams { team.id == team_id }
-}
-
-spec fn is_shown_as(team: Team, summary: Summary, shown: TeamSummary) -> Bool {
-  shown.team == team
-    and shown.starting_forecast == summary.starting_forecast
-    and shown.ending_forecast == summary.ending_forecast
-    and shown.totals == summary.totals
 }

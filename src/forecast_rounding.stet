@@ -155,16 +155,16 @@ proof fn one_deal_by_stage(quarter: Quarter, rates: Rates, deal: Terms?, scale: 
 // or left, one for each that joined, four for the rates, and four stages in each of the forecasts.
 pub proof fn rounding_is_small(
   quarter: Quarter,
-  team_id: Int,
+  team: Team,
   deals: [Movement],
   evidence: Evidence,
 ) {
-  spec totals = explain(quarter, team_id, deals, evidence).summary.totals
+  spec totals = explain(quarter, team, deals, evidence).summary.totals
   claim 2 * totals.rounding.units.abs() <= most_lines(deals) + 12
 
-  spec first = win_rates.rates_of(evidence.before, team_id, evidence.minimum)
-  spec second = win_rates.rates_of(evidence.after, team_id, evidence.minimum)
-  spec changes = explain(quarter, team_id, deals, evidence).changes
+  spec first = win_rates.rates_of(evidence.before, team.id, evidence.minimum)
+  spec second = win_rates.rates_of(evidence.after, team.id, evidence.minimum)
+  spec changes = explain(quarter, team, deals, evidence).changes
   prove changes.sum(change => change.amount).units
       == ForecastReason.all.sum(reason => total_effect(quarter, first, deals, reason)) by {
     adds_up_by_reason(changes)

@@ -10,6 +10,7 @@ import ./forecast_breakdown {
 }
 import ./movement { Movement }
 import ./quarter { Quarter }
+import ./teams { Team }
 import ./terms { Money, Stage, Terms, Total, open_stages }
 import ./win_rates { Minimum, RateView, Rates, Tally, WinRate }
 
@@ -90,23 +91,24 @@ pub fn ForecastTotals.plus(self, other: ForecastTotals) -> ForecastTotals {
   }
 }
 
-pub data Summary { starting_forecast: Money, ending_forecast: Money, totals: ForecastTotals }
+pub data TeamSummary {
+  team: Team,
+  starting_forecast: Money,
+  ending_forecast: Money,
+  totals: ForecastTotals,
+}
 
 pub data TeamBridge {
-  summary: Summary,
+  summary: TeamSummary,
   changes: List<ForecastChange>,
   rate_changes: List<RateChange>,
 }
 
 // `deals` are the team's own.
-pub fn explain(
-  quarter: Quarter,
-  team_id: Int,
-  deals: [Movement],
-  evidence: Evidence,
-) -> TeamBridge {
-  spec first_rates = win_rates.rates_of(evidence.before, team_id, evidence.minimum)
-  spec second_rates = win_rates.rates_of(evidence.after, team_id, evidence.minimum)
+pub fn explain(quarter: Quarter, team: Team, deals: [Movement], evidence: Evidence) -> TeamBridge {
+  spec first_rates = win_rates.rates_of(evidence.before, team.id, evidence.minimum)
+  spec second_rates = win_rates.rates_of(evidence.after, team.id, evidence.minimum)
+  claim result.summary.team == team
   claim result.summary.starting_forecast.units == forecast_of(quarter, first_rates, earlier(deals))
   claim result.summary.ending_forecast.units == forecast_of(quarter, second_rates, later(deals))
   claim is_summary_of(result.summary, result.changes, result.rate_changes)
@@ -116,7 +118,7 @@ pub fn explain(
   claim are_rate_changes_of(
     result.rate_changes,
     quarter,
-    team_id,
+    team.id,
     first_rates,
     second_rates,
     later(deals),
@@ -125,14 +127,18 @@ pub fn explain(
   Evidence { before, after, minimum } = evidence
   first = deals.map(deal => deal.course.starting())
   second = deals.map(deal => deal.course.after())
-  starting = forecast_from(quarter, team_id, first, before, minimum)
-  ending = forecast_from(quarter, team_id, second, after, minimum)
+  starting = forecast_from(quarter, team.id, first, before, minimum)
+  ending = forecast_from(quarter, team.id, second, after, minimum)
 
-  old_rates = win_rates.rates_of(before, team_id, minimum)
-  new_rates = win_rates.rates_of(after, team_id, minimum)
+  old_rates = win_rates.rates_of(before, team.id, minimum)
+  new_rates = win_rates.rates_of(after, team.id, minimum)
   changes = changes_of_all(quarter, old_rates, deals)
-  rate_changes = rate_changes_of(quarter, team_id, old_rates, new_rates, second)
-  TeamBridge { summary: summarize(starting, ending, changes, rate_changes), changes, rate_changes }
+  rate_changes = rate_changes_of(quarter, team.id, old_rates, new_rates, second)
+  TeamBridge {
+    summary: summarize(team, starting, ending, changes, rate_changes),
+    changes,
+    rate_changes,
+  }
 }
 
 // It uses the forecast report's own calculation, so that the two can't round differently.
@@ -263,11 +269,13 @@ fn rate_change(
 }
 
 fn summarize(
+  team: Team,
   starting: Money,
   ending: Money,
   changes: [ForecastChange],
   rate_changes: [RateChange],
-) -> Summary {
+) -> TeamSummary {
+  claim result.team == team
   claim result.starting_forecast == starting and result.ending_forecast == ending
   claim is_summary_of(result, changes, rate_changes)
 
@@ -288,7 +296,7 @@ fn summarize(
     rounding: ending - starting - by_deals - by_rates,
   }
 
-  Summary { starting_forecast: starting, ending_forecast: ending, totals }
+  TeamSummary { team, starting_forecast: starting, ending_forecast: ending, totals }
 }
 
 fn total(changes: [ForecastChange], reason: ForecastReason) -> Money {
@@ -487,7 +495,7 @@ pub spec fn forecast_net(totals: ForecastTotals) -> Money {
 
 // Each total is that of its lines, and both the lines and the totals reach the ending forecast.
 pub spec fn is_summary_of(
-  summary: Summary,
+  summary: TeamSummary,
   changes: [ForecastChange],
   rate_changes: [RateChange],
 ) -> Bool {

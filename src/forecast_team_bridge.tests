@@ -2,6 +2,8 @@ import ./movement { Course }
 import ./samples { deal, q1 }
 import ./win_rates { Cohort }
 
+const east = Team { id: 1, name: "East" }
+
 fn stayed(deal_id: Int, before: Terms?, after: Terms) -> Movement {
   moved(deal_id, :stayed(before, after))
 }
@@ -25,9 +27,10 @@ test "deals are valued at the first day's rates, and the rates' change at the se
     minimum: 1,
   }
 
-  explained = explain(q1, 1, deals, evidence)
+  explained = explain(q1, east, deals, evidence)
   totals = ForecastTotals { ..forecast_zeros, resized: 100, win_rates: -75 }
-  expect explained.summary == Summary { starting_forecast: 50, ending_forecast: 75, totals }
+  expect explained.summary
+    == TeamSummary { team: east, starting_forecast: 50, ending_forecast: 75, totals }
   expect explained.changes.map(change => change.amount) == [100]
   expect explained.rate_changes.map(change => change.pipeline) == [300]
 }
@@ -35,9 +38,9 @@ test "deals are valued at the first day's rates, and the rates' change at the se
 test "a rate that appears or disappears counts from zero, or to it" {
   deals = [stayed(1, deal(:proposal, 100), deal(:proposal, 100))]
   (unknown, known) = (finished_proposals(0, 0), finished_proposals(1, 3))
-  gained = explain(q1, 1, deals, Evidence { before: unknown, after: known, minimum: 1 })
+  gained = explain(q1, east, deals, Evidence { before: unknown, after: known, minimum: 1 })
   expect gained.summary.totals == ForecastTotals { ..forecast_zeros, win_rates: 25 }
-  lost = explain(q1, 1, deals, Evidence { before: known, after: unknown, minimum: 1 })
+  lost = explain(q1, east, deals, Evidence { before: known, after: unknown, minimum: 1 })
   expect lost.summary.totals == ForecastTotals { ..forecast_zeros, win_rates: -25 }
 }
 
@@ -49,7 +52,7 @@ test "a rate that rests on more deals, but is the same, isn't listed" {
     minimum: 1,
   }
 
-  expect explain(q1, 1, deals, evidence).rate_changes.is_empty()
+  expect explain(q1, east, deals, evidence).rate_changes.is_empty()
 }
 
 test "lines that each come to 0.00 are left to rounding" {
@@ -60,7 +63,7 @@ test "lines that each come to 0.00 are left to rounding" {
     minimum: 1,
   }
 
-  explained = explain(q1, 1, deals, evidence)
+  explained = explain(q1, east, deals, evidence)
   expect explained.changes.is_empty()
     and explained.summary.totals == ForecastTotals { ..forecast_zeros, rounding: 0.03 }
 }
@@ -74,7 +77,8 @@ test "a deal that left is only in the first forecast, and one that joined only i
     minimum: 1,
   }
 
-  expect explain(q1, 1, deals, evidence).summary == Summary {
+  expect explain(q1, east, deals, evidence).summary == TeamSummary {
+    team: east,
     starting_forecast: 50,
     ending_forecast: 10,
     totals: ForecastTotals { ..forecast_zeros, handed_in: 20, handed_out: -50, win_rates: -10 },
