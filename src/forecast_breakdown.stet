@@ -256,7 +256,7 @@ pub proof fn news_has_the_right_sign(quarter: Quarter, rates: Rates, course: Cou
   claim every line in listed { line.reason is not (:won | :added) or line.amount > 0 }
   claim every line in listed { line.reason is not :lost or line.amount < 0 }
   claim every line in listed {
-    line.reason is :handed_in or (line.reason is :lost) == (course.after()?.stage == :lost)
+    line.reason is :handed_in or (line.reason is :lost) == (course.held_after()?.stage == :lost)
   }
 
   claim if course is :stayed(before, after) and before == some(after) { listed.is_empty() }

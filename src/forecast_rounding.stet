@@ -93,8 +93,8 @@ proof fn deals_explain_their_worth(quarter: Quarter, rates: Rates, deals: [Movem
 
   prove every deal in deals {
     exact_lines(quarter, rates, deal, scale)
-      == exact_worth(quarter, rates, deal.course.after(), scale)
-        - exact_worth(quarter, rates, deal.course.starting(), scale)
+      == exact_worth(quarter, rates, deal.course.held_after(), scale)
+        - exact_worth(quarter, rates, deal.course.held_before(), scale)
   } by {
     steps_join_up(quarter, rates, deal, scale)
   }
@@ -102,8 +102,8 @@ proof fn deals_explain_their_worth(quarter: Quarter, rates: Rates, deals: [Movem
 
 proof fn steps_join_up(quarter: Quarter, rates: Rates, deal: Movement, scale: Int) {
   claim exact_lines(quarter, rates, deal, scale)
-      == exact_worth(quarter, rates, deal.course.after(), scale)
-        - exact_worth(quarter, rates, deal.course.starting(), scale) by {
+      == exact_worth(quarter, rates, deal.course.held_after(), scale)
+        - exact_worth(quarter, rates, deal.course.held_before(), scale) by {
     cases deal.course
   }
 
@@ -211,7 +211,7 @@ proof fn little_is_left(
 }
 
 spec fn most_lines(deals: [Movement]) -> Int {
-  3 * deals.count(deal => deal.course.before() != deal.course.after())
+  3 * deals.count(deal => deal.course.before_in_any_team() != deal.course.held_after())
     + deals.count(deal => deal.course is :joined(_, _))
 }
 

@@ -125,8 +125,8 @@ pub fn explain(quarter: Quarter, team: Team, deals: [Movement], evidence: Eviden
   )
 
   Evidence { before, after, minimum } = evidence
-  first = deals.map(deal => deal.course.starting())
-  second = deals.map(deal => deal.course.after())
+  first = deals.map(deal => deal.course.held_before())
+  second = deals.map(deal => deal.course.held_after())
   starting = forecast_from(quarter, team.id, first, before, minimum)
   ending = forecast_from(quarter, team.id, second, after, minimum)
 
@@ -217,8 +217,8 @@ fn changes_of(quarter: Quarter, rates: Rates, deal: Movement) -> List<ForecastCh
       team_id,
       owner_id,
       name,
-      before: course.before(),
-      after: course.after(),
+      before: course.before_in_any_team(),
+      after: course.held_after(),
     }
   })
 }
@@ -307,8 +307,8 @@ fn total(changes: [ForecastChange], reason: ForecastReason) -> Money {
 
 // ## What the claims say
 
-pub spec fn earlier(deals: [Movement]) -> [Terms?] { deals.map(deal => deal.course.starting()) }
-pub spec fn later(deals: [Movement]) -> [Terms?] { deals.map(deal => deal.course.after()) }
+pub spec fn earlier(deals: [Movement]) -> [Terms?] { deals.map(deal => deal.course.held_before()) }
+pub spec fn later(deals: [Movement]) -> [Terms?] { deals.map(deal => deal.course.held_after()) }
 
 // The cents that are at a stage, and close in the quarter.
 pub spec fn due(quarter: Quarter, deals: [Terms?], stage: Stage) -> Int {
@@ -369,8 +369,8 @@ spec fn is_about(change: ForecastChange, deal: Movement) -> Bool {
     and change.team_id == deal.team_id
     and change.owner_id == deal.owner_id
     and change.name == deal.name
-    and change.before == deal.course.before()
-    and change.after == deal.course.after()
+    and change.before == deal.course.before_in_any_team()
+    and change.after == deal.course.held_after()
 }
 
 spec fn is_true_of(quarter: Quarter, rates: Rates, change: ForecastChange, deal: Movement) -> Bool {

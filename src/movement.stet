@@ -11,21 +11,21 @@ pub type Course =
   | joined(before: Terms, after: Terms)
   | left(before: Terms)
 
-// The deal on the first day, whichever team had it.
-pub fn Course.before(self) -> Terms? {
+// The deal on the first day, even if it only joined the report's teams later.
+pub fn Course.before_in_any_team(self) -> Terms? {
   match self {
     :stayed(before, _) => before
     :joined(before, _) | :left(before) => before
   }
 }
 
-// What the report's teams had on the first day.
-pub fn Course.starting(self) -> Terms? {
-  if self is :joined(_, _) { none } else { @before() }
+// What the report's teams held on the first day, which is nothing if the deal joined them.
+pub fn Course.held_before(self) -> Terms? {
+  if self is :joined(_, _) { none } else { @before_in_any_team() }
 }
 
-// What they had on the second.
-pub fn Course.after(self) -> Terms? {
+// What they held on the second, which is nothing if it left.
+pub fn Course.held_after(self) -> Terms? {
   match self {
     :stayed(_, after) | :joined(_, after) => after
     :left(_) => none
@@ -67,9 +67,9 @@ fn Span.seen(self, was_ours: Bool, is_ours: Bool) -> Movement? {
   claim if result is some(movement) {
     movement.deal_id == @id
       and movement.owner_id == (if is_ours { some(@owner_id) } else { @old_owner_id })
-      and movement.course.before() == @before()
-      and movement.course.starting() == (if was_ours { @before() } else { none })
-      and movement.course.after() == (if is_ours { some(@after) } else { none })
+      and movement.course.before_in_any_team() == @before()
+      and movement.course.held_before() == (if was_ours { @before() } else { none })
+      and movement.course.held_after() == (if is_ours { some(@after) } else { none })
   }
 
   if is_ours {

@@ -102,7 +102,7 @@ pub spec fn pipeline_net(parts: PipelineTotals) -> Money {
 // What NOTES.md says to list for a deal under one reason. It's 0 if that didn't happen.
 pub spec fn pipeline_effect(quarter: Quarter, course: Course, reason: PipelineReason) -> Money {
   match (course, reason) {
-    (_, :won) => in_sales(quarter, course.starting()) - in_sales(quarter, course.after())
+    (_, :won) => in_sales(quarter, course.held_before()) - in_sales(quarter, course.held_after())
     (:joined(was, _), :handed_in) => in_pipeline(quarter, was) + in_sales(quarter, was)
     (:left(was), :handed_out) => -in_pipeline(quarter, was) - in_sales(quarter, was)
     (:left(_), _) => 0
@@ -150,9 +150,10 @@ spec fn crossing(quarter: Quarter, before: Terms, after: Terms) -> Money {
 }
 
 pub fn totals_of(quarter: Quarter, course: Course) -> PipelineTotals {
-  claim in_pipeline(quarter, course.starting()) + pipeline_net(result)
-    == in_pipeline(quarter, course.after())
-  claim in_sales(quarter, course.starting()) - result.won == in_sales(quarter, course.after())
+  claim in_pipeline(quarter, course.held_before()) + pipeline_net(result)
+    == in_pipeline(quarter, course.held_after())
+  claim in_sales(quarter, course.held_before()) - result.won
+    == in_sales(quarter, course.held_after())
   claim every reason: PipelineReason {
     result.of(reason) == pipeline_effect(quarter, course, reason)
   }

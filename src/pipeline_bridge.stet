@@ -33,8 +33,8 @@ pub PipelineBridge is Json
 spec fn is_about(change: PipelineChange, deal: Movement) -> Bool {
   change.deal_id == deal.deal_id
     and change.name == deal.name
-    and change.before == deal.course.before()
-    and change.after == deal.course.after()
+    and change.before == deal.course.before_in_any_team()
+    and change.after == deal.course.held_after()
 }
 
 spec fn is_true_of(quarter: Quarter, change: PipelineChange, deal: Movement) -> Bool {
@@ -64,13 +64,14 @@ spec fn total_effect(quarter: Quarter, deals: [Movement], reason: PipelineReason
 }
 
 pub fn explain(quarter: Quarter, deals: [Movement]) -> PipelineBridge {
-  claim result.starting_pipeline == deals.sum(deal => in_pipeline(quarter, deal.course.starting()))
-  claim result.ending_pipeline == deals.sum(deal => in_pipeline(quarter, deal.course.after()))
+  claim result.starting_pipeline
+    == deals.sum(deal => in_pipeline(quarter, deal.course.held_before()))
+  claim result.ending_pipeline == deals.sum(deal => in_pipeline(quarter, deal.course.held_after()))
   claim result.starting_pipeline + result.changes.sum(change => change.amount)
     == result.ending_pipeline
   claim result.starting_pipeline + pipeline_net(result.totals) == result.ending_pipeline
-  claim result.starting_sales == deals.sum(deal => in_sales(quarter, deal.course.starting()))
-  claim result.ending_sales == deals.sum(deal => in_sales(quarter, deal.course.after()))
+  claim result.starting_sales == deals.sum(deal => in_sales(quarter, deal.course.held_before()))
+  claim result.ending_sales == deals.sum(deal => in_sales(quarter, deal.course.held_after()))
   claim result.starting_sales - result.totals.won == result.ending_sales
 
   // Each line is true of one of the deals, and all that happened to a deal is listed, just once.
@@ -92,11 +93,11 @@ pub fn explain(quarter: Quarter, deals: [Movement]) -> PipelineBridge {
 
   var changes = List<PipelineChange>(), totals = pipeline_zeros
   for at, deal in deals {
-    invariant deals[..at].sum(done => in_pipeline(quarter, done.course.starting()))
+    invariant deals[..at].sum(done => in_pipeline(quarter, done.course.held_before()))
         + pipeline_net(totals)
-      == deals[..at].sum(done => in_pipeline(quarter, done.course.after()))
-    invariant deals[..at].sum(done => in_sales(quarter, done.course.starting())) - totals.won
-      == deals[..at].sum(done => in_sales(quarter, done.course.after()))
+      == deals[..at].sum(done => in_pipeline(quarter, done.course.held_after()))
+    invariant deals[..at].sum(done => in_sales(quarter, done.course.held_before())) - totals.won
+      == deals[..at].sum(done => in_sales(quarter, done.course.held_after()))
     invariant changes.sum(change => change.amount) == pipeline_net(totals)
     invariant every change in changes {
       any done in deals { is_true_of(quarter, change, done) }
@@ -118,16 +119,18 @@ pub fn explain(quarter: Quarter, deals: [Movement]) -> PipelineBridge {
   changes.sort_by(change => (change.amount.units, change.deal_id))
   PipelineBridge {
     starting_pipeline: deals.sum(
-      deal => pipeline_breakdown.open_amount(quarter, deal.course.starting())
+      deal => pipeline_breakdown.open_amount(quarter, deal.course.held_before())
     ),
     totals,
     ending_pipeline: deals.sum(
-      deal => pipeline_breakdown.open_amount(quarter, deal.course.after())
+      deal => pipeline_breakdown.open_amount(quarter, deal.course.held_after())
     ),
     starting_sales: deals.sum(
-      deal => pipeline_breakdown.won_amount(quarter, deal.course.starting())
+      deal => pipeline_breakdown.won_amount(quarter, deal.course.held_before())
     ),
-    ending_sales: deals.sum(deal => pipeline_breakdown.won_amount(quarter, deal.course.after())),
+    ending_sales: deals.sum(
+      deal => pipeline_breakdown.won_amount(quarter, deal.course.held_after())
+    ),
     changes,
   }
 }
@@ -143,7 +146,7 @@ fn changes_of(deal: Movement, parts: PipelineTotals) -> List<PipelineChange> {
   }
 
   Movement { deal_id, name, course, .. } = deal
-  (before, after) = (course.before(), course.after())
+  (before, after) = (course.before_in_any_team(), course.held_after())
   var changes = List<PipelineChange>()
   for at, reason in PipelineReason.all {
     invariant changes.sum(change => change.amount)
