@@ -7,9 +7,9 @@ import server/db { Tx }
 import server/row
 import ./access { DealRows, Leader }
 import ./forecast { Holding }
-import ./movement { Span }
+import ./movement { Span, Standing }
 import ./quarter { Quarter }
-import ./terms { Terms, open_stages }
+import ./terms { Amount, Stage, Terms, open_stages }
 import ./win_rates { Cohort }
 
 // The database's clock is the one that every copy of the server shares.
@@ -55,10 +55,38 @@ pub fn current(deals: DealRows) -> sql.Rows<Deal> { as_of(deals, last_day) }
 // pass. An ordinary join can get a quadratic plan just after an import, when there are no
 // statistics yet.
 
+// A Span as the database sends it, since a row can't hold an optional record. The columns that
+// begin with `old` are the first day's, and come from one version or from none.
+data SpanRow is Row {
+  id: Int,
+  second: Standing,
+  old_team_id: Int?,
+  old_owner_id: Int?,
+  old_name: Text?,  // also none if it's unchanged, so that the longest column isn't sent twice
+  old_stage: Stage?,
+  old_amount: Amount?,
+  old_close_on: Date?,
+}
+
+fn SpanRow.into_span(take self) -> Span {
+  first = match (@old_team_id, @old_owner_id, @old_stage, @old_amount, @old_close_on) {
+    (none, none, none, none, none) => none
+    (some(team_id), some(owner_id), some(stage), some(amount), some(close_on)) => some(Standing {
+      team_id,
+      owner_id,
+      name: @old_name else @second.name,
+      terms: Terms { stage, amount, close_on },
+    })
+    else => panic("no column of a version is null")
+  }
+
+  Span { deal_id: @id, first, second: @second }
+}
+
 // The deals that had a closing date in the quarter on either of the two days.
 pub fn spans(edit tx: Tx, deals: DealRows, quarter: Quarter, from: Date, to: Date) -> List<Span> {
   (first, last) = (quarter.first_day(), quarter.last_day())
-  tx.all<Span>("""
+  rows = tx.all<SpanRow>("""
     select later.id, later.team_id, later.owner_id, later.name,
       later.stage, later.amount, later.close_on,
       earlier.team_id as old_team_id, earlier.owner_id as old_owner_id,
@@ -68,6 +96,10 @@ pub fn spans(edit tx: Tx, deals: DealRows, quarter: Quarter, from: Date, to: Dat
       select * from {as_of(deals, from)} same where same.id = later.id limit 1) earlier on true
     where later.close_on between {first} and {last} or earlier.close_on between {first} and {last}
     """)
+
+  var found = List<Span>()
+  for read_row in take rows { found.push(read_row.into_span()) }
+  found
 }
 
 // Counts the whole company's deals, each once for every open stage that it had been at by `day`,

@@ -5,17 +5,9 @@ const second = deal(:won, 70)
 
 // It went from account 4 in team 1 to account 5 in team 2.
 const handed = Span {
-  id: 9,
-  team_id: 2,
-  owner_id: 5,
-  name: "new name",
-  after: second,
-  old_team_id: 1,
-  old_owner_id: 4,
-  old_name: "old name",
-  old_stage: first.stage,
-  old_amount: first.amount,
-  old_close_on: first.close_on,
+  deal_id: 9,
+  first: Standing { team_id: 1, owner_id: 4, name: "old name", terms: first },
+  second: Standing { team_id: 2, owner_id: 5, name: "new name", terms: second },
 }
 
 fn seen_as(team_id: Int, owner_id: Int, name: Str, course: Course) -> Movement {
@@ -33,7 +25,7 @@ test "a deal leaves its old team, joins its new one, and stays in the two togeth
 }
 
 test "a new deal is only seen by the team that has it on the second day" {
-  new = Span { ..handed, old_team_id: none, old_owner_id: none, old_name: none, old_stage: none }
+  new = Span { ..handed, first: none }
   expect within([new], Set.of([1])).is_empty()
   expect by_team([new]) == [seen_as(2, 5, "new name", :stayed(none, second))]
 }
