@@ -1,56 +1,75 @@
 // A plain model of the reports, which model_checks.tests compares with the server's replies.
 //
 // It keeps a list of what was entered, in cents and with dates as text, and calls none of the
-// server's code. Its days straddle the start of 2027-Q1, and its closing dates both of its ends.
+// server's code. So it has its own stages and reasons too.
 
-pub const days: List<Str> = ["2026-12-30", "2026-12-31", "2027-01-01", "2027-01-02"]
-const closing_dates: List<Str> = ["2026-12-31", "2027-01-01", "2027-03-31", "2027-04-01"]
-pub const stages: List<Str> = ["prospecting", "qualified", "proposal", "negotiation", "won", "lost"]
-pub const reasons: List<Str> = ["added", "won", "lost", "resized", "postponed", "pulled_forward"]
-pub const handovers: List<Str> = ["handed_in", "handed_out"]
-pub const team_names: List<Str> = ["east", "west"]
+// ## What can be entered
+
+// The days on which things happen, which straddle the start of 2027-Q1.
+pub table Day | date: Str {
+  dec_30      | "2026-12-30"
+  dec_31      | "2026-12-31"
+  jan_1       | "2027-01-01"
+  jan_2       | "2027-01-02"
+}
+
+// The closing dates straddle both of that quarter's ends.
+pub table Closing | date: Str {
+  end_of_q4       | "2026-12-31"
+  start_of_q1     | "2027-01-01"
+  end_of_q1       | "2027-03-31"
+  start_of_q2     | "2027-04-01"
+}
+
+pub table Period | title: Str | first: Str   | last: Str {
+  q4             | "2026-Q4"  | "2026-10-01" | "2026-12-31"
+  q1             | "2027-Q1"  | "2027-01-01" | "2027-03-31"
+  q2             | "2027-Q2"  | "2027-04-01" | "2027-06-30"
+}
+
+pub type Stage = prospecting | qualified | proposal | negotiation | won | lost
+
+pub const open_stages: List<Stage> = [:prospecting, :qualified, :proposal, :negotiation]
+
+fn Stage.is_before(self, other: Stage) -> Bool { Int(self) < Int(other) }
+
+pub type Team = east | west
+
+pub table Owner | team: Team | is_manager: Bool {
+  east_seller   | :east      | false
+  west_seller   | :west      | false
+  east_manager  | :east      | true
+  west_manager  | :west      | true
+}
+
 pub const deal_count = 6
 
-pub data Period { name: Str, first: Str, last: Str }
-
-pub const quarters: List<Period> = [
-  Period { name: "2026-Q4", first: "2026-10-01", last: "2026-12-31" },
-  Period { name: "2027-Q1", first: "2027-01-01", last: "2027-03-31" },
-  Period { name: "2027-Q2", first: "2027-04-01", last: "2027-06-30" },
-]
-
-pub type DayIndex = Int where 0 <= it < 4
 pub type DealIndex = Int where 0 <= it < deal_count
-pub type StageIndex = Int where 0 <= it < 6
-pub type OwnerIndex = Int where 0 <= it < 4  // the two teams' salespeople, and then their managers
 pub type Cents = Int where 0 <= it <= 1_000_000_000_000
 
 pub data Entry {
   deal: DealIndex,
-  day: DayIndex,
-  stage: StageIndex,
+  day: Day,
+  stage: Stage,
   cents: Cents,
-  close: DayIndex,
+  close: Closing,
   is_renamed: Bool,
-  owner: OwnerIndex,
+  owner: Owner,
 }
 
-pub fn Entry.team(self) -> Int { @owner % 2 }
+pub fn Entry.team(self) -> Team { @owner.team }
 
 pub fn Entry.name(self) -> Text {
   if @is_renamed { "renamed {@deal}" } else { "deal {@deal}" }
 }
 
-fn Entry.is_at(self, stage: Str) -> Bool { stages[@stage] == stage }
-pub fn Entry.is_won(self) -> Bool { @is_at("won") }
-pub fn Entry.is_open(self) -> Bool { not @is_at("won") and not @is_at("lost") }
+pub fn Entry.is_won(self) -> Bool { @stage is :won }
+fn Entry.is_lost(self) -> Bool { @stage is :lost }
+pub fn Entry.is_open(self) -> Bool { not @is_won() and not @is_lost() }
+fn Entry.is_made_by(self, day: Day) -> Bool { @day.date <= day.date }
 
 pub fn Entry.close_on(self) -> Str {
-  if @is_at("won") and days[@day] < closing_dates[@close] {
-    days[@day]
-  } else {
-    closing_dates[@close]
-  }
+  if @is_won() and @day.date < @close.date { @day.date } else { @close.date }
 }
 
 fn Entry.is_due(self, quarter: Period) -> Bool { quarter.first <= @close_on() <= quarter.last }
@@ -63,19 +82,19 @@ pub fn Entry.is_too_late(self, log: [Entry]) -> Bool {
     won_on = past.day
   }
 
-  @is_won() and @close_on() > days[won_on]
+  @is_won() and @close_on() > won_on.date
 }
 
-pub fn deals_on(log: [Entry], day: Int) -> List<Entry> {
+pub fn deals_on(log: [Entry], day: Day) -> List<Entry> {
   var deals = Map<Int, Entry>()
   for entry in log {
-    if entry.day <= day { deals[entry.deal] = entry }
+    if entry.is_made_by(day) { deals[entry.deal] = entry }
   }
 
   deals.values()
 }
 
-pub fn teams_deals_on(log: [Entry], day: Int, teams: [Int]) -> List<Entry> {
+pub fn teams_deals_on(log: [Entry], day: Day, teams: [Team]) -> List<Entry> {
   deals_on(log, day).filter(deal => teams.has(deal.team()))
 }
 
@@ -83,22 +102,43 @@ pub fn cents_due(deals: [Entry], quarter: Period, counts: fn(Entry) -> Bool) -> 
   deals.filter(deal => deal.is_due(quarter) and counts(deal)).sum(deal => deal.cents)
 }
 
+// ## Changes in the pipeline
+
+// The two changes reports' reasons. One deal's pipeline lines of equal amount are in this order.
+pub table Reason | is_in_pipeline_report: Bool | is_handover: Bool {
+  added          | true                        | false
+  won            | true                        | false
+  lost           | true                        | false
+  resized        | true                        | false
+  postponed      | true                        | false
+  pulled_forward | true                        | false
+  handed_in      | true                        | true
+  handed_out     | true                        | true
+  advanced       | false                       | false
+  moved_back     | false                       | false
+}
+
 // Takes a deal from one day to the other in the steps that NOTES.md gives. Each has its reason, and
 // what the deal is worth to the quarter after it, whether that's open or won.
-fn steps(quarter: Period, before: Entry?, after: Entry) -> List<(Str, Int)> {
+fn steps(quarter: Period, before: Entry?, after: Entry) -> List<(Reason, Int)> {
   share = Int(after.is_due(quarter))
-  match (before, after.is_at("lost")) {
-    (none, true) => [("added", share * after.cents), ("lost", 0)]
-    (some(_), true) => [("lost", 0)]
-    (some(was), false) if not was.is_at("lost") => {
-      move = if after.close_on() < was.close_on() { "pulled_forward" } else { "postponed" }
-      [(move, share * was.cents), ("resized", share * after.cents)]
+  match (before, after.is_lost()) {
+    (none, true) => [(:added, share * after.cents), (:lost, 0)]
+    (some(_), true) => [(:lost, 0)]
+    (some(was), false) if not was.is_lost() => {
+      redating: Reason = if after.close_on() < was.close_on() {
+        :pulled_forward
+      } else {
+        :postponed
+      }
+
+      [(redating, share * was.cents), (:resized, share * after.cents)]
     }
-    else => [("added", share * after.cents)]
+    else => [(:added, share * after.cents)]
   }
 }
 
-pub data Line { reason: Text, cents: Int, before: Entry?, after: Entry, has_left: Bool = false }
+pub data Line { reason: Reason, cents: Int, before: Entry?, after: Entry, has_left: Bool = false }
 
 // The deal as the line's team knew it.
 pub fn Line.known(self) -> Entry {
@@ -106,46 +146,55 @@ pub fn Line.known(self) -> Entry {
 }
 
 // A deal's lines in a report that covers `teams`.
-pub fn lines_of(quarter: Period, teams: [Int], earlier: [Entry], after: Entry) -> List<Line> {
+pub fn pipeline_lines_of(
+  quarter: Period,
+  teams: [Team],
+  earlier: [Entry],
+  after: Entry,
+) -> List<Line> {
   was = earlier.filter(deal => deal.deal == after.deal)
   had = was.filter(deal => teams.has(deal.team()))
   has = [after].filter(deal => teams.has(deal.team()))
   (before, has_left) = (was.first(), has.is_empty())
-  course: List<(Str, Int)> = if has_left {
-    [("handed_out", 0)]
+  course: List<(Reason, Int)> = if has_left {
+    [(:handed_out, 0)]
   } else {
-    [("handed_in", cents_due(was, quarter, deal => not deal.is_at("lost")))]
+    [(:handed_in, cents_due(was, quarter, deal => not deal.is_lost()))]
       + steps(quarter, before, after)
   }
 
-  var lines = List<Line>(), worth = cents_due(had, quarter, deal => not deal.is_at("lost"))
+  var lines = List<Line>(), worth = cents_due(had, quarter, deal => not deal.is_lost())
   for (reason, next) in course {
     lines.push(Line { reason, cents: next - worth, before, after, has_left })
     worth = next
   }
 
   sold = cents_due(has, quarter, Entry.is_won) - cents_due(had, quarter, Entry.is_won)
-  lines.push(Line { reason: "won", cents: -sold, before, after, has_left })
+  lines.push(Line { reason: :won, cents: -sold, before, after, has_left })
   lines.filter(line => line.cents != 0)
 }
+
+// ## Win rates and the forecast
 
 pub data Rate { basis: Text, won: Int, finished: Int }
 
 // Whether one of a deal's entries is at the stage, and no later one that day has an earlier stage.
-fn counts_at(entries: [Entry], stage: Str) -> Bool {
+fn counts_at(entries: [Entry], stage: Stage) -> Bool {
   for at, entry in entries {
     that_day = entries[at + 1..].filter(later => later.day == entry.day and later.is_open())
-    if entry.is_at(stage) and not that_day.any(later => later.stage < entry.stage) { return true }
+    if entry.stage == stage and not that_day.any(later => later.stage.is_before(stage)) {
+      return true
+    }
   }
 
   false
 }
 
 // A team's win rate, or with no team, the company's. The scenes' minimum is 2.
-pub fn rate_of(log: [Entry], day: Int, team: Int?, stage: Str) -> Rate? {
+pub fn rate_of(log: [Entry], day: Day, team: Team?, stage: Stage) -> Rate? {
   company = deals_on(log, day).filter(deal => {
     not deal.is_open()
-      and counts_at(log.filter(past => past.deal == deal.deal and past.day <= day), stage)
+      and counts_at(log.filter(past => past.deal == deal.deal and past.is_made_by(day)), stage)
   })
 
   own = company.filter(deal => team == deal.team())
@@ -162,77 +211,77 @@ fn rounded(numerator: Int, denominator: Int) -> Int {
 
 pub fn Rate.share_of(self, units: Int) -> Int { rounded(units * @won, @finished) }
 
-pub data Outlook { stage: Text, pipeline: Int, rate: Rate? }
+pub data Outlook { stage: Stage, pipeline: Int, rate: Rate? }
 
 pub fn Outlook.weighted(self) -> Int { @rate?.share_of(@pipeline) else 0 }
 
-pub fn outlooks_of(log: [Entry], quarter: Period, day: Int, team: Int) -> List<Outlook> {
+pub fn outlooks_of(log: [Entry], quarter: Period, day: Day, team: Team) -> List<Outlook> {
   deals = teams_deals_on(log, day, [team])
-  stages[..4].map(stage => Outlook {
+  open_stages.map(stage => Outlook {
     stage,
-    pipeline: cents_due(deals, quarter, deal => deal.is_at(stage)),
+    pipeline: cents_due(deals, quarter, deal => deal.stage == stage),
     rate: rate_of(log, day, team, stage),
   })
 }
 
+// ## Changes in the forecast
+
 // No rate rests on more than six deals, so in sixtieths of a cent, nothing needs rounding.
 const cent = 60
-
-pub const forecast_reasons: List<Str> = reasons + handovers + ["advanced", "moved_back"]
 
 fn sixtieths(rate: Rate?) -> Int { rate?.share_of(cent) else 0 }
 
 // In sixtieths of a cent, at the rates of `day`.
-fn worth_of(log: [Entry], quarter: Period, day: Int, deal: Entry) -> Int {
-  if deal.is_at("lost") or not deal.is_due(quarter) { return 0 }
+fn worth_of(log: [Entry], quarter: Period, day: Day, deal: Entry) -> Int {
+  if deal.is_lost() or not deal.is_due(quarter) { return 0 }
   if deal.is_won() { return deal.cents * cent }
-  deal.cents * sixtieths(rate_of(log, day, deal.team(), stages[deal.stage]))
+  deal.cents * sixtieths(rate_of(log, day, deal.team(), deal.stage))
 }
 
 // Like `steps`, for the forecast. Each has its reason, and the deal's worth after it.
 fn worth_steps(
   log: [Entry],
   quarter: Period,
-  from: Int,
+  from: Day,
   before: Entry?,
   after: Entry,
-) -> List<(Str, Int)> {
+) -> List<(Reason, Int)> {
   ending = worth_of(log, quarter, from, after)
-  if before?.is_at("lost") else true {
-    return [(if after.is_won() { "won" } else { "added" }, ending)]
+  if before?.is_lost() else true {
+    return [(if after.is_won() { :won } else { :added }, ending)]
   }
 
-  if after.is_at("lost") { return [("lost", 0)] }
+  if after.is_lost() { return [(:lost, 0)] }
   was = before else panic("a new deal was handled above")
-  rate = rate_of(log, from, after.team(), stages[was.stage])
+  rate = rate_of(log, from, after.team(), was.stage)
   per_cent = Int(after.is_due(quarter)) * if was.is_won() { cent } else { sixtieths(rate) }
-  move = if after.close_on() < was.close_on() { "pulled_forward" } else { "postponed" }
-  turn = if after.is_won() {
-    "won"
-  } else if after.stage < was.stage {
-    "moved_back"
+  redating: Reason = if after.close_on() < was.close_on() { :pulled_forward } else { :postponed }
+  turn: Reason = if after.is_won() {
+    :won
+  } else if after.stage.is_before(was.stage) {
+    :moved_back
   } else {
-    "advanced"
+    :advanced
   }
 
-  [(move, per_cent * was.cents), ("resized", per_cent * after.cents), (turn, ending)]
+  [(redating, per_cent * was.cents), (:resized, per_cent * after.cents), (turn, ending)]
 }
 
 // The lines are in the order of their steps. Each has what it came to before it was rounded.
 fn worth_lines(
   log: [Entry],
   quarter: Period,
-  from: Int,
-  team: Int,
+  from: Day,
+  team: Team,
   after: Entry,
 ) -> List<(Line, Int)> {
   earlier = deals_on(log, from).filter(deal => deal.deal == after.deal)
   (before, has_left) = (earlier.first(), after.team() != team)
-  course: List<(Str, Int)> = if has_left {
-    [("handed_out", 0)]
+  course: List<(Reason, Int)> = if has_left {
+    [(:handed_out, 0)]
   } else {
     handed = earlier.sum(was => worth_of(log, quarter, from, Entry { ..was, owner: after.owner }))
-    [("handed_in", handed)] + worth_steps(log, quarter, from, before, after)
+    [(:handed_in, handed)] + worth_steps(log, quarter, from, before, after)
   }
 
   had = earlier.filter(was => was.team() == team)
@@ -246,7 +295,7 @@ fn worth_lines(
   lines
 }
 
-pub data RateLine { team: Int, before: Rate?, after: Outlook }
+pub data RateLine { team: Team, before: Rate?, after: Outlook }
 
 fn RateLine.exact(self) -> Int {
   @after.pipeline * (sixtieths(@after.rate) - sixtieths(@before))
@@ -255,12 +304,12 @@ fn RateLine.exact(self) -> Int {
 pub fn RateLine.cents(self) -> Int { rounded(@exact(), cent) }
 
 // One team's lines, without those that come to 0.00.
-pub fn forecast_lines(
+pub fn forecast_lines_of(
   log: [Entry],
   quarter: Period,
-  from: Int,
-  to: Int,
-  team: Int,
+  from: Day,
+  to: Day,
+  team: Team,
 ) -> (List<Line>, List<RateLine>) {
   lines = deals_on(log, to).flat_map(deal => worth_lines(log, quarter, from, team, deal))
   rate_lines = outlooks_of(log, quarter, to, team).map(after => {

@@ -2,69 +2,82 @@
 import json
 import server/scenarios { Reply, TestClient }
 import ./model {
-  Entry, Line, Outlook, Period, Rate, RateLine, cents_due, days, deals_on, forecast_lines,
-  forecast_reasons, handovers, lines_of, outlooks_of, quarters, rate_of, reasons, stages,
-  team_names, teams_deals_on,
+  Day, Entry, Line, Outlook, Owner, Period, Rate, RateLine, Reason, Stage, Team, cents_due,
+  deals_on, forecast_lines_of, open_stages, outlooks_of, pipeline_lines_of, rate_of, teams_deals_on,
 }
-import ./scenes { SalesTeam, add_team, admin, with_server }
+import ./scenes { Person, SalesTeam, TestDeal, add_team, admin, with_server }
 import ./terms
 
-fn owner_id(entry: Entry, teams: [SalesTeam]) -> Int {
-  if entry.owner < 2 { teams[entry.team()].seller.id } else { teams[entry.team()].manager.id }
+// ## Entering a history
+
+// The server's teams and deals, beside the model's log of the entries that were allowed.
+pub type Company { teams: List<SalesTeam>, deals: Map<Int, TestDeal>, log: List<Entry> }
+
+pub fn add_company() -> Company {
+  Company { teams: Team.all.map(team => add_team(team.name)), deals: Map(), log: [] }
 }
 
-fn body_of(entry: Entry, teams: [SalesTeam]) -> Text {
+fn Company.team_id(self, team: Team) -> Int { @teams[Int(team)].id }
+fn Company.deal_of(self, entry: Entry) -> TestDeal { @deals[entry.deal] }
+
+pub fn Company.person(self, owner: Owner) -> Person {
+  team = @teams[Int(owner.team)]
+  if owner.is_manager { team.manager } else { team.seller }
+}
+
+fn Company.body_of(self, entry: Entry) -> Text {
   json.object()
     .put("name", entry.name())
-    .put("owner_id", owner_id(entry, teams))
-    .put("stage", stages[entry.stage])
+    .put("owner_id", @person(entry.owner).id)
+    .put("stage", entry.stage.name)
     .put("amount", terms.Money.units(entry.cents))
     .put("close_on", entry.close_on())
-    .put("effective_on", days[entry.day])
+    .put("effective_on", entry.day.date)
     .finish()
 }
 
-// Logs the entries that are allowed, and the id that the server gave each deal. An entry that's
-// refused for handing over a finished deal is sent again with the deal's own owner.
-pub fn enter(entries: [Entry], teams: [SalesTeam], edit log: List<Entry>, edit ids: Map<Int, Int>) {
+// An entry that's refused for handing over a finished deal is sent again with the deal's own owner.
+pub fn Company.enter(edit self, entries: [Entry]) {
   for wanted in entries {
     var entry = wanted
-    if log.last_where(past => past.deal == wanted.deal) is some(last) {
-      path = "/deals/{ids[entry.deal]}"
+    if @log.last_where(past => past.deal == wanted.deal) is some(last) {
+      path = @deal_of(entry).path
       if entry.owner != last.owner and not last.is_open() {
-        expect admin().patch(path, body_of(entry, teams)).status() == 409
+        expect admin().patch(path, @body_of(entry)).status() == 409
         entry.owner = last.owner
       }
 
-      status = admin().patch(path, body_of(entry, teams)).status()
-      expect status == if entry.is_too_late(log) { 400 } else { 200 }
+      status = admin().patch(path, @body_of(entry)).status()
+      expect status == if entry.is_too_late(@log) { 400 } else { 200 }
     } else {
-      ids[entry.deal] = admin().post("/deals", body_of(entry, teams)).int_at("id")
+      @deals[entry.deal] = scenes.post_deal(admin(), @body_of(entry))
     }
 
-    if not entry.is_too_late(log) { log.push(entry) }
+    if not entry.is_too_late(@log) { @log.push(entry) }
   }
 }
+
+// ## What the checks share
 
 fn cents_at(report: Reply, path: Str) -> Int {
   report.json_at(path).replace(".", "").to_int() else panic("{path} isn't an amount")
 }
 
 // Someone who asks for reports, what they add to each query, and the teams that they should get.
-data Reader { client: TestClient, query: Text, teams: List<Int> }
+data Reader { client: TestClient, query: Text, teams: List<Team> }
 
 fn terms_json(entry: Entry) -> Text {
   json.object()
-    .put("stage", stages[entry.stage])
+    .put("stage", entry.stage.name)
     .put("amount", terms.Money.units(entry.cents))
     .put("close_on", entry.close_on())
     .finish()
 }
 
-fn check_line(report: Reply, at: Int, line: Line, id: Int) {
-  expect report.int_at("changes.{at}.deal_id") == id
+fn check_line(report: Reply, at: Int, line: Line, deal: TestDeal) {
+  expect report.int_at("changes.{at}.deal_id") == deal.id
   expect report.text_at("changes.{at}.name") == line.known().name()
-  expect report.text_at("changes.{at}.reason") == line.reason
+  expect report.text_at("changes.{at}.reason") == line.reason.name
   expect cents_at(report, "changes.{at}.amount") == line.cents
   if line.has_left {
     expect not report.json_at("changes.{at}").contains(`"after"`)
@@ -79,23 +92,19 @@ fn check_line(report: Reply, at: Int, line: Line, id: Int) {
   }
 }
 
-fn check_total(report: Reply, totals: Str, reason: Str, cents: Int) {
-  if cents == 0 and handovers.has(reason) {
-    expect not report.json_at(totals).contains(reason)
+fn check_total(report: Reply, totals: Str, reason: Reason, cents: Int) {
+  if cents == 0 and reason.is_handover {
+    expect not report.json_at(totals).contains(reason.name)
   } else {
-    expect cents_at(report, "{totals}.{reason}") == cents
+    expect cents_at(report, "{totals}.{reason.name}") == cents
   }
 }
 
-fn check_changes(
-  reader: Reader,
-  log: [Entry],
-  ids: Map<Int, Int>,
-  quarter: Period,
-  from: Int,
-  to: Int,
-) {
-  path = "/quarters/{quarter.name}/changes?from={days[from]}&to={days[to]}"
+// ## Changes in the pipeline
+
+fn check_pipeline_changes(company: Company, reader: Reader, quarter: Period, from: Day, to: Day) {
+  log = company.log
+  path = "/quarters/{quarter.title}/changes?from={from.date}&to={to.date}"
   report = reader.client.get(path + reader.query)
   (before, after) = (teams_deals_on(log, from, reader.teams), teams_deals_on(log, to, reader.teams))
   starting = cents_due(before, quarter, Entry.is_open)
@@ -106,16 +115,10 @@ fn check_changes(
   expect cents_at(report, "ending_sales") == cents_due(after, quarter, Entry.is_won)
 
   expected = deals_on(log, to)
-    .flat_map(deal => lines_of(quarter, reader.teams, deals_on(log, from), deal))
-    .sorted_by(
-      line => (
-        line.cents,
-        ids[line.after.deal],
-        (reasons + handovers).find(line.reason) else panic("it's one of the eight"),
-      )
-    )
+    .flat_map(deal => pipeline_lines_of(quarter, reader.teams, deals_on(log, from), deal))
+    .sorted_by(line => (line.cents, company.deal_of(line.after).id, Int(line.reason)))
   expect report.int_at("changes.size") == expected.size
-  for at, line in expected { check_line(report, at, line, ids[line.after.deal]) }
+  for at, line in expected { check_line(report, at, line, company.deal_of(line.after)) }
 
   var listed = Map<(Int, Text), Int>()
   for i in 0..report.int_at("changes.size") {
@@ -125,14 +128,16 @@ fn check_changes(
   }
 
   expect starting + listed.values().sum() == ending
-  for reason in reasons + handovers {
-    lines = listed.entry_list().filter(line => line.key.1 == reason)
+  for reason in Reason.all.filter(reason => reason.is_in_pipeline_report) {
+    lines = listed.entry_list().filter(line => line.key.1 == reason.name)
     check_total(report, "totals", reason, lines.sum(line => line.value))
   }
 }
 
-fn check_rate(report: Reply, path: Str, stage: Str, expected: Rate?) {
-  expect report.text_at("{path}.stage") == stage
+// ## Win rates and the forecast
+
+fn check_rate(report: Reply, path: Str, stage: Stage, expected: Rate?) {
+  expect report.text_at("{path}.stage") == stage.name
   check_shown_rate(report, "{path}.win_rate", expected)
 }
 
@@ -147,13 +152,13 @@ fn check_shown_rate(report: Reply, path: Str, expected: Rate?) {
   }
 }
 
-fn check_win_rates(reader: Reader, log: [Entry], day: Int) {
-  report = reader.client.get("/win-rates?as_of={days[day]}{reader.query}")
+fn check_win_rates(reader: Reader, log: [Entry], day: Day) {
+  report = reader.client.get("/win-rates?as_of={day.date}{reader.query}")
   expect report.int_at("teams.size") == reader.teams.size and report.int_at("company.size") == 4
-  for i, stage in stages[..4] {
+  for i, stage in open_stages {
     check_rate(report, "company.{i}", stage, rate_of(log, day, none, stage))
     for at, team in reader.teams {
-      expect report.text_at("teams.{at}.team.name") == team_names[team]
+      expect report.text_at("teams.{at}.team.name") == team.name
       check_rate(report, "teams.{at}.stages.{i}", stage, rate_of(log, day, team, stage))
     }
   }
@@ -168,15 +173,15 @@ fn check_figures(report: Reply, path: Str, won: Int, outlooks: [Outlook]) {
 }
 
 // Returns the forecast that the server gave for each of the reader's teams.
-fn check_forecast(reader: Reader, log: [Entry], quarter: Period, day: Int) -> List<Int> {
-  report = reader.client.get("/quarters/{quarter.name}/forecast?as_of={days[day]}{reader.query}")
+fn check_forecast(reader: Reader, log: [Entry], quarter: Period, day: Day) -> List<Int> {
+  report = reader.client.get("/quarters/{quarter.title}/forecast?as_of={day.date}{reader.query}")
   expect report.int_at("teams.size") == reader.teams.size
 
   var all_won = 0, all_outlooks = List<Outlook>()
   for at, team in reader.teams {
     won = cents_due(deals_on(log, day), quarter, deal => deal.team() == team and deal.is_won())
     outlooks = outlooks_of(log, quarter, day, team)
-    expect report.text_at("teams.{at}.team.name") == team_names[team]
+    expect report.text_at("teams.{at}.team.name") == team.name
     check_figures(report, "teams.{at}.figures", won, outlooks)
     for i, outlook in outlooks {
       path = "teams.{at}.stages.{i}"
@@ -193,6 +198,8 @@ fn check_forecast(reader: Reader, log: [Entry], quarter: Period, day: Int) -> Li
   List.filled_by(reader.teams.size, at => cents_at(report, "teams.{at}.figures.forecast"))
 }
 
+// ## Changes in the forecast
+
 fn check_summary(
   report: Reply,
   prefix: Str,
@@ -203,7 +210,7 @@ fn check_summary(
 ) {
   expect cents_at(report, "{prefix}starting_forecast") == starting
   expect cents_at(report, "{prefix}ending_forecast") == ending
-  for reason in forecast_reasons {
+  for reason in Reason.all {
     total = lines.filter(line => line.reason == reason).sum(line => line.cents)
     check_total(report, "{prefix}totals", reason, total)
   }
@@ -213,12 +220,12 @@ fn check_summary(
   expect starting + by_deals + by_rates + cents_at(report, "{prefix}totals.rounding") == ending
 }
 
-fn check_rate_lines(report: Reply, teams: [SalesTeam], expected: [RateLine]) {
+fn check_rate_lines(company: Company, report: Reply, expected: [RateLine]) {
   expect report.int_at("rate_changes.size") == expected.size
   for at, line in expected {
     path = "rate_changes.{at}"
-    expect report.int_at("{path}.team_id") == teams[line.team].id
-    expect report.text_at("{path}.stage") == line.after.stage
+    expect report.int_at("{path}.team_id") == company.team_id(line.team)
+    expect report.text_at("{path}.stage") == line.after.stage.name
     expect cents_at(report, "{path}.pipeline") == line.after.pipeline
     expect cents_at(report, "{path}.amount") == line.cents()
     check_shown_rate(report, "{path}.before", line.before)
@@ -228,41 +235,41 @@ fn check_rate_lines(report: Reply, teams: [SalesTeam], expected: [RateLine]) {
 
 // `forecasts` has what the forecast report gave, for each day and each team.
 fn check_forecast_changes(
+  company: Company,
   reader: Reader,
-  log: [Entry],
-  ids: Map<Int, Int>,
-  teams: [SalesTeam],
   quarter: Period,
-  from: Int,
-  to: Int,
-  forecasts: [List<Int>],
+  from: Day,
+  to: Day,
+  forecasts: Map<Day, List<Int>>,
 ) {
-  limit = [3, 10_000][(from + to) % 2]
-  path = "/quarters/{quarter.name}/forecast/changes?from={days[from]}&to={days[to]}&limit={limit}"
+  // Some pairs of days get a limit that cuts lines off, and the rest get one that doesn't.
+  limit = if (Int(to) - Int(from)) % 2 == 0 { 3 } else { 10_000 }
+  path = "/quarters/{quarter.title}/forecast/changes?from={from.date}&to={to.date}&limit={limit}"
   report = reader.client.get(path + reader.query)
   expect report.int_at("teams.size") == reader.teams.size
 
   var all_lines = List<Line>(), all_rate_lines = List<RateLine>()
   for at, team in reader.teams {
-    (lines, rate_lines) = forecast_lines(log, quarter, from, to, team)
-    expect report.text_at("teams.{at}.team.name") == team_names[team]
+    (lines, rate_lines) = forecast_lines_of(company.log, quarter, from, to, team)
+    expect report.text_at("teams.{at}.team.name") == team.name
     check_summary(report, "teams.{at}.", forecasts[from][at], forecasts[to][at], lines, rate_lines)
     all_lines += lines
     all_rate_lines += rate_lines
   }
 
   check_summary(report, "", forecasts[from].sum(), forecasts[to].sum(), all_lines, all_rate_lines)
-  check_rate_lines(report, teams, all_rate_lines)
+  check_rate_lines(company, report, all_rate_lines)
 
   // The sort is stable, which keeps a deal's steps in order.
-  all_lines.sort_by(line => (-line.cents.abs(), ids[line.after.deal], not line.has_left))
+  all_lines.sort_by(line => (-line.cents.abs(), company.deal_of(line.after).id, not line.has_left))
   shown = all_lines.first_items(limit)
-  colleagues = reader.teams.flat_map(team => [teams[team].seller.id, teams[team].manager.id])
+  colleagues =
+    Owner.all.filter(owner => reader.teams.has(owner.team)).map(owner => company.person(owner).id)
   expect report.int_at("changes.size") == shown.size
   for at, line in shown {
-    check_line(report, at, line, ids[line.after.deal])
-    expect report.int_at("changes.{at}.team_id") == teams[line.known().team()].id
-    expect report.int_at("changes.{at}.owner_id") == owner_id(line.known(), teams)
+    check_line(report, at, line, company.deal_of(line.after))
+    expect report.int_at("changes.{at}.team_id") == company.team_id(line.known().team())
+    expect report.int_at("changes.{at}.owner_id") == company.person(line.known().owner).id
     expect colleagues.has(report.int_at("changes.{at}.owner_id"))
   }
 
@@ -271,57 +278,67 @@ fn check_forecast_changes(
   expect cents_at(report, "others.amount") == others.sum(line => line.cents)
 }
 
-fn check_history(entries: [Entry], id: Int, teams: [SalesTeam]) {
-  var versions = copy entries
+// ## Deals
+
+// `last` is the deal's last entry.
+fn check_history(company: Company, last: Entry) {
+  var versions = company.log.filter(entry => entry.deal == last.deal)
   versions.dedup_by(entry => (entry.owner, entry.name(), terms_json(entry)))
-  kept = admin().get("/deals/{id}/history")
+  kept = admin().get("{company.deal_of(last).path}/history")
   expect kept.int_at("items.size") == versions.size
   for at, entry in versions {
     expect kept.int_at("items.{at}.version") == at + 1
-    expect kept.text_at("items.{at}.effective_on") == days[entry.day]
-    expect kept.int_at("items.{at}.owner_id") == owner_id(entry, teams)
+    expect kept.text_at("items.{at}.effective_on") == entry.day.date
+    expect kept.int_at("items.{at}.owner_id") == company.person(entry.owner).id
     expect kept.text_at("items.{at}.name") == entry.name()
-    expect kept.text_at("items.{at}.stage") == stages[entry.stage]
+    expect kept.text_at("items.{at}.stage") == entry.stage.name
     expect cents_at(kept, "items.{at}.amount") == entry.cents
     expect kept.text_at("items.{at}.close_on") == entry.close_on()
   }
 }
 
 // Only a deal's last owner and their manager reach it.
-fn check_reach(deal: Entry, id: Int, teams: [SalesTeam]) {
-  for at, team in teams {
-    for (person, may) in [(team.seller, deal.owner == at), (team.manager, deal.team() == at)] {
-      expect person.client.get("/deals/{id}").status() == if may { 200 } else { 404 }
-    }
+fn check_reach(company: Company, last: Entry) {
+  for caller in Owner.all {
+    may = caller == last.owner or (caller.is_manager and caller.team == last.team())
+    status = company.person(caller).client.get(company.deal_of(last).path).status()
+    expect status == if may { 200 } else { 404 }
   }
 }
 
+// ## All of it
+
 pub fn check_reports(entries: [Entry]) {
   with_server(() => {
-    teams = team_names.map(name => add_team(name))
-    var log = List<Entry>(), ids = Map<Int, Int>()
-    enter(entries.sorted_by(entry => entry.day), teams, edit log, edit ids)
-    for deal, id in ids {
-      check_history(log.filter(entry => entry.deal == deal), id, teams)
+    var company = add_company()
+    company.enter(entries.sorted_by(entry => entry.day.date))
+    for last in deals_on(company.log, :jan_2) {
+      check_history(company, last)
+      check_reach(company, last)
     }
 
-    for deal in deals_on(log, days.size) { check_reach(deal, ids[deal.deal], teams) }
+    director = Reader { client: admin(), query: "", teams: [:east, :west] }
+    of_east = Reader { ..director, query: "&team_id={company.team_id(:east)}", teams: [:east] }
+    manager = Reader { client: company.person(:west_manager).client, query: "", teams: [:west] }
+    check_reports_of(company, director, Period.all)
+    check_reports_of(company, of_east, [:q1])
+    check_reports_of(company, manager, [:q1])
+  })
+}
 
-    for (reader, asked) in [
-      (Reader { client: admin(), query: "", teams: [0, 1] }, quarters[..]),
-      (Reader { client: admin(), query: "&team_id={teams[0].id}", teams: [0] }, quarters[1..2]),
-      (Reader { client: teams[1].manager.client, query: "", teams: [1] }, quarters[1..2]),
-    ] {
-      for day in 0..days.size { check_win_rates(reader, log, day) }
-      for quarter in asked {
-        forecasts = List.filled_by(days.size, day => check_forecast(reader, log, quarter, day))
-        for to in 0..days.size {
-          for from in 0..=to {
-            check_changes(reader, log, ids, quarter, from, to)
-            check_forecast_changes(reader, log, ids, teams, quarter, from, to, forecasts)
-          }
-        }
+fn check_reports_of(company: Company, reader: Reader, quarters: [Period]) {
+  for day in Day.all { check_win_rates(reader, company.log, day) }
+  for quarter in quarters {
+    var forecasts = Map<Day, List<Int>>()
+    for day in Day.all {
+      forecasts[day] = check_forecast(reader, company.log, quarter, day)
+    }
+
+    for to in Day.all {
+      for from in Day.all.filter(day => day.date <= to.date) {
+        check_pipeline_changes(company, reader, quarter, from, to)
+        check_forecast_changes(company, reader, quarter, from, to, forecasts)
       }
     }
-  })
+  }
 }

@@ -88,7 +88,7 @@ pub type TestDeal { pub readonly id: Int, pub readonly path: Text }
 
 pub fn TestDeal.new(id: Int) -> TestDeal { TestDeal { id, path: "/deals/{id}" } }
 
-fn post_deal(by: TestClient, body: Str) -> TestDeal {
+pub fn post_deal(by: TestClient, body: Str) -> TestDeal {
   reply = by.post("/deals", body)
   expect reply.status() == 201
   TestDeal(reply.int_at("id"))
