@@ -9,7 +9,8 @@ import server/owned
 import server/row
 import server/verbs { Verbs }
 import ./access { Director, Employee, Login, Role }
-import ./teams { Name, Team }
+import ./names { Name }
+import ./teams { Team }
 
 pub fn add_routes(edit router: http.Router<Login>) {
   router.change("POST /accounts", add_account)

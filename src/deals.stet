@@ -10,8 +10,9 @@ import server/row
 import server/row_ids { Id }
 import server/verbs { Verbs }
 import ./access { Account, Deals, Employee, Login }
+import ./calendar
 import ./history { Deal }
-import ./teams { Name }
+import ./names { Name }
 import ./terms { Amount, Day, Stage, Terms, Update }
 import ./wins { Wins }
 
@@ -152,8 +153,8 @@ fn team_of_owner(caller: Employee, edit tx: Tx, owner_id: Int) -> Int {
 
 // Refuses a day in the future, and one in the past unless the caller is a director.
 fn day_of_change(caller: Employee, edit tx: Tx, wanted: Date?) -> Date {
-  today = history.today(edit tx)
-  day = history.day_up_to(today, "effective_on", wanted)
+  today = calendar.today(edit tx)
+  day = calendar.day_up_to(today, "effective_on", wanted)
   if day < today { access.check_may_backdate(caller) }
   day
 }

@@ -1,29 +1,14 @@
 // Reads deals as they stood on a day. A deal is nothing but its versions, which are only ever added
 // to. Its own row just repeats who has had it, and the database checks that the two agree.
-import error
 import sql { Row }
 import time { Date }
 import server/db { Tx }
-import server/row
 import ./access { DealRows, Leader }
 import ./forecast { Holding }
 import ./movement { Span, Standing }
 import ./quarter { Quarter }
 import ./terms { Amount, Stage, Terms, open_stages }
 import ./win_rates { Cohort }
-
-// The database's clock is the one that every copy of the server shares.
-pub fn today(edit tx: Tx) -> Date { time.date(row.required(tx.one<Moment>("select now()"))) }
-
-// Reads a request's `field`, which is today if it's left out, and can't be later.
-pub fn day_up_to(today: Date, field: Str, wanted: Date?) -> Date {
-  day = wanted else today
-  if day > today {
-    fail error.with_field(error.bad_request("That day hasn't come yet."), field)
-  }
-
-  day
-}
 
 pub data Deal is Row {
   id: Int,

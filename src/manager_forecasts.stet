@@ -8,7 +8,7 @@ import server/http { Created }
 import server/row
 import server/verbs { Verbs }
 import ./access { Leader, Login }
-import ./history
+import ./calendar
 import ./quarter { Quarter }
 import ./terms { Total }
 
@@ -33,7 +33,7 @@ fn submit(
 ) -> Created<Submission> {
   own = access.own_forecasts(leader)
   manager = leader.employee.account
-  today = history.today(edit tx)
+  today = calendar.today(edit tx)
   Created(row.required(tx.execute_one<Submission>("""
     insert into {own} (team_id, manager_id, quarter, submitted_on, amount)
     values ({manager.team_id}, {manager.id}, {quarter}, {today}, {new.amount}) returning *

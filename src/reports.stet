@@ -1,4 +1,5 @@
-// The reports that managers and directors read. Each is worked out from one snapshot of the deals.
+// The routes of the reports that managers and directors read. Each reads one snapshot of the deals,
+// and leaves its calculation to another module.
 import error
 import format
 import json { Json }
@@ -6,19 +7,21 @@ import settings
 import time { Date }
 import server/db { Tx }
 import server/http
-import server/slots
 import server/verbs { Verbs }
 import ./access { DealRows, Leader, Login }
-import ./forecast { Figures, Holding, StageForecast }
+import ./calendar
+import ./forecast { Figures }
 import ./forecast_bridge { ForecastBridge }
+import ./forecast_comparison { TeamForecast }
 import ./forecast_team_bridge { Evidence }
 import ./history
-import ./manager_forecasts { Submission }
+import ./manager_forecasts
 import ./movement
 import ./pipeline_bridge { PipelineBridge }
 import ./quarter { Quarter }
 import ./teams { Team }
-import ./terms { Day, Money, Stage, open_stages }
+import ./terms { Day, Stage, open_stages }
+import ./turns { in_turn }
 import ./win_rates { Minimum, RateView, Tally, WinRate }
 
 pub data Policy { min_finished_deals: Minimum }
@@ -56,30 +59,6 @@ pub fn add_routes(edit router: http.Router<Login>) {
   })
 }
 
-const max_running = 4
-const max_running_per_account = 2
-const max_wait = 20s
-
-// A report holds one of the database's 16 connections for seconds, so only a few run at once, and
-// the others wait without one. That leaves enough for people who are saving deals.
-fn in_turn<R, E>(leader: Leader, report: fn(edit Tx) -> R fails E) -> R {
-  slots.run_when_free(
-    "reports",
-    () => max_running,
-    max_wait,
-    max_per_tenant: max_running_per_account,
-    () => db.snapshot(tx => {
-      _ = access.employee_of(leader.employee.login, edit tx)
-      report(edit tx)
-    }),
-  ) else fail too_busy()
-}
-
-fn too_busy() -> error.Error {
-  busy = error.with_retry_after(error.unavailable(code: "busy"), 10s)
-  error.with_client_message(busy, "Too many reports are waiting.")
-}
-
 // `deals` are all that those teams have ever had.
 data Scope { teams: List<Team>, deals: DealRows }
 
@@ -92,7 +71,7 @@ fn scope_of(leader: Leader, edit tx: Tx, team_id: Int?) -> Scope {
 
 // The later of the two days that a report compares.
 fn second_day(edit tx: Tx, from: Date, wanted: Date?) -> Date {
-  to = history.day_up_to(history.today(edit tx), "to", wanted)
+  to = calendar.day_up_to(calendar.today(edit tx), "to", wanted)
   error.check(from <= to, "`from` can't be after `to`.")
   to
 }
@@ -144,7 +123,7 @@ data RatesReport is Json {
 }
 
 fn show_win_rates(leader: Leader, edit tx: Tx, query: DayQuery) -> RatesReport {
-  as_of = history.day_up_to(history.today(edit tx), "as_of", query.as_of)
+  as_of = calendar.day_up_to(calendar.today(edit tx), "as_of", query.as_of)
   scope = scope_of(leader, edit tx, query.team_id)
   tally = Tally(history.cohorts(edit tx, leader, as_of))
   minimum = settings.Given<Policy>.get().min_finished_deals
@@ -165,68 +144,6 @@ fn by_stage(rate_at: fn(Stage) -> WinRate?) -> List<StageRate> {
 
 // ## The forecast
 
-// `gap` is how far the manager's forecast is above the service's.
-data ManagerView is Json { manager_id: Int, submitted_on: Date, amount: Money, gap: Money }
-
-fn beside(ours: Figures, theirs: Submission) -> ManagerView {
-  Submission { manager_id, submitted_on, amount, .. } = theirs
-  ManagerView { manager_id, submitted_on, amount, gap: amount - ours.forecast }
-}
-
-data TeamForecast is Json {
-  team: Team,
-  figures: Figures,
-  managers: List<ManagerView>,
-  stages: List<StageForecast>,
-}
-
-fn team_forecast(
-  team: Team,
-  holdings: [Holding],
-  submissions: [Submission],
-  tally: Tally,
-  minimum: Minimum,
-) -> TeamForecast {
-  claim result.team == team
-  claim result.figures == forecast.for_team(holdings, tally, team.id, minimum).figures
-  claim result.stages == forecast.for_team(holdings, tally, team.id, minimum).stages
-
-  // It shows each of this team's submissions and no other, with its gap from this team's forecast.
-  spec own = submissions.filter(submission => submission.team_id == team.id)
-  claim result.managers.size == own.size and every i, shown in result.managers {
-    shown.manager_id == own[i].manager_id
-      and shown.submitted_on == own[i].submitted_on
-      and shown.amount == own[i].amount
-      and result.figures.forecast + shown.gap == shown.amount
-  }
-
-  ours = forecast.for_team(holdings, tally, team.id, minimum)
-  theirs = submissions.filter(submission => submission.team_id == team.id)
-  managers = theirs.map(submission => beside(ours.figures, submission))
-  TeamForecast { team, figures: ours.figures, managers, stages: ours.stages }
-}
-
-// The rows are grouped first, so that each team doesn't search through all of them.
-fn team_forecasts(
-  teams: [Team],
-  holdings: [Holding],
-  submissions: [Submission],
-  tally: Tally,
-  minimum: Minimum,
-) -> List<TeamForecast> {
-  claim result.size == teams.size and every i, team in teams {
-    own_holdings = holdings.filter(held => held.team_id == team.id)
-    own_submissions = submissions.filter(submission => submission.team_id == team.id)
-    result[i] == team_forecast(team, own_holdings, own_submissions, tally, minimum)
-  }
-
-  held = holdings.group_by(holding => holding.team_id)
-  submitted = submissions.group_by(submission => submission.team_id)
-  teams.map(team => {
-    team_forecast(team, held.get(team.id) else [], submitted.get(team.id) else [], tally, minimum)
-  })
-}
-
 data ForecastReport is Json {
   quarter: Quarter,
   as_of: Date,
@@ -235,13 +152,13 @@ data ForecastReport is Json {
 }
 
 fn show_forecast(leader: Leader, edit tx: Tx, quarter: Quarter, query: DayQuery) -> ForecastReport {
-  as_of = history.day_up_to(history.today(edit tx), "as_of", query.as_of)
+  as_of = calendar.day_up_to(calendar.today(edit tx), "as_of", query.as_of)
   scope = scope_of(leader, edit tx, query.team_id)
   submissions = manager_forecasts.latest(edit tx, leader, quarter, as_of)
   holdings = history.holdings(edit tx, scope.deals, quarter, as_of)
   tally = Tally(history.cohorts(edit tx, leader, as_of))
   minimum = settings.Given<Policy>.get().min_finished_deals
-  teams = team_forecasts(scope.teams, holdings, submissions, tally, minimum)
+  teams = forecast_comparison.team_forecasts(scope.teams, holdings, submissions, tally, minimum)
   ForecastReport { quarter, as_of, total: forecast.sum(teams.map(team => team.figures)), teams }
 }
 

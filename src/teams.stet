@@ -8,18 +8,20 @@ import server/owned
 import server/row_ids { Id }
 import server/verbs { Verbs }
 import ./access { Director, Employee, Login, Teams }
+import ./names { Name }
 
 pub fn add_routes(edit router: http.Router<Login>) {
   router.change("POST /teams", add_team)
   router.query("GET /teams", list_teams)
 }
 
-pub type Name = Text
-  where not it.is_blank() and it.char_count() <= 200, "must have 1 to 200 characters"
+pub data Team is Json, Row { id: Int, name: Text }
 
 data NewTeam is Json { name: Name }
+
+// A reply that's kept for an Idempotency-Key has to name its row by an `Id` if it shows any text.
+// That's all that sets this apart from Team, whose plain id the reports calculate with.
 data AddedTeam is Json, Row { id: Id<Teams>, name: Text }
-pub data Team is Json, Row { id: Int, name: Text }
 
 fn add_team(director: Director, edit tx: Tx, new: NewTeam) -> Created<AddedTeam> {
   added = tx.execute_one<AddedTeam>("""
