@@ -77,6 +77,11 @@ pub fn explain(
     invariant every change in rate_changes { is_covered(teams, change.team_id) }
 
     own = forecast_team_bridge.explain(quarter, team, by_team.get(team.id) else [], evidence)
+
+    // Without this, proving that each summary is its own team's takes a long search.
+    spec its_deals = deals.filter(deal => deal.team_id == team.id)
+    prove own.summary == forecast_team_bridge.explain(quarter, team, its_deals, evidence).summary
+
     summaries.push(own.summary)
     totals = totals.plus(own.summary.totals)
     changes.append(take own.changes)
