@@ -82,8 +82,8 @@ pub fn explain(
     spec its_deals = deals.filter(deal => deal.team_id == team.id)
     prove own.summary == forecast_team_bridge.explain(quarter, team, its_deals, evidence).summary
 
-    summaries.push(own.summary)
     totals = totals.plus(own.summary.totals)
+    summaries.push(take own.summary)
     changes.append(take own.changes)
     rate_changes.append(take own.rate_changes)
   }

@@ -83,6 +83,7 @@ pub fn spans(edit tx: Tx, deals: DealRows, quarter: Quarter, from: Date, to: Dat
     """)
 
   var found = List<Span>()
+  found.reserve(rows.size)
   for read_row in take rows { found.push(read_row.into_span()) }
   found
 }

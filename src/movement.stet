@@ -42,53 +42,65 @@ pub Standing is Row
 // exist yet.
 pub data Span { deal_id: Int, first: Standing?, second: Standing }
 
-// What a report may see, given which team ids it covers.
-fn Span.seen_by(self, covers: fn(Int) -> Bool) -> Movement? {
-  spec was_ours = @first is some(first) and covers(first.team_id)
-  spec is_ours = covers(@second.team_id)
+// What a report may see, given which team ids it covers. It takes the span so that the name can be
+// moved, since copying every deal's slows a large report.
+fn Span.seen_by(take self, covers: fn(Int) -> Bool) -> Movement? {
+  spec deal = old self
+  spec was_ours = deal.first is some(earlier) and covers(earlier.team_id)
+  spec is_ours = covers(deal.second.team_id)
+  spec known = if is_ours { some(deal.second) } else { deal.first }
   claim (result is not none) == (was_ours or is_ours)
   claim if result is some(movement) {
-    movement.deal_id == @deal_id
-      and movement.owner_id == (if is_ours { some(@second.owner_id) } else { @first?.owner_id })
-      and movement.course.before_in_any_team() == @first?.terms
-      and movement.course.held_before() == (if was_ours { @first?.terms } else { none })
-      and movement.course.held_after() == (if is_ours { some(@second.terms) } else { none })
+    movement.deal_id == deal.deal_id
+      and known?.team_id == movement.team_id
+      and known?.owner_id == movement.owner_id
+      and known?.name == movement.name
+      and movement.course.before_in_any_team() == deal.first?.terms
+      and movement.course.held_before() == (if was_ours { deal.first?.terms } else { none })
+      and movement.course.held_after() == (if is_ours { some(deal.second.terms) } else { none })
   }
 
-  first = @first else {
-    if not covers(@second.team_id) { return none }
-    return @shown_as(@second, :stayed(none, @second.terms))
+  Span { deal_id, first, second } = take self
+  after = second.terms
+  some(earlier) = take first else {
+    if not covers(second.team_id) { return none }
+    return second.into_movement(deal_id, :stayed(none, after))
   }
 
-  match (covers(first.team_id), covers(@second.team_id)) {
-    (true, true) => @shown_as(@second, :stayed(first.terms, @second.terms))
-    (false, true) => @shown_as(@second, :joined(first.terms, @second.terms))
-    (true, false) => @shown_as(first, :left(first.terms))
+  before = earlier.terms
+  match (covers(earlier.team_id), covers(second.team_id)) {
+    (true, true) => second.into_movement(deal_id, :stayed(before, after))
+    (false, true) => second.into_movement(deal_id, :joined(before, after))
+    (true, false) => earlier.into_movement(deal_id, :left(before))
     (false, false) => none
   }
 }
 
-fn Span.shown_as(self, known: Standing, course: Course) -> Movement {
-  Standing { team_id, owner_id, name, .. } = known
-  Movement { deal_id: @deal_id, team_id, owner_id, name, course }
+fn Standing.into_movement(take self, deal_id: Int, course: Course) -> Movement {
+  Movement { deal_id, team_id: @team_id, owner_id: @owner_id, name: @name, course }
 }
 
 // Takes the teams together, so a deal that's handed from one of them to another has stayed.
-pub fn within(deals: [Span], team_ids: Set<Int>) -> List<Movement> {
-  deals.filter_map(deal => deal.seen_by(id => team_ids.has(id)))
+pub fn within(take deals: List<Span>, team_ids: Set<Int>) -> List<Movement> {
+  var movements = List<Movement>()
+  for deal in take deals {
+    if deal.seen_by(id => team_ids.has(id)) is some(seen) { movements.push(seen) }
+  }
+
+  movements
 }
 
 // Takes each team by itself, so a deal that changed teams has a movement for each.
-pub fn by_team(deals: [Span]) -> List<Movement> {
+pub fn by_team(take deals: List<Span>) -> List<Movement> {
   var movements = List<Movement>()
-  for deal in deals {
-    if deal.first is some(first)
-        and first.team_id != deal.second.team_id
-        and deal.seen_by(id => id == first.team_id) is some(left) {
+  for deal in take deals {
+    new_team_id = deal.second.team_id
+    old_team_id = deal.first?.team_id else new_team_id
+    if old_team_id != new_team_id and (copy deal).seen_by(id => id == old_team_id) is some(left) {
       movements.push(left)
     }
 
-    if deal.seen_by(id => id == deal.second.team_id) is some(present) { movements.push(present) }
+    if deal.seen_by(id => id == new_team_id) is some(present) { movements.push(present) }
   }
 
   movements
@@ -102,4 +114,14 @@ pub proof fn later_state_is_hidden(deal: Span, team_ids: Set<Int>, second: Stand
   claim within([altered], team_ids) == within([deal], team_ids)
   claim by_team([altered]).filter(movement => team_ids.has(movement.team_id))
     == by_team([deal]).filter(movement => team_ids.has(movement.team_id))
+
+  left_deal_is_seen_alike(deal, team_ids)
+  left_deal_is_seen_alike(altered, team_ids)
+}
+
+// Of a deal that the teams don't have now, they see the same apart as they do together.
+proof fn left_deal_is_seen_alike(deal: Span, team_ids: Set<Int>) {
+  require not team_ids.has(deal.second.team_id)
+  claim by_team([deal]).filter(movement => team_ids.has(movement.team_id))
+    == within([deal], team_ids)
 }
